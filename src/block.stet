@@ -1,0 +1,29 @@
+// A block is a payload followed by its size and its checksum. Blocks are read from the end of a
+// file backward, so a file can end with a short one that's read without the rest.
+import io
+import xxh
+
+const trailer_size = 16
+
+pub data Block { start: Size, payload: List<u8> }
+
+pub fn append(edit contents: List<u8>, payload: [u8]) {
+  claim (old contents).is_prefix_of(contents)
+
+  contents.extend(payload)
+  contents.put_le64(u64(payload.size))
+  contents.put_le64(xxh.xxh64(payload, 0))
+}
+
+// Returns the block that ends at the offset `end`, or none if it's damaged.
+pub fn read_before(file: io.File, end: Size) -> Block? {
+  payload_end = try Size.of(end - trailer_size)
+  trailer = try file.read_exact(payload_end, trailer_size)
+  size = try Size.of(trailer.load_le64(0))
+  start = try Size.of(payload_end - size)
+  payload = try file.read_exact(start, size)
+  if xxh.xxh64(payload, 0) != trailer.load_le64(8) { return none }
+  Block { start, payload }
+}
+
+pub fn read_last(file: io.File) -> Block? { read_before(file, file.size()) }

@@ -1,0 +1,22 @@
+import system { FakeDisk }
+
+with Fs, Disk, FileInfo, FileControl = FakeDisk.new()
+
+test "a sealed container lists its chunks, and holds each where it said" (chunks: List<List<u8>>) {
+  var open = OpenContainer(7)
+  locations = chunks.map(chunk => open.add(Chunk(chunk)))
+  io.save("container", open.seal())
+  file = io.open("container")
+  expect read_table(file) == locations
+  for index, location in locations {
+    expect file.read_exact(location.offset, location.size) == chunks[index]
+  }
+}
+
+test "a container fills to its capacity, and only a lone chunk may exceed it" {
+  var open = OpenContainer(1)
+  expect open.has_room(Chunk("too large"), 5)
+  _ = open.add(Chunk("abc"))
+  expect open.has_room(Chunk("de"), 5)
+  expect not open.has_room(Chunk("def"), 5)
+}
