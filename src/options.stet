@@ -1,0 +1,39 @@
+// The command line. The comments on its types are the text of --help.
+import cli
+import settings
+import ./chunker { ByteCount }
+
+// Keeps deduplicated backups that restore quickly. A SIZE is written as in 4096, 8K or 20M.
+pub type Command =
+  | init(store: cli.File, InitOptions)  // make an empty store
+
+pub Command is cli.Cli
+
+pub data InitOptions {
+  chunk_size: SizeOption = SizeOption { bytes: 8 << 10 },      // the average size of a chunk
+  container_size: SizeOption = SizeOption { bytes: 4 << 20 },  // the most that a container holds
+}
+
+InitOptions is cli.Cli {
+  chunk_size as "--chunk-size SIZE", container_size as "--container-size SIZE"
+}
+
+pub data SizeOption { bytes: ByteCount }
+
+pub SizeOption is Shown, FromText {
+  misfit = "must be a size from 1 to 1T, such as 4096, 8K or 20M"
+
+  fn text(self) -> Text {
+    if @bytes % (1 << 20) == 0 { return "{@bytes >> 20}M" }
+    if @bytes % (1 << 10) == 0 { return "{@bytes >> 10}K" }
+    "{@bytes}"
+  }
+
+  fn read(text: Str) -> SizeOption? {
+    SizeOption { bytes: try ByteCount.of(try settings.SizeBase.binary.parse_size(text)) }
+  }
+}
+
+test "a size reads back as it's shown" (size: SizeOption) {
+  expect SizeOption.read("{size}") == size
+}
