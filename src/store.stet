@@ -8,6 +8,8 @@ import file_trees
 import io
 import ./block
 import ./chunker { ByteCount }
+import ./container { ContainerId, OpenContainer }
+import ./recipe { Recipe, Summary }
 
 pub data Settings { chunk_size: ByteCount, container_size: ByteCount }
 
@@ -18,11 +20,28 @@ pub table StoreError | message: LogLine {
   already_a_store    | "there's already a store in that folder"
   not_empty          | "that folder has other files in it"
   damaged_settings   | "the store's settings file is damaged; remove it, and run init again"
+  name_taken         | "there's already a backup with that name"
+  no_such_backup     | "there's no backup with that name"
+  damaged_recipe     | "the backup's recipe is damaged"
 }
 
 pub StoreError is Shown {
   fn text(self) -> LogLine { @message }
 }
+
+// It becomes the name of a file, and hidden names are left to temporary files.
+pub type BackupName = Text
+  where is_backup_name(it),
+    "can't be empty, begin with a dot, or have a slash or a control character"
+
+fn is_backup_name(name: Str) -> Bool {
+  not name.is_empty()
+    and not name.starts_with(".")
+    and name.bytes.all(byte => byte != '/' and byte >= ' ' and byte != 0x7f)
+}
+
+// The summary is none if it's damaged.
+pub data Listing { name: Text, summary: Summary? }
 
 pub type Store { folder: Path, pub readonly settings: Settings }
 
@@ -50,6 +69,56 @@ pub fn open(folder: Path) -> Store {
   found = block.read_last(file) else fail StoreError.damaged_settings
   settings = bytes.try_decode<Settings>(found.payload) else fail StoreError.damaged_settings
   Store { folder, settings }
+}
+
+// Backups take turns by this lock. Readers need none, since no file ever changes.
+pub fn Store.lock(self) -> io.Lock { io.lock("{@folder}/") }
+
+fn Store.container_path(self, id: ContainerId) -> Path { "{@folder}/containers/{file_name(id)}" }
+
+pub fn file_name(id: ContainerId) -> Text { id.zero_pad(8) }
+
+// Oldest first.
+pub fn Store.container_ids(self) -> List<ContainerId> {
+  io.list_names("{@folder}/containers").filter_map(id_of).sorted()
+}
+
+fn id_of(name: Str) -> ContainerId? {
+  id = try Size.of(try name.parse_digits(10))
+  if file_name(id) == name { id } else { none }
+}
+
+pub fn Store.open_container(self, id: ContainerId) -> io.File { io.open(@container_path(id)) }
+
+pub fn Store.save_container(self, take filled: OpenContainer) {
+  path = @container_path(filled.id)
+  io.save_new(path, filled.seal())
+}
+
+fn Store.recipe_path(self, name: Str) -> Path { "{@folder}/backups/{name}" }
+
+pub fn Store.has_backup(self, name: BackupName) -> Bool { io.exists(@recipe_path(name)) }
+
+// Oldest first, after any that are damaged.
+pub fn Store.backups(self) -> List<Listing> {
+  finished_names("{@folder}/backups")
+    .map(name => Listing { name, summary: recipe.read_summary(io.open(@recipe_path(name))) })
+    .sorted_by(listing => listing.summary?.number else 0)
+}
+
+pub fn Store.read_recipe(self, name: BackupName) -> Recipe {
+  file = io.open(@recipe_path(name)) catch io.Error { reason: :missing, .. } {
+    fail StoreError.no_such_backup
+  }
+
+  recipe.read_whole(file) else fail StoreError.damaged_recipe
+}
+
+// The backup exists from the moment that its recipe does.
+pub fn Store.save_recipe(self, name: BackupName, finished: Recipe) {
+  // It may share a container from a run that was killed before that container's name was synced.
+  io.sync("{@folder}/containers")
+  io.save_new(@recipe_path(name), finished.encode())
 }
 
 // Leaves out the temporary files of saves that are under way, or were killed.

@@ -15,3 +15,59 @@ test "a store keeps its settings, and can be given them again if they're damaged
   create("store", small)
   expect open("store").settings == small
 }
+
+fn new_store() -> Store {
+  create("store", small)
+  open("store")
+}
+
+fn recipe_numbered(number: Size) -> Recipe {
+  location = container.Location { container: 1, offset: 2, size: 3, fingerprint: 4 }
+  Recipe {
+    stretches: [recipe.Stretch(1, 5, Set.of([Size(1)]), [location])],
+    summary: Summary {
+      number,
+      cap: 1,
+      usage: recipe.Usage { size: 3 },
+      sha256: [0; 32],
+      next_container: 5,
+    },
+  }
+}
+
+test "containers are listed by number, without stray files, and can't be replaced" {
+  store = new_store()
+  for id in [100_000_000, 99_999_999, 1] { store.save_container(OpenContainer(id)) }
+  for stray in ["README", "2"] { io.save("store/containers/{stray}", "stray") }
+  expect store.container_ids() == [1, 99_999_999, 100_000_000]
+  expect store.save_container(OpenContainer(1)) fails io.Error { reason: :exists, .. }
+}
+
+test "recipes read back, and are listed in the order that they were made" {
+  store = new_store()
+  store.save_recipe("thursday", recipe_numbered(1))
+  store.save_recipe("friday", recipe_numbered(2))
+  expect store.read_recipe("friday") == recipe_numbered(2)
+  expect store.read_recipe("monday") fails StoreError.no_such_backup
+  expect store.backups().map(listing => copy listing.name) == ["thursday", "friday"]
+}
+
+test "a recipe with any byte changed is refused" {
+  store = new_store()
+  contents = recipe_numbered(1).encode()
+  for at in 0..contents.size {
+    var changed = copy contents
+    changed[at] ^= 1
+    io.save("store/backups/monday", changed)
+    expect store.read_recipe("monday") fails StoreError.damaged_recipe
+  }
+}
+
+test is_backup_name {
+  "2027-01-06 03:00" => true
+  "études.tar"       => true
+  ""                 => false
+  ".."               => false
+  "a/b"              => false
+  "a\nb"             => false
+}
