@@ -25,6 +25,9 @@ pub Location is Bytes
 
 pub fn Location.end(self) -> Int { @offset + @size }
 
+// Whether bytes that were read from here still have the fingerprint that they were stored with.
+pub fn Location.is_intact(self, stored: [u8]) -> Bool { fingerprint_of(stored) == @fingerprint }
+
 pub type OpenContainer {
   pub readonly id: ContainerId,
   pub readonly contents: List<u8>,

@@ -1,0 +1,63 @@
+import system { FakeDisk }
+
+with Fs, Disk, FileInfo, FileControl = FakeDisk.new()
+
+// These two have the same fingerprint.
+const twin = "pay Ann $100.00."
+const other_twin = "000312051CHufhde"
+
+expect Chunk(twin).fingerprint == Chunk(other_twin).fingerprint
+
+// Makes a store with a container for each list of chunks, numbered from 1.
+fn store_with(containers: [List<Text>]) -> Store {
+  store.create("store", store.Settings { chunk_size: 64, container_size: 512 })
+  made = store.open("store")
+  for at, texts in containers {
+    var open = OpenContainer(at + 1)
+    for text in texts { _ = open.add(Chunk(text)) }
+    made.save_container(open)
+  }
+
+  made
+}
+
+// Returns the container that has each text, or 0 if none does.
+fn Index.holders(edit self, source: Store, texts: [Str]) -> List<Int> {
+  copies = @find_copies(source, OpenContainer(99), texts.map(text => Chunk(text)))
+  copies.map(found => found?.container else 0)
+}
+
+test "a repeat is left out, but not a chunk that only has the same fingerprint" {
+  distinct = without_repeats(["a", twin, "a", other_twin, "a"].map(text => Chunk(text)))
+  expect distinct.order == [0, 1, 0, 2, 0]
+}
+
+test "a chunk is found at its newest copy" {
+  source = store_with([["a", "b"], ["c"], ["a"]])
+  var index = Index.load(source, source.container_ids())
+  expect index.holders(source, ["c", "a", "d", "b"]) == [2, 3, 0, 1]
+}
+
+test "a chunk is found in the container that's being filled" {
+  source = store_with([])
+  var index = Index.load(source, []), open = OpenContainer(1)
+  location = open.add(Chunk(twin))
+  index.add(location)
+  expect index.find_copies(source, open, [Chunk(other_twin), Chunk(twin)]) == [none, some(location)]
+}
+
+test "an equal fingerprint isn't enough, and isn't taken for damage" {
+  source = store_with([[twin]])
+  var index = Index.load(source, [1])
+  expect index.holders(source, [other_twin, twin]) == [0, 1]
+  expect index.damaged.is_empty()
+}
+
+test "damaged chunks and tables are noticed, and aren't shared" {
+  source = store_with([["a", "b"], ["c"], ["d"]])
+  Fs.files["store/containers/00000001"][0] = 'x'
+  Fs.files["store/containers/00000003"].truncate(20)
+  var index = Index.load(source, source.container_ids())
+  expect index.holders(source, ["a", "b", "c", "d"]) == [0, 1, 2, 0]
+  expect index.damaged.keys().sorted() == [1, 3]
+}
