@@ -1,8 +1,10 @@
 // capstore: a deduplicating backup store that caps how scattered a backup can be.
 import cli
 import io
-import ./options { Command, InitOptions }
-import ./store
+import ./backup
+import ./options { BackupOptions, Command, InitOptions }
+import ./report
+import ./store { BackupName }
 
 fn run_init(folder: Path, chosen: InitOptions) {
   store.create(folder, store.Settings {
@@ -11,9 +13,24 @@ fn run_init(folder: Path, chosen: InitOptions) {
   })
 }
 
+fn run_backup(folder: Path, name: BackupName, chosen: BackupOptions) {
+  target = store.open(folder)
+  policy = backup.Policy { cap: chosen.cap, stretch_size: chosen.stretch_size.bytes }
+  var input = io.reader_or_stdin(chosen.file?.path())
+  outcome = backup.run(target, name, policy, edit input)
+  for id in outcome.damaged {
+    io.print_error(
+      "capstore: warning: container {store.file_name(id)} is damaged. This backup is whole, but earlier ones may not be"
+    )
+  }
+
+  io.write_stdout(report.usage(outcome.summary.usage))
+}
+
 fn run(command: Command) {
   match command {
     :init(folder, chosen) => run_init(folder.path(), chosen)
+    :backup(folder, name, chosen) => run_backup(folder.path(), name, chosen)
   }
 }
 

@@ -1,5 +1,8 @@
 // These tests run the real main on a simulated machine.
-import server/scenarios { CommandResult, check_all_or_nothing, check_concurrent, run_command }
+import random
+import server/scenarios {
+  CommandResult, check_all_or_nothing, check_concurrent, read_file_bytes, run_command, write_file,
+}
 
 fn with_tool(scene: fn()) {
   scenarios.run(main, autostart: false, files: [("documents/letter", "Dear Ann")], scene)
@@ -31,4 +34,63 @@ test "whatever fails, init makes a whole store or none" with scenarios {
 
 test "of two inits at once, one wins" with scenarios {
   with_tool(() => check_concurrent("init store --chunk-size 1K", "init store --chunk-size 2K"))
+}
+
+// Random letters, so that a command's output can be compared with them as text.
+fn letters(seed: Int, size: Size) -> Text {
+  var rng = random.new(seed), text = ""
+  for _ in 0..size { text.push_char(Char(u8(97 + rng.below(26)))) }
+  text
+}
+
+// Runs a scene with a store whose containers hold about eight chunks.
+fn with_store(scene: fn()) {
+  with_tool(() => {
+    expect run_command("init store --chunk-size 64 --container-size 512") == CommandResult {}
+    scene()
+  })
+}
+
+// Returns the number on the line of a report that begins with `label`.
+fn figure(printed: Str, label: Str) -> Int {
+  line = printed.lines().first_where(line => line.starts_with(label))
+    else panic("no {label} in {printed}")
+  line[label.size..].trim().replace(",", "").to_int() else panic("no number in {line}")
+}
+
+// Returns the report.
+fn back_up(arguments: Str, input: [u8]) -> Text {
+  result = run_command("backup store {arguments}", input: input)
+  expect result.exit_code == 0 and result.stderr == ""
+  result.stdout
+}
+
+test "a backup reports what it shared, what was new and what it stored again" with scenarios {
+  text = letters(1, 3000)
+  with_store(() => {
+    write_file("input", text)
+    expect back_up("first input", "") == """
+      bytes backed up  3,000
+      shared               0
+      new              3,000
+      stored again         0
+
+      """
+    expect figure(back_up("second", text), "shared") == 3000
+    expect figure(back_up("third - --cap 0", text), "stored again") == 3000
+    expect 0 < figure(back_up("shifted", "inserted{text}"), "new") < 300
+  })
+}
+
+test "a backup is refused without a store, an input or a free and valid name" with scenarios {
+  with_store(() => {
+    _ = back_up("monday", "a")
+    expect run_command("backup store monday") == refusal("there's already a backup with that name")
+    expect run_command("backup documents monday")
+      == refusal("there's no store in that folder; make one with init")
+    expect run_command("backup store tuesday absent")
+      == refusal("\"absent\": no such file or folder")
+    expect run_command("backup store ../settings").exit_code == 2
+    expect run_command("backup store tuesday --cap=-1").exit_code == 2
+  })
 }

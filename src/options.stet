@@ -2,10 +2,12 @@
 import cli
 import settings
 import ./chunker { ByteCount }
+import ./store { BackupName }
 
 // Keeps deduplicated backups that restore quickly. A SIZE is written as in 4096, 8K or 20M.
 pub type Command =
-  | init(store: cli.File, InitOptions)  // make an empty store
+  | init(store: cli.File, InitOptions)                        // make an empty store
+  | backup(store: cli.File, name: BackupName, BackupOptions)  // back up a file, or standard input
 
 pub Command is cli.Cli
 
@@ -16,6 +18,16 @@ pub data InitOptions {
 
 InitOptions is cli.Cli {
   chunk_size as "--chunk-size SIZE", container_size as "--container-size SIZE"
+}
+
+pub data BackupOptions {
+  file: cli.FileOrDash?,
+  cap: Size = 16,  // the most old containers that a stretch may refer to
+  stretch_size: SizeOption = SizeOption { bytes: 20 << 20 },  // the most input in a stretch
+}
+
+BackupOptions is cli.Cli {
+  file as "FILE", cap as "--cap N", stretch_size as "--stretch-size SIZE"
 }
 
 pub data SizeOption { bytes: ByteCount }
