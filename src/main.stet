@@ -2,9 +2,10 @@
 import cli
 import io
 import ./backup
-import ./options { BackupOptions, Command, InitOptions }
+import ./options { BackupOptions, Command, InitOptions, RestoreOptions }
 import ./report
-import ./store { BackupName }
+import ./restore
+import ./store { BackupName, StoreError }
 
 fn run_init(folder: Path, chosen: InitOptions) {
   store.create(folder, store.Settings {
@@ -27,10 +28,25 @@ fn run_backup(folder: Path, name: BackupName, chosen: BackupOptions) {
   io.write_stdout(report.usage(outcome.summary.usage))
 }
 
+fn run_restore(folder: Path, name: BackupName, chosen: RestoreOptions) {
+  source = store.open(folder)
+  out = chosen.out?.path()
+  if out is some(path) and io.is_within(path, folder) { fail StoreError.output_in_store }
+
+  wanted = source.read_recipe(name)
+  var cost = restore.Cost {}
+  io.save_or_print(out, write => {
+    cost = restore.run(source, wanted, chosen.window.bytes, write)
+  })
+
+  io.print_error(report.cost(cost).trim_end())
+}
+
 fn run(command: Command) {
   match command {
     :init(folder, chosen) => run_init(folder.path(), chosen)
     :backup(folder, name, chosen) => run_backup(folder.path(), name, chosen)
+    :restore(folder, name, chosen) => run_restore(folder.path(), name, chosen)
   }
 }
 

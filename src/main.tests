@@ -94,3 +94,70 @@ test "a backup is refused without a store, an input or a free and valid name" wi
     expect run_command("backup store tuesday --cap=-1").exit_code == 2
   })
 }
+
+type Small = Int where 1 <= it <= 64
+type Cap = Int where 0 <= it <= 3
+
+fn restored(arguments: Str) -> Text {
+  result = run_command("restore store {arguments}")
+  expect result.exit_code == 0
+  result.stdout
+}
+
+test "any bytes come back exactly, whatever the settings" (
+  piece: List<u8>,
+  repeats: Small,
+  chunk_size: Small,
+  container_size: Small,
+  stretch_size: Small,
+  cap: Cap,
+  window: Small,
+) with scenarios {
+  inputs = [piece, concat([List.filled(repeats / 8, piece).join([]), "end"])]
+  with_tool(() => {
+    sizes = "--chunk-size {chunk_size} --container-size {container_size * 4}"
+    expect run_command("init store {sizes}") == CommandResult {}
+    for at, input in inputs {
+      _ = back_up("{at} --cap {cap} --stretch-size {stretch_size}", input)
+    }
+
+    for at, input in inputs {
+      expect restored("{at} --window {window} --out restored") == ""
+      expect read_file_bytes("restored") == input
+    }
+  })
+}
+
+test "an empty backup restores at no cost" with scenarios {
+  with_store(() => {
+    _ = back_up("empty", "")
+    expect run_command("restore store empty") == CommandResult {
+      stderr: """
+        bytes restored     0
+        bytes read         0
+        containers opened  0
+        container reads    0
+
+        """,
+    }
+  })
+}
+
+test "backups whose chunks have the same fingerprint each get their own bytes back" with scenarios {
+  with_store(() => {
+    _ = back_up("first", "pay Ann $100.00.")
+    expect figure(back_up("second", "000312051CHufhde"), "new") == 16
+    expect restored("first") == "pay Ann $100.00."
+    expect restored("second") == "000312051CHufhde"
+  })
+}
+
+test "a restore is refused for an unknown name, or if it would write in the store" with scenarios {
+  with_store(() => {
+    _ = back_up("monday", "a")
+    expect run_command("restore store sunday") == refusal("there's no backup with that name")
+    expect run_command("restore store monday -o documents/../store/containers/00000001")
+      == refusal("the output can't be inside the store")
+    expect restored("monday") == "a"
+  })
+}

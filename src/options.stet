@@ -8,6 +8,8 @@ import ./store { BackupName }
 pub type Command =
   | init(store: cli.File, InitOptions)                        // make an empty store
   | backup(store: cli.File, name: BackupName, BackupOptions)  // back up a file, or standard input
+  // write a backup out, and report the cost
+  | restore(store: cli.File, name: BackupName, RestoreOptions)
 
 pub Command is cli.Cli
 
@@ -29,6 +31,13 @@ pub data BackupOptions {
 BackupOptions is cli.Cli {
   file as "FILE", cap as "--cap N", stretch_size as "--stretch-size SIZE"
 }
+
+pub data RestoreOptions {
+  out: cli.File?,  // where to write, in place of standard output
+  window: SizeOption = SizeOption { bytes: 64 << 20 },  // how far to look ahead
+}
+
+RestoreOptions is cli.Cli { out as "-o --out FILE", window as "--window SIZE" }
 
 pub data SizeOption { bytes: ByteCount }
 

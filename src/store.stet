@@ -23,6 +23,7 @@ pub table StoreError | message: LogLine {
   name_taken         | "there's already a backup with that name"
   no_such_backup     | "there's no backup with that name"
   damaged_recipe     | "the backup's recipe is damaged"
+  output_in_store    | "the output can't be inside the store"
 }
 
 pub StoreError is Shown {
