@@ -5,7 +5,21 @@ import ./backup
 import ./options { BackupOptions, Command, InitOptions, RestoreOptions }
 import ./report
 import ./restore
-import ./store { BackupName, StoreError }
+import ./store { BackupName, Store, StoreError }
+
+// The store only ever gains files: `save_new` refuses a name that's taken. The one call that can
+// replace a file writes a restore's output, and only once that's known to be outside the store.
+claim never uses files except [
+  files.read,
+  io.lock,
+  io.make_folders,
+  io.make_private_folders,
+  io.save_new,
+  io.sync,
+  io.save_or_print,
+]
+
+claim before io.save_or_print(out, _) { out is none or last Store.would_hold returned false }
 
 fn run_init(folder: Path, chosen: InitOptions) {
   store.create(folder, store.Settings {
@@ -31,7 +45,7 @@ fn run_backup(folder: Path, name: BackupName, chosen: BackupOptions) {
 fn run_restore(folder: Path, name: BackupName, chosen: RestoreOptions) {
   source = store.open(folder)
   out = chosen.out?.path()
-  if out is some(path) and io.is_within(path, folder) { fail StoreError.output_in_store }
+  if out is some(path) and source.would_hold(path) { fail StoreError.output_in_store }
 
   wanted = source.read_recipe(name)
   var cost = restore.Cost {}

@@ -72,6 +72,12 @@ pub fn open(folder: Path) -> Store {
   Store { folder, settings }
 }
 
+// Whether a file that's saved at `path` would be in the store. A pipe has no place to compare.
+pub fn Store.would_hold(self, path: Path) -> Bool {
+  if io.stat(path) is some(found) and found.kind is not :file { return false }
+  io.is_within(path, @folder)
+}
+
 // Backups take turns by this lock. Readers need none, since no file ever changes.
 pub fn Store.lock(self) -> io.Lock { io.lock("{@folder}/") }
 

@@ -24,3 +24,22 @@ expect_text out usage
 expect_exit 0 "$PROGRAM" init store
 expect_exit 1 "$PROGRAM" init store
 expect_text err 'already a store'
+
+seq 200000 > input
+expect_exit 0 "$PROGRAM" backup store from-file input
+cat input | expect_exit 0 "$PROGRAM" backup store from-pipe
+expect_text out 'shared           1,288,895'
+
+expect_exit 0 "$PROGRAM" restore store from-pipe
+cmp input out
+expect_text err 'bytes read         1,288,895'
+expect_exit 0 "$PROGRAM" restore store from-file --out restored
+cmp input restored
+expect_exit 0 "$PROGRAM" restore store from-file -o /dev/null
+
+# A shell's >(command) names a pipe in this way.
+"$PROGRAM" restore store from-file -o /dev/fd/3 3>&1 2> err | cmp input -
+
+ln -s store/containers/00000001 link
+expect_exit 1 "$PROGRAM" restore store from-file -o link
+expect_text err 'inside the store'
