@@ -56,11 +56,23 @@ fn run_restore(folder: Path, name: BackupName, chosen: RestoreOptions) {
   io.print_error(report.cost(cost).trim_end())
 }
 
+fn run_list(folder: Path) {
+  listings = store.open(folder).backups()
+  io.write_stdout(report.backups(listings))
+  if listings.any(listing => listing.summary is none) { fail StoreError.damaged_recipe }
+}
+
+fn run_show(folder: Path, name: BackupName) {
+  io.write_stdout(report.stretches(store.open(folder).read_recipe(name)))
+}
+
 fn run(command: Command) {
   match command {
     :init(folder, chosen) => run_init(folder.path(), chosen)
     :backup(folder, name, chosen) => run_backup(folder.path(), name, chosen)
     :restore(folder, name, chosen) => run_restore(folder.path(), name, chosen)
+    :list(folder) => run_list(folder.path())
+    :show(folder, name) => run_show(folder.path(), name)
   }
 }
 

@@ -1,5 +1,7 @@
 // These tests run the real main on a simulated machine.
+import codec
 import random
+import sha256
 import server/scenarios {
   CommandResult, check_all_or_nothing, check_concurrent, read_file_bytes, run_command, write_file,
 }
@@ -159,5 +161,39 @@ test "a restore is refused for an unknown name, or if it would write in the stor
     expect run_command("restore store monday -o documents/../store/containers/00000001")
       == refusal("the output can't be inside the store")
     expect restored("monday") == "a"
+  })
+}
+
+test "list shows the backups in the order that they were made" with scenarios {
+  text = letters(1, 3000)
+  with_store(() => {
+    _ = back_up("thursday", text)
+    _ = back_up("friday --cap 0", text)
+    expect run_command("list store") == CommandResult {
+      stdout: """
+        name      bytes    new  stored again  cap
+        thursday  3,000  3,000             0   16
+        friday    3,000      0         3,000    0
+
+        """,
+    }
+  })
+}
+
+test "show counts the containers that each stretch refers to" with scenarios {
+  text = letters(1, 3000)
+  with_store(() => {
+    _ = back_up("first", text)
+    _ = back_up("second --cap 2 --stretch-size 2000", text)
+    expect run_command("show store second") == CommandResult {
+      stdout: """
+        SHA-256 {codec.hex(sha256.sha256(text))}
+        cap 2
+        stretch  bytes  old containers  new containers
+              1  1,905               2               2
+              2  1,095               2               1
+
+        """,
+    }
   })
 }

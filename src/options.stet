@@ -10,6 +10,8 @@ pub type Command =
   | backup(store: cli.File, name: BackupName, BackupOptions)  // back up a file, or standard input
   // write a backup out, and report the cost
   | restore(store: cli.File, name: BackupName, RestoreOptions)
+  | list(store: cli.File)                    // list the backups, oldest first
+  | show(store: cli.File, name: BackupName)  // show the containers that each stretch refers to
 
 pub Command is cli.Cli
 

@@ -22,7 +22,7 @@ pub table StoreError | message: LogLine {
   damaged_settings   | "the store's settings file is damaged; remove it, and run init again"
   name_taken         | "there's already a backup with that name"
   no_such_backup     | "there's no backup with that name"
-  damaged_recipe     | "the backup's recipe is damaged"
+  damaged_recipe     | "a backup's recipe is damaged"
   output_in_store    | "the output can't be inside the store"
 }
 
