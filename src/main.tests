@@ -3,7 +3,8 @@ import codec
 import random
 import sha256
 import server/scenarios {
-  CommandResult, check_all_or_nothing, check_concurrent, read_file_bytes, run_command, write_file,
+  CommandResult, check_all_or_nothing, check_concurrent, read_file, read_file_bytes, remove_file,
+  run_command, write_file,
 }
 
 fn with_tool(scene: fn()) {
@@ -195,5 +196,117 @@ test "show counts the containers that each stretch refers to" with scenarios {
 
         """,
     }
+  })
+}
+
+// Runs a scene in which monday is backed up, and two files have part of it and something new.
+fn with_monday(scene: fn()) {
+  with_store(() => {
+    _ = back_up("monday", letters(1, 1200))
+    write_file("tuesday", letters(1, 900) + letters(2, 400))
+    write_file("wednesday", letters(2, 400) + letters(1, 600))
+    scene()
+  })
+}
+
+const restores: List<Text> = ["monday", "tuesday", "wednesday"].map(name => "restore store {name}")
+
+test "whatever fails, a backup is whole or absent, and the earlier one is unharmed" with scenarios {
+  set_time_limit(120s)
+
+  // A second try shares the containers that the first one sealed, so the files may differ.
+  with_monday(
+    () => check_all_or_nothing(
+      "backup store tuesday tuesday --cap 1",
+      reads: restores,
+      ignored_files: ["store"],
+    )
+  )
+}
+
+test "whatever fails, a restore leaves the old file or the whole new one" with scenarios {
+  with_monday(() => check_all_or_nothing("restore store monday -o documents/letter"))
+}
+
+test "another command beside a backup acts as if one ran after the other" with scenarios {
+  set_time_limit(120s)
+  other = each(
+    "backup store wednesday wednesday",
+    "backup store tuesday wednesday",
+    "restore store tuesday",
+    "list store",
+  )
+
+  backup_is_paused = each(true, false)
+  command = "backup store tuesday tuesday --cap 1"
+  (first, second) = if backup_is_paused { (command, other) } else { (other, command) }
+  with_monday(() => check_concurrent(first, second, reads: restores + ["list store"]))
+}
+
+fn damage(path: Str, at: Size, is_cut: Bool) {
+  var contents = read_file_bytes(path) else panic("{path} is missing")
+  if is_cut { contents.truncate(at) } else { contents[at] ^= 0x10 }
+  write_file(path, contents)
+}
+
+table StoredFile  | path: Str {
+  first_container | "store/containers/00000001"
+  last_container  | "store/containers/00000003"
+  monday          | "store/backups/monday"
+}
+
+test "after any damage, a restore is exact or fails, and a new backup is whole" (
+  file: StoredFile,
+  position: u16,
+  is_cut: Bool,
+) with scenarios {
+  text = letters(1, 1200)
+  with_monday(() => {
+    contents = read_file_bytes(file.path) else panic("{file.path} is missing")
+    table_start = contents.size - 16 - Int(contents.load_le64(contents.size - 16))
+    at = position % contents.size
+    damage(file.path, at, is_cut)
+    result = run_command("restore store monday -o documents/letter")
+    if file is not :monday and at >= table_start {  // A restore doesn't need a container's table.
+      expect result.exit_code == 0 and read_file("documents/letter") == text
+    } else {
+      expect result.exit_code == 1 and result.stderr.contains("is damaged")
+      expect read_file("documents/letter") == "Dear Ann"
+    }
+
+    again = run_command("backup store again", input: text)
+    expect again.exit_code == 0 and again.stderr.contains("is damaged") == (file is not :monday)
+    expect restored("again") == text
+  })
+}
+
+test "list marks a damaged recipe, and still shows the others" with scenarios {
+  with_monday(() => {
+    _ = back_up("tuesday", "a")
+    damage("store/backups/monday", 5, true)
+    expect run_command("list store") == CommandResult {
+      ..refusal("a backup's recipe is damaged"),
+      stdout: """
+        name       bytes  new  stored again  cap
+        monday   damaged
+        tuesday        1    1             0   16
+
+        """,
+    }
+  })
+}
+
+test "a lost container can be put back, even after another backup" with scenarios {
+  path = StoredFile.last_container.path
+  with_monday(() => {
+    lost = read_file_bytes(path) else panic("{path} is missing")
+    remove_file(path)
+    result = run_command("restore store monday -o restored")
+    expect result == refusal("\"{path}\": no such file or folder")
+
+    _ = back_up("tuesday tuesday", "")
+    write_file(path, lost)
+    expect restored("monday") == letters(1, 1200)
+    expect restored("tuesday") == read_file("tuesday")
   })
 }
