@@ -173,7 +173,7 @@ test "list shows the backups in the order that they were made" with scenarios {
     expect run_command("list store") == CommandResult {
       stdout: """
         name      bytes    new  stored again  cap
-        thursday  3,000  3,000             0   16
+        thursday  3,000  3,000             0   32
         friday    3,000      0         3,000    0
 
         """,
@@ -289,7 +289,7 @@ test "list marks a damaged recipe, and still shows the others" with scenarios {
       stdout: """
         name       bytes  new  stored again  cap
         monday   damaged
-        tuesday        1    1             0   16
+        tuesday        1    1             0   32
 
         """,
     }

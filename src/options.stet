@@ -26,7 +26,7 @@ InitOptions is cli.Cli {
 
 pub data BackupOptions {
   file: cli.FileOrDash?,
-  cap: Size = 16,  // the most old containers that a stretch may refer to
+  cap: Size = 32,  // the most old containers that a stretch may refer to
   stretch_size: SizeOption = SizeOption { bytes: 20 << 20 },  // the most input in a stretch
 }
 
