@@ -214,10 +214,13 @@ const restores: List<Text> = ["monday", "tuesday", "wednesday"].map(name => "res
 test "whatever fails, a backup is whole or absent, and the earlier one is unharmed" with scenarios {
   set_time_limit(120s)
 
-  // A second try shares the containers that the first one sealed, so the files may differ.
+  // With the larger cap, a second try may only share what the first sealed, and save no container.
+  cap = each(1, 32)
+
+  // The store's files depend on how far the first try got, so only the restores are compared.
   with_monday(
     () => check_all_or_nothing(
-      "backup store tuesday tuesday --cap 1",
+      "backup store tuesday tuesday --cap {cap}",
       reads: restores,
       ignored_files: ["store"],
     )
