@@ -30,6 +30,9 @@ pub fn Packer.add_stretch(edit self, chunks: [Chunk], cap: Size) -> Stretch {
     }
   }
 
+  // The cap costs no space until it's reached.
+  claim if succeeds and result.kept.size < cap { @usage.stored_again == old @usage.stored_again }
+
   // Each chunk is given a place where its own bytes were either just put, or just read.
   claim if succeeds {
     result.locations.size == chunks.size and every at, location in result.locations {
@@ -52,7 +55,27 @@ pub fn Packer.add_stretch(edit self, chunks: [Chunk], cap: Size) -> Stretch {
 }
 
 fn old_copies(copies: [Location?], first_new: ContainerId) -> List<Location> {
-  copies.filter_map(found => found).filter(location => location.container < first_new)
+  // Each old container is credited with all of its copies' bytes, and no other container with any.
+  claim every location in result { location.container < first_new }
+  claim every held in copies {
+    if held is some(found) and found.container < first_new { result.has(found) }
+  }
+
+  claim every id in 0..first_new {
+    capping.bytes_supplied(result, id)
+      == copies.sum(held => if held is some(found) and found.container == id {
+        found.size
+      } else {
+        0
+      })
+  }
+
+  var offers = List<Location>()
+  for held in copies {
+    if held is some(found) and found.container < first_new { offers.push(found) }
+  }
+
+  offers
 }
 
 // Returns where each chunk is: at its copy if that's new or in a kept container, and otherwise
@@ -75,6 +98,10 @@ fn Packer.place(
           }
       }
     }
+  }
+
+  claim if copies.all(held => held is not some(found) or may_share(found, old @open.id, kept)) {
+    @usage.stored_again == old @usage.stored_again
   }
 
   first_new = @open.id
