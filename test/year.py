@@ -27,6 +27,11 @@ def run(*arguments):
     return result
 
 
+def in_parallel(work, items):
+    with ThreadPoolExecutor(4) as pool:
+        list(pool.map(work, items))
+
+
 def figures(report):
     lines = (line.rsplit(None, 1) for line in report.decode().splitlines())
     return {label: int(number.replace(",", "")) for label, number in lines}
@@ -37,6 +42,10 @@ def edit(image, rng):
     for _ in range(20):
         at = rng.randrange(len(image))
         image[at : at + rng.randrange(2 * CHUNK)] = rng.randbytes(rng.randrange(2 * CHUNK))
+
+
+def back_up(store, night):
+    run("backup", store, night, "image", "--cap", CAPS[store], "--stretch-size", STRETCH)
 
 
 def back_up_year():
@@ -51,8 +60,7 @@ def back_up_year():
         digests.append(hashlib.sha256(image).digest())
         with open("image", "wb") as file:
             file.write(image)
-        for store, cap in CAPS.items():
-            run("backup", store, night, "image", "--cap", cap, "--stretch-size", STRETCH)
+        in_parallel(lambda store: back_up(store, night), CAPS)
 
     return digests
 
@@ -99,8 +107,7 @@ def main():
     last = NIGHTS - 1
     reads = {}
     for store in CAPS:
-        with ThreadPoolExecutor(4) as pool:
-            list(pool.map(lambda night: check_night(store, night, digests[night]), range(NIGHTS)))
+        in_parallel(lambda night: check_night(store, night, digests[night]), range(NIGHTS))
         if os.path.exists("/proc/self/io"):
             check_cost_is_true(store, last)
 
