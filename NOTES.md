@@ -22,3 +22,19 @@
 
 ## Other rules
 - Of two containers that supply the same number of bytes, the newer is kept.
+- The container that's being filled when a stretch begins isn't old, and doesn't count toward the
+  cap. A cap of 0 shares nothing with any sealed container.
+- A backup's name can be used only once. It can't be empty, begin with a dot, or have a slash or a
+  control character.
+- A size is from 1 byte to 1T, and K, M, G and T are powers of 1,024. A chunk is from a quarter of
+  the average size to eight times it, except that the input's last may be smaller.
+- `init` takes a new or empty folder, or a store that has lost its settings file. Only its owner can
+  read the containers and recipes.
+- A backup waits for any other that's running on the store. Other commands never wait.
+- A backup that meets damage in an old container stores those chunks afresh, warns, and exits with
+  0. If the disk refuses a read, it fails and names the file.
+- Containers that an interrupted backup sealed stay in the store, and later backups may share them.
+- If a restore to a pipe meets damage, it stops before the damaged chunk, and exits with 1.
+- A restore's cost counts its reads of containers, and not of the recipe. Each read runs from the
+  first chunk that's wanted to the last, and the bytes between them count as read.
+- `list` reads only each recipe's summary. If one is damaged it marks that line, and exits with 1.

@@ -6,11 +6,10 @@ import ./store { BackupName }
 
 // Keeps deduplicated backups that restore quickly. A SIZE is written as in 4096, 8K or 20M.
 pub type Command =
-  | init(store: cli.File, InitOptions)                        // make an empty store
+  | init(store: cli.File, InitOptions)  // make an empty store
   | backup(store: cli.File, name: BackupName, BackupOptions)  // back up a file, or standard input
-  // write a backup out, and report the cost
-  | restore(store: cli.File, name: BackupName, RestoreOptions)
-  | list(store: cli.File)                    // list the backups, oldest first
+  | restore(store: cli.File, name: BackupName, RestoreOptions)  // write a backup out, with its cost
+  | list(store: cli.File)  // list the backups, oldest first
   | show(store: cli.File, name: BackupName)  // show the containers that each stretch refers to
 
 pub Command is cli.Cli
