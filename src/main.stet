@@ -19,7 +19,11 @@ claim never uses files except [
   io.save_or_print,
 ]
 
-claim before io.save_or_print(out, _) { out is none or last Store.would_hold returned false }
+claim before io.save_or_print(out, _) {
+  if out is some(path) {
+    last Store.would_hold(_, checked) returned false and checked.display() == path.display()
+  }
+}
 
 fn run_init(folder: Path, chosen: InitOptions) {
   store.create(folder, store.Settings {
