@@ -47,5 +47,5 @@ pub fn run(target: Store, name: BackupName, policy: Policy, edit input: io.Reade
   }
 
   target.save_recipe(name, Recipe { stretches, summary })
-  Outcome { summary, damaged: packer.index.damaged.keys().sorted() }
+  Outcome { summary, damaged: packer.finder.damaged.keys().sorted() }
 }

@@ -1,6 +1,7 @@
 // Finds the chunks that can be shared. A fingerprint only proposes a match, and the bytes decide.
 import io
 import ./container { Chunk, ContainerId, Location, OpenContainer }
+import ./index { Index }
 import ./store { Store }
 
 // A stretch's chunks with the repeats left out. `order` says which of them each chunk was.
@@ -26,30 +27,30 @@ pub fn without_repeats(chunks: [Chunk]) -> Distinct {
   Distinct { chunks: distinct, order }
 }
 
-pub type Index {
-  newest: Map<u64, Location>,  // The newest chunk that has each fingerprint.
+pub type Finder {
+  newest: Index,
   pub readonly damaged: Set<ContainerId>,
   last_read: (ContainerId, io.File)? = none,
 }
 
 // Reads the tables of these containers, which are given oldest first.
-pub fn Index.load(source: Store, ids: [ContainerId]) -> Index {
-  var index = Index { newest: Map(), damaged: Set() }
+pub fn Finder.load(source: Store, ids: [ContainerId]) -> Finder {
+  var finder = Finder { newest: Index(source.settings), damaged: Set() }
   for id in ids {
     match container.read_table(source.open_container(id)) {
-      some(locations) => for location in locations { index.add(location) }
-      none => index.damaged.add(id)
+      some(locations) => finder.newest.add_all(locations)
+      none => finder.damaged.add(id)
     }
   }
 
-  index
+  finder
 }
 
-pub fn Index.add(edit self, location: Location) { @newest[location.fingerprint] = location }
+pub fn Finder.add(edit self, location: Location) { @newest.add(location) }
 
 // Returns the location of each chunk's stored copy, if it has one. `open` is the container that's
 // still being filled.
-pub fn Index.find_copies(
+pub fn Finder.find_copies(
   edit self,
   source: Store,
   open: OpenContainer,
@@ -58,7 +59,7 @@ pub fn Index.find_copies(
   claim if succeeds {
     result.size == chunks.size and every at, found in result {
       if found is some(location) {
-        any Index.read_copy(_, _, _, asked) returned stored {
+        any Finder.read_copy(_, _, _, asked) returned stored {
           asked == location and stored == chunks[at].bytes
         }
       }
@@ -80,7 +81,7 @@ pub fn Index.find_copies(
 
 // Returns each chunk's position and its likely copy, in an order that reads each file once, from
 // front to back.
-fn Index.candidates(self, chunks: [Chunk]) -> List<(Size, Location)> {
+fn Finder.candidates(self, chunks: [Chunk]) -> List<(Size, Location)> {
   var found = List<(Size, Location)>()
   for at, chunk in chunks {
     if @newest.get(chunk.fingerprint) is some(location) { found.push((at, location)) }
@@ -91,7 +92,12 @@ fn Index.candidates(self, chunks: [Chunk]) -> List<(Size, Location)> {
 }
 
 // Returns the bytes that are stored at `location`, or none if its file ends first.
-fn Index.read_copy(edit self, source: Store, open: OpenContainer, location: Location) -> List<u8>? {
+fn Finder.read_copy(
+  edit self,
+  source: Store,
+  open: OpenContainer,
+  location: Location,
+) -> List<u8>? {
   if location.container == open.id { return copy open.contents[location.offset..location.end()] }
   if @last_read is some((id, file)) and id == location.container {
     return file.read_exact(location.offset, location.size)

@@ -22,7 +22,7 @@ fn store_with(containers: [List<Text>]) -> Store {
 }
 
 // Returns the container that has each text, or 0 if none does.
-fn Index.holders(edit self, source: Store, texts: [Str]) -> List<Int> {
+fn Finder.holders(edit self, source: Store, texts: [Str]) -> List<Int> {
   copies = @find_copies(source, OpenContainer(99), texts.map(text => Chunk(text)))
   copies.map(found => found?.container else 0)
 }
@@ -34,30 +34,31 @@ test "a repeat is left out, but not a chunk that only has the same fingerprint" 
 
 test "a chunk is found at its newest copy" {
   source = store_with([["a", "b"], ["c"], ["a"]])
-  var index = Index.load(source, source.container_ids())
-  expect index.holders(source, ["c", "a", "d", "b"]) == [2, 3, 0, 1]
+  var finder = Finder.load(source, source.container_ids())
+  expect finder.holders(source, ["c", "a", "d", "b"]) == [2, 3, 0, 1]
 }
 
 test "a chunk is found in the container that's being filled" {
   source = store_with([])
-  var index = Index.load(source, []), open = OpenContainer(1)
+  var finder = Finder.load(source, []), open = OpenContainer(1)
   location = open.add(Chunk(twin))
-  index.add(location)
-  expect index.find_copies(source, open, [Chunk(other_twin), Chunk(twin)]) == [none, some(location)]
+  finder.add(location)
+  expect finder.find_copies(source, open, [Chunk(other_twin), Chunk(twin)])
+    == [none, some(location)]
 }
 
 test "an equal fingerprint isn't enough, and isn't taken for damage" {
   source = store_with([[twin]])
-  var index = Index.load(source, [1])
-  expect index.holders(source, [other_twin, twin]) == [0, 1]
-  expect index.damaged.is_empty()
+  var finder = Finder.load(source, [1])
+  expect finder.holders(source, [other_twin, twin]) == [0, 1]
+  expect finder.damaged.is_empty()
 }
 
 test "damaged chunks and tables are noticed, and aren't shared" {
   source = store_with([["a", "b"], ["c"], ["d"]])
   Fs.files["store/containers/00000001"][0] = 'x'
   Fs.files["store/containers/00000003"].truncate(20)
-  var index = Index.load(source, source.container_ids())
-  expect index.holders(source, ["a", "b", "c", "d"]) == [0, 1, 2, 0]
-  expect index.damaged.keys().sorted() == [1, 3]
+  var finder = Finder.load(source, source.container_ids())
+  expect finder.holders(source, ["a", "b", "c", "d"]) == [0, 1, 2, 0]
+  expect finder.damaged.keys().sorted() == [1, 3]
 }

@@ -1,13 +1,13 @@
 // Decides, a stretch at a time, which chunks to share and which to store, and stores them.
 import ./capping
 import ./container { Chunk, ContainerId, Location, OpenContainer }
-import ./matching { Index }
+import ./matching { Finder }
 import ./recipe { Stretch, Usage }
 import ./store { Store }
 
 pub type Packer {
   target: read Store,
-  pub readonly index: Index,
+  pub readonly finder: Finder,
   pub readonly open: OpenContainer,
   pub readonly usage: Usage = Usage {},
 }
@@ -17,7 +17,7 @@ pub type Packer {
 pub fn Packer.new(target: Store, lowest_id: ContainerId) -> Packer {
   ids = target.container_ids()
   first_id = max(lowest_id, (ids.last() else 0) + 1)
-  Packer { target, index: Index.load(target, ids), open: OpenContainer(first_id) }
+  Packer { target, finder: Finder.load(target, ids), open: OpenContainer(first_id) }
 }
 
 pub fn Packer.add_stretch(edit self, chunks: [Chunk], cap: Size) -> Stretch {
@@ -25,7 +25,7 @@ pub fn Packer.add_stretch(edit self, chunks: [Chunk], cap: Size) -> Stretch {
 
   // It keeps the old containers that supply the most, among copies whose bytes were compared.
   claim if succeeds {
-    any Index.find_copies(_, _, _, _) returned copies {
+    any Finder.find_copies(_, _, _, _) returned copies {
       capping.is_best_choice(result.kept, old_copies(copies, result.first_new), cap)
     }
   }
@@ -39,7 +39,7 @@ pub fn Packer.add_stretch(edit self, chunks: [Chunk], cap: Size) -> Stretch {
       (any Packer.pack(_, packed) returned place {
         place == location and packed.bytes == chunks[at].bytes
       })
-        or (any Index.read_copy(_, _, _, asked) returned stored {
+        or (any Finder.read_copy(_, _, _, asked) returned stored {
           asked == location and stored == chunks[at].bytes
         })
     }
@@ -47,7 +47,7 @@ pub fn Packer.add_stretch(edit self, chunks: [Chunk], cap: Size) -> Stretch {
 
   first_new = @open.id
   distinct = matching.without_repeats(chunks)
-  copies = @index.find_copies(@target, @open, distinct.chunks)
+  copies = @finder.find_copies(@target, @open, distinct.chunks)
   kept = capping.choose(old_copies(copies, first_new), cap)
   places = @place(distinct.chunks, copies, kept)
   @usage.size += chunks.sum(chunk => chunk.bytes.size)
@@ -134,7 +134,7 @@ fn Packer.pack(edit self, chunk: Chunk) -> Location {
 
   if not @open.has_room(chunk, @target.settings.container_size) { @flush() }
   location = @open.add(chunk)
-  @index.add(location)
+  @finder.add(location)
   location
 }
 
