@@ -32,7 +32,8 @@ pub fn run(target: Store, name: BackupName, policy: Policy, edit input: io.Reade
   while input.fill(cutter.input_needed(policy.stretch_size)) > 0 {
     chunks = cutter.cut_stretch(input.buffered(), policy.stretch_size)
     size = chunks.sum(chunk => chunk.size)
-    stretches.push(packer.add_stretch(chunks.map(chunk => Chunk(chunk)), policy.cap))
+    packer.add(chunks.map(chunk => Chunk(chunk)))
+    stretches.push(packer.end_stretch(policy.cap))
     digest.add(input.buffered()[..size])
     input.skip(size)
   }

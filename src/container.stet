@@ -16,6 +16,11 @@ pub fn Chunk.new(contents: [u8]) -> Chunk {
   Chunk { bytes: contents, fingerprint: fingerprint_of(contents) }
 }
 
+// A chunk that has been copied out of the input, to be stored.
+pub data HeldChunk { bytes: List<u8>, fingerprint: u64 }
+
+pub fn Chunk.held(self) -> HeldChunk { HeldChunk { bytes: copy @bytes, fingerprint: @fingerprint } }
+
 pub fn fingerprint_of(contents: [u8]) -> u64 { xxh.xxh64(contents, 0) }
 
 // Where a copy of a chunk is stored.
@@ -28,46 +33,52 @@ pub fn Location.end(self) -> Int { @offset + @size }
 // Whether bytes that were read from here still have the fingerprint that they were stored with.
 pub fn Location.is_intact(self, stored: [u8]) -> Bool { fingerprint_of(stored) == @fingerprint }
 
+// Each chunk keeps its own list, so that packing it doesn't copy it.
 pub type OpenContainer {
   pub readonly id: ContainerId,
-  pub readonly contents: List<u8>,
-  locations: List<Location>,
+  pub readonly chunks: List<List<u8>> = [],
+  pub readonly locations: List<Location> = [],
+  pub readonly size: Size = 0,
 }
 
-pub fn OpenContainer.new(id: ContainerId) -> OpenContainer {
-  OpenContainer { id, contents: [], locations: [] }
-}
+pub fn OpenContainer.new(id: ContainerId) -> OpenContainer { OpenContainer { id } }
 
 pub fn OpenContainer.is_empty(self) -> Bool { @locations.is_empty() }
 
 // An empty container has room for any chunk, even one that's larger than `capacity`.
-pub fn OpenContainer.has_room(self, chunk: Chunk, capacity: ByteCount) -> Bool {
-  @is_empty() or @contents.size + chunk.bytes.size <= capacity
+pub fn OpenContainer.has_room(self, chunk_size: Size, capacity: ByteCount) -> Bool {
+  @is_empty() or @size + chunk_size <= capacity
 }
 
-pub fn OpenContainer.add(edit self, chunk: Chunk) -> Location {
-  // The chunk is where the result says, and the earlier ones haven't moved.
+pub fn OpenContainer.add(edit self, take chunk: HeldChunk) -> Location {
+  // The chunk goes at the end, where the result says, and the earlier ones haven't moved.
   claim @id == old @id and result.container == @id
-  claim @contents[result.offset..result.end()] == chunk.bytes
-  claim (old @contents).is_prefix_of(@contents)
+  claim result.offset == old @size and result.size == old chunk.bytes.size and @size == result.end()
+  claim @chunks == old @chunks + [old chunk.bytes] and @locations == old @locations + [result]
 
   location = Location {
     container: @id,
-    offset: @contents.size,
+    offset: @size,
     size: chunk.bytes.size,
     fingerprint: chunk.fingerprint,
   }
 
-  @contents.extend(chunk.bytes)
+  @size += location.size
+  @chunks.push(take chunk.bytes)
   @locations.push(location)
   location
 }
 
+// Returns the chunk that `add` put at `location`, if any.
+pub fn OpenContainer.chunk_at(self, location: Location) -> [u8]? {
+  at = @locations.partition_point(other => other.offset < location.offset)
+  if @locations.get(at) != location { return none }
+  @chunks[at][..]
+}
+
 // Returns the contents of the container's file.
 pub fn OpenContainer.seal(take self) -> List<u8> {
-  claim (old @contents).is_prefix_of(result)
-
-  var file = take @contents
+  var file = @chunks.join([])
   block.append(edit file, bytes.encode(@locations))
   file
 }

@@ -4,7 +4,7 @@ with Fs, Disk, FileInfo, FileControl = FakeDisk.new()
 
 test "a sealed container lists its chunks, and holds each where it said" (chunks: List<List<u8>>) {
   var open = OpenContainer(7)
-  locations = chunks.map(chunk => open.add(Chunk(chunk)))
+  locations = chunks.map(chunk => open.add(Chunk(chunk).held()))
   io.save("container", open.seal())
   file = io.open("container")
   expect read_table(file) == locations
@@ -15,8 +15,8 @@ test "a sealed container lists its chunks, and holds each where it said" (chunks
 
 test "a container fills to its capacity, and only a lone chunk may exceed it" {
   var open = OpenContainer(1)
-  expect open.has_room(Chunk("too large"), 5)
-  _ = open.add(Chunk("abc"))
-  expect open.has_room(Chunk("de"), 5)
-  expect not open.has_room(Chunk("def"), 5)
+  expect open.has_room(9, 5)
+  _ = open.add(Chunk("abc").held())
+  expect open.has_room(2, 5)
+  expect not open.has_room(3, 5)
 }

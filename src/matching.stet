@@ -1,41 +1,97 @@
 // Finds the chunks that can be shared. A fingerprint only proposes a match, and the bytes decide.
 import io
-import ./container { Chunk, ContainerId, Location, OpenContainer }
+import ./container { Chunk, ContainerId, HeldChunk, Location, OpenContainer }
 import ./index { Index }
+import ./reading { SpanReader }
 import ./store { Store }
 
-// A stretch's chunks with the repeats left out. `order` says which of them each chunk was.
-pub data Distinct { chunks: List<Chunk>, order: List<Size> }
+// Neighboring copies are read together, up to about this many bytes, which stay in a core's cache.
+const read_size = 128 << 10
 
-pub fn without_repeats(chunks: [Chunk]) -> Distinct {
-  claim result.order.size == chunks.size
-  claim every at, position in result.order {
-    position < result.chunks.size and result.chunks[position].bytes == chunks[at].bytes
+// A chunk that has a stored copy needn't be held, since the copy can be read again.
+pub type Match = stored(Location) | fresh(HeldChunk)
+
+// A stretch's chunks so far, with the repeats left out. `order` says which of them each chunk was.
+pub type Matches {
+  pub readonly distinct: List<Match> = [],
+  pub readonly order: List<Size> = [],
+  latest: Map<u64, Size> = Map(),  // The last of `distinct` that has each fingerprint.
+}
+
+pub fn Matches.new() -> Matches { Matches {} }
+
+// `open` is the container that's still being filled.
+pub fn Matches.add(
+  edit self,
+  edit finder: Finder,
+  source: Store,
+  open: OpenContainer,
+  chunks: [Chunk],
+) {
+  for at, candidate in finder.candidates(chunks) {
+    @add_one(edit finder, source, open, chunks[at], candidate)
   }
+}
 
-  var distinct = List<Chunk>(), order = List<Size>(), latest = Map<u64, Size>()
-  for chunk in chunks {
-    if latest.get(chunk.fingerprint) is some(seen) and distinct[seen].bytes == chunk.bytes {
-      order.push(seen)
-    } else {
-      latest[chunk.fingerprint] = distinct.size
-      order.push(distinct.size)
-      distinct.push(chunk)
+fn Matches.add_one(
+  edit self,
+  edit finder: Finder,
+  source: Store,
+  open: OpenContainer,
+  chunk: Chunk,
+  candidate: Candidate?,
+) {
+  if @latest.get(chunk.fingerprint) is some(seen) {
+    is_repeat = match @distinct[seen] {
+      :fresh(held) => held.bytes == chunk.bytes
+      :stored(location) => finder.is_copy(source, open, Candidate.alone(location), chunk.bytes)
+    }
+
+    if is_repeat {
+      @order.push(seen)
+      return
     }
   }
 
-  Distinct { chunks: distinct, order }
+  found: Match = if candidate is some(likely)
+      and finder.is_copy(source, open, likely, chunk.bytes) {
+    :stored(likely.location)
+  } else {
+    :fresh(chunk.held())
+  }
+
+  @latest[chunk.fingerprint] = @distinct.size
+  @order.push(@distinct.size)
+  @distinct.push(found)
+}
+
+// Returns the location of each distinct chunk's stored copy, if it has one.
+pub fn Matches.copies(self) -> List<Location?> {
+  @distinct.map(one => if one is :stored(location) { some(location) } else { none })
+}
+
+// Returns `distinct` and `order`, and begins another stretch.
+pub fn Matches.finish(edit self) -> (List<Match>, List<Size>) {
+  @latest.clear()
+  (@distinct.take(), @order.take())
+}
+
+// A chunk's likely copy. Those of the chunks after it follow it in its file, as far as `run_end`.
+data Candidate { location: Location, run_end: Size }
+
+fn Candidate.alone(location: Location) -> Candidate {
+  Candidate { location, run_end: location.end() }
 }
 
 pub type Finder {
   newest: Index,
-  pub readonly damaged: Set<ContainerId>,
-  last_read: (ContainerId, io.File)? = none,
+  pub readonly damaged: Set<ContainerId> = Set(),
+  reader: SpanReader,
 }
 
 // Reads the tables of these containers, which are given oldest first.
 pub fn Finder.load(source: Store, ids: [ContainerId]) -> Finder {
-  var finder = Finder { newest: Index(source.settings), damaged: Set() }
+  var finder = Finder { newest: Index(source.settings), reader: SpanReader() }
   for id in ids {
     match container.read_table(source.open_container(id)) {
       some(locations) => finder.newest.add_all(locations)
@@ -48,63 +104,46 @@ pub fn Finder.load(source: Store, ids: [ContainerId]) -> Finder {
 
 pub fn Finder.add(edit self, location: Location) { @newest.add(location) }
 
-// Returns the location of each chunk's stored copy, if it has one. `open` is the container that's
-// still being filled.
-pub fn Finder.find_copies(
-  edit self,
-  source: Store,
-  open: OpenContainer,
-  chunks: [Chunk],
-) -> List<Location?> {
-  claim if succeeds {
-    result.size == chunks.size and every at, found in result {
-      if found is some(location) {
-        any Finder.read_copy(_, _, _, asked) returned stored {
-          asked == location and stored == chunks[at].bytes
-        }
-      }
+fn Finder.candidates(self, chunks: [Chunk]) -> List<Candidate?> {
+  var found = chunks.map(chunk => @newest.get(chunk.fingerprint).map(Candidate.alone))
+  for at in reverse 1..found.size {
+    next = copy found[at] else continue
+    edit this = found[at - 1] else continue
+    if this.location.container == next.location.container and this.run_end == next.location.offset {
+      this.run_end = next.run_end
     }
   }
 
-  var copies = List.filled<Location?>(chunks.size, none)
-  for (at, location) in @candidates(chunks) {
-    stored = @read_copy(source, open, location)
-    if stored == chunks[at].bytes {
-      copies[at] = location
-    } else if not (stored is some(other) and location.is_intact(other)) {
-      @damaged.add(location.container)
-    }
-  }
-
-  copies
-}
-
-// Returns each chunk's position and its likely copy, in an order that reads each file once, from
-// front to back.
-fn Finder.candidates(self, chunks: [Chunk]) -> List<(Size, Location)> {
-  var found = List<(Size, Location)>()
-  for at, chunk in chunks {
-    if @newest.get(chunk.fingerprint) is some(location) { found.push((at, location)) }
-  }
-
-  found.sort_by(((_, location)) => (location.container, location.offset))
   found
 }
 
-// Returns the bytes that are stored at `location`, or none if its file ends first.
-fn Finder.read_copy(
+// Whether the bytes that are stored at a candidate's location are `wanted`.
+fn Finder.is_copy(
   edit self,
   source: Store,
   open: OpenContainer,
-  location: Location,
-) -> List<u8>? {
-  if location.container == open.id { return copy open.contents[location.offset..location.end()] }
-  if @last_read is some((id, file)) and id == location.container {
-    return file.read_exact(location.offset, location.size)
+  candidate: Candidate,
+  wanted: [u8],
+) -> Bool {
+  location = candidate.location
+  if location.container == open.id { return open.chunk_at(location) == wanted }
+  if @reader.chunk(location) is none {
+    end = min(candidate.run_end, location.end() + read_size)
+    _ = @reader.read(source, location.container, location.offset, end)
   }
 
-  file = source.open_container(location.container)
-  stored = file.read_exact(location.offset, location.size)
-  @last_read = (location.container, file)
-  stored
+  stored = @reader.chunk(location)
+  if stored == wanted { return true }
+  if not (stored is some(other) and location.is_intact(other)) { @damaged.add(location.container) }
+  false
+}
+
+// Returns a chunk whose copy, in a sealed container, compared equal earlier in this stretch.
+pub fn Finder.read_again(edit self, source: Store, location: Location) -> HeldChunk {
+  _ = @reader.read(source, location.container, location.offset, location.end())
+  if @reader.chunk(location) is some(stored) and location.is_intact(stored) {
+    return HeldChunk { bytes: copy stored, fingerprint: location.fingerprint }
+  }
+
+  fail io.error(source.container_path(location.container), :changed)
 }

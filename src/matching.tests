@@ -14,22 +14,29 @@ fn store_with(containers: [List<Text>]) -> Store {
   made = store.open("store")
   for at, texts in containers {
     var open = OpenContainer(at + 1)
-    for text in texts { _ = open.add(Chunk(text)) }
+    for text in texts { _ = open.add(Chunk(text).held()) }
     made.save_container(open)
   }
 
   made
 }
 
+fn Finder.matched(edit self, source: Store, open: OpenContainer, texts: [Str]) -> Matches {
+  var matches = Matches()
+  matches.add(edit self, source, open, texts.map(text => Chunk(text)))
+  matches
+}
+
 // Returns the container that has each text, or 0 if none does.
 fn Finder.holders(edit self, source: Store, texts: [Str]) -> List<Int> {
-  copies = @find_copies(source, OpenContainer(99), texts.map(text => Chunk(text)))
-  copies.map(found => found?.container else 0)
+  @matched(source, OpenContainer(99), texts).copies().map(found => found?.container else 0)
 }
 
 test "a repeat is left out, but not a chunk that only has the same fingerprint" {
-  distinct = without_repeats(["a", twin, "a", other_twin, "a"].map(text => Chunk(text)))
-  expect distinct.order == [0, 1, 0, 2, 0]
+  source = store_with(if each(true, false) { [["a", twin]] } else { [] })
+  var finder = Finder.load(source, source.container_ids())
+  matches = finder.matched(source, OpenContainer(99), ["a", twin, "a", other_twin, "a"])
+  expect matches.order == [0, 1, 0, 2, 0]
 }
 
 test "a chunk is found at its newest copy" {
@@ -41,10 +48,9 @@ test "a chunk is found at its newest copy" {
 test "a chunk is found in the container that's being filled" {
   source = store_with([])
   var finder = Finder.load(source, []), open = OpenContainer(1)
-  location = open.add(Chunk(twin))
+  location = open.add(Chunk(twin).held())
   finder.add(location)
-  expect finder.find_copies(source, open, [Chunk(other_twin), Chunk(twin)])
-    == [none, some(location)]
+  expect finder.matched(source, open, [other_twin, twin]).copies() == [none, some(location)]
 }
 
 test "an equal fingerprint isn't enough, and isn't taken for damage" {

@@ -1,7 +1,7 @@
 // Decides, a stretch at a time, which chunks to share and which to store, and stores them.
 import ./capping
-import ./container { Chunk, ContainerId, Location, OpenContainer }
-import ./matching { Finder }
+import ./container { Chunk, ContainerId, HeldChunk, Location, OpenContainer }
+import ./matching { Finder, Match, Matches }
 import ./recipe { Stretch, Usage }
 import ./store { Store }
 
@@ -9,6 +9,7 @@ pub type Packer {
   target: read Store,
   pub readonly finder: Finder,
   pub readonly open: OpenContainer,
+  pub readonly matches: Matches = Matches(),
   pub readonly usage: Usage = Usage {},
 }
 
@@ -20,38 +21,28 @@ pub fn Packer.new(target: Store, lowest_id: ContainerId) -> Packer {
   Packer { target, finder: Finder.load(target, ids), open: OpenContainer(first_id) }
 }
 
-pub fn Packer.add_stretch(edit self, chunks: [Chunk], cap: Size) -> Stretch {
+// Adds chunks to the stretch that's under way.
+pub fn Packer.add(edit self, chunks: [Chunk]) {
+  @matches.add(edit @finder, @target, @open, chunks)
+  @usage.size += chunks.sum(chunk => chunk.bytes.size)
+}
+
+pub fn Packer.end_stretch(edit self, cap: Size) -> Stretch {
   claim if succeeds { result.cap == cap and result.first_new == old @open.id }
 
   // It keeps the old containers that supply the most, among copies whose bytes were compared.
   claim if succeeds {
-    any Finder.find_copies(_, _, _, _) returned copies {
-      capping.is_best_choice(result.kept, old_copies(copies, result.first_new), cap)
-    }
+    capping.is_best_choice(result.kept, old_copies((old @matches).copies(), result.first_new), cap)
   }
 
   // The cap costs no space until it's reached.
   claim if succeeds and result.kept.size < cap { @usage.stored_again == old @usage.stored_again }
 
-  // Each chunk is given a place where its own bytes were either just put, or just read.
-  claim if succeeds {
-    result.locations.size == chunks.size and every at, location in result.locations {
-      (any Packer.pack(_, packed) returned place {
-        place == location and packed.bytes == chunks[at].bytes
-      })
-        or (any Finder.read_copy(_, _, _, asked) returned stored {
-          asked == location and stored == chunks[at].bytes
-        })
-    }
-  }
-
   first_new = @open.id
-  distinct = matching.without_repeats(chunks)
-  copies = @finder.find_copies(@target, @open, distinct.chunks)
-  kept = capping.choose(old_copies(copies, first_new), cap)
-  places = @place(distinct.chunks, copies, kept)
-  @usage.size += chunks.sum(chunk => chunk.bytes.size)
-  Stretch(cap, first_new, kept, distinct.order.map(position => places[position]))
+  kept = capping.choose(old_copies(@matches.copies(), first_new), cap)
+  (distinct, order) = @matches.finish()
+  places = @place(distinct, kept)
+  Stretch(cap, first_new, kept, order.map(position => places[position]))
 }
 
 fn old_copies(copies: [Location?], first_new: ContainerId) -> List<Location> {
@@ -80,43 +71,33 @@ fn old_copies(copies: [Location?], first_new: ContainerId) -> List<Location> {
 
 // Returns where each chunk is: at its copy if that's new or in a kept container, and otherwise
 // wherever it has now been packed.
-fn Packer.place(
-  edit self,
-  chunks: [Chunk],
-  copies: [Location?],
-  kept: Set<ContainerId>,
-) -> List<Location> {
-  require copies.size == chunks.size
+fn Packer.place(edit self, take distinct: List<Match>, kept: Set<ContainerId>) -> List<Location> {
   claim if succeeds {
-    result.size == chunks.size and every at, location in result {
-      if copies[at] is some(found) and may_share(found, old @open.id, kept) {
-        location == found
-      } else {
-        location.container >= old @open.id
-          and any Packer.pack(_, packed) returned place {
-            place == location and packed == chunks[at]
-          }
-      }
-    }
+    every location in result { may_share(location, old @open.id, kept) }
   }
 
-  claim if copies.all(held => held is not some(found) or may_share(found, old @open.id, kept)) {
+  claim if (old distinct).all(
+    one => one is not :stored(found) or may_share(found, old @open.id, kept)
+  ) {
     @usage.stored_again == old @usage.stored_again
   }
 
   first_new = @open.id
   var places = List<Location>()
-  for at, chunk in chunks {
+  for one in take distinct {
     invariant @open.id >= first_new
 
-    if copies[at] is some(found) and may_share(found, first_new, kept) {
-      places.push(found)
-      continue
+    match take one {
+      :stored(found) if may_share(found, first_new, kept) => places.push(found)
+      :stored(found) => {
+        @usage.stored_again += found.size
+        places.push(@pack(@finder.read_again(@target, found)))
+      }
+      :fresh(chunk) => {
+        @usage.fresh += chunk.bytes.size
+        places.push(@pack(chunk))
+      }
     }
-
-    edit count = if copies[at] is none { @usage.fresh } else { @usage.stored_again }
-    count += chunk.bytes.size
-    places.push(@pack(chunk))
   }
 
   places
@@ -126,13 +107,15 @@ fn may_share(found: Location, first_new: ContainerId, kept: Set<ContainerId>) ->
   found.container >= first_new or kept.has(found.container)
 }
 
-fn Packer.pack(edit self, chunk: Chunk) -> Location {
+fn Packer.pack(edit self, take chunk: HeldChunk) -> Location {
   claim @open.id >= old @open.id
   claim if succeeds {
-    result.container == @open.id and @open.contents[result.offset..result.end()] == chunk.bytes
+    result.container == @open.id
+      and @open.locations.last() == result
+      and @open.chunks.last() == old chunk.bytes
   }
 
-  if not @open.has_room(chunk, @target.settings.container_size) { @flush() }
+  if not @open.has_room(chunk.bytes.size, @target.settings.container_size) { @flush() }
   location = @open.add(chunk)
   @finder.add(location)
   location

@@ -1,3 +1,4 @@
+import io
 import system { FakeDisk }
 
 with Fs, Disk, FileInfo, FileControl = FakeDisk.new()
@@ -11,8 +12,8 @@ fn new_store() -> Store {
 
 // Adds a stretch whose chunks are these words, and returns the container of each.
 fn Packer.add_words(edit self, words: Str, cap: Size) -> List<Int> {
-  stretch = @add_stretch(words.words().map(word => Chunk(word)), cap)
-  stretch.locations.map(location => Int(location.container))
+  @add(words.words().map(word => Chunk(word)))
+  @end_stretch(cap).locations.map(location => Int(location.container))
 }
 
 test "the poorest container's chunks are stored again, and the new copies are used afterward" {
@@ -34,11 +35,20 @@ test "a container that was sealed earlier in the same backup is old" {
   expect packer.add_words("bbbbbbb aaaaaaaa cc", 1) == [4, 1, 3]
 }
 
+test "a copy that changes after it compared equal isn't stored again" {
+  target = new_store()
+  var packer = Packer(target, 1)
+  _ = packer.add_words("aaaaaaaa bbbbbbbb cc", 1)
+  packer.add([Chunk("aaaaaaaa"), Chunk("bbbbbbbb")])
+  Fs.files["store/containers/00000001"][0] = 'x'
+  expect packer.end_stretch(0) fails io.Error { reason: :changed, .. }
+}
+
 // A slow model, written from the spec. A chunk is a letter, and a container is a list of them.
 type Letter = Int where 0 <= it < 10
 type Cap = Int where 0 <= it <= 3
 type Letters = List<Letter> where it.size <= 12
-data Step { letters: Letters, cap: Cap, ends_backup: Bool }
+data Step { letters: Letters, batch_size: u8, cap: Cap, ends_backup: Bool }
 type Steps = List<Step> where it.size <= 10
 type Model { sealed: List<List<Int>> = [], open: List<Int> = [] }
 
@@ -84,7 +94,11 @@ test "stretches go where a simple model puts them, and their bytes are there" (s
   for step in steps {
     letters = step.letters.map(letter => Int(letter))
     texts = letters.map(text_of)
-    stretch = packer.add_stretch(texts.map(text => Chunk(text)), step.cap)
+    for batch in texts.chunks(1 + step.batch_size % 12) {
+      packer.add(batch.map(text => Chunk(text)))
+    }
+
+    stretch = packer.end_stretch(step.cap)
     expect stretch.locations.map(location => Int(location.container))
       == model.add(letters, step.cap)
     for at, location in stretch.locations { placed.push((location, texts[at])) }

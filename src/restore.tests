@@ -10,8 +10,10 @@ fn stored(words: Str) -> (Store, Recipe) {
   store.create("store", store.Settings { chunk_size: 2, container_size: 6 })
   source = store.open("store")
   var packer = Packer(source, 1)
-  _ = packer.add_stretch("aa bb cc dd ee ff".words().map(word => Chunk(word)), 9)
-  stretch = packer.add_stretch(words.words().map(word => Chunk(word)), 9)
+  packer.add("aa bb cc dd ee ff".words().map(word => Chunk(word)))
+  _ = packer.end_stretch(9)
+  packer.add(words.words().map(word => Chunk(word)))
+  stretch = packer.end_stretch(9)
   packer.flush()
   summary = recipe.Summary {
     number: 1,

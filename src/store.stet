@@ -81,7 +81,9 @@ pub fn Store.would_hold(self, path: Path) -> Bool {
 // Backups take turns by this lock. Readers need none, since no file ever changes.
 pub fn Store.lock(self) -> io.Lock { io.lock("{@folder}/") }
 
-fn Store.container_path(self, id: ContainerId) -> Path { "{@folder}/containers/{file_name(id)}" }
+pub fn Store.container_path(self, id: ContainerId) -> Path {
+  "{@folder}/containers/{file_name(id)}"
+}
 
 pub fn file_name(id: ContainerId) -> Text { id.zero_pad(8) }
 

@@ -1,0 +1,53 @@
+// Reads spans of sealed containers into one buffer, and keeps recent files open.
+import io
+import ./container { ContainerId, Location }
+import ./store { Store }
+
+const max_open_files = 16
+
+pub type SpanReader {
+  files: List<(ContainerId, io.File)> = [],  // The last is the one that was used most recently.
+  buffer: List<u8> = [],
+
+  // The buffer begins with this container's bytes from `start` up to `end`.
+  container: ContainerId = 0,
+  start: Size = 0,
+  end: Size = 0,
+}
+
+pub fn SpanReader.new() -> SpanReader { SpanReader {} }
+
+// Reads a span in one call. Returns false, and has what there was of it, if the file ends first.
+pub fn SpanReader.read(edit self, source: Store, id: ContainerId, start: Size, end: Size) -> Bool {
+  (@container, @start, @end) = (id, start, start)
+  @bring_to_last(source, id)
+  file = @files[@files.size - 1].1
+  var size = end - start
+  if size > @buffer.size {
+    size = min(size, file.size())
+    @buffer.reserve_exact(max(size - @buffer.size, 0))
+    @buffer.grow_to(size, 0)
+  }
+
+  @end += file.read_at(start, edit @buffer[..size])
+  @end == end
+}
+
+// Returns the bytes at `location`, if the last read covered them.
+pub fn SpanReader.chunk(self, location: Location) -> [u8]? {
+  if location.container != @container or location.offset < @start or location.end() > @end {
+    return none
+  }
+
+  @buffer[location.offset - @start..location.end() - @start]
+}
+
+fn SpanReader.bring_to_last(edit self, source: Store, id: ContainerId) {
+  entry = match @files.find_last_where(open => open.0 == id) {
+    some(at) => @files.remove(at)
+    none => (id, source.open_container(id))
+  }
+
+  if @files.size == max_open_files { _ = @files.remove(0) }
+  @files.push(entry)
+}
