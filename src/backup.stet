@@ -1,8 +1,11 @@
-// Makes a backup from a stream, holding one stretch of it at a time.
+// Makes a backup from a stream. Reading, cutting, hashing and packing each have a core.
+import cores
 import io
 import sha256 { Sha256 }
+import tasks
 import ./chunker { ByteCount, Chunker }
-import ./container { Chunk, ContainerId }
+import ./container { ContainerId }
+import ./intake { Conveyor }
 import ./packing { Packer }
 import ./recipe { Recipe, Stretch, Summary }
 import ./store { BackupName, Store, StoreError }
@@ -12,7 +15,27 @@ pub data Policy { cap: Size, stretch_size: ByteCount }
 // `damaged` has the old containers in which damage was found. The backup doesn't use those parts.
 pub data Outcome { summary: Summary, damaged: List<ContainerId> }
 
-pub fn run(target: Store, name: BackupName, policy: Policy, edit input: io.Reader) -> Outcome {
+// Backs up `file`, or standard input if there's none.
+pub fn run(target: Store, name: BackupName, policy: Policy, file: io.File?) -> Outcome {
+  _lock = target.lock()
+  if target.has_backup(name) { fail StoreError.name_taken }
+
+  with Conveyor = intake.Queues() {
+    (_, outcome) = tasks.all(
+      () => cores.each(4, core => match core {
+        1 => intake.read_batches(file)
+        2 => intake.cut_batches(Chunker { average_size: target.settings.chunk_size })
+        3 => intake.hash_batches()
+        else => {}  // This core's other task packs.
+      }),
+      () => pack_batches(target, name, policy),
+    )
+
+    outcome
+  }
+}
+
+fn pack_batches(target: Store, name: BackupName, policy: Policy) -> Outcome {
   // Every stretch that's saved is held to the cap that was asked for.
   claim before Store.save_recipe(_, _, saved) {
     every stretch in saved.stretches { stretch.cap == policy.cap }
@@ -20,24 +43,30 @@ pub fn run(target: Store, name: BackupName, policy: Policy, edit input: io.Reade
 
   claim if succeeds { Store.save_recipe returned _ }
 
-  _lock = target.lock()
-  if target.has_backup(name) { fail StoreError.name_taken }
-
   // If a container's file has been lost, its number stays free for it to be put back.
   earlier = target.backups().filter_map(listing => listing.summary)
   var packer = Packer(target, earlier.map(summary => summary.next_container).max() else 1)
 
-  cutter = Chunker { average_size: target.settings.chunk_size }
-  var stretches = List<Stretch>(), digest = Sha256()
-  while input.fill(cutter.input_needed(policy.stretch_size)) > 0 {
-    chunks = cutter.cut_stretch(input.buffered(), policy.stretch_size)
-    size = chunks.sum(chunk => chunk.size)
-    packer.add(chunks.map(chunk => Chunk(chunk)))
-    stretches.push(packer.end_stretch(policy.cap))
-    digest.add(input.buffered()[..size])
-    input.skip(size)
-  }
+  // A stretch is as many chunks as fit in its size, and at least one.
+  var stretches = List<Stretch>(), stretch_size = 0, digest = Sha256()
+  intake.run_stage(:packing, (edit batch) => {
+    chunks = batch.chunks()
+    var first = 0
+    for at, chunk in chunks {
+      if stretch_size > 0 and stretch_size + chunk.bytes.size > policy.stretch_size {
+        packer.add(chunks[first..at])
+        stretches.push(packer.end_stretch(policy.cap))
+        (first, stretch_size) = (at, 0)
+      }
 
+      stretch_size += chunk.bytes.size
+    }
+
+    packer.add(chunks[first..])
+    digest = batch.digest
+  })
+
+  if stretch_size > 0 { stretches.push(packer.end_stretch(policy.cap)) }
   packer.flush()
   summary = Summary {
     number: (earlier.last()?.number else 0) + 1,

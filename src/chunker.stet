@@ -8,6 +8,9 @@ pub type ByteCount = Int where 1 <= it <= 1 << 40
 // The rolling hash shifts left by one bit for each byte, so it forgets a byte after this many.
 const hash_window = 64
 
+// The search tests its place in the input once for this many bytes.
+const unrolled = 8
+
 // Changing these numbers would move every boundary, and new backups would share nothing with old.
 const gear: List<u64> =
   List.filled_by(256, byte => splitmix.mix(u64(byte + 1) *% splitmix.increment))
@@ -19,50 +22,71 @@ pub fn Chunker.min_size(self) -> Size { max(@average_size / 4, 1) }
 
 pub fn Chunker.max_size(self) -> Size { @average_size * 8 }
 
-// Returns the size of the chunk that `input` begins with.
-fn Chunker.first_chunk_size(self, input: [u8]) -> Size {
-  claim min(@min_size(), input.size) <= result <= min(@max_size(), input.size)
-
-  min_size = @min_size()
-  if input.size <= min_size { return input.size }
-
-  // From the smallest size on, each byte ends the chunk with the chance that gives the average.
-  threshold = u64.max_value() / u64(@average_size - min_size + 1)
-  end = min(@max_size(), input.size)
-  var hash: u64 = 0
-  for byte in input[max(min_size - hash_window, 0)..min_size - 1] { hash = roll(hash, byte) }
-  for at in min_size - 1..end {
-    hash = roll(hash, input[at])
-    if hash <= threshold { return at + 1 }
+// Returns the size of the chunk that `input` begins with, or none if it doesn't end in `input`. The
+// caller knows that it doesn't end in the first `searched` bytes.
+pub fn Chunker.first_chunk_size(self, input: [u8], searched: Size) -> Size? {
+  claim match result {
+    some(size) => @min_size() <= size <= min(@max_size(), input.size)
+    none => input.size < @max_size()
   }
 
-  end
+  // From the smallest size on, each byte ends the chunk with the chance that gives the average.
+  threshold = u64.max_value() / u64(@average_size - @min_size() + 1)
+  from = max(@min_size() - 1, searched)
+  end = min(@max_size(), input.size)
+  if from < end and find_low_hash(input[..end], from, threshold) is some(at) { return at + 1 }
+  if end == @max_size() { end } else { none }
+}
+
+// Returns the first position from `from` on where the rolling hash is at most `threshold`.
+fn find_low_hash(input: [u8], from: Size, threshold: u64) -> Size? {
+  require from <= input.size
+  claim if result is some(at) { from <= at < input.size }
+
+  var hash: u64 = 0, at = from
+  for byte in input[max(from + 1 - hash_window, 0)..from] { hash = roll(hash, byte) }
+  while at + unrolled <= input.size {
+    group = input[at..at + unrolled]
+    for k in 0..unrolled {
+      hash = roll(hash, group[k])
+      if hash <= threshold { return at + k }
+    }
+
+    at += unrolled
+  }
+
+  for last in at..input.size {
+    hash = roll(hash, input[last])
+    if hash <= threshold { return last }
+  }
+
+  none
 }
 
 fn roll(hash: u64, byte: u8) -> u64 { (hash <<% 1) +% gear[byte] }
 
-// How much input `cut_stretch` has to see, so that it can't mistake the end of what has been read
-// for the end of the input.
-pub fn Chunker.input_needed(self, stretch_size: ByteCount) -> Size { stretch_size + @max_size() }
-
-// Cuts the next stretch from the front of `input`: as many chunks as fit in `stretch_size`, and at
-// least one. `input` has `input_needed` bytes, or else is all that's left.
-pub fn Chunker.cut_stretch(self, input: [u8], stretch_size: ByteCount) -> List<[u8]> {
+// Returns the chunks that end in `input`, and if `is_last`, what's left after them too. `searched`
+// is as for `first_chunk_size`.
+pub fn Chunker.cut(self, input: [u8], searched: Size, is_last: Bool) -> List<[u8]> {
   // The chunks are the front of the input, with nothing lost, repeated or moved.
-  claim result.flat_map(chunk => chunk).is_prefix_of(input)
-  claim result.is_empty() == input.is_empty()
-  claim every chunk in result { 1 <= chunk.size <= @max_size() }
-  claim result.size == 1 or result.sum(chunk => chunk.size) <= stretch_size
+  tested claim result.flat_map(chunk => chunk).is_prefix_of(input)
+  tested claim if is_last { result.flat_map(chunk => chunk) == input }
+  tested claim every chunk in result { 1 <= chunk.size <= @max_size() }
 
-  var chunks = List<[u8]>(), at = 0
+  var chunks = List<[u8]>(), at = 0, size = 0
   while at < input.size {
-    invariant 0 <= at <= input.size and chunks.flat_map(chunk => chunk) == input[..at]
-    invariant at == chunks.sum(chunk => chunk.size)
+    invariant 0 <= size <= at <= input.size and size <= @max_size()
+    invariant chunks.flat_map(chunk => chunk) == input[..at]
 
-    end = at + @first_chunk_size(input[at..])
-    if end > stretch_size and not chunks.is_empty() { break }
-    chunks.push(input[at..end])
-    at = end
+    // A chunk's own bytes decide where it ends, so one that comes again needs no search.
+    if size == 0 or not input[at..].starts_with(input[at - size..at]) {
+      found = @first_chunk_size(input[at..], if at == 0 { searched } else { 0 })
+      if found is none and not is_last { break }
+      size = found else (input.size - at)
+    }
+
+    chunks.push(input[at..at + size])
+    at += size
   }
 
   chunks

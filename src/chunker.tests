@@ -1,4 +1,5 @@
 import random
+import ./plain
 
 type SmallSize = Int where 1 <= it <= 300
 
@@ -7,7 +8,7 @@ fn noise(seed: Int, size: Size) -> List<u8> {
   rng.bytes(size)
 }
 
-fn all_chunks(chunker: Chunker, input: [u8]) -> List<[u8]> { chunker.cut_stretch(input, 1 << 40) }
+fn all_chunks(chunker: Chunker, input: [u8]) -> List<[u8]> { chunker.cut(input, 0, true) }
 
 test "chunks come out near the average size, and within their bounds" {
   input = noise(1, 256 * 1000)
@@ -31,22 +32,9 @@ test "an insertion changes only the chunks near it" {
   expect 1 <= all_chunks(chunker, edited).count(chunk => not before.has(chunk)) <= 3
 }
 
-test "boundaries don't depend on the stretches, or on how much has been read" (
-  seed: u8,
-  average_size: SmallSize,
-  stretch_size: SmallSize,
-) {
-  chunker = Chunker { average_size }
-  input = noise(seed, 3000)
-  var chunks = List<[u8]>(), at = 0
-  while at < input.size {
-    seen = input[at..].first_items(chunker.input_needed(stretch_size))
-    stretch = chunker.cut_stretch(seen, stretch_size)
-    at += stretch.sum(chunk => chunk.size)
-    chunks.extend(stretch)
-  }
-
-  expect chunks == all_chunks(chunker, input)
+test "it cuts where the plain version does" (seed: u8, average_size: SmallSize) {
+  input = plain.mixed_input(seed, 3000)
+  expect all_chunks(Chunker { average_size }, input) == plain.chunks(input, average_size)
 }
 
 test "boundaries stay where earlier releases put them" {

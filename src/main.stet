@@ -35,8 +35,8 @@ fn run_init(folder: Path, chosen: InitOptions) {
 fn run_backup(folder: Path, name: BackupName, chosen: BackupOptions) {
   target = store.open(folder)
   policy = backup.Policy { cap: chosen.cap, stretch_size: chosen.stretch_size.bytes }
-  var input = io.reader_or_stdin(chosen.file?.path())
-  outcome = backup.run(target, name, policy, edit input)
+  input = (chosen.file?.path()).map(path => io.open(path))
+  outcome = backup.run(target, name, policy, input)
   for id in outcome.damaged {
     io.print_error(
       "capstore: warning: container {store.file_name(id)} is damaged. This backup is whole, but earlier ones may not be"

@@ -1,0 +1,143 @@
+// Carries a backup's input through its stages in batches, so that each stage can have a core. A
+// few batches go round and round, and they're all of the input that's in memory.
+import io
+import sha256 { Sha256 }
+import tasks
+import ./chunker { Chunker }
+import ./container { Chunk }
+
+const batch_size = 512 << 10
+const batch_count = 8
+
+// A batch's buffer has this much room at its front for the chunk that the last one left unfinished.
+const headroom = 64 << 10
+
+data Cut { size: Size, fingerprint: u64 }
+
+// Its bytes are buffer[start..end]. Once it has been cut, they're whole chunks.
+pub type Batch {
+  buffer: List<u8> = [],
+  start: Size = 0,
+  end: Size = 0,
+  cuts: List<Cut> = [],
+  pub readonly is_last: Bool = false,
+  pub readonly digest: Sha256 = Sha256(),  // Of the input up to the end of this batch.
+}
+
+pub fn Batch.chunks(self) -> List<Chunk> {
+  var chunks = List<Chunk>(), at = @start
+  for cut in @cuts {
+    chunks.push(Chunk { bytes: @buffer[at..at + cut.size], fingerprint: cut.fingerprint })
+    at += cut.size
+  }
+
+  chunks
+}
+
+fn Batch.fill(edit self, edit input: io.Reader, room: Size, size: Size) {
+  @buffer.truncate(room)
+  @buffer.reserve_exact(room + size - @buffer.size)
+  @buffer.grow_to(room, 0)
+  while @buffer.size < room + size and input.fill(1) > 0 {
+    more = input.buffered().first_items(room + size - @buffer.size)
+    @buffer.extend(more)
+    input.skip(more.size)
+  }
+
+  (@start, @end, @is_last) = (room, @buffer.size, @buffer.size < room + size)
+}
+
+// `unfinished` is the start of a chunk whose end hasn't been seen yet.
+type Cutter { chunker: Chunker, unfinished: List<u8> = [] }
+
+fn Cutter.cut(edit self, edit batch: Batch) {
+  searched = @unfinished.size
+  if searched <= batch.start {
+    batch.buffer[batch.start - searched..batch.start].copy_from(@unfinished)
+    batch.start -= searched
+  } else {
+    @unfinished.extend(batch.buffer[batch.start..batch.end])
+    if not batch.is_last and @chunker.first_chunk_size(@unfinished, searched) is none {
+      batch.cuts.clear()
+      batch.end = batch.start
+      return
+    }
+
+    swap(edit @unfinished, edit batch.buffer)
+    (batch.start, batch.end) = (0, batch.buffer.size)
+  }
+
+  input = batch.buffer[batch.start..batch.end]
+  cuts = fingerprinted(@chunker.cut(input, searched, batch.is_last))
+  size = cuts.sum(cut => cut.size)
+  @unfinished.clear()
+  @unfinished.extend(input[size..])
+  (batch.cuts, batch.end) = (cuts, batch.start + size)
+}
+
+// Comparing a chunk with the one before it is quicker than hashing it, in a run of zeros.
+fn fingerprinted(chunks: [[u8]]) -> List<Cut> {
+  var cuts = List<Cut>(), fingerprint: u64 = 0
+  for at, chunk in chunks {
+    if at == 0 or chunk != chunks[at - 1] { fingerprint = container.fingerprint_of(chunk) }
+    cuts.push(Cut { size: chunk.size, fingerprint })
+  }
+
+  cuts
+}
+
+pub type Stage = reading | cutting | hashing | packing
+
+const arrived = tasks.Notify.new()
+
+pub locked port Conveyor = Queues { take_next, pass_on }
+
+// The batches that are waiting for each stage.
+pub type Queues { waiting: List<Deque<Batch>> }
+
+pub fn Queues.new() -> Queues {
+  var waiting = List.filled(Stage.all.size, Deque<Batch>())
+  for _ in 0..batch_count { waiting[Int(Stage.reading)].push_back(Batch {}) }
+  Queues { waiting }
+}
+
+pub fn Queues.take_next(edit self, stage: Stage) -> Batch? { @waiting[Int(stage)].pop_front() }
+
+pub fn Queues.pass_on(edit self, stage: Stage, take batch: Batch) {
+  next = (Int(stage) + 1) % @waiting.size
+  @waiting[next].push_back(batch)
+  arrived.derive(next).wake_all()
+}
+
+// Calls `work` on each batch as it reaches `stage`, until the input ends. Fails with `NoAnswer` if
+// it's canceled, as it is when another stage fails.
+pub fn run_stage<E>(stage: Stage, work: fn(edit Batch) fails E) fails E | NoAnswer {
+  loop {
+    :ok(next) = take arrived.derive(Int(stage)).wait_for_item(() => Conveyor.take_next(stage))
+      else fail NoAnswer {}
+    var batch = next
+    work(edit batch)
+    is_last = batch.is_last
+    Conveyor.pass_on(stage, batch)
+    if is_last { return }
+  }
+}
+
+// Reads standard input if there's no file.
+pub fn read_batches(file: io.File?) {
+  var input = if file is some(named) { named.reader() } else { io.stdin() }
+  run_stage(:reading, (edit batch) => batch.fill(edit input, headroom, batch_size))
+}
+
+pub fn cut_batches(chunker: Chunker) {
+  var cutter = Cutter { chunker }
+  run_stage(:cutting, (edit batch) => cutter.cut(edit batch))
+}
+
+pub fn hash_batches() {
+  var digest = Sha256()
+  run_stage(:hashing, (edit batch) => {
+    digest.add(batch.buffer[batch.start..batch.end])
+    batch.digest = digest
+  })
+}

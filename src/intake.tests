@@ -1,0 +1,25 @@
+import system { FakeDisk }
+import ./plain
+
+with Fs, Disk, FileInfo, FileControl = FakeDisk.new()
+
+type SmallSize = Int where 1 <= it <= 300
+
+test "the chunks don't depend on how the input falls into batches" (
+  seed: u8,
+  average_size: SmallSize,
+  size: SmallSize,
+  room: u8,
+) {
+  input = plain.mixed_input(seed, 3000)
+  io.save("input", input)
+  var reader = io.reader("input"), cutter = Cutter { chunker: Chunker { average_size } }
+  var batch = Batch {}, chunks = List<container.HeldChunk>()
+  while not batch.is_last {
+    batch.fill(edit reader, room, size)
+    cutter.cut(edit batch)
+    chunks.append(batch.chunks().map(chunk => chunk.held()))
+  }
+
+  expect chunks == plain.chunks(input, average_size).map(chunk => Chunk(chunk).held())
+}
