@@ -9,7 +9,8 @@ pub type ByteCount = Int where 1 <= it <= 1 << 40
 const hash_window = 64
 
 // The search tests its place in the input once for this many bytes.
-const unrolled = 8
+const unrolled = 32
+const prefetch_distance = 2048
 
 // Changing these numbers would move every boundary, and new backups would share nothing with old.
 const gear: List<u64> =
@@ -47,9 +48,14 @@ fn find_low_hash(input: [u8], from: Size, threshold: u64) -> Size? {
   for byte in input[max(from + 1 - hash_window, 0)..from] { hash = roll(hash, byte) }
   while at + unrolled <= input.size {
     group = input[at..at + unrolled]
-    for k in 0..unrolled {
-      hash = roll(hash, group[k])
-      if hash <= threshold { return at + k }
+    input.prefetch(at + prefetch_distance)
+
+    // Two bytes are rolled in at once, so that each step needn't wait for the one before.
+    for pair in 0..unrolled / 2 {
+      first = gear[group[2 * pair]]
+      if (hash <<% 1) +% first <= threshold { return at + 2 * pair }
+      hash = (hash <<% 2) +% roll(first, group[2 * pair + 1])
+      if hash <= threshold { return at + 2 * pair + 1 }
     }
 
     at += unrolled

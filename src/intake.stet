@@ -5,6 +5,7 @@ import sha256 { Sha256 }
 import tasks
 import ./chunker { Chunker }
 import ./container { Chunk }
+import ./input { Input }
 
 const batch_size = 512 << 10
 const batch_count = 8
@@ -34,17 +35,10 @@ pub fn Batch.chunks(self) -> List<Chunk> {
   chunks
 }
 
-fn Batch.fill(edit self, edit input: io.Reader, room: Size, size: Size) {
-  @buffer.truncate(room)
-  @buffer.reserve_exact(room + size - @buffer.size)
-  @buffer.grow_to(room, 0)
-  while @buffer.size < room + size and input.fill(1) > 0 {
-    more = input.buffered().first_items(room + size - @buffer.size)
-    @buffer.extend(more)
-    input.skip(more.size)
-  }
-
-  (@start, @end, @is_last) = (room, @buffer.size, @buffer.size < room + size)
+fn Batch.fill(edit self, edit source: Input, room: Size, size: Size) {
+  if @buffer.size != room + size { @buffer = List.filled(room + size, 0) }
+  count = source.fill(edit @buffer[room..])
+  (@start, @end, @is_last) = (room, room + count, count < size)
 }
 
 // `unfinished` is the start of a chunk whose end hasn't been seen yet.
@@ -67,11 +61,11 @@ fn Cutter.cut(edit self, edit batch: Batch) {
     (batch.start, batch.end) = (0, batch.buffer.size)
   }
 
-  input = batch.buffer[batch.start..batch.end]
-  cuts = fingerprinted(@chunker.cut(input, searched, batch.is_last))
+  uncut = batch.buffer[batch.start..batch.end]
+  cuts = fingerprinted(@chunker.cut(uncut, searched, batch.is_last))
   size = cuts.sum(cut => cut.size)
   @unfinished.clear()
-  @unfinished.extend(input[size..])
+  @unfinished.extend(uncut[size..])
   (batch.cuts, batch.end) = (cuts, batch.start + size)
 }
 
@@ -125,8 +119,8 @@ pub fn run_stage<E>(stage: Stage, work: fn(edit Batch) fails E) fails E | NoAnsw
 
 // Reads standard input if there's no file.
 pub fn read_batches(file: io.File?) {
-  var input = if file is some(named) { named.reader() } else { io.stdin() }
-  run_stage(:reading, (edit batch) => batch.fill(edit input, headroom, batch_size))
+  var source = Input(file)
+  run_stage(:reading, (edit batch) => batch.fill(edit source, headroom, batch_size))
 }
 
 pub fn cut_batches(chunker: Chunker) {

@@ -11,9 +11,10 @@ test "the chunks don't depend on how the input falls into batches" (
   size: SmallSize,
   room: u8,
 ) {
-  input = plain.mixed_input(seed, 3000)
-  io.save("input", input)
-  var reader = io.reader("input"), cutter = Cutter { chunker: Chunker { average_size } }
+  contents = plain.mixed_input(seed, 3000)
+  io.save("input", contents)
+  file = io.open("input")
+  var reader = Input(file), cutter = Cutter { chunker: Chunker { average_size } }
   var batch = Batch {}, chunks = List<container.HeldChunk>()
   while not batch.is_last {
     batch.fill(edit reader, room, size)
@@ -21,5 +22,5 @@ test "the chunks don't depend on how the input falls into batches" (
     chunks.append(batch.chunks().map(chunk => chunk.held()))
   }
 
-  expect chunks == plain.chunks(input, average_size).map(chunk => Chunk(chunk).held())
+  expect chunks == plain.chunks(contents, average_size).map(chunk => Chunk(chunk).held())
 }

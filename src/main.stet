@@ -35,7 +35,7 @@ fn run_init(folder: Path, chosen: InitOptions) {
 fn run_backup(folder: Path, name: BackupName, chosen: BackupOptions) {
   target = store.open(folder)
   policy = backup.Policy { cap: chosen.cap, stretch_size: chosen.stretch_size.bytes }
-  input = (chosen.file?.path()).map(path => io.open(path))
+  input = if chosen.file?.path() is some(path) { some(io.open(path)) } else { io.open_stdin() }
   outcome = backup.run(target, name, policy, input)
   for id in outcome.damaged {
     io.print_error(

@@ -3,7 +3,7 @@ import io
 import ./container { ContainerId, Location }
 import ./store { Store }
 
-const max_open_files = 16
+const max_open_files = 64
 
 pub type SpanReader {
   files: List<(ContainerId, io.File)> = [],  // The last is the one that was used most recently.

@@ -43,3 +43,10 @@ expect_exit 0 "$PROGRAM" restore store from-file -o /dev/null
 ln -s store/containers/00000001 link
 expect_exit 1 "$PROGRAM" restore store from-file -o link
 expect_text err 'inside the store'
+
+# This file's reported size is 0.
+if [ -r /proc/version ]; then
+  expect_exit 0 "$PROGRAM" backup store from-proc /proc/version
+  expect_exit 0 "$PROGRAM" restore store from-proc
+  cat /proc/version | cmp - out
+fi
