@@ -1,4 +1,4 @@
-// Makes a backup from a stream. Reading, cutting, hashing and packing each have a core.
+// Makes a backup from a stream. Reading, cutting, hashing, packing and saving each have a thread.
 import cores
 import io
 import sha256 { Sha256 }
@@ -8,7 +8,11 @@ import ./container { ContainerId }
 import ./intake { Conveyor }
 import ./packing { Packer }
 import ./recipe { Recipe, Stretch, Summary }
+import ./saving { Outbox }
 import ./store { BackupName, Store, StoreError }
+
+// Beyond a stretch, this many bytes may wait to be written.
+const spare_bytes = 4 << 20
 
 pub data Policy { cap: Size, stretch_size: ByteCount }
 
@@ -20,12 +24,13 @@ pub fn run(target: Store, name: BackupName, policy: Policy, file: io.File?) -> O
   _lock = target.lock()
   if target.has_backup(name) { fail StoreError.name_taken }
 
-  with Conveyor = intake.Queues() {
+  with Conveyor = intake.Queues(), Outbox = saving.Backlog(has_saver: true) {
     (_, outcome) = tasks.all(
-      () => cores.each(4, core => match core {
+      () => cores.each(5, core => match core {
         1 => intake.read_batches(file)
         2 => intake.cut_batches(Chunker { average_size: target.settings.chunk_size })
         3 => intake.hash_batches()
+        4 => saving.save_all(target)
         else => {}  // This core's other task packs.
       }),
       () => pack_batches(target, name, policy),
@@ -64,10 +69,14 @@ fn pack_batches(target: Store, name: BackupName, policy: Policy) -> Outcome {
 
     packer.add(chunks[first..])
     digest = batch.digest
+
+    // This stretch's fresh chunks take the memory that the last one's give up as they're written.
+    saving.wait_for_room(max(policy.stretch_size - packer.matches.fresh_bytes, 0) + spare_bytes)
   })
 
   if stretch_size > 0 { stretches.push(packer.end_stretch(policy.cap)) }
   packer.flush()
+  saving.finish()
   summary = Summary {
     number: (earlier.last()?.number else 0) + 1,
     cap: policy.cap,

@@ -6,6 +6,9 @@ import xxh
 import ./block
 import ./chunker { ByteCount }
 
+// A file is written in aligned pieces of this size, which the kernel takes quickest.
+const write_size = 256 << 10
+
 // Containers are numbered in the order that they're written, so a lower number is older.
 pub type ContainerId = Size
 
@@ -76,11 +79,27 @@ pub fn OpenContainer.chunk_at(self, location: Location) -> [u8]? {
   @chunks[at][..]
 }
 
-// Returns the contents of the container's file.
-pub fn OpenContainer.seal(take self) -> List<u8> {
-  var file = @chunks.join([])
-  block.append(edit file, bytes.encode(@locations))
-  file
+// Passes the contents of the container's file to `write`, freeing them as it goes. That leaves it
+// empty.
+pub fn OpenContainer.seal(edit self, write: fn([u8]) fails io.Error) {
+  OpenContainer { chunks, locations, size, .. } = take replace(edit self, OpenContainer(@id))
+  var piece = List<u8>()
+  piece.reserve_exact(min(size, write_size))
+  for chunk in take chunks {
+    var at = 0
+    while piece.size + chunk.size - at >= write_size {
+      end = at + write_size - piece.size
+      piece.extend(chunk[at..end])
+      write(piece)
+      piece.clear()
+      at = end
+    }
+
+    piece.extend(chunk[at..])
+  }
+
+  block.append(edit piece, bytes.encode(locations))
+  write(piece)
 }
 
 // Returns the locations of a sealed container's chunks, or none if its table is damaged.

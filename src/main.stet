@@ -11,6 +11,7 @@ import ./store { BackupName, Store, StoreError }
 // replace a file writes a restore's output, and only once that's known to be outside the store.
 claim never uses files except [
   files.read,
+  store.save_new_with,
   io.lock,
   io.make_folders,
   io.make_private_folders,

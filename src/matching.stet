@@ -3,6 +3,7 @@ import io
 import ./container { Chunk, ContainerId, HeldChunk, Location, OpenContainer }
 import ./index { Index }
 import ./reading { SpanReader }
+import ./saving
 import ./store { Store }
 
 // Neighboring copies are read together, up to about this many bytes, which stay in a core's cache.
@@ -15,6 +16,7 @@ pub type Match = stored(Location) | fresh(HeldChunk)
 pub type Matches {
   pub readonly distinct: List<Match> = [],
   pub readonly order: List<Size> = [],
+  pub readonly fresh_bytes: Size = 0,
   latest: Map<u64, Size> = Map(),  // The last of `distinct` that has each fingerprint.
 }
 
@@ -57,6 +59,7 @@ fn Matches.add_one(
       and finder.is_copy(source, open, likely, chunk.bytes) {
     :stored(likely.location)
   } else {
+    @fresh_bytes += chunk.bytes.size
     :fresh(chunk.held())
   }
 
@@ -73,6 +76,7 @@ pub fn Matches.copies(self) -> List<Location?> {
 // Returns `distinct` and `order`, and begins another stretch.
 pub fn Matches.finish(edit self) -> (List<Match>, List<Size>) {
   @latest.clear()
+  @fresh_bytes = 0
   (@distinct.take(), @order.take())
 }
 
@@ -128,6 +132,7 @@ fn Finder.is_copy(
   location = candidate.location
   if location.container == open.id { return open.chunk_at(location) == wanted }
   if @reader.chunk(location) is none {
+    saving.wait_for(location.container)
     end = min(candidate.run_end, location.end() + read_size)
     _ = @reader.read(source, location.container, location.offset, end)
   }

@@ -15,7 +15,7 @@ fn store_with(containers: [List<Text>]) -> Store {
   for at, texts in containers {
     var open = OpenContainer(at + 1)
     for text in texts { _ = open.add(Chunk(text).held()) }
-    made.save_container(open)
+    made.save_container(open, () => {})
   }
 
   made

@@ -3,6 +3,7 @@ import ./capping
 import ./container { Chunk, ContainerId, HeldChunk, Location, OpenContainer }
 import ./matching { Finder, Match, Matches }
 import ./recipe { Stretch, Usage }
+import ./saving
 import ./store { Store }
 
 pub type Packer {
@@ -121,9 +122,9 @@ fn Packer.pack(edit self, take chunk: HeldChunk) -> Location {
   location
 }
 
-// Seals and saves the open container, if it has anything in it.
+// Sends the open container to be saved, if it has anything in it.
 pub fn Packer.flush(edit self) {
   if @open.is_empty() { return }
   next = OpenContainer(@open.id + 1)
-  @target.save_container(replace(edit @open, next))
+  saving.submit(@target, replace(edit @open, next))
 }

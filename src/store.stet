@@ -4,6 +4,7 @@
 //     containers/00000001  a sealed container
 //     backups/NAME         a backup's recipe
 import bytes { Bytes }
+import file_changes
 import file_trees
 import io
 import ./block
@@ -99,9 +100,33 @@ fn id_of(name: Str) -> ContainerId? {
 
 pub fn Store.open_container(self, id: ContainerId) -> io.File { io.open(@container_path(id)) }
 
-pub fn Store.save_container(self, take filled: OpenContainer) {
-  path = @container_path(filled.id)
-  io.save_new(path, filled.seal())
+// `on_written` is called once the container's memory is free, which is before it's durable.
+pub fn Store.save_container(self, take filled: OpenContainer, on_written: fn()) {
+  var rest = filled
+  save_new_with("{@folder}/containers", file_name(rest.id), write => {
+    rest.seal(write)
+    on_written()
+  })
+}
+
+// Like `io.save_new`, with the bytes that `fill` writes. They aren't buffered.
+pub fn save_new_with<T: Owned, E>(
+  folder: Path,
+  name: Str,
+  fill: fn(fn([u8]) fails io.Error) -> T fails E | io.Error,
+) -> T fails E | io.Error {
+  parent = io.Folder.open_to_edit(folder)
+  options = file_changes.SaveOptions { mode: 0o666, overwrite: :nothing }
+  file_changes.with_uncommitted_file_in(parent, name, options, pending => {
+    var size = 0
+    result = fill(piece => {
+      pending.file.write_at(size, piece) catch reason { fail parent.error(name, reason) }
+      size += piece.size
+    })
+
+    pending.commit()
+    result
+  })
 }
 
 fn Store.recipe_path(self, name: Str) -> Path { "{@folder}/backups/{name}" }

@@ -37,10 +37,13 @@ fn recipe_numbered(number: Size) -> Recipe {
 
 test "containers are listed by number, without stray files, and can't be replaced" {
   store = new_store()
-  for id in [100_000_000, 99_999_999, 1] { store.save_container(OpenContainer(id)) }
+  for id in [100_000_000, 99_999_999, 1] {
+    store.save_container(OpenContainer(id), () => {})
+  }
+
   for stray in ["README", "2"] { io.save("store/containers/{stray}", "stray") }
   expect store.container_ids() == [1, 99_999_999, 100_000_000]
-  expect store.save_container(OpenContainer(1)) fails io.Error { reason: :exists, .. }
+  expect store.save_container(OpenContainer(1), () => {}) fails io.Error { reason: :exists, .. }
 }
 
 test "recipes read back, and are listed in the order that they were made" {
