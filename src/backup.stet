@@ -7,7 +7,7 @@ import ./chunker { ByteCount, Chunker }
 import ./container { ContainerId }
 import ./intake { Conveyor }
 import ./packing { Packer }
-import ./recipe { Recipe, Stretch, Summary }
+import ./recipe { RecipeWriter, Summary }
 import ./saving { Outbox }
 import ./store { BackupName, Store, StoreError }
 
@@ -33,34 +33,37 @@ pub fn run(target: Store, name: BackupName, policy: Policy, file: io.File?) -> O
         4 => saving.save_all(target)
         else => {}  // This core's other task packs.
       }),
-      () => pack_batches(target, name, policy),
+      () => target.save_recipe(name, write => pack_batches(target, policy, write)),
     )
 
     outcome
   }
 }
 
-fn pack_batches(target: Store, name: BackupName, policy: Policy) -> Outcome {
+// Stores the input's chunks, and passes the recipe to `write`.
+fn pack_batches(target: Store, policy: Policy, write: fn([u8]) fails io.Error) -> Outcome {
   // Every stretch that's saved is held to the cap that was asked for.
-  claim before Store.save_recipe(_, _, saved) {
-    every stretch in saved.stretches { stretch.cap == policy.cap }
-  }
+  claim before RecipeWriter.add_stretch(_, stretch, _) { stretch.cap == policy.cap }
 
-  claim if succeeds { Store.save_recipe returned _ }
+  // The recipe isn't complete until its containers are durable.
+  claim before RecipeWriter.finish(_, _, _) { saving.finish returned _ }
+  claim if succeeds { RecipeWriter.finish returned _ }
 
   // If a container's file has been lost, its number stays free for it to be put back.
   earlier = target.backups().filter_map(listing => listing.summary)
   var packer = Packer(target, earlier.map(summary => summary.next_container).max() else 1)
 
   // A stretch is as many chunks as fit in its size, and at least one.
-  var stretches = List<Stretch>(), stretch_size = 0, digest = Sha256()
+  var writer = RecipeWriter(), stretch_size = 0, digest = Sha256()
   intake.run_stage(:packing, (edit batch) => {
+    digest = batch.digest
+    writer.add_checkpoint(digest)
     chunks = batch.chunks()
     var first = 0
     for at, chunk in chunks {
       if stretch_size > 0 and stretch_size + chunk.bytes.size > policy.stretch_size {
         packer.add(chunks[first..at])
-        stretches.push(packer.end_stretch(policy.cap))
+        writer.add_stretch(packer.end_stretch(policy.cap), write)
         (first, stretch_size) = (at, 0)
       }
 
@@ -68,13 +71,12 @@ fn pack_batches(target: Store, name: BackupName, policy: Policy) -> Outcome {
     }
 
     packer.add(chunks[first..])
-    digest = batch.digest
 
     // This stretch's fresh chunks take the memory that the last one's give up as they're written.
     saving.wait_for_room(max(policy.stretch_size - packer.matches.fresh_bytes, 0) + spare_bytes)
   })
 
-  if stretch_size > 0 { stretches.push(packer.end_stretch(policy.cap)) }
+  if stretch_size > 0 { writer.add_stretch(packer.end_stretch(policy.cap), write) }
   packer.flush()
   saving.finish()
   summary = Summary {
@@ -85,6 +87,6 @@ fn pack_batches(target: Store, name: BackupName, policy: Policy) -> Outcome {
     next_container: packer.open.id,
   }
 
-  target.save_recipe(name, Recipe { stretches, summary })
+  writer.finish(summary, write)
   Outcome { summary, damaged: packer.finder.damaged.keys().sorted() }
 }

@@ -15,6 +15,13 @@ pub fn append(edit contents: List<u8>, payload: [u8]) {
   contents.put_le64(xxh.xxh64(payload, 0))
 }
 
+pub fn of(payload: [u8]) -> List<u8> {
+  var contents = List<u8>()
+  contents.reserve_exact(payload.size + trailer_size)
+  append(edit contents, payload)
+  contents
+}
+
 // Returns the block that ends at the offset `end`, or none if it's damaged.
 pub fn read_before(file: io.File, end: Size) -> Block? {
   payload_end = try Size.of(end - trailer_size)

@@ -313,3 +313,31 @@ test "a lost container can be put back, even after another backup" with scenario
     expect restored("tuesday") == read_file("tuesday")
   })
 }
+
+// The first release wrote these files, which are given in hex, for a backup of "Dear Bob".
+const first_release_store: List<(Text, Text)> = [
+  ("settings", "827d3005321a0000401900200c00000000000000cc68636c219b3bd8"),
+  (
+    "containers/00000001",
+    "4465617220426f62a104d77c02c7fcfaf7fe0100081f5e53ade42d11c1ee16000000000000001a81db99"
+      + "0ebcdfbc",
+  ),
+  (
+    "backups/monday",
+    "a104a903cf5738aff5f201182060a104d77c02c7fcfaf7fe0100081f5e53ade42d11c1ee240000000000"
+      + "0000ecd23b10a619c42985a722cf57fb60766b2ea902182083076801a2fcfa0800080158206c3d0d39ad"
+      + "019c43b1fcb04cdb7403aa3c648a89b8d11bcacea9bf77018de9e83b00000000000000188513a37e7ea9"
+      + "3c",
+  ),
+]
+
+test "a store from the first release is restored, and shared" with scenarios {
+  with_store(() => {
+    for (name, hex) in first_release_store {
+      write_file("store/{name}", codec.from_hex(hex) else panic("{name} isn't hex"))
+    }
+
+    expect restored("monday") == "Dear Bob"
+    expect figure(back_up("tuesday", "Dear Bob"), "shared") == 8
+  })
+}

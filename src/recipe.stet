@@ -1,7 +1,9 @@
-// A recipe says where each of a backup's chunks is stored. Its file has a block with the stretches,
-// and then one with the summary, so that a listing needn't read the rest.
+// A recipe says where each of a backup's chunks is stored. Its file has one or more blocks of
+// stretches, so that it's written and read a part at a time, and then one with the summary, so that
+// a listing needn't read the rest.
 import bytes { Bytes }
 import io
+import sha256 { Sha256 }
 import ./block
 import ./container { ContainerId, Location }
 
@@ -60,11 +62,38 @@ pub fn Recipe.locations(self) -> List<Location> {
   @stretches.flat_map(stretch => stretch.locations)
 }
 
-pub fn Recipe.encode(self) -> List<u8> {
-  var contents = List<u8>()
-  block.append(edit contents, bytes.encode(@stretches))
-  block.append(edit contents, bytes.encode(@summary))
-  contents
+// A part is written once it has this many chunks.
+const chunks_in_part = 2000
+
+// A checkpoint is the state of the input's SHA-256 at the end of some chunk, in this part or a
+// later one. A restore can hash from each of them on a different core.
+pub data Part { stretches: List<Stretch> = [], checkpoints: List<[u8; 106]> = [] }
+
+Part is Bytes
+
+// Gathers the part that's to be written next.
+pub type RecipeWriter { gathered: Part = Part {}, chunk_count: Size = 0 }
+
+pub fn RecipeWriter.new() -> RecipeWriter { RecipeWriter {} }
+
+pub fn RecipeWriter.add_checkpoint(edit self, digest: Sha256) {
+  @gathered.checkpoints.push(digest.save_state())
+}
+
+pub fn RecipeWriter.add_stretch(edit self, take stretch: Stretch, write: fn([u8]) fails io.Error) {
+  if @chunk_count >= chunks_in_part { @flush(write) }
+  @chunk_count += stretch.locations.size
+  @gathered.stretches.push(stretch)
+}
+
+pub fn RecipeWriter.finish(edit self, summary: Summary, write: fn([u8]) fails io.Error) {
+  @flush(write)
+  write(block.of(bytes.encode(summary)))
+}
+
+fn RecipeWriter.flush(edit self, write: fn([u8]) fails io.Error) {
+  write(block.of(bytes.encode(@gathered)))
+  (@gathered, @chunk_count) = (Part {}, 0)
 }
 
 // Returns none if the file is damaged.
@@ -73,12 +102,29 @@ pub fn read_summary(file: io.File) -> Summary? {
   bytes.try_decode<Summary>(last.payload)
 }
 
-// Returns none if the file is damaged.
-pub fn read_whole(file: io.File) -> Recipe? {
+pub type RecipeFile { file: io.File, part_ends: List<Size>, pub readonly summary: Summary }
+
+// Checks every block's checksum, and returns none if the file is damaged.
+pub fn open(take file: io.File) -> RecipeFile? {
   last = try block.read_last(file)
-  first = try block.read_before(file, last.start)
-  Recipe {
-    stretches: try bytes.try_decode<List<Stretch>>(first.payload),
-    summary: try bytes.try_decode<Summary>(last.payload),
+  var part_ends = List<Size>(), end = last.start
+  while end > 0 or part_ends.is_empty() {
+    part_ends.push(end)
+    end = (try block.read_before(file, end)).start
   }
+
+  part_ends.reverse()
+  RecipeFile { file, part_ends, summary: try bytes.try_decode<Summary>(last.payload) }
+}
+
+pub fn RecipeFile.part_count(self) -> Size { @part_ends.size }
+
+// Returns none if it's damaged.
+pub fn RecipeFile.read_part(self, number: Size) -> Part? {
+  found = try block.read_before(@file, @part_ends[number])
+  decoded = bytes.try_decode<Part>(found.payload)
+  if decoded is not none { return decoded }
+
+  // The first release wrote all the stretches in one block, with no checkpoints.
+  Part { stretches: try bytes.try_decode<List<Stretch>>(found.payload) }
 }

@@ -10,7 +10,7 @@ import io
 import ./block
 import ./chunker { ByteCount }
 import ./container { ContainerId, OpenContainer }
-import ./recipe { Recipe, Summary }
+import ./recipe { Recipe, RecipeFile, Stretch, Summary }
 
 pub data Settings { chunk_size: ByteCount, container_size: ByteCount }
 
@@ -56,8 +56,7 @@ pub fn create(folder: Path, settings: Settings) {
 
   io.make_private_folders("{folder}/containers")
   io.make_private_folders("{folder}/backups")
-  var contents = List<u8>()
-  block.append(edit contents, bytes.encode(settings))
+  contents = block.of(bytes.encode(settings))
   io.save_new("{folder}/settings", contents) catch io.Error { reason: :exists, .. } {
     fail StoreError.already_a_store
   }
@@ -140,19 +139,38 @@ pub fn Store.backups(self) -> List<Listing> {
     .sorted_by(listing => listing.summary?.number else 0)
 }
 
-pub fn Store.read_recipe(self, name: BackupName) -> Recipe {
+pub fn Store.open_recipe(self, name: BackupName) -> RecipeFile {
   file = io.open(@recipe_path(name)) catch io.Error { reason: :missing, .. } {
     fail StoreError.no_such_backup
   }
 
-  recipe.read_whole(file) else fail StoreError.damaged_recipe
+  recipe.open(file) else fail StoreError.damaged_recipe
 }
 
-// The backup exists from the moment that its recipe does.
-pub fn Store.save_recipe(self, name: BackupName, finished: Recipe) {
-  // It may share a container from a run that was killed before that container's name was synced.
-  io.sync("{@folder}/containers")
-  io.save_new(@recipe_path(name), finished.encode())
+pub fn Store.read_recipe(self, name: BackupName) -> Recipe {
+  file = @open_recipe(name)
+  var stretches = List<Stretch>()
+  for number in 0..file.part_count() {
+    found = file.read_part(number) else fail StoreError.damaged_recipe
+    stretches.append(found.stretches)
+  }
+
+  Recipe { stretches, summary: file.summary }
+}
+
+// Saves the recipe that `fill` writes. The backup exists from the moment that its recipe does.
+pub fn Store.save_recipe<T: Owned, E>(
+  self,
+  name: BackupName,
+  fill: fn(fn([u8]) fails io.Error) -> T fails E | io.Error,
+) -> T fails E | io.Error {
+  save_new_with("{@folder}/backups", name, write => {
+    outcome = fill(write)
+
+    // It may share a container from a run that was killed before that container's name was synced.
+    io.sync("{@folder}/containers")
+    outcome
+  })
 }
 
 // Leaves out the temporary files of saves that are under way, or were killed.

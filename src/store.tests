@@ -35,6 +35,24 @@ fn recipe_numbered(number: Size) -> Recipe {
   }
 }
 
+fn Recipe.encode(self) -> List<u8> {
+  var writer = recipe.RecipeWriter(), contents = List<u8>()
+  for stretch in @stretches { writer.add_stretch(stretch, piece => contents.extend(piece)) }
+  writer.finish(@summary, piece => contents.extend(piece))
+  contents
+}
+
+test "a long recipe reads back from several parts" {
+  store = new_store()
+  short = recipe_numbered(1)
+  location = short.stretches[0].locations[0]
+  stretches = List.filled_by(5, cap => recipe.Stretch(cap, 0, Set(), List.filled(1500, location)))
+  long = Recipe { ..short, stretches }
+  store.save_recipe("long", write => write(long.encode()))
+  expect store.open_recipe("long").part_count() == 3
+  expect store.read_recipe("long") == long
+}
+
 test "containers are listed by number, without stray files, and can't be replaced" {
   store = new_store()
   for id in [100_000_000, 99_999_999, 1] {
@@ -48,8 +66,8 @@ test "containers are listed by number, without stray files, and can't be replace
 
 test "recipes read back, and are listed in the order that they were made" {
   store = new_store()
-  store.save_recipe("thursday", recipe_numbered(1))
-  store.save_recipe("friday", recipe_numbered(2))
+  store.save_recipe("thursday", write => write(recipe_numbered(1).encode()))
+  store.save_recipe("friday", write => write(recipe_numbered(2).encode()))
   expect store.read_recipe("friday") == recipe_numbered(2)
   expect store.read_recipe("monday") fails StoreError.no_such_backup
   expect store.backups().map(listing => copy listing.name) == ["thursday", "friday"]
