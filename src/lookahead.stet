@@ -6,26 +6,40 @@ import ./container { ContainerId, Location }
 // One read of a container, for the chunks at these positions in the backup.
 pub data Visit { container: ContainerId, positions: List<Size> }
 
-pub fn plan(locations: [Location], window: ByteCount) -> List<Visit> {
-  var visits = List<Visit>()
+// The chunks that come next in a backup, from the position `first` on.
+pub type Window {
+  capacity: ByteCount,
+  pub readonly first: Size = 0,
+  locations: Deque<Location> = Deque(),
+  size: Size = 0,
+  wanted: Map<ContainerId, List<Size>> = Map(),  // The chunks that no visit has fetched.
+}
 
-  // The window is locations[at..ahead]. `wanted` has the chunks in it that no visit has fetched.
-  var ahead = 0, bytes_in_window = 0, wanted = Map<ContainerId, List<Size>>()
-  for at, location in locations {
-    while ahead < locations.size
-        and (ahead == at or bytes_in_window + locations[ahead].size <= window) {
-      wanted.get_or_insert(locations[ahead].container, []).push(ahead)
-      bytes_in_window += locations[ahead].size
-      ahead += 1
-    }
+pub fn Window.new(capacity: ByteCount) -> Window { Window { capacity } }
 
-    if wanted.get(location.container) is some(positions) and positions[0] == at {
-      visits.push(Visit { container: location.container, positions })
-      wanted.swap_remove(location.container)
-    }
+pub fn Window.is_empty(self) -> Bool { @locations.is_empty() }
 
-    bytes_in_window -= location.size
-  }
+pub fn Window.location(self, position: Size) -> Location { @locations[position - @first] }
 
-  visits
+// Adds the next chunk, or returns false if it doesn't fit. Any chunk fits in an empty window.
+pub fn Window.try_push(edit self, location: Location) -> Bool {
+  if not @is_empty() and @size + location.size > @capacity { return false }
+  @wanted.get_or_insert(location.container, []).push(@first + @locations.size)
+  @locations.push_back(location)
+  @size += location.size
+  true
+}
+
+// Returns the visit that fetches the first chunk, unless an earlier one did. Fill the window first.
+pub fn Window.take_visit(edit self) -> Visit? {
+  id = @location(@first).container
+  if not (@wanted.get(id) is some(positions) and positions[0] == @first) { return none }
+  Visit { container: id, positions: try @wanted.swap_remove(id) }
+}
+
+pub fn Window.pop(edit self) -> Location {
+  location = @locations.pop_front() else panic("the window is empty")
+  @size -= location.size
+  @first += 1
+  location
 }

@@ -2,6 +2,17 @@ fn location_in(id: Size, size: Size) -> Location {
   Location { container: id, offset: 0, size, fingerprint: 0 }
 }
 
+fn plan(locations: [Location], capacity: ByteCount) -> List<Visit> {
+  var window = Window(capacity), visits = List<Visit>(), ahead = 0
+  for location in locations {
+    while ahead < locations.size and window.try_push(locations[ahead]) { ahead += 1 }
+    if window.take_visit() is some(visit) { visits.push(visit) }
+    expect window.pop() == location
+  }
+
+  visits
+}
+
 // Returns the containers that are read for chunks of 10 bytes in these containers.
 fn reads_for(ids: [Size], window: ByteCount) -> List<Int> {
   plan(ids.map(id => location_in(id, 10)), window).map(visit => Int(visit.container))
@@ -18,9 +29,9 @@ test reads_for {
 
 type Id = Int where 0 <= it < 4
 type ChunkSize = Int where 1 <= it <= 9
-type Window = Int where 1 <= it <= 40
+type WindowSize = Int where 1 <= it <= 40
 
-test "the plan is that of a simple model" (drawn: List<(Id, ChunkSize)>, window: Window) {
+test "the plan is that of a simple model" (drawn: List<(Id, ChunkSize)>, window: WindowSize) {
   locations = drawn.map(((id, size)) => location_in(id, size))
   var expected = List<Visit>(), fetched = Set<Size>()
   for at, location in locations {
@@ -40,7 +51,7 @@ test "the plan is that of a simple model" (drawn: List<(Id, ChunkSize)>, window:
 
 test "each chunk is fetched once, and no more than a window of them is ever held" (
   drawn: List<(Id, ChunkSize)>,
-  window: Window,
+  window: WindowSize,
 ) {
   locations = drawn.map(((id, size)) => location_in(id, size))
   var held = Set<Size>(), written = 0

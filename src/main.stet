@@ -52,12 +52,7 @@ fn run_restore(folder: Path, name: BackupName, chosen: RestoreOptions) {
   out = chosen.out?.path()
   if out is some(path) and source.would_hold(path) { fail StoreError.output_in_store }
 
-  wanted = source.read_recipe(name)
-  var cost = restore.Cost {}
-  io.save_or_print(out, write => {
-    cost = restore.run(source, wanted, chosen.window.bytes, write)
-  })
-
+  cost = restore.run(source, source.open_recipe(name), chosen.window.bytes, out)
   io.print_error(report.cost(cost).trim_end())
 }
 

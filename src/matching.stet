@@ -134,7 +134,7 @@ fn Finder.is_copy(
   if @reader.chunk(location) is none {
     saving.wait_for(location.container)
     end = min(candidate.run_end, location.end() + read_size)
-    _ = @reader.read(source, location.container, location.offset, end)
+    @reader.read(source, location.container, location.offset, end)
   }
 
   stored = @reader.chunk(location)
@@ -145,7 +145,7 @@ fn Finder.is_copy(
 
 // Returns a chunk whose copy, in a sealed container, compared equal earlier in this stretch.
 pub fn Finder.read_again(edit self, source: Store, location: Location) -> HeldChunk {
-  _ = @reader.read(source, location.container, location.offset, location.end())
+  @reader.read(source, location.container, location.offset, location.end())
   if @reader.chunk(location) is some(stored) and location.is_intact(stored) {
     return HeldChunk { bytes: copy stored, fingerprint: location.fingerprint }
   }

@@ -17,8 +17,8 @@ pub type SpanReader {
 
 pub fn SpanReader.new() -> SpanReader { SpanReader {} }
 
-// Reads a span in one call. Returns false, and has what there was of it, if the file ends first.
-pub fn SpanReader.read(edit self, source: Store, id: ContainerId, start: Size, end: Size) -> Bool {
+// Reads a span in one call. If the file ends first, it gets what there is.
+pub fn SpanReader.read(edit self, source: Store, id: ContainerId, start: Size, end: Size) {
   (@container, @start, @end) = (id, start, start)
   @bring_to_last(source, id)
   file = @files[@files.size - 1].1
@@ -30,7 +30,6 @@ pub fn SpanReader.read(edit self, source: Store, id: ContainerId, start: Size, e
   }
 
   @end += file.read_at(start, edit @buffer[..size])
-  @end == end
 }
 
 // Returns the bytes at `location`, if the last read covered them.

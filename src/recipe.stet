@@ -57,11 +57,6 @@ Summary is Bytes
 
 pub data Recipe { stretches: List<Stretch>, summary: Summary }
 
-// The backup is these chunks, in order.
-pub fn Recipe.locations(self) -> List<Location> {
-  @stretches.flat_map(stretch => stretch.locations)
-}
-
 // A part is written once it has this many chunks.
 const chunks_in_part = 2000
 

@@ -1,8 +1,8 @@
 // The text that the commands print.
 import codec
 import unicode
+import ./fetching { Cost }
 import ./recipe { Recipe, Stretch, Usage }
-import ./restore { Cost }
 import ./store { Listing }
 
 fn figures(rows: [(Str, Int)]) -> Text {

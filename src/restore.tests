@@ -5,8 +5,9 @@ import ./packing { Packer }
 with Fs, Disk, FileInfo, FileControl = FakeDisk.new()
 
 // Makes a store whose containers hold "aabbcc" and "ddeeff", and the recipe of a backup whose
-// chunks are these words.
-fn stored(words: Str) -> (Store, Recipe) {
+// chunks are these words. Its hash is of the words in `hashed`, with a checkpoint after each of
+// those in `checkpointed`.
+fn stored(words: Str, hashed: Str, checkpointed: Str) -> (Store, RecipeFile) {
   store.create("store", store.Settings { chunk_size: 2, container_size: 6 })
   source = store.open("store")
   var packer = Packer(source, 1)
@@ -19,39 +20,67 @@ fn stored(words: Str) -> (Store, Recipe) {
     number: 1,
     cap: 9,
     usage: recipe.Usage {},
-    sha256: sha256.sha256(words.replace(" ", "")),
+    sha256: sha256.sha256(hashed.replace(" ", "")),
     next_container: 3,
   }
 
-  (source, Recipe { stretches: [stretch], summary })
+  var writer = recipe.RecipeWriter(), digest = Sha256()
+  for word in checkpointed.words() {
+    digest.add(word)
+    writer.add_checkpoint(digest)
+  }
+
+  source.save_recipe("monday", write => {
+    writer.add_stretch(stretch, write)
+    writer.finish(summary, write)
+  })
+
+  (source, source.open_recipe("monday"))
+}
+
+// Takes the steps of `run` in turn.
+fn run_in_turn(
+  source: Store,
+  wanted: RecipeFile,
+  window: ByteCount,
+  edit restored: List<u8>,
+) -> Cost {
+  var fetcher = Fetcher(source, wanted, window)
+  write_in_order(
+    wanted.summary.sha256,
+    () => check(fetcher.next_segment(), []),
+    (take bytes) => restored.append(bytes),
+  )
 }
 
 test "looking ahead saves reads, and each spans only what it needs" {
-  (source, wanted) = stored("cc dd aa ee cc dd")
+  words = "cc dd aa ee cc dd"
+  (source, wanted) = stored(words, words, each(words, "", "ccd daa", "cc xx aa"))
   (window, reads, bytes_read) = each((2, 6, 12), (6, 4, 14), (12, 2, 10))
-  var output = List<u8>()
-  cost = run(source, wanted, window, chunk => output.extend(chunk))
-  expect output == "ccddaaeeccdd".bytes
+  var restored = List<u8>()
+  cost = run_in_turn(source, wanted, window, edit restored)
+  expect restored == "ccddaaeeccdd".bytes
   expect cost == Cost { bytes_restored: 12, containers: 2, reads, bytes_read }
 }
 
 test "a restore stops before it writes a damaged chunk" {
-  (source, wanted) = stored("aa ee bb")
+  (source, wanted) = stored("aa ee bb", "aa ee bb", each("aa ee bb", ""))
   is_changed = each(true, false)
   edit file = Fs.files["store/containers/00000002"]
   if is_changed { file[3] = 'x' } else { file.truncate(3) }
-  var output = List<u8>()
-  expect run(
-    source,
-    wanted,
-    100,
-    chunk => output.extend(chunk),
-  ) fails RestoreError.damaged_container(2)
-  expect output == "aa".bytes
+  var restored = List<u8>()
+  expect run_in_turn(source, wanted, 100, edit restored) fails RestoreError.damaged_container(2)
+  expect restored == "aa".bytes
 }
 
 test "intact chunks that don't add up to the backup are refused" {
-  (source, right) = stored("aa bb")
-  wrong = Recipe { ..right, stretches: right.stretches + right.stretches }
-  expect run(source, wrong, 100, _ => {}) fails RestoreError.wrong_digest
+  (source, wrong) = stored(each("aa bb aa bb", "cc bb", "aa cc"), "aa bb", each("aa bb", ""))
+  expect run(source, wrong, 100, "restored") fails RestoreError.wrong_digest
+}
+
+test "segments are written in order, however the threads take turns" {
+  words = "aa ff bb ee cc dd dd dd ".repeat(3)
+  (source, wanted) = stored(words, words, words)
+  simulate(only: [], () => { _ = run(source, wanted, 6, "restored") })
+  expect io.read_text("restored") == words.replace(" ", "")
 }

@@ -1,0 +1,144 @@
+// Reads a backup's chunks as the lookahead plans, and hands them out in order, a segment at a time.
+import io
+import sha256 { Sha256 }
+import ./chunker { ByteCount }
+import ./container { ContainerId, Location }
+import ./lookahead { Visit, Window }
+import ./reading { SpanReader }
+import ./recipe { RecipeFile }
+import ./store { Store, StoreError }
+
+// Where a recipe has no checkpoint to end a segment, one ends once it has this many bytes.
+const max_segment_size = 640 << 10
+
+// What a restore read from containers. Each read is of one unbroken range of a file.
+pub data Cost {
+  bytes_restored: Size = 0,
+  containers: Size = 0,
+  reads: Size = 0,
+  bytes_read: Size = 0,
+}
+
+pub type RestoreError =
+  | damaged_container(ContainerId)
+  | damaged_recipe
+  | wrong_digest
+  | unreadable(io.Error)
+
+pub RestoreError is Shown {
+  fn text(self) -> LogLine {
+    match self {
+      :damaged_container(id) => "container {store.file_name(id)} is damaged"
+      :damaged_recipe => StoreError.damaged_recipe.message
+      :wrong_digest => "the restored bytes don't have the backup's SHA-256"
+      :unreadable(reason) => "{reason}"
+    }
+  }
+}
+
+// Bytes that were read from `location`, and haven't been checked.
+pub data Fetched { location: Location, bytes: Frozen<List<u8>> }
+
+// What comes after a segment. A failure travels in line, so that what's before it is written first.
+pub type Sequel = more | finished(Cost) | failed(RestoreError)
+
+// `checkpoint` is what the recipe gives as the hash of all that's before these chunks.
+pub data Segment { checkpoint: Sha256?, chunks: List<Fetched> = [], sequel: Sequel = :more }
+
+pub type Fetcher {
+  source: read Store,
+  wanted: read RecipeFile,
+  parts_read: Size = 0,
+  upcoming: Deque<Location> = Deque(),  // Those that have been read, and are beyond the window.
+  checkpoints: Deque<Sha256> = Deque(),
+  window: Window,
+  // For each chunk in the window, its bytes if fetched.
+  waiting: Deque<Frozen<List<u8>>?> = Deque(),
+  reader: SpanReader,
+  visited: Set<ContainerId> = Set(),
+  cost: Cost = Cost {},
+}
+
+pub fn Fetcher.new(source: Store, wanted: RecipeFile, window: ByteCount) -> Fetcher {
+  Fetcher { source, wanted, window: Window(window), reader: SpanReader() }
+}
+
+// Call this until the segment's sequel isn't `:more`.
+pub fn Fetcher.next_segment(edit self) -> Segment {
+  var segment = Segment { checkpoint: none }
+  while @has_reached_checkpoint() { segment.checkpoint = @checkpoints.pop_front() }
+  segment.sequel = @gather(edit segment.chunks) catch e {
+    match e {
+      RestoreError(reason) => Sequel.failed(reason)
+      io.Error(reason) => Sequel.failed(:unreadable(reason))
+    }
+  }
+
+  segment
+}
+
+fn Fetcher.has_reached_checkpoint(self) -> Bool {
+  @checkpoints.first() is some(next) and next.size() <= @cost.bytes_restored
+}
+
+fn Fetcher.gather(edit self, edit chunks: List<Fetched>) -> Sequel {
+  limit = @cost.bytes_restored + max_segment_size
+  while @cost.bytes_restored < limit and not @has_reached_checkpoint() {
+    @fill_window()
+    if @window.is_empty() { return :finished(@cost) }
+    if @window.take_visit() is some(visit) { @fetch(visit) }
+
+    location = @window.pop()
+    some(some(bytes)) = take @waiting.pop_front() else panic("no visit fetched this chunk")
+    chunks.push(Fetched { location, bytes })
+    @cost.bytes_restored += location.size
+  }
+
+  :more
+}
+
+fn Fetcher.fill_window(edit self) {
+  loop {
+    while @upcoming.is_empty() and @parts_read < @wanted.part_count() { @read_part() }
+    if @upcoming.is_empty() or not @window.try_push(@upcoming[0]) { return }
+    @upcoming.pop_front()
+    @waiting.push_back(none)
+  }
+}
+
+fn Fetcher.read_part(edit self) {
+  found = @wanted.read_part(@parts_read) else fail RestoreError.damaged_recipe
+  @parts_read += 1
+  @upcoming = Deque.of(found.stretches.flat_map(stretch => stretch.locations))
+  for state in found.checkpoints {
+    @checkpoints.push_back(Sha256.restore_state(state) else fail RestoreError.damaged_recipe)
+  }
+}
+
+// Reads from the first of a visit's chunks to the last, and adds them to `waiting`.
+fn Fetcher.fetch(edit self, visit: Visit) {
+  var start = Int.max_value(), end = 0
+  for position in visit.positions {
+    start = min(start, @window.location(position).offset)
+    end = max(end, @window.location(position).end())
+  }
+
+  @reader.read(@source, visit.container, start, end)
+  @visited.add(visit.container)
+  @cost.containers = @visited.size
+  @cost.reads += 1
+  @cost.bytes_read += end - start
+
+  for position in visit.positions {
+    location = @window.location(position)
+    at = position - @window.first
+
+    // A run of one chunk, as of zeros, is held once.
+    @waiting[at] = if at > 0 and @window.location(position - 1) == location {
+      @waiting[at - 1]
+    } else {
+      stored = @reader.chunk(location) else fail RestoreError.damaged_container(visit.container)
+      some(Frozen.of(copy stored))
+    }
+  }
+}
