@@ -3,12 +3,14 @@ import cli
 import io
 import ./backup
 import ./options { BackupOptions, Command, InitOptions, RestoreOptions }
+import ./output
 import ./report
 import ./restore
 import ./store { BackupName, Store, StoreError }
 
-// The store only ever gains files: `save_new` refuses a name that's taken. The one call that can
-// replace a file writes a restore's output, and only once that's known to be outside the store.
+// The store only ever gains files: `save_new` and `save_new_with` refuse a name that's taken. The
+// one call that can replace a file writes a restore's output, and only once that's known to be
+// outside the store.
 claim never uses files except [
   files.read,
   store.save_new_with,
@@ -17,10 +19,10 @@ claim never uses files except [
   io.make_private_folders,
   io.save_new,
   io.sync,
-  io.save_or_print,
+  output.write_to,
 ]
 
-claim before io.save_or_print(out, _) {
+claim before output.write_to(out, _) {
   if out is some(path) {
     last Store.would_hold(_, checked) returned false and checked.display() == path.display()
   }

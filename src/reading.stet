@@ -29,7 +29,11 @@ pub fn SpanReader.read(edit self, source: Store, id: ContainerId, start: Size, e
     @buffer.grow_to(size, 0)
   }
 
-  @end += file.read_at(start, edit @buffer[..size])
+  // `File.read_at` would make several calls for bytes that aren't cached.
+  match Disk.read_at(file.handle, start, edit @buffer[..size]) {
+    :ok(count) => @end += count
+    :failed(reason) => fail file.error(reason)
+  }
 }
 
 // Returns the bytes at `location`, if the last read covered them.

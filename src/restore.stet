@@ -6,6 +6,7 @@ import sha256 { Sha256 }
 import tasks
 import ./chunker { ByteCount }
 import ./fetching { Cost, Fetcher, RestoreError, Segment, Sequel }
+import ./output
 import ./recipe { RecipeFile }
 import ./store { Store }
 
@@ -144,7 +145,7 @@ fn wait_for_checked() -> Checked {
 
 fn write_all(expected: [u8; 32], out: Path?) -> Cost {
   var cost = Cost {}
-  io.save_or_print(out, write => {
+  output.write_to(out, write => {
     cost = write_in_order(expected, wait_for_checked, (take bytes) => {
       write(bytes)
       Line.give_back(bytes)

@@ -101,6 +101,10 @@ pub fn Store.open_container(self, id: ContainerId) -> io.File { io.open(@contain
 
 // `on_written` is called once the container's memory is free, which is before it's durable.
 pub fn Store.save_container(self, take filled: OpenContainer, on_written: fn()) {
+  claim before file_changes.with_uncommitted_file_in(_, _, chosen, _) {
+    chosen.overwrite is :nothing
+  }
+
   var rest = filled
   save_new_with("{@folder}/containers", file_name(rest.id), write => {
     rest.seal(write)

@@ -50,3 +50,14 @@ if [ -r /proc/version ]; then
   expect_exit 0 "$PROGRAM" restore store from-proc
   cat /proc/version | cmp - out
 fi
+
+# A restore keeps its file's mode, follows a link to it, and gives it all of its trailing zeros.
+{ cat input; head -c 1M /dev/zero; } > padded
+expect_exit 0 "$PROGRAM" backup store padded padded
+chmod 640 restored
+expect_exit 0 "$PROGRAM" restore store padded -o restored
+cmp padded restored
+ls -l restored | grep -q '^-rw-r-----'
+ln -s restored alias
+expect_exit 0 "$PROGRAM" restore store from-file -o alias
+cmp input restored

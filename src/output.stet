@@ -1,0 +1,93 @@
+// Writes a restore's output as `io.save_or_print` does, but a plain file is written quicker: it's
+// sent to the disk as it grows, and long runs of zeros are left as holes.
+import file_changes
+import file_details
+import io
+import system { FileId }
+import tasks
+
+// A hole is left wherever an aligned span of this size is all zeros.
+const hole_size = 16 << 10
+const zeros: List<u8> = List.filled(hole_size, 0)
+
+// How long the disk rests between one sync of the growing file and the next.
+const sync_pause = 5ms
+
+pub fn write_to<E>(out: Path?, fill: fn(fn([u8]) fails io.Error) fails E | io.Error)
+    fails E | io.Error {
+  if out is some(path) and try_plain_file(path, fill) { return }
+  io.save_or_print(out, fill)
+}
+
+// Returns false, without calling `fill`, for a link, a pipe or a device, or if the file can't be
+// begun.
+fn try_plain_file<E>(path: Path, fill: fn(fn([u8]) fails io.Error) fails E | io.Error) -> Bool
+    fails E | io.Error {
+  name = (path.name() else return false).text()
+  if not path.display().ends_with(name) { return false }
+  if io.stat_no_follow(path) is some(found) and found.kind is not :file { return false }
+
+  // This handle is good for that one name, so the program's limits needn't list the folder.
+  :ok(parent) = take FileInfo.open_parent(path, :manage) else return false
+  var has_begun = false
+  {
+    folder = file_details.folder_of(io.File.of(parent, ""))
+    options = file_changes.SaveOptions { mode: 0o666 }
+    file_changes.with_uncommitted_file_in(folder, name, options, draft => {
+      has_begun = true
+      file = draft.file
+      tasks.all(
+        () => {
+          fill_sparsely(file, path, fill)
+          tasks.cancel_siblings()
+        },
+        () => keep_syncing(file, path),
+      )
+
+      draft.commit()
+    })
+  } catch io.Error(failure) {
+    if has_begun { fail io.error(path, failure.reason) }
+  }
+
+  has_begun
+}
+
+fn fill_sparsely<E>(file: FileId, path: Path, fill: fn(fn([u8]) fails io.Error) fails E | io.Error)
+    fails E | io.Error {
+  var size = 0
+  fill(piece => {
+    for (start, end) in spans_to_write(piece, size) {
+      file.write_at(size + start, piece[start..end]) catch reason { fail io.error(path, reason) }
+    }
+
+    size += piece.size
+    _ = tasks.yield_now()  // Lets the next sync begin.
+  })
+
+  file.resize(size) catch reason { fail io.error(path, reason) }
+}
+
+// Runs until it's canceled.
+fn keep_syncing(file: FileId, path: Path) {
+  while tasks.sleep(sync_pause) is :woke {
+    tasks.uncanceled(forever, () => file.sync()) catch reason { fail io.error(path, reason) }
+  }
+}
+
+// Returns the start and end of each part of `piece` that isn't a hole, if it goes at `offset`.
+fn spans_to_write(piece: [u8], offset: Size) -> List<(Size, Size)> {
+  var spans = List<(Size, Size)>(), start = 0, at = 0
+  while at < piece.size {
+    end = min(at + hole_size - (offset + at) % hole_size, piece.size)
+    if piece[at..end] == zeros[..end - at] {
+      if start < at { spans.push((start, at)) }
+      start = end
+    }
+
+    at = end
+  }
+
+  if start < at { spans.push((start, at)) }
+  spans
+}
