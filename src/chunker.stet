@@ -75,9 +75,9 @@ fn roll(hash: u64, byte: u8) -> u64 { (hash <<% 1) +% gear[byte] }
 // is as for `first_chunk_size`.
 pub fn Chunker.cut(self, input: [u8], searched: Size, is_last: Bool) -> List<[u8]> {
   // The chunks are the front of the input, with nothing lost, repeated or moved.
-  tested claim result.flat_map(chunk => chunk).is_prefix_of(input)
-  tested claim if is_last { result.flat_map(chunk => chunk) == input }
-  tested claim every chunk in result { 1 <= chunk.size <= @max_size() }
+  claim result.flat_map(chunk => chunk).is_prefix_of(input)
+  claim if is_last { result.flat_map(chunk => chunk) == input }
+  claim every chunk in result { 1 <= chunk.size <= @max_size() }
 
   var chunks = List<[u8]>(), at = 0, size = 0
   while at < input.size {
