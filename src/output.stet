@@ -71,7 +71,10 @@ fn fill_sparsely<E>(file: FileId, path: Path, fill: fn(fn([u8]) fails io.Error) 
 // Runs until it's canceled.
 fn keep_syncing(file: FileId, path: Path) {
   while tasks.sleep(sync_pause) is :woke {
-    tasks.uncanceled(forever, () => file.sync()) catch reason { fail io.error(path, reason) }
+    // Each runs to its end, so that the commit's sync can't be taken for one that began earlier.
+    if tasks.uncanceled(forever, () => Disk.sync_yielding(file, false)) is :failed(reason) {
+      fail io.error(path, reason)
+    }
   }
 }
 
