@@ -43,6 +43,18 @@ fn Matches.add_one(
   chunk: Chunk,
   candidate: Candidate?,
 ) {
+  // The chunk is matched with its own bytes, or with a copy that has just compared equal to them.
+  claim if succeeds {
+    @order.size == old @order.size + 1 and match @distinct[@order[@order.size - 1]] {
+      :fresh(held) => held.bytes == chunk.bytes
+      :stored(location) => any Finder.is_copy(_, _, _, asked, compared) returned is_equal {
+        is_equal and asked.location == location and compared == chunk.bytes
+      }
+    }
+  }
+
+  claim (old @order).is_prefix_of(@order) and (old @distinct).is_prefix_of(@distinct)
+
   if @latest.get(chunk.fingerprint) is some(seen) {
     is_repeat = match @distinct[seen] {
       :fresh(held) => held.bytes == chunk.bytes
@@ -129,6 +141,10 @@ fn Finder.is_copy(
   candidate: Candidate,
   wanted: [u8],
 ) -> Bool {
+  claim if succeeds and result {
+    open.chunk_at(candidate.location) == wanted or @reader.chunk(candidate.location) == wanted
+  }
+
   location = candidate.location
   if location.container == open.id { return open.chunk_at(location) == wanted }
   if @reader.chunk(location) is none {
