@@ -12,7 +12,7 @@ import ./saving { Outbox }
 import ./store { BackupName, Store, StoreError }
 
 // Beyond a stretch, this many bytes may wait to be written.
-const spare_bytes = 4 << 20
+const spare_bytes = 1 << 20
 
 pub data Policy { cap: Size, stretch_size: ByteCount }
 

@@ -9,7 +9,7 @@ import ./recipe { RecipeFile }
 import ./store { Store, StoreError }
 
 // Where a recipe has no checkpoint to end a segment, one ends once it has this many bytes.
-const max_segment_size = 640 << 10
+pub const max_segment_size = 320 << 10
 
 // What a restore read from containers. Each read is of one unbroken range of a file.
 pub data Cost {
@@ -45,6 +45,8 @@ pub type Sequel = more | finished(Cost) | failed(RestoreError)
 // `checkpoint` is what the recipe gives as the hash of all that's before these chunks.
 pub data Segment { checkpoint: Sha256?, chunks: List<Fetched> = [], sequel: Sequel = :more }
 
+pub fn Segment.size(self) -> Int { @chunks.sum(chunk => chunk.location.size) }
+
 pub type Fetcher {
   source: read Store,
   wanted: read RecipeFile,
@@ -60,7 +62,7 @@ pub type Fetcher {
 }
 
 pub fn Fetcher.new(source: Store, wanted: RecipeFile, window: ByteCount) -> Fetcher {
-  Fetcher { source, wanted, window: Window(window), reader: SpanReader() }
+  Fetcher { source, wanted, window: Window(window), reader: SpanReader(max_open_files: 1) }
 }
 
 // Call this until the segment's sequel isn't `:more`.

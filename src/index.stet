@@ -5,7 +5,7 @@ import ./chunker { Chunker }
 import ./store { Settings }
 
 // The shards grow one at a time, so growing needs little spare memory.
-const shard_bits = 8
+const shard_bits = 4
 
 // `place` is a packed location, or 0 if the slot is free.
 data Slot { key: u64 = 0, place: u64 = 0 }

@@ -7,7 +7,7 @@ import ./chunker { Chunker }
 import ./container { Chunk }
 import ./input { Input }
 
-const batch_size = 512 << 10
+const batch_size = 256 << 10
 const batch_count = 8
 
 // A batch's buffer has this much room at its front for the chunk that the last one left unfinished.

@@ -131,6 +131,17 @@ test "any bytes come back exactly, whatever the settings" (
   })
 }
 
+test "a backup shares its own containers while they're being saved" with scenarios {
+  text = letters(1, 1200).repeat(3)
+  with_store(() => {
+    simulate(only: [], () => {
+      expect figure(back_up("monday --stretch-size 600", text), "shared") > 2000
+    })
+
+    expect restored("monday") == text
+  })
+}
+
 test "an empty backup restores at no cost" with scenarios {
   with_store(() => {
     _ = back_up("empty", "")

@@ -9,6 +9,9 @@ import ./store { Store }
 // Neighboring copies are read together, up to about this many bytes, which stay in a core's cache.
 const read_size = 128 << 10
 
+// A stretch goes back and forth among about this many containers.
+const max_open_files = 32
+
 // A chunk that has a stored copy needn't be held, since the copy can be read again.
 pub type Match = stored(Location) | fresh(HeldChunk)
 
@@ -107,7 +110,7 @@ pub type Finder {
 
 // Reads the tables of these containers, which are given oldest first.
 pub fn Finder.load(source: Store, ids: [ContainerId]) -> Finder {
-  var finder = Finder { newest: Index(source.settings), reader: SpanReader() }
+  var finder = Finder { newest: Index(source.settings), reader: SpanReader(max_open_files) }
   for id in ids {
     match container.read_table(source.open_container(id)) {
       some(locations) => finder.newest.add_all(locations)

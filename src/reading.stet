@@ -3,9 +3,8 @@ import io
 import ./container { ContainerId, Location }
 import ./store { Store }
 
-const max_open_files = 64
-
 pub type SpanReader {
+  max_open_files: Size,
   files: List<(ContainerId, io.File)> = [],  // The last is the one that was used most recently.
   buffer: List<u8> = [],
 
@@ -15,7 +14,7 @@ pub type SpanReader {
   end: Size = 0,
 }
 
-pub fn SpanReader.new() -> SpanReader { SpanReader {} }
+pub fn SpanReader.new(max_open_files: Size) -> SpanReader { SpanReader { max_open_files } }
 
 // Reads a span in one call. If the file ends first, it gets what there is.
 pub fn SpanReader.read(edit self, source: Store, id: ContainerId, start: Size, end: Size) {
@@ -51,6 +50,6 @@ fn SpanReader.bring_to_last(edit self, source: Store, id: ContainerId) {
     none => (id, source.open_container(id))
   }
 
-  if @files.size == max_open_files { _ = @files.remove(0) }
+  if @files.size == @max_open_files { _ = @files.remove(0) }
   @files.push(entry)
 }

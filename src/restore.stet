@@ -13,7 +13,8 @@ import ./store { Store }
 const checker_count = 3
 
 // The most segments that have been fetched and not yet written.
-const max_in_flight = 8
+const max_in_flight = 32
+const max_bytes_in_flight = max_in_flight * fetching.max_segment_size  // This limits huge chunks.
 
 // A segment's bytes, up to any damaged chunk. `hashed` is a hash before and after they were added.
 data Checked { bytes: List<u8>, hashed: (Sha256, Sha256)? = none, sequel: Sequel }
@@ -22,7 +23,7 @@ data Checked { bytes: List<u8>, hashed: (Sha256, Sha256)? = none, sequel: Sequel
 fn check(segment: Segment, take buffer: List<u8>) -> Checked {
   var checked = Checked { bytes: buffer, sequel: segment.sequel }
   checked.bytes.clear()
-  checked.bytes.reserve_exact(segment.chunks.sum(chunk => chunk.location.size).round_up(64 << 10))
+  checked.bytes.reserve_exact(segment.size().round_up(64 << 10))
   for chunk in segment.chunks {
     if not chunk.location.is_intact(chunk.bytes.value) {
       checked.sequel = :failed(:damaged_container(chunk.location.container))
@@ -77,7 +78,15 @@ const written = tasks.Notify.new()
 // A segment with its number, and a buffer for its bytes.
 data Job { number: Size, segment: Segment, buffer: List<u8> }
 
-locked port Line = InFlight { has_room, put_job, take_job, put_checked, take_checked, give_back }
+locked port Line = InFlight {
+  has_room,
+  put_job,
+  end_jobs,
+  take_job,
+  put_checked,
+  take_checked,
+  give_back,
+}
 
 type InFlight {
   spare_buffers: List<List<u8>> = List.filled(max_in_flight, []),
@@ -85,18 +94,22 @@ type InFlight {
   checked: Map<Size, Checked> = Map(),
   fetched_count: Size = 0,
   next_to_write: Size = 0,
+  unwritten_bytes: Int = 0,
 }
 
-fn InFlight.has_room(self) -> Bool { not @spare_buffers.is_empty() }
+fn InFlight.has_room(self) -> Bool {
+  not @spare_buffers.is_empty() and @unwritten_bytes < max_bytes_in_flight
+}
 
-fn InFlight.put_job(edit self, take segment: Segment?) {
-  @jobs.push_back(match take segment {
-    some(one) =>
-      some(Job { number: @fetched_count, segment: one, buffer: @spare_buffers.pop() else [] })
-    none => none
-  })
-
+fn InFlight.put_job(edit self, take segment: Segment) {
+  @unwritten_bytes += segment.size()
+  @jobs.push_back(Job { number: @fetched_count, segment, buffer: @spare_buffers.pop() else [] })
   @fetched_count += 1
+  fetched.wake_all()
+}
+
+fn InFlight.end_jobs(edit self) {
+  for _ in 0..checker_count { @jobs.push_back(none) }
   fetched.wake_all()
 }
 
@@ -114,7 +127,8 @@ fn InFlight.take_checked(edit self) -> Checked? {
 }
 
 fn InFlight.give_back(edit self, take buffer: List<u8>) {
-  @spare_buffers.push(buffer)
+  @unwritten_bytes -= buffer.size
+  @spare_buffers.push(if buffer.size <= 2 * fetching.max_segment_size { buffer } else { [] })
   written.wake_all()
 }
 
@@ -127,7 +141,7 @@ fn fetch_all(source: Store, wanted: RecipeFile, window: ByteCount) {
     Line.put_job(segment)
   }
 
-  for _ in 0..checker_count { Line.put_job(none) }
+  Line.end_jobs()
 }
 
 fn check_all() {
