@@ -9,6 +9,8 @@
   since it would be read once, and stored again once.
 - **Are backups ever deleted?** The spec doesn't say so, and there is no command for it. A store
   only grows.
+- **Does a backup need the plain SHA-256 of its input?** The spec doesn't ask for it, but `show`
+  prints it, so it's kept. It can't be split among cores, and is nearly all of a backup's time.
 
 ## Rules that must always hold
 1. A restore gives me exactly the bytes that I backed up, or else it tells me that it failed.
@@ -32,8 +34,15 @@
   read the containers and recipes.
 - A backup waits for any other that's running on the store. Other commands never wait.
 - A backup that meets damage in an old container stores those chunks afresh, warns, and exits with
-  0. If the disk refuses a read, it fails and names the file.
+  0. If the disk refuses a read, or a copy changes between being compared and being stored again, it
+  fails and names the file.
 - Containers that an interrupted backup sealed stay in the store, and later backups may share them.
+  One that's killed may also leave hidden, unfinished files, which every command ignores.
+- A file of over 64K is backed up to the size that it had at the start, and refused if it shrinks.
+- A file that a restore writes with `-o` has holes in place of its long runs of zeros, unless it's
+  named through a link.
+- Backups that the first release made still restore, but their SHA-256 is checked on one core. That
+  release reports a newer backup's recipe as damaged.
 - If a restore to a pipe meets damage, it stops before the damaged chunk, and exits with 1.
 - A restore's cost counts its reads of containers, and not of the recipe. Each read runs from the
   first chunk that's wanted to the last, and the bytes between them count as read.

@@ -42,9 +42,23 @@ This is a 128 MiB image after 365 nightly backups with 20 small edits each, whic
 | none | 397 | 760 | 276 MiB |
 
 Keep the cap well above the number of containers that a stretch fills, which is 5 by default, or
-unchanged data will be stored again every night. On one core, 2 GiB took 5 to 7 seconds to back up
-and about 3 to restore, in under 80 MB. Beyond a stretch or a window, memory grows with the number
-of chunks: a backup holds an index of all that are in the store, and a restore a list of its own.
+unchanged data will be stored again every night.
+
+## Speed
+This is a 2 GiB image in a store of 60 nightly backups, on four cores, with the files cached. The
+machine's times vary from run to run, by a fifth or more.
+
+| Job | Time | Memory | The first release |
+|-|-:|-:|-:|
+| Restore the newest to a file | 2.1 s | 63 MB | 5.1 s, 59 MB |
+| Restore it to a pipe | 2.1 s | 63 MB | 4.8 s, 59 MB |
+| Back up the next night from a file | 2.3 s | 26 MB | 5.3 s, 75 MB |
+| Back it up from a pipe | 2.3 s | 26 MB | 5.9 s, 73 MB |
+| Make the first backup | 2.2 s | 46 MB | 7.3 s, 65 MB |
+
+A backup takes little longer than one core needs for the input's SHA-256. It holds up to a stretch
+of new chunks, and an index of about 20 bytes for each chunk in the store. A restore holds the
+chunks that it has read ahead, so a smaller `--window` saves memory and costs more reads.
 
 ## What's proved
 - No stretch is saved that refers to more old containers than the cap that its backup was given.
@@ -52,9 +66,9 @@ of chunks: a backup holds an index of all that are in the store, and a restore a
 - Given the copies that were found, the containers that a stretch keeps supply at least as many
   bytes as any that it leaves out, and none is left out until the cap is reached. Finding the copies
   is only tested.
-- Each chunk of a stretch is given a place where its own bytes have just been packed, or where the
-  bytes that were read compared equal to them. Reading and writing the files is only tested.
-- Cutting a stretch loses, repeats and reorders no bytes.
+- A chunk is matched with a stored copy only after the bytes that were read from there compared
+  equal to it. Carrying that match into the recipe, and reading and writing the files, is only tested.
+- Cutting a batch of input loses, repeats and reorders no bytes. Joining the batches is only tested.
 - The only call that can replace or remove a file is the one that writes a restore's output, and it
   follows a check that the output is outside the store. That check itself is only tested.
 
@@ -65,7 +79,9 @@ If either is wrong it fails, and a file named by `-o` is left as it was.
 ## What's only tested
 - Restores match their inputs, for generated inputs and settings, for chunks whose fingerprints
   collide, and for each night of a year.
-- The placing of chunks and the plan of a restore's reads agree with simple models.
+- The cutting and placing of chunks, the index and the plan of a restore's reads agree with simple
+  models.
+- A store that the first release wrote can be restored from, and added to.
 - A kill, a power cut or a failing disk leaves a backup whole or absent, and earlier ones unharmed.
   Commands that run beside a backup act as if they took turns.
 - After damage to a container or a recipe, a restore is exact or fails, and new backups are whole.
