@@ -24,7 +24,7 @@ pub fn run(target: Store, name: BackupName, policy: Policy, file: io.File?) -> O
   _lock = target.lock()
   if target.has_backup(name) { fail StoreError.name_taken }
 
-  with Conveyor = intake.Queues(), Outbox = saving.Backlog(has_saver: true) {
+  with Conveyor = intake.Queues(), Outbox = saving.Backlog() {
     (_, outcome) = tasks.all(
       () => cores.each(5, core => match core {
         1 => intake.read_batches(file)

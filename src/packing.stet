@@ -126,5 +126,5 @@ fn Packer.pack(edit self, take chunk: HeldChunk) -> Location {
 pub fn Packer.flush(edit self) {
   if @open.is_empty() { return }
   next = OpenContainer(@open.id + 1)
-  saving.submit(@target, replace(edit @open, next))
+  saving.submit(replace(edit @open, next))
 }

@@ -1,5 +1,6 @@
 import io
 import system { FakeDisk }
+import ./harness { flush_and_wait, with_saver }
 
 with Fs, Disk, FileInfo, FileControl = FakeDisk.new()
 
@@ -18,30 +19,36 @@ fn Packer.add_words(edit self, words: Str, cap: Size) -> List<Int> {
 
 test "the poorest container's chunks are stored again, and the new copies are used afterward" {
   target = new_store()
-  var packer = Packer(target, 1)
-  expect packer.add_words("aaaa bbbb cc dddddd eee fffff", 2) == [1, 1, 2, 2, 3, 3]
-  packer.flush()
+  with_saver(target, () => {
+    var packer = Packer(target, 1)
+    expect packer.add_words("aaaa bbbb cc dddddd eee fffff", 2) == [1, 1, 2, 2, 3, 3]
+    flush_and_wait(edit packer)
 
-  packer = Packer(target, 1)
-  expect packer.add_words("aaaa cc new eee cc cc", 2) == [1, 4, 4, 3, 4, 4]
-  expect packer.usage == Usage { size: 16, fresh: 3, stored_again: 2 }
-  expect packer.add_words("cc", 0) == [4]
+    packer = Packer(target, 1)
+    expect packer.add_words("aaaa cc new eee cc cc", 2) == [1, 4, 4, 3, 4, 4]
+    expect packer.usage == Usage { size: 16, fresh: 3, stored_again: 2 }
+    expect packer.add_words("cc", 0) == [4]
+  })
 }
 
 test "a container that was sealed earlier in the same backup is old" {
   target = new_store()
-  var packer = Packer(target, 1)
-  expect packer.add_words("aaaaaaaa bbbbbbb cc", 1) == [1, 2, 3]
-  expect packer.add_words("bbbbbbb aaaaaaaa cc", 1) == [4, 1, 3]
+  with_saver(target, () => {
+    var packer = Packer(target, 1)
+    expect packer.add_words("aaaaaaaa bbbbbbb cc", 1) == [1, 2, 3]
+    expect packer.add_words("bbbbbbb aaaaaaaa cc", 1) == [4, 1, 3]
+  })
 }
 
 test "a copy that changes after it compared equal isn't stored again" {
   target = new_store()
-  var packer = Packer(target, 1)
-  _ = packer.add_words("aaaaaaaa bbbbbbbb cc", 1)
-  packer.add([Chunk("aaaaaaaa"), Chunk("bbbbbbbb")])
-  Fs.files["store/containers/00000001"][0] = 'x'
-  expect packer.end_stretch(0) fails io.Error { reason: :changed, .. }
+  with_saver(target, () => {
+    var packer = Packer(target, 1)
+    _ = packer.add_words("aaaaaaaa bbbbbbbb cc", 1)
+    packer.add([Chunk("aaaaaaaa"), Chunk("bbbbbbbb")])
+    Fs.files["store/containers/00000001"][0] = 'x'
+    expect packer.end_stretch(0) fails io.Error { reason: :changed, .. }
+  })
 }
 
 // A slow model, written from the spec. A chunk is a letter, and a container is a list of them.
@@ -90,28 +97,30 @@ fn Model.add(edit self, letters: [Int], cap: Int) -> List<Int> {
 
 test "stretches go where a simple model puts them, and their bytes are there" (steps: Steps) {
   target = new_store()
-  var packer = Packer(target, 1), model = Model {}, placed = List<(Location, Text)>()
-  for step in steps {
-    letters = step.letters.map(letter => Int(letter))
-    texts = letters.map(text_of)
-    for batch in texts.chunks(1 + step.batch_size % 12) {
-      packer.add(batch.map(text => Chunk(text)))
+  with_saver(target, () => {
+    var packer = Packer(target, 1), model = Model {}, placed = List<(Location, Text)>()
+    for step in steps {
+      letters = step.letters.map(letter => Int(letter))
+      texts = letters.map(text_of)
+      for batch in texts.chunks(1 + step.batch_size % 12) {
+        packer.add(batch.map(text => Chunk(text)))
+      }
+
+      stretch = packer.end_stretch(step.cap)
+      expect stretch.locations.map(location => Int(location.container))
+        == model.add(letters, step.cap)
+      for at, location in stretch.locations { placed.push((location, texts[at])) }
+      if step.ends_backup {
+        flush_and_wait(edit packer)
+        model.seal()
+        packer = Packer(target, 1)
+      }
     }
 
-    stretch = packer.end_stretch(step.cap)
-    expect stretch.locations.map(location => Int(location.container))
-      == model.add(letters, step.cap)
-    for at, location in stretch.locations { placed.push((location, texts[at])) }
-    if step.ends_backup {
-      packer.flush()
-      model.seal()
-      packer = Packer(target, 1)
+    flush_and_wait(edit packer)
+    for (location, text) in placed {
+      file = target.open_container(location.container)
+      expect file.read_exact(location.offset, location.size) == text.bytes
     }
-  }
-
-  packer.flush()
-  for (location, text) in placed {
-    file = target.open_container(location.container)
-    expect file.read_exact(location.offset, location.size) == text.bytes
-  }
+  })
 }

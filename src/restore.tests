@@ -1,5 +1,6 @@
 import system { FakeDisk }
 import ./container { Chunk }
+import ./harness { with_saver }
 import ./packing { Packer }
 
 with Fs, Disk, FileInfo, FileControl = FakeDisk.new()
@@ -10,12 +11,16 @@ with Fs, Disk, FileInfo, FileControl = FakeDisk.new()
 fn stored(words: Str, hashed: Str, checkpointed: Str) -> (Store, RecipeFile) {
   store.create("store", store.Settings { chunk_size: 2, container_size: 6 })
   source = store.open("store")
+  with_saver(source, () => {
+    var first = Packer(source, 1)
+    first.add("aa bb cc dd ee ff".words().map(word => Chunk(word)))
+    _ = first.end_stretch(9)
+    first.flush()
+  })
+
   var packer = Packer(source, 1)
-  packer.add("aa bb cc dd ee ff".words().map(word => Chunk(word)))
-  _ = packer.end_stretch(9)
   packer.add(words.words().map(word => Chunk(word)))
   stretch = packer.end_stretch(9)
-  packer.flush()
   summary = recipe.Summary {
     number: 1,
     cap: 9,

@@ -11,18 +11,15 @@ const progressed = tasks.Notify.new()
 
 pub locked port Outbox = Backlog
 
-default Outbox = Backlog(has_saver: false)
+default Outbox = Backlog()
 
 pub port type Backlog {
-  has_saver: Bool,  // Whether `save_all` is running. If not, each container is saved at once.
   waiting: Deque<OpenContainer?> = Deque(),  // A none tells one of the saver's tasks to stop.
   unsaved: Set<ContainerId> = Set(),
   unwritten_bytes: Int = 0,
 }
 
-pub fn Backlog.new(has_saver: Bool) -> Backlog { Backlog { has_saver } }
-
-internal fn Backlog.is_served(self) -> Bool { @has_saver }
+pub fn Backlog.new() -> Backlog { Backlog {} }
 
 internal fn Backlog.put(edit self, take job: OpenContainer?) {
   if job is some(filled) {
@@ -52,13 +49,7 @@ internal fn Backlog.is_all_saved(self) -> Bool { @unsaved.size == 0 }
 
 internal fn Backlog.bytes_held(self) -> Int { @unwritten_bytes }
 
-pub fn submit(target: Store, take filled: OpenContainer) {
-  if Outbox.is_served() {
-    Outbox.put(filled)
-  } else {
-    target.save_container(filled, () => {})
-  }
-}
+pub fn submit(take filled: OpenContainer) { Outbox.put(filled) }
 
 // Saves what's submitted, until `finish` is called.
 pub fn save_all(target: Store) {
