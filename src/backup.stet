@@ -21,6 +21,11 @@ pub data Outcome { summary: Summary, damaged: List<ContainerId> }
 
 // Backs up `file`, or standard input if there's none.
 pub fn run(target: Store, name: BackupName, policy: Policy, file: io.File?) -> Outcome {
+  // A backup that succeeds has saved its recipe, under the name that was asked for.
+  claim if succeeds {
+    Store.save_recipe(name: name) returned _ and RecipeWriter.finish returned _
+  }
+
   _lock = target.lock()
   if target.has_backup(name) { fail StoreError.name_taken }
 

@@ -4,9 +4,10 @@
 //     containers/00000001  a sealed container
 //     backups/NAME         a backup's recipe
 import bytes { Bytes }
-import file_changes
+import file_changes { PendingFile }
 import file_trees
 import io
+import system { OpenFile }
 import ./block
 import ./chunker { ByteCount }
 import ./container { ContainerId, OpenContainer }
@@ -81,6 +82,10 @@ pub fn Store.would_hold(self, path: Path) -> Bool {
 // Backups take turns by this lock. Readers need none, since no file ever changes.
 pub fn Store.lock(self) -> io.Lock { io.lock("{@folder}/") }
 
+fn Store.containers_folder(self) -> Path { "{@folder}/containers" }
+
+fn Store.backups_folder(self) -> Path { "{@folder}/backups" }
+
 pub fn Store.container_path(self, id: ContainerId) -> Path {
   "{@folder}/containers/{file_name(id)}"
 }
@@ -89,7 +94,7 @@ pub fn file_name(id: ContainerId) -> Text { id.zero_pad(8) }
 
 // Oldest first.
 pub fn Store.container_ids(self) -> List<ContainerId> {
-  io.list_names("{@folder}/containers").filter_map(id_of).sorted()
+  io.list_names(@containers_folder()).filter_map(id_of).sorted()
 }
 
 fn id_of(name: Str) -> ContainerId? {
@@ -101,12 +106,12 @@ pub fn Store.open_container(self, id: ContainerId) -> io.File { io.open(@contain
 
 // `on_written` is called once the container's memory is free, which is before it's durable.
 pub fn Store.save_container(self, take filled: OpenContainer, on_written: fn()) {
-  claim before file_changes.with_uncommitted_file_in(_, _, chosen, _) {
-    chosen.overwrite is :nothing
+  claim if succeeds {
+    save_new_with(@containers_folder(), file_name(filled.id)) returned _
   }
 
   var rest = filled
-  save_new_with("{@folder}/containers", file_name(rest.id), write => {
+  save_new_with(@containers_folder(), file_name(rest.id), write => {
     rest.seal(write)
     on_written()
   })
@@ -118,6 +123,21 @@ pub fn save_new_with<T: Owned, E>(
   name: Str,
   fill: fn(fn([u8]) fails io.Error) -> T fails E | io.Error,
 ) -> T fails E | io.Error {
+  // It never replaces a file, whoever calls it.
+  claim before file_changes.with_uncommitted_file_in(_, saved, chosen, _) {
+    saved == name and chosen.overwrite is :nothing
+  }
+
+  claim never uses files except [
+    io.Folder.open_to_edit,
+    file_changes.with_uncommitted_file_in,
+    OpenFile.write_at,
+    PendingFile.commit,
+    fill,
+  ]
+
+  claim if succeeds { PendingFile.commit returned _ }
+
   parent = io.Folder.open_to_edit(folder)
   options = file_changes.SaveOptions { mode: 0o666, overwrite: :nothing }
   file_changes.with_uncommitted_file_in(parent, name, options, pending => {
@@ -138,7 +158,7 @@ pub fn Store.has_backup(self, name: BackupName) -> Bool { io.exists(@recipe_path
 
 // Oldest first, after any that are damaged.
 pub fn Store.backups(self) -> List<Listing> {
-  finished_names("{@folder}/backups")
+  finished_names(@backups_folder())
     .map(name => Listing { name, summary: recipe.read_summary(io.open(@recipe_path(name))) })
     .sorted_by(listing => listing.summary?.number else 0)
 }
@@ -168,11 +188,14 @@ pub fn Store.save_recipe<T: Owned, E>(
   name: BackupName,
   fill: fn(fn([u8]) fails io.Error) -> T fails E | io.Error,
 ) -> T fails E | io.Error {
-  save_new_with("{@folder}/backups", name, write => {
+  claim if succeeds { save_new_with(@backups_folder(), name) returned _ }
+  claim before PendingFile.commit(_) { io.sync(@containers_folder()) returned _ }
+
+  save_new_with(@backups_folder(), name, write => {
     outcome = fill(write)
 
     // It may share a container from a run that was killed before that container's name was synced.
-    io.sync("{@folder}/containers")
+    io.sync(@containers_folder())
     outcome
   })
 }

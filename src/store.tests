@@ -73,6 +73,17 @@ test "recipes read back, and are listed in the order that they were made" {
   expect store.backups().map(listing => copy listing.name) == ["thursday", "friday"]
 }
 
+test "a recipe can't be replaced" {
+  store = new_store()
+  store.save_recipe("monday", write => write(recipe_numbered(1).encode()))
+  expect store.save_recipe("monday", write => write(recipe_numbered(2).encode())) fails io.Error {
+    reason: :exists,
+    ..,
+  }
+
+  expect store.read_recipe("monday") == recipe_numbered(1)
+}
+
 test "a recipe with any byte changed is refused" {
   store = new_store()
   contents = recipe_numbered(1).encode()
