@@ -5,6 +5,7 @@ import io
 import xxh
 import ./block
 import ./chunker { ByteCount }
+import ./new_file { NewFile }
 
 // A file is written in aligned pieces of this size, which the kernel takes quickest.
 const write_size = 256 << 10
@@ -43,6 +44,25 @@ pub type OpenContainer {
   pub readonly locations: List<Location> = [],
   pub readonly size: Size = 0,
 }
+  // The locations say where the chunks are, once they're put end to end.
+  claim @locations.size == @chunks.size and @size == joined(@chunks).size
+  claim every at, location in @locations {
+    location.container == @id
+      and location.size == @chunks[at].size
+      and appears_at(joined(@chunks), @chunks[at], location.offset)
+  }
+
+pub spec fn joined(chunks: [List<u8>]) -> [u8] { chunks.flat_map(chunk => chunk) }
+
+// Whether `chunk` was packed here, at `location`.
+pub spec fn OpenContainer.holds(self, location: Location, chunk: [u8]) -> Bool {
+  any at in 0..@locations.size { @locations[at] == location and @chunks[at] == chunk }
+}
+
+// Whether a file with these contents has each chunk at its location.
+pub spec fn OpenContainer.is_laid_out_in(self, contents: [u8]) -> Bool {
+  every at, location in @locations { appears_at(contents, @chunks[at], location.offset) }
+}
 
 pub fn OpenContainer.new(id: ContainerId) -> OpenContainer { OpenContainer { id } }
 
@@ -79,18 +99,25 @@ pub fn OpenContainer.chunk_at(self, location: Location) -> [u8]? {
   @chunks[at][..]
 }
 
-// Passes the contents of the container's file to `write`, freeing them as it goes. That leaves it
-// empty.
-pub fn OpenContainer.seal(edit self, write: fn([u8]) fails io.Error) {
+// Writes the container's file, freeing the chunks as it goes. That leaves it empty.
+pub fn OpenContainer.seal(edit self, edit file: NewFile) {
+  proved require file.contents.is_empty()
+  claim if succeeds { (old self).is_laid_out_in(file.contents) }
+
+  spec all = @chunks
   OpenContainer { chunks, locations, size, .. } = take replace(edit self, OpenContainer(@id))
   var piece = List<u8>()
   piece.reserve_exact(min(size, write_size))
-  for chunk in take chunks {
+  for done, chunk in take chunks {
+    invariant file.contents + piece == joined(all[..done])
+
     var at = 0
     while piece.size + chunk.size - at >= write_size {
+      invariant 0 <= at <= chunk.size and file.contents + piece == joined(all[..done]) + chunk[..at]
+
       end = at + write_size - piece.size
       piece.extend(chunk[at..end])
-      write(piece)
+      file.add(piece)
       piece.clear()
       at = end
     }
@@ -99,7 +126,8 @@ pub fn OpenContainer.seal(edit self, write: fn([u8]) fails io.Error) {
   }
 
   block.append(edit piece, bytes.encode(locations))
-  write(piece)
+  file.add(piece)
+  prove joined(all).is_prefix_of(file.contents)
 }
 
 // Returns the locations of a sealed container's chunks, or none if its table is damaged.

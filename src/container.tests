@@ -5,7 +5,7 @@ with Fs, Disk, FileInfo, FileControl = FakeDisk.new()
 test "a sealed container lists its chunks, and holds each where it said" (chunks: List<List<u8>>) {
   var open = OpenContainer(7)
   locations = chunks.map(chunk => open.add(Chunk(chunk).held()))
-  io.save_with("container", write => open.seal(write))
+  new_file.save(".", "container", (edit file) => open.seal(edit file))
   file = io.open("container")
   expect read_table(file) == locations
   for index, location in locations {
@@ -23,8 +23,8 @@ test "a container fills to its capacity, and only a lone chunk may exceed it" {
 
 test "chunks that cross the pieces of a write come out whole" {
   chunks = [write_size - 1, 1, 2 * write_size + 5, 9].map(size => List.filled(size, u8.wrap(size)))
-  var open = OpenContainer(1), file = List<u8>()
+  var open = OpenContainer(1)
   for chunk in chunks { _ = open.add(Chunk(chunk).held()) }
-  open.seal(piece => file.extend(piece))
-  expect file.starts_with(chunks.join([]))
+  new_file.save(".", "container", (edit file) => open.seal(edit file))
+  expect io.read("container").starts_with(chunks.join([]))
 }

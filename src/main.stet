@@ -7,13 +7,15 @@ import ./output
 import ./report
 import ./restore
 import ./store { BackupName, Store, StoreError }
+import ./new_file
 
-// The store only ever gains files: `save_new` and `save_new_with` refuse a name that's taken. The
+// The store only ever gains files: `save_new` and `new_file.save` refuse a name that's taken. The
 // one call that can replace a file writes a restore's output, and only once that's known to be
 // outside the store.
 claim never uses files except [
   files.read,
-  store.save_new_with,
+  new_file.save,
+  new_file.NewFile.add,
   io.lock,
   io.make_folders,
   io.make_private_folders,

@@ -7,10 +7,10 @@ import bytes { Bytes }
 import file_changes { PendingFile }
 import file_trees
 import io
-import system { OpenFile }
 import ./block
 import ./chunker { ByteCount }
 import ./container { ContainerId, OpenContainer }
+import ./new_file { NewFile }
 import ./recipe { Recipe, RecipeFile, Stretch, Summary }
 
 pub data Settings { chunk_size: ByteCount, container_size: ByteCount }
@@ -107,48 +107,18 @@ pub fn Store.open_container(self, id: ContainerId) -> io.File { io.open(@contain
 // `on_written` is called once the container's memory is free, which is before it's durable.
 pub fn Store.save_container(self, take filled: OpenContainer, on_written: fn()) {
   claim if succeeds {
-    save_new_with(@containers_folder(), file_name(filled.id)) returned _
+    new_file.save(@containers_folder(), file_name(filled.id)) returned _
+  }
+
+  // The file has each chunk at its location.
+  claim before PendingFile.commit(_) {
+    any OpenContainer.seal(_, file) returned _ { filled.is_laid_out_in(file.contents) }
   }
 
   var rest = filled
-  save_new_with(@containers_folder(), file_name(rest.id), write => {
-    rest.seal(write)
+  new_file.save(@containers_folder(), file_name(rest.id), (edit file) => {
+    rest.seal(edit file)
     on_written()
-  })
-}
-
-// Like `io.save_new`, with the bytes that `fill` writes. They aren't buffered.
-pub fn save_new_with<T: Owned, E>(
-  folder: Path,
-  name: Str,
-  fill: fn(fn([u8]) fails io.Error) -> T fails E | io.Error,
-) -> T fails E | io.Error {
-  // It never replaces a file, whoever calls it.
-  claim before file_changes.with_uncommitted_file_in(_, saved, chosen, _) {
-    saved == name and chosen.overwrite is :nothing
-  }
-
-  claim never uses files except [
-    io.Folder.open_to_edit,
-    file_changes.with_uncommitted_file_in,
-    OpenFile.write_at,
-    PendingFile.commit,
-    fill,
-  ]
-
-  claim if succeeds { PendingFile.commit returned _ }
-
-  parent = io.Folder.open_to_edit(folder)
-  options = file_changes.SaveOptions { mode: 0o666, overwrite: :nothing }
-  file_changes.with_uncommitted_file_in(parent, name, options, pending => {
-    var size = 0
-    result = fill(piece => {
-      pending.file.write_at(size, piece) catch reason { fail parent.error(name, reason) }
-      size += piece.size
-    })
-
-    pending.commit()
-    result
   })
 }
 
@@ -188,11 +158,11 @@ pub fn Store.save_recipe<T: Owned, E>(
   name: BackupName,
   fill: fn(fn([u8]) fails io.Error) -> T fails E | io.Error,
 ) -> T fails E | io.Error {
-  claim if succeeds { save_new_with(@backups_folder(), name) returned _ }
+  claim if succeeds { new_file.save(@backups_folder(), name) returned _ }
   claim before PendingFile.commit(_) { io.sync(@containers_folder()) returned _ }
 
-  save_new_with(@backups_folder(), name, write => {
-    outcome = fill(write)
+  new_file.save(@backups_folder(), name, (edit file) => {
+    outcome = fill(piece => file.add(piece))
 
     // It may share a container from a run that was killed before that container's name was synced.
     io.sync(@containers_folder())
