@@ -3,18 +3,17 @@ import cores
 import io
 import sha256 { Sha256 }
 import tasks
-import ./chunker { ByteCount, Chunker }
+import ./chunker { Chunker }
 import ./container { ContainerId }
+import ./drafting { Draft, Policy }
 import ./intake { Conveyor }
-import ./packing { Packer }
+import ./new_file { NewFile }
 import ./recipe { RecipeWriter, Summary }
 import ./saving { Outbox }
 import ./store { BackupName, Store, StoreError }
 
 // Beyond a stretch, this many bytes may wait to be written.
 const spare_bytes = 1 << 20
-
-pub data Policy { cap: Size, stretch_size: ByteCount }
 
 // `damaged` has the old containers in which damage was found. The backup doesn't use those parts.
 pub data Outcome { summary: Summary, damaged: List<ContainerId> }
@@ -38,17 +37,17 @@ pub fn run(target: Store, name: BackupName, policy: Policy, file: io.File?) -> O
         4 => saving.save_all(target)
         else => {}  // This core's other task packs.
       }),
-      () => target.save_recipe(name, write => pack_batches(target, policy, write)),
+      () => target.save_recipe(name, (edit saved) => pack_batches(target, policy, edit saved)),
     )
 
     outcome
   }
 }
 
-// Stores the input's chunks, and passes the recipe to `write`.
-fn pack_batches(target: Store, policy: Policy, write: fn([u8]) fails io.Error) -> Outcome {
-  // Every stretch that's saved is held to the cap that was asked for.
-  claim before RecipeWriter.add_stretch(_, stretch, _) { stretch.cap == policy.cap }
+// Stores the input's chunks, and writes the recipe to `file`.
+fn pack_batches(target: Store, policy: Policy, edit file: NewFile) -> Outcome {
+  // Every stretch that's saved is held to the cap and the size that were asked for.
+  claim before RecipeWriter.add_stretch(_, stretch, _) { policy.allows(stretch) }
 
   // The recipe isn't complete until its containers are durable.
   claim before RecipeWriter.finish(_, _, _) { saving.finish returned _ }
@@ -56,42 +55,17 @@ fn pack_batches(target: Store, policy: Policy, write: fn([u8]) fails io.Error) -
 
   // If a container's file has been lost, its number stays free for it to be put back.
   earlier = target.backups().filter_map(listing => listing.summary)
-  var packer = Packer(target, earlier.map(summary => summary.next_container).max() else 1)
-
-  // A stretch is as many chunks as fit in its size, and at least one.
-  var writer = RecipeWriter(), stretch_size = 0, digest = Sha256()
+  lowest_id = earlier.map(summary => summary.next_container).max() else 1
+  var draft = Draft(target, policy, lowest_id), digest = Sha256()
   intake.run_stage(:packing, (edit batch) => {
     digest = batch.digest
-    writer.add_checkpoint(digest)
-    chunks = batch.chunks()
-    var first = 0
-    for at, chunk in chunks {
-      if stretch_size > 0 and stretch_size + chunk.bytes.size > policy.stretch_size {
-        packer.add(chunks[first..at])
-        writer.add_stretch(packer.end_stretch(policy.cap), write)
-        (first, stretch_size) = (at, 0)
-      }
-
-      stretch_size += chunk.bytes.size
-    }
-
-    packer.add(chunks[first..])
+    draft.add(batch.chunks(), digest, edit file)
 
     // This stretch's fresh chunks take the memory that the last one's give up as they're written.
-    saving.wait_for_room(max(policy.stretch_size - packer.matches.fresh_bytes, 0) + spare_bytes)
+    fresh_bytes = draft.packer.matches.fresh_bytes
+    saving.wait_for_room(max(policy.stretch_size - fresh_bytes, 0) + spare_bytes)
   })
 
-  if stretch_size > 0 { writer.add_stretch(packer.end_stretch(policy.cap), write) }
-  packer.flush()
-  saving.finish()
-  summary = Summary {
-    number: (earlier.last()?.number else 0) + 1,
-    cap: policy.cap,
-    usage: packer.usage,
-    sha256: digest.digest(),
-    next_container: packer.open.id,
-  }
-
-  writer.finish(summary, write)
-  Outcome { summary, damaged: packer.finder.damaged.keys().sorted() }
+  summary = draft.finish((earlier.last()?.number else 0) + 1, digest, edit file)
+  Outcome { summary, damaged: draft.packer.finder.damaged.keys().sorted() }
 }

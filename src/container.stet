@@ -59,6 +59,11 @@ pub spec fn OpenContainer.holds(self, location: Location, chunk: [u8]) -> Bool {
   any at in 0..@locations.size { @locations[at] == location and @chunks[at] == chunk }
 }
 
+// Whether `later` is this container, with perhaps more chunks.
+pub spec fn OpenContainer.is_start_of(self, later: OpenContainer) -> Bool {
+  @locations.is_prefix_of(later.locations) and @chunks.is_prefix_of(later.chunks)
+}
+
 // Whether a file with these contents has each chunk at its location.
 pub spec fn OpenContainer.is_laid_out_in(self, contents: [u8]) -> Bool {
   every at, location in @locations { appears_at(contents, @chunks[at], location.offset) }
@@ -78,6 +83,7 @@ pub fn OpenContainer.add(edit self, take chunk: HeldChunk) -> Location {
   claim @id == old @id and result.container == @id
   claim result.offset == old @size and result.size == old chunk.bytes.size and @size == result.end()
   claim @chunks == old @chunks + [old chunk.bytes] and @locations == old @locations + [result]
+  claim @holds(result, old chunk.bytes) and result.fingerprint == old chunk.fingerprint
 
   location = Location {
     container: @id,
@@ -94,6 +100,8 @@ pub fn OpenContainer.add(edit self, take chunk: HeldChunk) -> Location {
 
 // Returns the chunk that `add` put at `location`, if any.
 pub fn OpenContainer.chunk_at(self, location: Location) -> [u8]? {
+  claim if result is some(chunk) { @holds(location, chunk) }
+
   at = @locations.partition_point(other => other.offset < location.offset)
   if @locations.get(at) != location { return none }
   @chunks[at][..]

@@ -48,7 +48,6 @@ pub data Segment { checkpoint: Sha256?, chunks: List<Fetched> = [], sequel: Sequ
 pub fn Segment.size(self) -> Int { @chunks.sum(chunk => chunk.location.size) }
 
 pub type Fetcher {
-  source: read Store,
   wanted: read RecipeFile,
   parts_read: Size = 0,
   upcoming: Deque<Location> = Deque(),  // Those that have been read, and are beyond the window.
@@ -62,7 +61,7 @@ pub type Fetcher {
 }
 
 pub fn Fetcher.new(source: Store, wanted: RecipeFile, window: ByteCount) -> Fetcher {
-  Fetcher { source, wanted, window: Window(window), reader: SpanReader(max_open_files: 1) }
+  Fetcher { wanted, window: Window(window), reader: SpanReader(source, max_open_files: 1) }
 }
 
 // Call this until the segment's sequel isn't `:more`.
@@ -125,7 +124,7 @@ fn Fetcher.fetch(edit self, visit: Visit) {
     end = max(end, @window.location(position).end())
   }
 
-  @reader.read(@source, visit.container, start, end)
+  @reader.read(visit.container, start, end)
   @visited.add(visit.container)
   @cost.containers = @visited.size
   @cost.reads += 1

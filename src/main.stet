@@ -7,6 +7,7 @@ import ./output
 import ./report
 import ./restore
 import ./store { BackupName, Store, StoreError }
+import ./drafting { Policy }
 import ./new_file
 
 // The store only ever gains files: `save_new` and `new_file.save` refuse a name that's taken. The
@@ -39,7 +40,7 @@ fn run_init(folder: Path, chosen: InitOptions) {
 
 fn run_backup(folder: Path, name: BackupName, chosen: BackupOptions) {
   target = store.open(folder)
-  policy = backup.Policy { cap: chosen.cap, stretch_size: chosen.stretch_size.bytes }
+  policy = Policy { cap: chosen.cap, stretch_size: chosen.stretch_size.bytes }
   input = if chosen.file?.path() is some(path) { some(io.open(path)) } else { io.open_stdin() }
   outcome = backup.run(target, name, policy, input)
   for id in outcome.damaged {

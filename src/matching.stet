@@ -2,7 +2,7 @@
 import io
 import ./container { Chunk, ContainerId, HeldChunk, Location, OpenContainer }
 import ./index { Index }
-import ./reading { SpanReader }
+import ./reading { Span, SpanReader }
 import ./saving
 import ./store { Store }
 
@@ -12,8 +12,36 @@ const read_size = 128 << 10
 // A stretch goes back and forth among about this many containers.
 const max_open_files = 32
 
-// A chunk that has a stored copy needn't be held, since the copy can be read again.
-pub type Match = stored(Location) | fresh(HeldChunk)
+// A chunk that has a stored copy needn't be held, since the copy can be read again. Only proofs
+// remember the bytes that it compared equal to.
+pub type Match = stored(Location, ProofOnly<List<u8>>) | fresh(HeldChunk)
+
+pub spec fn Match.bytes(self) -> [u8] {
+  match self {
+    :stored(_, compared) => compared
+    :fresh(held) => held.bytes
+  }
+}
+
+// Whether these bytes have been read from `location`, or are there in the open container.
+pub spec fn was_seen(
+  history: [Span],
+  open: OpenContainer,
+  location: Location,
+  chunk: [u8],
+) -> Bool {
+  if location.container == open.id {
+    open.holds(location, chunk)
+  } else {
+    reading.was_read(history, location, chunk)
+  }
+}
+
+pub spec fn are_compared(distinct: [Match], history: [Span], open: OpenContainer) -> Bool {
+  every one in distinct {
+    if one is :stored(location, compared) { was_seen(history, open, location, compared) }
+  }
+}
 
 // A stretch's chunks so far, with the repeats left out. `order` says which of them each chunk was.
 pub type Matches {
@@ -21,36 +49,70 @@ pub type Matches {
   pub readonly order: List<Size> = [],
   pub readonly fresh_bytes: Size = 0,
   latest: Map<u64, Size> = Map(),  // The last of `distinct` that has each fingerprint.
+  pub readonly chunks: ProofOnly<List<List<u8>>> = proof_only([]),
+}
+  claim @order.size == @chunks.size
+  claim every position in @order { position < @distinct.size }
+
+// Whether each chunk is matched with its own bytes. A repeat is compared with the stored copy, and
+// not with the earlier chunk, so those two are equal only if the copy didn't change in between.
+pub spec fn Matches.is_faithful(self, history: [Span], open: OpenContainer) -> Bool {
+  are_compared(@distinct, history, open)
+    and (every at, position in @order { @distinct[position].bytes().size == @chunks[at].size })
+    and (not reading.is_steady(history)
+      or every at, position in @order { @distinct[position].bytes() == @chunks[at] })
+}
+
+proof fn looks_the_same(
+  history: [Span],
+  open: OpenContainer,
+  location: Location,
+  first: [u8],
+  second: [u8],
+) {
+  require was_seen(history, open, location, first), was_seen(history, open, location, second)
+  claim if reading.is_steady(history) { first == second }
+
+  if location.container != open.id { reading.reads_the_same(history, location, first, second) }
 }
 
 pub fn Matches.new() -> Matches { Matches {} }
 
+pub fn Matches.is_empty(self) -> Bool { @distinct.is_empty() }
+
 // `open` is the container that's still being filled.
-pub fn Matches.add(
-  edit self,
-  edit finder: Finder,
-  source: Store,
-  open: OpenContainer,
-  chunks: [Chunk],
-) {
+pub fn Matches.add(edit self, edit finder: Finder, open: OpenContainer, chunks: [Chunk]) {
+  proved require @is_faithful(finder.reader.history, open)
+  claim @is_faithful(finder.reader.history, open)
+  claim (old finder.reader.history).is_prefix_of(finder.reader.history)
+  claim if succeeds { @chunks == old @chunks + chunks.map(chunk => chunk.bytes) }
+
   for at, candidate in finder.candidates(chunks) {
-    @add_one(edit finder, source, open, chunks[at], candidate)
+    invariant @is_faithful(finder.reader.history, open)
+    invariant (old finder.reader.history).is_prefix_of(finder.reader.history)
+    invariant at <= chunks.size and @chunks == old @chunks + chunks[..at].map(chunk => chunk.bytes)
+
+    @add_one(edit finder, open, chunks[at], candidate)
   }
 }
 
 fn Matches.add_one(
   edit self,
   edit finder: Finder,
-  source: Store,
   open: OpenContainer,
   chunk: Chunk,
   candidate: Candidate?,
 ) {
+  proved require @is_faithful(finder.reader.history, open)
+  claim @is_faithful(finder.reader.history, open)
+  claim (old finder.reader.history).is_prefix_of(finder.reader.history)
+  claim if succeeds { @chunks == old @chunks + [chunk.bytes] }
+
   // The chunk is matched with its own bytes, or with a copy that has just compared equal to them.
   claim if succeeds {
     @order.size == old @order.size + 1 and match @distinct[@order[@order.size - 1]] {
       :fresh(held) => held.bytes == chunk.bytes
-      :stored(location) => any Finder.is_copy(_, _, _, asked, compared) returned is_equal {
+      :stored(location, _) => any Finder.is_copy(_, _, asked, compared) returned is_equal {
         is_equal and asked.location == location and compared == chunk.bytes
       }
     }
@@ -61,18 +123,22 @@ fn Matches.add_one(
   if @latest.get(chunk.fingerprint) is some(seen) {
     is_repeat = match @distinct[seen] {
       :fresh(held) => held.bytes == chunk.bytes
-      :stored(location) => finder.is_copy(source, open, Candidate.alone(location), chunk.bytes)
+      :stored(location, _) => finder.is_copy(open, Candidate.alone(location), chunk.bytes)
     }
 
     if is_repeat {
+      proof if @distinct[seen] is :stored(location, compared) {
+        looks_the_same(finder.reader.history, open, location, compared, chunk.bytes)
+      }
+
       @order.push(seen)
+      @chunks = proof_only(@chunks + [chunk.bytes])
       return
     }
   }
 
-  found: Match = if candidate is some(likely)
-      and finder.is_copy(source, open, likely, chunk.bytes) {
-    :stored(likely.location)
+  found: Match = if candidate is some(likely) and finder.is_copy(open, likely, chunk.bytes) {
+    :stored(likely.location, proof_only(chunk.bytes))
   } else {
     @fresh_bytes += chunk.bytes.size
     :fresh(chunk.held())
@@ -81,17 +147,19 @@ fn Matches.add_one(
   @latest[chunk.fingerprint] = @distinct.size
   @order.push(@distinct.size)
   @distinct.push(found)
+  @chunks = proof_only(@chunks + [chunk.bytes])
 }
 
 // Returns the location of each distinct chunk's stored copy, if it has one.
 pub fn Matches.copies(self) -> List<Location?> {
-  @distinct.map(one => if one is :stored(location) { some(location) } else { none })
+  @distinct.map(one => if one is :stored(location, _) { some(location) } else { none })
 }
 
 // Returns `distinct` and `order`, and begins another stretch.
 pub fn Matches.finish(edit self) -> (List<Match>, List<Size>) {
   @latest.clear()
   @fresh_bytes = 0
+  @chunks = proof_only([])
   (@distinct.take(), @order.take())
 }
 
@@ -105,12 +173,12 @@ fn Candidate.alone(location: Location) -> Candidate {
 pub type Finder {
   newest: Index,
   pub readonly damaged: Set<ContainerId> = Set(),
-  reader: SpanReader,
+  pub readonly reader: SpanReader,
 }
 
 // Reads the tables of these containers, which are given oldest first.
 pub fn Finder.load(source: Store, ids: [ContainerId]) -> Finder {
-  var finder = Finder { newest: Index(source.settings), reader: SpanReader(max_open_files) }
+  var finder = Finder { newest: Index(source.settings), reader: SpanReader(source, max_open_files) }
   for id in ids {
     match container.read_table(source.open_container(id)) {
       some(locations) => finder.newest.add_all(locations)
@@ -124,6 +192,8 @@ pub fn Finder.load(source: Store, ids: [ContainerId]) -> Finder {
 pub fn Finder.add(edit self, location: Location) { @newest.add(location) }
 
 fn Finder.candidates(self, chunks: [Chunk]) -> List<Candidate?> {
+  claim result.size == chunks.size
+
   var found = chunks.map(chunk => @newest.get(chunk.fingerprint).map(Candidate.alone))
   for at in reverse 1..found.size {
     next = copy found[at] else continue
@@ -137,23 +207,16 @@ fn Finder.candidates(self, chunks: [Chunk]) -> List<Candidate?> {
 }
 
 // Whether the bytes that are stored at a candidate's location are `wanted`.
-fn Finder.is_copy(
-  edit self,
-  source: Store,
-  open: OpenContainer,
-  candidate: Candidate,
-  wanted: [u8],
-) -> Bool {
-  claim if succeeds and result {
-    open.chunk_at(candidate.location) == wanted or @reader.chunk(candidate.location) == wanted
-  }
+fn Finder.is_copy(edit self, open: OpenContainer, candidate: Candidate, wanted: [u8]) -> Bool {
+  claim if succeeds and result { was_seen(@reader.history, open, candidate.location, wanted) }
+  claim (old @reader.history).is_prefix_of(@reader.history)
 
   location = candidate.location
   if location.container == open.id { return open.chunk_at(location) == wanted }
   if @reader.chunk(location) is none {
     saving.wait_for(location.container)
     end = min(candidate.run_end, location.end() + read_size)
-    @reader.read(source, location.container, location.offset, end)
+    @reader.read(location.container, location.offset, end)
   }
 
   stored = @reader.chunk(location)
@@ -164,7 +227,10 @@ fn Finder.is_copy(
 
 // Returns a chunk whose copy, in a sealed container, compared equal earlier in this stretch.
 pub fn Finder.read_again(edit self, source: Store, location: Location) -> HeldChunk {
-  @reader.read(source, location.container, location.offset, location.end())
+  claim if succeeds { reading.was_read(@reader.history, location, result.bytes) }
+  claim (old @reader.history).is_prefix_of(@reader.history)
+
+  @reader.read(location.container, location.offset, location.end())
   if @reader.chunk(location) is some(stored) and location.is_intact(stored) {
     return HeldChunk { bytes: copy stored, fingerprint: location.fingerprint }
   }

@@ -21,28 +21,28 @@ fn store_with(containers: [List<Text>]) -> Store {
   made
 }
 
-fn Finder.matched(edit self, source: Store, open: OpenContainer, texts: [Str]) -> Matches {
+fn Finder.matched(edit self, open: OpenContainer, texts: [Str]) -> Matches {
   var matches = Matches()
-  matches.add(edit self, source, open, texts.map(text => Chunk(text)))
+  matches.add(edit self, open, texts.map(text => Chunk(text)))
   matches
 }
 
 // Returns the container that has each text, or 0 if none does.
-fn Finder.holders(edit self, source: Store, texts: [Str]) -> List<Int> {
-  @matched(source, OpenContainer(99), texts).copies().map(found => found?.container else 0)
+fn Finder.holders(edit self, texts: [Str]) -> List<Int> {
+  @matched(OpenContainer(99), texts).copies().map(found => found?.container else 0)
 }
 
 test "a repeat is left out, but not a chunk that only has the same fingerprint" {
   source = store_with(if each(true, false) { [["a", twin]] } else { [] })
   var finder = Finder.load(source, source.container_ids())
-  matches = finder.matched(source, OpenContainer(99), ["a", twin, "a", other_twin, "a"])
+  matches = finder.matched(OpenContainer(99), ["a", twin, "a", other_twin, "a"])
   expect matches.order == [0, 1, 0, 2, 0]
 }
 
 test "a chunk is found at its newest copy" {
   source = store_with([["a", "b"], ["c"], ["a"]])
   var finder = Finder.load(source, source.container_ids())
-  expect finder.holders(source, ["c", "a", "d", "b"]) == [2, 3, 0, 1]
+  expect finder.holders(["c", "a", "d", "b"]) == [2, 3, 0, 1]
 }
 
 test "a chunk is found in the container that's being filled" {
@@ -50,13 +50,13 @@ test "a chunk is found in the container that's being filled" {
   var finder = Finder.load(source, []), open = OpenContainer(1)
   location = open.add(Chunk(twin).held())
   finder.add(location)
-  expect finder.matched(source, open, [other_twin, twin]).copies() == [none, some(location)]
+  expect finder.matched(open, [other_twin, twin]).copies() == [none, some(location)]
 }
 
 test "an equal fingerprint isn't enough, and isn't taken for damage" {
   source = store_with([[twin]])
   var finder = Finder.load(source, [1])
-  expect finder.holders(source, [other_twin, twin]) == [0, 1]
+  expect finder.holders([other_twin, twin]) == [0, 1]
   expect finder.damaged.is_empty()
 }
 
@@ -65,6 +65,6 @@ test "damaged chunks and tables are noticed, and aren't shared" {
   Fs.files["store/containers/00000001"][0] = 'x'
   Fs.files["store/containers/00000003"].truncate(20)
   var finder = Finder.load(source, source.container_ids())
-  expect finder.holders(source, ["a", "b", "c", "d"]) == [0, 1, 2, 0]
+  expect finder.holders(["a", "b", "c", "d"]) == [0, 1, 2, 0]
   expect finder.damaged.keys().sorted() == [1, 3]
 }

@@ -5,8 +5,7 @@ import system { FileId, OpenFile }
 
 pub unique type NewFile {
   file: FileId,
-  folder: read io.Folder,
-  name: Str,
+  path: Text,
   size: Size = 0,
   pub readonly contents: ProofOnly<List<u8>> = proof_only([]),
 }
@@ -18,7 +17,7 @@ pub fn NewFile.add(edit self, piece: [u8]) {
   claim before OpenFile.write_at(_, at, data) { at == old @contents.size and data == piece }
   claim never uses files except [OpenFile.write_at]
 
-  @file.write_at(@size, piece) catch reason { fail @folder.error(@name, reason) }
+  @file.write_at(@size, piece) catch reason { fail io.Error { path: @path, reason } }
   @size += piece.size
   @contents = proof_only(@contents + piece)
 }
@@ -46,7 +45,7 @@ pub fn save<T: Owned, E>(
   parent = io.Folder.open_to_edit(folder)
   options = file_changes.SaveOptions { mode: 0o666, overwrite: :nothing }
   file_changes.with_uncommitted_file_in(parent, name, options, pending => {
-    var file = NewFile { file: pending.file, folder: parent, name }
+    var file = NewFile { file: pending.file, path: parent.name_of(name) }
     result = fill(edit file)
     pending.commit()
     result

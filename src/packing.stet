@@ -5,6 +5,7 @@ import ./matching { Finder, Match, Matches }
 import ./recipe { Stretch, Usage }
 import ./saving
 import ./store { Store }
+import ./reading
 
 pub type Packer {
   target: read Store,
@@ -12,6 +13,48 @@ pub type Packer {
   pub readonly open: OpenContainer,
   pub readonly matches: Matches = Matches(),
   pub readonly usage: Usage = Usage {},
+  pub readonly submitted: ProofOnly<List<OpenContainer>> = proof_only([]),
+}
+  claim @matches.is_faithful(@finder.reader.history, @open)
+
+// Whether these bytes were packed at `location`, or have been read from there.
+pub spec fn Packer.has_stored(self, location: Location, chunk: [u8]) -> Bool {
+  @open.holds(location, chunk)
+    or (any filled in @submitted { filled.holds(location, chunk) })
+    or reading.was_read(@finder.reader.history, location, chunk)
+}
+
+// Whether no container has been seen to change.
+pub spec fn Packer.is_steady(self) -> Bool { reading.is_steady(@finder.reader.history) }
+
+// Whether there's one location for each chunk, in order, which has that chunk's bytes.
+pub spec fn Packer.has_stored_all(self, locations: [Location], chunks: [List<u8>]) -> Bool {
+  locations.size == chunks.size
+    and (every at, location in locations { location.size == chunks[at].size })
+    and (not @is_steady() or every at, location in locations { @has_stored(location, chunks[at]) })
+}
+
+// Whether all that `earlier` had packed or read is still known.
+pub spec fn Packer.follows(self, earlier: Packer) -> Bool {
+  earlier.finder.reader.history.is_prefix_of(@finder.reader.history)
+    and earlier.submitted.is_prefix_of(@submitted)
+    and earlier.open.is_start_of(
+      if @submitted.size > earlier.submitted.size {
+        @submitted[earlier.submitted.size]
+      } else {
+        @open
+      }
+    )
+}
+
+pub proof fn stays_stored(
+  earlier: Packer,
+  later: Packer,
+  locations: [Location],
+  chunks: [List<u8>],
+) {
+  require later.follows(earlier), earlier.has_stored_all(locations, chunks)
+  claim later.has_stored_all(locations, chunks)
 }
 
 // The caller holds the store's lock. New containers are numbered above all that exist, and from
@@ -24,12 +67,32 @@ pub fn Packer.new(target: Store, lowest_id: ContainerId) -> Packer {
 
 // Adds chunks to the stretch that's under way.
 pub fn Packer.add(edit self, chunks: [Chunk]) {
-  @matches.add(edit @finder, @target, @open, chunks)
+  claim if succeeds {
+    @matches.chunks == old @matches.chunks + chunks.map(chunk => chunk.bytes)
+  }
+
+  claim @follows(old self)
+
+  @matches.add(edit @finder, @open, chunks)
   @usage.size += chunks.sum(chunk => chunk.bytes.size)
 }
 
 pub fn Packer.end_stretch(edit self, cap: Size) -> Stretch {
   claim if succeeds { result.cap == cap and result.first_new == old @open.id }
+
+  // Each chunk's location is where its bytes were packed, or a copy that compared equal to them.
+  claim if succeeds { @has_stored_all(result.locations, old @matches.chunks) }
+  claim if succeeds { @matches.is_empty() and @follows(old self) }
+
+  // A chunk whose copy is in a kept container, or a new one, is shared with that copy.
+  claim if succeeds {
+    every at, position in old @matches.order {
+      if (old @matches.distinct)[position] is :stored(found, _)
+          and (result.kept.has(found.container) or found.container >= result.first_new) {
+        result.locations.get(at) == found
+      }
+    }
+  }
 
   // It keeps the old containers that supply the most, among copies whose bytes were compared.
   claim if succeeds {
@@ -73,24 +136,39 @@ fn old_copies(copies: [Location?], first_new: ContainerId) -> List<Location> {
 // Returns where each chunk is: at its copy if that's new or in a kept container, and otherwise
 // wherever it has now been packed.
 fn Packer.place(edit self, take distinct: List<Match>, kept: Set<ContainerId>) -> List<Location> {
+  proved require @matches.distinct.is_empty()
+  proved require matching.are_compared(distinct, @finder.reader.history, @open)
+  claim if succeeds { @has_stored_all(result, distinct.map(one => one.bytes())) }
+  claim if succeeds { @follows(old self) and identical(@matches, old @matches) }
+  claim if succeeds {
+    every at, one in distinct {
+      if one is :stored(found, _) and may_share(found, old @open.id, kept) {
+        result.get(at) == found
+      }
+    }
+  }
+
   claim if succeeds {
     every location in result { may_share(location, old @open.id, kept) }
   }
 
   claim if (old distinct).all(
-    one => one is not :stored(found) or may_share(found, old @open.id, kept)
+    one => one is not :stored(found, _) or may_share(found, old @open.id, kept)
   ) {
     @usage.stored_again == old @usage.stored_again
   }
 
   first_new = @open.id
   var places = List<Location>()
-  for one in take distinct {
-    invariant @open.id >= first_new
+  spec all = distinct
+  for done, one in take distinct {
+    invariant @open.id >= first_new and places.size == done
+    invariant @follows(old self) and identical(@matches, old @matches)
+    invariant @has_stored_all(places, all[..done].map(each => each.bytes()))
 
     match take one {
-      :stored(found) if may_share(found, first_new, kept) => places.push(found)
-      :stored(found) => {
+      :stored(found, _) if may_share(found, first_new, kept) => places.push(found)
+      :stored(found, _) => {
         @usage.stored_again += found.size
         places.push(@pack(@finder.read_again(@target, found)))
       }
@@ -109,7 +187,10 @@ fn may_share(found: Location, first_new: ContainerId, kept: Set<ContainerId>) ->
 }
 
 fn Packer.pack(edit self, take chunk: HeldChunk) -> Location {
+  proved require @matches.distinct.is_empty()
   claim @open.id >= old @open.id
+  claim @follows(old self) and @open.holds(result, old chunk.bytes)
+  claim identical(@matches, old @matches) and identical(@finder.reader, old @finder.reader)
   claim if succeeds {
     result.container == @open.id
       and @open.locations.last() == result
@@ -124,7 +205,11 @@ fn Packer.pack(edit self, take chunk: HeldChunk) -> Location {
 
 // Sends the open container to be saved, if it has anything in it.
 pub fn Packer.flush(edit self) {
+  proved require @matches.distinct.is_empty()
+  claim @follows(old self) and @open.is_empty()
+
   if @open.is_empty() { return }
+  @submitted = proof_only(@submitted + [@open])
   next = OpenContainer(@open.id + 1)
   saving.submit(replace(edit @open, next))
 }

@@ -51,6 +51,17 @@ test "a copy that changes after it compared equal isn't stored again" {
   })
 }
 
+test "a copy that's cut short after it compared equal isn't stored again" {
+  target = new_store()
+  with_saver(target, () => {
+    var packer = Packer(target, 1)
+    _ = packer.add_words("aaaaaaaa bb", 1)
+    packer.add([Chunk("aaaaaaaa")])
+    Fs.files["store/containers/00000001"].truncate(7)
+    expect packer.end_stretch(0) fails io.Error { reason: :changed, .. }
+  })
+}
+
 // A slow model, written from the spec. A chunk is a letter, and a container is a list of them.
 type Letter = Int where 0 <= it < 10
 type Cap = Int where 0 <= it <= 3

@@ -3,7 +3,40 @@ import io
 import ./container { ContainerId, Location }
 import ./store { Store }
 
+// The bytes that one read of a container's file gave, from the offset `start` on.
+pub spec data Span { container: ContainerId, start: Int, bytes: List<u8> }
+
+pub spec fn Span.has(self, location: Location, chunk: [u8]) -> Bool {
+  location.container == @container and appears_at(@bytes, chunk, location.offset - @start)
+}
+
+pub spec fn was_read(history: [Span], location: Location, chunk: [u8]) -> Bool {
+  location.size == chunk.size
+    and (chunk.is_empty() or any span in history { span.has(location, chunk) })
+}
+
+// Whether the reads agree wherever they overlap, as they do unless a sealed file is changed.
+pub spec fn is_steady(history: [Span]) -> Bool {
+  every one in history {
+    every other in history {
+      one.container != other.container
+        or every at in max(one.start, other.start)..min(
+          one.start + one.bytes.size,
+          other.start + other.bytes.size,
+        ) {
+          one.bytes[at - one.start] == other.bytes[at - other.start]
+        }
+    }
+  }
+}
+
+pub proof fn reads_the_same(history: [Span], location: Location, first: [u8], second: [u8]) {
+  require was_read(history, location, first), was_read(history, location, second)
+  claim if is_steady(history) { first == second }
+}
+
 pub type SpanReader {
+  source: read Store,
   max_open_files: Size,
   files: List<(ContainerId, io.File)> = [],  // The last is the one that was used most recently.
   buffer: List<u8> = [],
@@ -12,14 +45,43 @@ pub type SpanReader {
   container: ContainerId = 0,
   start: Size = 0,
   end: Size = 0,
+  pub readonly history: ProofOnly<List<Span>> = proof_only([]),
+}
+  claim every (id, file) in @files { file.name == @source.container_path(id).display() }
+  claim @start <= @end <= @start + @buffer.size
+  claim @start == @end
+    or @history.last() is some(span)
+      and span.container == @container
+      and span.start == @start
+      and span.bytes == @buffer[..@end - @start]
+
+pub fn SpanReader.new(source: Store, max_open_files: Size) -> SpanReader {
+  SpanReader { source, max_open_files }
 }
 
-pub fn SpanReader.new(max_open_files: Size) -> SpanReader { SpanReader { max_open_files } }
-
 // Reads a span in one call. If the file ends first, it gets what there is.
-pub fn SpanReader.read(edit self, source: Store, id: ContainerId, start: Size, end: Size) {
+pub fn SpanReader.read(edit self, id: ContainerId, start: Size, end: Size) {
+  // The history gains just what the disk gave.
+  claim if succeeds {
+    @history.size == old @history.size + 1
+      and @history.last() is some(span)
+      and span.container == id
+      and span.start == start
+      and any Disk.read_at(_, at, into) returned :ok(count) {
+        at == start and span.bytes == into[..count]
+      }
+  }
+
+  claim (old @history).is_prefix_of(@history)
+  claim Disk.read_at.calls.size <= 1
+
+  // It reads that container's file.
+  claim if succeeds {
+    @files.last() is some((last, file)) and last == id and Disk.read_at(file.handle) called
+  }
+
   (@container, @start, @end) = (id, start, start)
-  @bring_to_last(source, id)
+  @bring_to_last(id)
   file = @files[@files.size - 1].1
   var size = end - start
   if size > @buffer.size {
@@ -33,10 +95,14 @@ pub fn SpanReader.read(edit self, source: Store, id: ContainerId, start: Size, e
     :ok(count) => @end += count
     :failed(reason) => fail file.error(reason)
   }
+
+  @history = proof_only(@history + [Span { container: id, start, bytes: @buffer[..@end - start] }])
 }
 
 // Returns the bytes at `location`, if the last read covered them.
 pub fn SpanReader.chunk(self, location: Location) -> [u8]? {
+  claim if result is some(chunk) { was_read(@history, location, chunk) }
+
   if location.container != @container or location.offset < @start or location.end() > @end {
     return none
   }
@@ -44,10 +110,12 @@ pub fn SpanReader.chunk(self, location: Location) -> [u8]? {
   @buffer[location.offset - @start..location.end() - @start]
 }
 
-fn SpanReader.bring_to_last(edit self, source: Store, id: ContainerId) {
+fn SpanReader.bring_to_last(edit self, id: ContainerId) {
+  claim if succeeds { @files.last() is some((last, _)) and last == id }
+
   entry = match @files.find_last_where(open => open.0 == id) {
     some(at) => @files.remove(at)
-    none => (id, source.open_container(id))
+    none => (id, @source.open_container(id))
   }
 
   if @files.size == @max_open_files { _ = @files.remove(0) }

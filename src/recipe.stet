@@ -6,6 +6,7 @@ import io
 import sha256 { Sha256 }
 import ./block
 import ./container { ContainerId, Location }
+import ./new_file { NewFile }
 
 // A run of a backup's chunks, whose old containers were ranked together.
 pub type Stretch {
@@ -67,27 +68,50 @@ pub data Part { stretches: List<Stretch> = [], checkpoints: List<[u8; 106]> = []
 Part is Bytes
 
 // Gathers the part that's to be written next.
-pub type RecipeWriter { gathered: Part = Part {}, chunk_count: Size = 0 }
+pub type RecipeWriter {
+  gathered: Part = Part {},
+  chunk_count: Size = 0,
+  pub readonly written: ProofOnly<List<Location>> = proof_only([]),
+}
+
+spec fn Part.locations(self) -> [Location] { @stretches.flat_map(stretch => stretch.locations) }
+
+// The locations of all the stretches that have been added.
+pub spec fn RecipeWriter.locations(self) -> [Location] { @written + @gathered.locations() }
 
 pub fn RecipeWriter.new() -> RecipeWriter { RecipeWriter {} }
 
 pub fn RecipeWriter.add_checkpoint(edit self, digest: Sha256) {
+  claim @locations() == (old self).locations()
+
   @gathered.checkpoints.push(digest.save_state())
 }
 
-pub fn RecipeWriter.add_stretch(edit self, take stretch: Stretch, write: fn([u8]) fails io.Error) {
-  if @chunk_count >= chunks_in_part { @flush(write) }
+pub fn RecipeWriter.add_stretch(edit self, take stretch: Stretch, edit file: NewFile) {
+  claim @locations() == (old self).locations() + if succeeds { stretch.locations } else { [] }
+
+  if @chunk_count >= chunks_in_part { @flush(edit file) }
   @chunk_count += stretch.locations.size
   @gathered.stretches.push(stretch)
 }
 
-pub fn RecipeWriter.finish(edit self, summary: Summary, write: fn([u8]) fails io.Error) {
-  @flush(write)
-  write(block.of(bytes.encode(summary)))
+pub fn RecipeWriter.finish(edit self, summary: Summary, edit file: NewFile) {
+  claim @locations() == (old self).locations()
+  claim if succeeds { @written == @locations() }
+
+  @flush(edit file)
+  file.add(block.of(bytes.encode(summary)))
 }
 
-fn RecipeWriter.flush(edit self, write: fn([u8]) fails io.Error) {
-  write(block.of(bytes.encode(@gathered)))
+fn RecipeWriter.flush(edit self, edit file: NewFile) {
+  claim @locations() == (old self).locations()
+  claim if succeeds {
+    @written == @locations()
+      and file.contents == old file.contents + block.of(bytes.encode(old @gathered))
+  }
+
+  file.add(block.of(bytes.encode(@gathered)))
+  @written = proof_only(@locations())
   (@gathered, @chunk_count) = (Part {}, 0)
 }
 

@@ -35,9 +35,9 @@ fn stored(words: Str, hashed: Str, checkpointed: Str) -> (Store, RecipeFile) {
     writer.add_checkpoint(digest)
   }
 
-  source.save_recipe("monday", write => {
-    writer.add_stretch(stretch, write)
-    writer.finish(summary, write)
+  source.save_recipe("monday", (edit file) => {
+    writer.add_stretch(stretch, edit file)
+    writer.finish(summary, edit file)
   })
 
   (source, source.open_recipe("monday"))

@@ -156,13 +156,13 @@ pub fn Store.read_recipe(self, name: BackupName) -> Recipe {
 pub fn Store.save_recipe<T: Owned, E>(
   self,
   name: BackupName,
-  fill: fn(fn([u8]) fails io.Error) -> T fails E | io.Error,
+  fill: fn(edit NewFile) -> T fails E | io.Error,
 ) -> T fails E | io.Error {
   claim if succeeds { new_file.save(@backups_folder(), name) returned _ }
   claim before PendingFile.commit(_) { io.sync(@containers_folder()) returned _ }
 
   new_file.save(@backups_folder(), name, (edit file) => {
-    outcome = fill(piece => file.add(piece))
+    outcome = fill(edit file)
 
     // It may share a container from a run that was killed before that container's name was synced.
     io.sync(@containers_folder())

@@ -35,11 +35,12 @@ fn recipe_numbered(number: Size) -> Recipe {
   }
 }
 
-fn Recipe.encode(self) -> List<u8> {
-  var writer = recipe.RecipeWriter(), contents = List<u8>()
-  for stretch in @stretches { writer.add_stretch(stretch, piece => contents.extend(piece)) }
-  writer.finish(@summary, piece => contents.extend(piece))
-  contents
+fn Store.save(self, name: BackupName, saved: Recipe) {
+  @save_recipe(name, (edit file) => {
+    var writer = recipe.RecipeWriter()
+    for stretch in saved.stretches { writer.add_stretch(stretch, edit file) }
+    writer.finish(saved.summary, edit file)
+  })
 }
 
 test "a long recipe reads back from several parts" {
@@ -48,7 +49,7 @@ test "a long recipe reads back from several parts" {
   location = short.stretches[0].locations[0]
   stretches = List.filled_by(5, cap => recipe.Stretch(cap, 0, Set(), List.filled(1500, location)))
   long = Recipe { ..short, stretches }
-  store.save_recipe("long", write => write(long.encode()))
+  store.save("long", long)
   expect store.open_recipe("long").part_count() == 3
   expect store.read_recipe("long") == long
 }
@@ -66,8 +67,8 @@ test "containers are listed by number, without stray files, and can't be replace
 
 test "recipes read back, and are listed in the order that they were made" {
   store = new_store()
-  store.save_recipe("thursday", write => write(recipe_numbered(1).encode()))
-  store.save_recipe("friday", write => write(recipe_numbered(2).encode()))
+  store.save("thursday", recipe_numbered(1))
+  store.save("friday", recipe_numbered(2))
   expect store.read_recipe("friday") == recipe_numbered(2)
   expect store.read_recipe("monday") fails StoreError.no_such_backup
   expect store.backups().map(listing => copy listing.name) == ["thursday", "friday"]
@@ -75,18 +76,16 @@ test "recipes read back, and are listed in the order that they were made" {
 
 test "a recipe can't be replaced" {
   store = new_store()
-  store.save_recipe("monday", write => write(recipe_numbered(1).encode()))
-  expect store.save_recipe("monday", write => write(recipe_numbered(2).encode())) fails io.Error {
-    reason: :exists,
-    ..,
-  }
+  store.save("monday", recipe_numbered(1))
+  expect store.save("monday", recipe_numbered(2)) fails io.Error { reason: :exists, .. }
 
   expect store.read_recipe("monday") == recipe_numbered(1)
 }
 
 test "a recipe with any byte changed is refused" {
   store = new_store()
-  contents = recipe_numbered(1).encode()
+  store.save("monday", recipe_numbered(1))
+  contents = io.read("store/backups/monday")
   for at in 0..contents.size {
     var changed = copy contents
     changed[at] ^= 1
