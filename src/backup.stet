@@ -25,6 +25,9 @@ pub fn run(target: Store, name: BackupName, policy: Policy, file: io.File?) -> O
     Store.save_recipe(name: name) returned _ and RecipeWriter.finish returned _
   }
 
+  // Nothing is looked up in the store until it's locked.
+  claim before pack_batches(_, _, _) { Store.lock returned _ }
+
   _lock = target.lock()
   if target.has_backup(name) { fail StoreError.name_taken }
 
@@ -50,7 +53,11 @@ fn pack_batches(target: Store, policy: Policy, edit file: NewFile) -> Outcome {
   claim before RecipeWriter.add_stretch(_, stretch, _) { policy.allows(stretch) }
 
   // The recipe isn't complete until its containers are durable.
-  claim before RecipeWriter.finish(_, _, _) { saving.finish returned _ }
+  claim before RecipeWriter.finish(_, _, _) {
+    saving.finish returned _ and after saving.submit(_) returned _ { saving.finish returned _ }
+  }
+
+  claim before saving.submit(_) { saving.finish never called }
   claim if succeeds { RecipeWriter.finish returned _ }
 
   // If a container's file has been lost, its number stays free for it to be put back.

@@ -6,6 +6,7 @@ import ./options { BackupOptions, Command, InitOptions, RestoreOptions }
 import ./output
 import ./report
 import ./restore
+import ./saving
 import ./store { BackupName, Store, StoreError }
 import ./drafting { Policy }
 import ./new_file
@@ -29,6 +30,11 @@ claim before output.write_to(out, _) {
   if out is some(path) {
     last Store.would_hold(_, checked) returned false and checked.display() == path.display()
   }
+}
+
+// A container counts as saved only once its file has been committed.
+claim before saving.Backlog.note_saved(_, id) {
+  any Store.save_container(_, filled, _) returned _ { filled.id == id }
 }
 
 fn run_init(folder: Path, chosen: InitOptions) {

@@ -16,6 +16,8 @@ pub type Packer {
   pub readonly submitted: ProofOnly<List<OpenContainer>> = proof_only([]),
 }
   claim @matches.is_faithful(@finder.reader.history, @open)
+  // Containers are numbered in the order that they're filled, so no two have the same number.
+  claim every at, filled in @submitted { filled.id == @open.id - @submitted.size + at }
 
 // Whether these bytes were packed at `location`, or have been read from there.
 pub spec fn Packer.has_stored(self, location: Location, chunk: [u8]) -> Bool {
@@ -60,6 +62,13 @@ pub proof fn stays_stored(
 // The caller holds the store's lock. New containers are numbered above all that exist, and from
 // `lowest_id` at least.
 pub fn Packer.new(target: Store, lowest_id: ContainerId) -> Packer {
+  claim if succeeds {
+    result.open.id >= lowest_id
+      and any Store.container_ids(_) returned ids {
+        every id in ids { id < result.open.id }
+      }
+  }
+
   ids = target.container_ids()
   first_id = max(lowest_id, (ids.last() else 0) + 1)
   Packer { target, finder: Finder.load(target, ids), open: OpenContainer(first_id) }
@@ -207,6 +216,9 @@ fn Packer.pack(edit self, take chunk: HeldChunk) -> Location {
 pub fn Packer.flush(edit self) {
   proved require @matches.distinct.is_empty()
   claim @follows(old self) and @open.is_empty()
+  claim if not (old @open).is_empty() {
+    @submitted == old @submitted + [old @open] and saving.submit(old @open) called
+  }
 
   if @open.is_empty() { return }
   @submitted = proof_only(@submitted + [@open])

@@ -18,10 +18,17 @@ pub port type Backlog {
   unsaved: Set<ContainerId> = Set(),
   unwritten_bytes: Int = 0,
 }
+  // A container counts as unsaved until the saver says otherwise.
+  claim every method except [note_saved] {
+    every id in old @unsaved { @unsaved.has(id) }
+  }
 
 pub fn Backlog.new() -> Backlog { Backlog {} }
 
 internal fn Backlog.put(edit self, take job: OpenContainer?) {
+  claim if job is some(filled) { @unsaved.has(filled.id) }
+  claim @waiting.items() == (old @waiting).items() + [job]
+
   if job is some(filled) {
     @unsaved.add(filled.id)
     @unwritten_bytes += filled.size
@@ -39,17 +46,29 @@ internal fn Backlog.note_written(edit self, size: Size) {
 }
 
 internal fn Backlog.note_saved(edit self, id: ContainerId) {
+  claim every other in old @unsaved { @unsaved.has(other) == (other != id) }
+
   @unsaved.swap_remove(id)
   progressed.wake_all()
 }
 
 internal fn Backlog.is_saved(self, id: ContainerId) -> Bool { not @unsaved.has(id) }
 
-internal fn Backlog.is_all_saved(self) -> Bool { @unsaved.size == 0 }
+internal fn Backlog.is_all_saved(self) -> Bool {
+  claim if result {
+    every id: ContainerId { not @unsaved.has(id) }
+  }
+
+  @unsaved.size == 0
+}
 
 internal fn Backlog.bytes_held(self) -> Int { @unwritten_bytes }
 
-pub fn submit(take filled: OpenContainer) { Outbox.put(filled) }
+pub fn submit(take filled: OpenContainer) {
+  claim Outbox.put(some(filled)) called
+
+  Outbox.put(filled)
+}
 
 // Saves what's submitted, until `finish` is called.
 pub fn save_all(target: Store) {
@@ -79,6 +98,8 @@ pub fn wait_for_room(limit: Size) {
 
 // Waits until every container that was submitted is durable, and ends `save_all`.
 pub fn finish() {
+  claim if succeeds { Outbox.is_all_saved returned true }
+
   if not progressed.wait_until(forever, () => Outbox.is_all_saved()) { fail NoAnswer {} }
   for _ in 0..saves_at_once { Outbox.put(none) }
 }

@@ -1,0 +1,52 @@
+import io
+import system { FakeDisk }
+import ./container { Chunk }
+
+with Fs, Disk, FileInfo, FileControl = FakeDisk.new()
+
+fn new_store() -> Store {
+  store.create("store", store.Settings { chunk_size: 4, container_size: 8 })
+  store.open("store")
+}
+
+fn filled_with_id(id: ContainerId) -> OpenContainer {
+  var filled = OpenContainer(id)
+  _ = filled.add(Chunk("{id};").held())
+  filled
+}
+
+fn has_file(target: Store, id: ContainerId) -> Bool {
+  io.read(target.container_path(id)).starts_with("{id};")
+}
+
+test "a wait ends only when its containers are in their files, however the saves take turns" {
+  target = new_store()
+  count = saves_at_once + 2
+  simulate(only: [], () => {
+    tasks.all(
+      () => save_all(target),
+      () => {
+        for id in 1..=count { submit(filled_with_id(id)) }
+        wait_for(2)
+        expect has_file(target, 2)
+        finish()
+        expect target.container_ids().size == count
+      },
+    )
+  })
+
+  Disk.restart(0)
+  for id in 1..=count { expect has_file(target, id) }
+}
+
+test "finish doesn't return if a save has failed" {
+  target = new_store()
+  io.save(target.container_path(2), "taken")
+  expect tasks.all(
+    () => save_all(target),
+    () => {
+      for id in 1..=3 { submit(filled_with_id(id)) }
+      expect finish() fails NoAnswer {}
+    },
+  ) fails io.Error { reason: :exists, .. }
+}
