@@ -52,6 +52,11 @@ fn pack_batches(target: Store, policy: Policy, edit file: NewFile) -> Outcome {
   // Every stretch that's saved is held to the cap and the size that were asked for.
   claim before RecipeWriter.add_stretch(_, stretch, _) { policy.allows(stretch) }
 
+  // The recipe isn't complete until the input has ended.
+  claim before RecipeWriter.finish(_, _, _) {
+    last Conveyor.pass_on(_, batch) returned _ and batch.is_last
+  }
+
   // The recipe isn't complete until its containers are durable.
   claim before RecipeWriter.finish(_, _, _) {
     saving.finish returned _ and after saving.submit(_) returned _ { saving.finish returned _ }

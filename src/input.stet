@@ -18,6 +18,9 @@ pub fn Input.new(file: read io.File?) -> Input {
 
 // Returns the number of bytes read, which is less than `into` holds only at the end of the input.
 pub fn Input.fill(edit self, edit into: [u8]) -> Size {
+  claim if succeeds { result <= into.size and @at == old @at + result }
+  claim if succeeds and result < into.size { last Input.read returned 0 }
+
   var filled = 0
   while filled < into.size {
     count = @read(edit into[filled..])

@@ -142,6 +142,15 @@ test "a backup shares its own containers while they're being saved" with scenari
   })
 }
 
+test "input that ends near the end of a batch comes back exactly" with scenarios {
+  text = letters(1, 5000).repeat(53).first_bytes((256 << 10) + each(-1, 0, 1))
+  with_tool(() => {
+    expect run_command("init store") == CommandResult {}
+    _ = back_up("monday", text)
+    expect restored("monday") == text
+  })
+}
+
 test "an empty backup restores at no cost" with scenarios {
   with_store(() => {
     _ = back_up("empty", "")
