@@ -1,11 +1,13 @@
 // Writes a backup out, checking each chunk before it's written and the whole at the end. One thread
 // fetches segments, several check and hash them, and one writes them in order.
 import cores
+import file_changes { PendingFile }
 import io
 import sha256 { Sha256 }
 import tasks
+import xxh
 import ./chunker { ByteCount }
-import ./fetching { Cost, Fetcher, RestoreError, Segment, Sequel }
+import ./fetching { Cost, Fetched, Fetcher, RestoreError, Segment, Sequel }
 import ./output
 import ./recipe { RecipeFile }
 import ./store { Store }
@@ -17,55 +19,118 @@ const max_in_flight = 32
 const max_bytes_in_flight = max_in_flight * fetching.max_segment_size  // This limits huge chunks.
 
 // A segment's bytes, up to any damaged chunk. `hashed` is a hash before and after they were added.
-data Checked { bytes: List<u8>, hashed: (Sha256, Sha256)? = none, sequel: Sequel }
+type Checked {
+  bytes: List<u8>,
+  hashed: (Sha256, Sha256)?,
+  sequel: Sequel,
+  chunks: ProofOnly<List<Fetched>>,
+}
+  // It has only whole chunks, each of which matches its checksum.
+  claim @bytes == @chunks.flat_map(chunk => chunk.bytes.value)
+  claim every chunk in @chunks { is_intact(chunk) }
+  claim if @hashed is some((before, after)) { after.is_after_add(before, @bytes) }
+
+spec fn is_intact(chunk: Fetched) -> Bool {
+  xxh.xxh64(chunk.bytes.value, 0) == chunk.location.fingerprint
+}
 
 // Reuses `buffer` for the result's bytes.
 fn check(segment: Segment, take buffer: List<u8>) -> Checked {
-  var checked = Checked { bytes: buffer, sequel: segment.sequel }
-  checked.bytes.clear()
-  checked.bytes.reserve_exact(segment.size().round_up(64 << 10))
-  for chunk in segment.chunks {
+  // It stops at the first damaged chunk, and nowhere else.
+  claim result.chunks.is_prefix_of(segment.chunks)
+  claim match segment.chunks.get(result.chunks.size) {
+    some(next) => not is_intact(next) and result.sequel is :failed(_)
+    none => identical(result.sequel, segment.sequel)
+  }
+
+  var bytes = buffer, sequel = segment.sequel
+  bytes.clear()
+  bytes.reserve_exact(segment.size().round_up(64 << 10))
+  spec var passed = 0
+  for at, chunk in segment.chunks {
+    invariant passed == at and bytes == segment.chunks[..at].flat_map(each => each.bytes.value)
+
     if not chunk.location.is_intact(chunk.bytes.value) {
-      checked.sequel = :failed(:damaged_container(chunk.location.container))
+      sequel = :failed(:damaged_container(chunk.location.container))
       break
     }
 
-    checked.bytes.extend(chunk.bytes.value)
+    bytes.extend(chunk.bytes.value)
+    spec passed += 1
   }
 
+  var hashed: (Sha256, Sha256)? = none
   if segment.checkpoint is some(before) {
     var after = before
-    after.add(checked.bytes)
-    checked.hashed = (before, after)
+    after.add(bytes)
+    hashed = (before, after)
   }
 
-  checked
+  Checked { bytes, hashed, sequel, chunks: proof_only(segment.chunks[..passed]) }
 }
 
-// Adds these bytes to `digest`. Their hash is used only if it began from that very state, so the
-// result is the output's true SHA-256 whatever the recipe's checkpoints say.
-fn Checked.add_to(self, edit digest: Sha256) {
-  if @hashed is some((before, after)) and before.save_state() == digest.save_state() {
-    digest = after
+// SHA-256's own proofs stop at this many bytes, which is an exbibyte.
+const max_hashed = 1 << 60
+
+// What has been written so far.
+type Written { digest: Sha256 = Sha256(), bytes: ProofOnly<List<u8>> = proof_only([]) }
+  // The hash is true to the output, whatever the recipe's checkpoints say.
+  claim if @bytes.size < max_hashed { @digest.has_input(@bytes) }
+
+// A segment's own hash is used only if it began from the very state that this one has reached.
+fn Written.add(edit self, checked: Checked, write: fn([u8]) fails io.Error) {
+  claim if succeeds { @bytes == old @bytes + checked.bytes }
+
+  write(checked.bytes)
+  spec var start = @digest
+  if checked.hashed is some((before, after)) and before.save_state() == @digest.save_state() {
+    proof if @bytes.size < max_hashed {
+      before.restore_inverts_save(@digest, @digest.save_state(), @bytes)
+    }
+
+    spec start = before
+    @digest = after
   } else {
-    digest.add(@bytes)
+    @digest.add(checked.bytes)
   }
+
+  proof if @bytes.size + checked.bytes.size < max_hashed {
+    @digest.add_appends_input(start, @bytes, checked.bytes)
+  }
+
+  @bytes = proof_only(@bytes + checked.bytes)
 }
 
+fn Written.has_sha256(self, expected: [u8; 32]) -> Bool {
+  claim if @bytes.size < max_hashed { result == (sha256.sha256_of(@bytes) == expected) }
+
+  proof if @bytes.size < max_hashed { @digest.digest_matches_spec(@bytes) }
+  @digest.digest() == expected
+}
+
+// Whether all that has been written has this SHA-256.
+spec fn has_written(expected: [u8; 32]) -> Bool {
+  last Written.add(all, _, _) returned _
+    and (all.bytes.size >= max_hashed or sha256.sha256_of(all.bytes) == expected)
+}
+
+// `reuse` is given each segment's buffer once that has been written.
 fn write_in_order<E>(
   expected: [u8; 32],
   next: fn() -> Checked fails E,
-  write: fn(take List<u8>) fails io.Error,
+  write: fn([u8]) fails io.Error,
+  reuse: fn(take List<u8>),
 ) -> Cost fails E | io.Error | RestoreError {
-  var digest = Sha256()
+  var so_far = Written {}
   loop {
     checked = next()
-    checked.add_to(edit digest)
-    write(take checked.bytes)
-    match checked.sequel {
+    so_far.add(checked, write)
+    Checked { bytes, sequel, .. } = take checked
+    reuse(bytes)
+    match sequel {
       :more => {}
       :failed(reason) => fail reason
-      :finished(_) if digest.digest() != expected => fail RestoreError.wrong_digest
+      :finished(_) if not so_far.has_sha256(expected) => fail RestoreError.wrong_digest
       :finished(cost) => return cost
     }
   }
@@ -158,12 +223,14 @@ fn wait_for_checked() -> Checked {
 }
 
 fn write_all(expected: [u8; 32], out: Path?) -> Cost {
+  claim if succeeds { has_written(expected) }
+
+  // A file isn't replaced until then.
+  claim before PendingFile.commit(_) { has_written(expected) }
+
   var cost = Cost {}
   output.write_to(out, write => {
-    cost = write_in_order(expected, wait_for_checked, (take bytes) => {
-      write(bytes)
-      Line.give_back(bytes)
-    })
+    cost = write_in_order(expected, wait_for_checked, write, (take bytes) => Line.give_back(bytes))
   })
 
   cost
@@ -171,6 +238,9 @@ fn write_all(expected: [u8; 32], out: Path?) -> Cost {
 
 // Writes to the file `out`, or to standard output if there's none.
 pub fn run(source: Store, wanted: RecipeFile, window: ByteCount, out: Path?) -> Cost {
+  // A restore succeeds only if what it wrote has the backup's SHA-256.
+  claim if succeeds { has_written(wanted.summary.sha256) }
+
   with Line = InFlight {} {
     (_, cost) = tasks.all(
       () => cores.each(2 + checker_count, core => match core {

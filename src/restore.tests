@@ -54,7 +54,8 @@ fn run_in_turn(
   write_in_order(
     wanted.summary.sha256,
     () => check(fetcher.next_segment(), []),
-    (take bytes) => restored.append(bytes),
+    bytes => restored.extend(bytes),
+    (take _) => {},
   )
 }
 
@@ -81,6 +82,13 @@ test "a restore stops before it writes a damaged chunk" {
 test "intact chunks that don't add up to the backup are refused" {
   (source, wrong) = stored(each("aa bb aa bb", "cc bb", "aa cc"), "aa bb", each("aa bb", ""))
   expect run(source, wrong, 100, "restored") fails RestoreError.wrong_digest
+}
+
+test "checkpoints that lead to the right hash don't excuse wrong bytes" {
+  (source, wrong) = stored("cc bb", "aa bb", "aa bb")
+  io.save("restored", "what was there before")
+  expect run(source, wrong, 100, "restored") fails RestoreError.wrong_digest
+  expect io.read_text("restored") == "what was there before"
 }
 
 test "segments are written in order, however the threads take turns" {
