@@ -3,7 +3,7 @@
 import file_changes
 import file_details
 import io
-import system { FileId }
+import system { FileId, OpenFile }
 import tasks
 
 // A hole is left wherever an aligned span of this size is all zeros.
@@ -55,17 +55,56 @@ fn try_plain_file<E>(path: Path, fill: fn(fn([u8]) fails io.Error) fails E | io.
 
 fn fill_sparsely<E>(file: FileId, path: Path, fill: fn(fn([u8]) fails io.Error) fails E | io.Error)
     fails E | io.Error {
-  var size = 0
+  var sparse = SparseFile { file }
   fill(piece => {
-    for (start, end) in spans_to_write(piece, size) {
-      file.write_at(size + start, piece[start..end]) catch reason { fail io.error(path, reason) }
-    }
-
-    size += piece.size
+    sparse.add(piece) catch reason { fail io.error(path, reason) }
     _ = tasks.yield_now()  // Lets the next sync begin.
   })
 
-  file.resize(size) catch reason { fail io.error(path, reason) }
+  sparse.finish() catch reason { fail io.error(path, reason) }
+}
+
+// A file that began empty, so that it reads as zeros wherever it hasn't been written.
+pub type SparseFile {
+  file: FileId,
+  size: Size = 0,
+  pub readonly contents: ProofOnly<List<u8>> = proof_only([]),
+}
+  claim @size == @contents.size
+
+fn SparseFile.add(edit self, piece: [u8]) {
+  claim if succeeds { @contents == old @contents + piece }
+
+  // Each write puts a part of the piece where it belongs, and only zeros are left unwritten.
+  claim before OpenFile.write_at(_, at, data) { appears_at(piece, data, at - old @size) }
+  claim if succeeds {
+    every at, byte in piece { byte == 0 or was_written(old @size + at) }
+  }
+
+  spans = spans_to_write(piece, @size)
+  for done, (start, end) in spans {
+    invariant every at in 0..piece.size {
+      if covers(spans[..done], at) { was_written(@size + at) }
+    }
+
+    @file.write_at(@size + start, piece[start..end])
+  }
+
+  @size += piece.size
+  @contents = proof_only(@contents + piece)
+}
+
+spec fn was_written(position: Int) -> Bool {
+  any OpenFile.write_at(_, at, data) returned _ { at <= position < at + data.size }
+}
+
+// Gives the file any zeros that it ends with.
+fn SparseFile.finish(self) {
+  claim if succeeds {
+    last OpenFile.resize(_, size) returned _ and size == @contents.size
+  }
+
+  @file.resize(@size)
 }
 
 // Runs until it's canceled.
@@ -78,10 +117,20 @@ fn keep_syncing(file: FileId, path: Path) {
   }
 }
 
+spec fn covers(spans: [(Size, Size)], at: Int) -> Bool {
+  any (start, end) in spans { start <= at < end }
+}
+
 // Returns the start and end of each part of `piece` that isn't a hole, if it goes at `offset`.
 fn spans_to_write(piece: [u8], offset: Size) -> List<(Size, Size)> {
+  claim every (start, end) in result { start < end <= piece.size }
+  claim every at, byte in piece { byte == 0 or covers(result, at) }
+
   var spans = List<(Size, Size)>(), start = 0, at = 0
   while at < piece.size {
+    invariant 0 <= start <= at <= piece.size
+    invariant every done in 0..start { piece[done] == 0 or covers(spans, done) }
+
     end = min(at + hole_size - (offset + at) % hole_size, piece.size)
     if piece[at..end] == zeros[..end - at] {
       if start < at { spans.push((start, at)) }

@@ -8,7 +8,7 @@ import tasks
 import xxh
 import ./chunker { ByteCount }
 import ./fetching { Cost, Fetched, Fetcher, RestoreError, Segment, Sequel }
-import ./output
+import ./output { SparseFile }
 import ./recipe { RecipeFile }
 import ./store { Store }
 
@@ -110,8 +110,11 @@ fn Written.has_sha256(self, expected: [u8; 32]) -> Bool {
 
 // Whether all that has been written has this SHA-256.
 spec fn has_written(expected: [u8; 32]) -> Bool {
-  last Written.add(all, _, _) returned _
-    and (all.bytes.size >= max_hashed or sha256.sha256_of(all.bytes) == expected)
+  last Written.add(all, _, _) returned _ and has_sha256(all.bytes, expected)
+}
+
+spec fn has_sha256(bytes: [u8], expected: [u8; 32]) -> Bool {
+  bytes.size >= max_hashed or sha256.sha256_of(bytes) == expected
 }
 
 // `reuse` is given each segment's buffer once that has been written.
@@ -225,8 +228,17 @@ fn wait_for_checked() -> Checked {
 fn write_all(expected: [u8; 32], out: Path?) -> Cost {
   claim if succeeds { has_written(expected) }
 
-  // A file isn't replaced until then.
-  claim before PendingFile.commit(_) { has_written(expected) }
+  // A file isn't replaced until then, and until it has been given every segment.
+  claim before PendingFile.commit(_) {
+    has_written(expected)
+      and SparseFile.add.calls.size == Written.add.calls.size
+      and SparseFile.finish returned _
+  }
+
+  // Nothing goes into it but the bytes of a checked segment.
+  claim before SparseFile.add(_, piece) {
+    last wait_for_checked returned checked and piece == checked.bytes
+  }
 
   var cost = Cost {}
   output.write_to(out, write => {
