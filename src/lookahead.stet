@@ -14,6 +14,33 @@ pub type Window {
   size: Size = 0,
   wanted: Map<ContainerId, List<Size>> = Map(),  // The chunks that no visit has fetched.
 }
+  claim every id, positions in @wanted {
+    not positions.is_empty() and is_ascending(positions) and every position in positions {
+      @first <= position < @first + @locations.size
+        and @locations[position - @first].container == id
+    }
+  }
+  // A chunk that has been fetched is never wanted again.
+  claim every method {
+    @end() >= (old self).end() and every position in 0..(old self).end() {
+      if @wants(position) { (old self).wants(position) }
+    }
+  }
+
+pub spec fn is_ascending(positions: [Size]) -> Bool {
+  every later in 0..positions.size {
+    every earlier in 0..later { positions[earlier] < positions[later] }
+  }
+}
+
+pub spec fn Window.end(self) -> Int { @first + @locations.size }
+
+// Whether the chunk at `position` is in the window, and is yet to be fetched.
+pub spec fn Window.wants(self, position: Int) -> Bool {
+  @first <= position < @end()
+    and @wanted.get(@locations[position - @first].container) is some(positions)
+    and any other in positions { other == position }
+}
 
 pub fn Window.new(capacity: ByteCount) -> Window { Window { capacity } }
 
@@ -23,6 +50,11 @@ pub fn Window.location(self, position: Size) -> Location { @locations[position -
 
 // Adds the next chunk, or returns false if it doesn't fit. Any chunk fits in an empty window.
 pub fn Window.try_push(edit self, location: Location) -> Bool {
+  claim @first == old @first and @end() == (old self).end() + Int(result)
+  claim every position in @first..@end() {
+    @wants(position) == ((old self).wants(position) or position == (old self).end())
+  }
+
   if not @is_empty() and @size + location.size > @capacity { return false }
   @wanted.get_or_insert(location.container, []).push(@first + @locations.size)
   @locations.push_back(location)
@@ -32,12 +64,34 @@ pub fn Window.try_push(edit self, location: Location) -> Bool {
 
 // Returns the visit that fetches the first chunk, unless an earlier one did. Fill the window first.
 pub fn Window.take_visit(edit self) -> Visit? {
+  claim @first == old @first and identical(@locations, old @locations)
+  claim (result is not none) == (old self).wants(@first) and not @wants(@first)
+  claim if result is none { identical(self, old self) }
+
+  // A visit takes each of the chunks that are wanted from its container, once, and no others.
+  claim if result is some(visit) {
+    is_ascending(visit.positions)
+      and (every position in visit.positions { (old self).wants(position) })
+      and every position in @first..@end() {
+        is_taken = any other in visit.positions { other == position }
+        is_taken
+            == ((old self).wants(position)
+              and @locations[position - @first].container == visit.container)
+          and @wants(position) == ((old self).wants(position) and not is_taken)
+      }
+  }
+
   id = @location(@first).container
   if not (@wanted.get(id) is some(positions) and positions[0] == @first) { return none }
   Visit { container: id, positions: try @wanted.swap_remove(id) }
 }
 
 pub fn Window.pop(edit self) -> Location {
+  // No chunk leaves the window until it has been fetched.
+  proved require not @wants(@first)
+  claim @first == old @first + 1 and @end() == (old self).end()
+  claim every position in @first..@end() { @wants(position) == (old self).wants(position) }
+
   location = @locations.pop_front() else panic("the window is empty")
   @size -= location.size
   @first += 1
