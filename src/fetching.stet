@@ -59,6 +59,14 @@ pub type Fetcher {
   visited: Set<ContainerId> = Set(),
   cost: Cost = Cost {},
 }
+  // The cost counts every read, each byte that those gave, and each container that they were of.
+  claim @cost.reads == @reader.history.size
+  claim @cost.bytes_read == @reader.history.sum(span => span.bytes.size)
+  claim @cost.containers == @visited.size
+  claim every span in @reader.history { @visited.has(span.container) }
+  claim every id in @visited {
+    any span in @reader.history { span.container == id }
+  }
 
 pub fn Fetcher.new(source: Store, wanted: RecipeFile, window: ByteCount) -> Fetcher {
   Fetcher { wanted, window: Window(window), reader: SpanReader(source, max_open_files: 1) }
@@ -66,6 +74,12 @@ pub fn Fetcher.new(source: Store, wanted: RecipeFile, window: ByteCount) -> Fetc
 
 // Call this until the segment's sequel isn't `:more`.
 pub fn Fetcher.next_segment(edit self) -> Segment {
+  claim @cost.bytes_restored
+    == old @cost.bytes_restored + result.chunks.sum(chunk => chunk.location.size)
+
+  // It finishes only at the end of the recipe, and with the whole cost.
+  claim if result.sequel is :finished(cost) { cost == @cost and @is_at_end() }
+
   var segment = Segment { checkpoint: none }
   while @has_reached_checkpoint() { segment.checkpoint = @checkpoints.pop_front() }
   segment.sequel = @gather(edit segment.chunks) catch e {
@@ -76,6 +90,10 @@ pub fn Fetcher.next_segment(edit self) -> Segment {
   }
 
   segment
+}
+
+spec fn Fetcher.is_at_end(self) -> Bool {
+  @window.is_empty() and @upcoming.is_empty() and @parts_read >= @wanted.part_count()
 }
 
 fn Fetcher.has_reached_checkpoint(self) -> Bool {
@@ -124,11 +142,10 @@ fn Fetcher.fetch(edit self, visit: Visit) {
     end = max(end, @window.location(position).end())
   }
 
-  @reader.read(visit.container, start, end)
+  @cost.bytes_read += @reader.read(visit.container, start, end)
   @visited.add(visit.container)
   @cost.containers = @visited.size
   @cost.reads += 1
-  @cost.bytes_read += end - start
 
   for position in visit.positions {
     location = @window.location(position)

@@ -216,7 +216,7 @@ fn Finder.is_copy(edit self, open: OpenContainer, candidate: Candidate, wanted: 
   if @reader.chunk(location) is none {
     saving.wait_for(location.container)
     end = min(candidate.run_end, location.end() + read_size)
-    @reader.read(location.container, location.offset, end)
+    _ = @reader.read(location.container, location.offset, end)
   }
 
   stored = @reader.chunk(location)
@@ -230,7 +230,7 @@ pub fn Finder.read_again(edit self, source: Store, location: Location) -> HeldCh
   claim if succeeds { reading.was_read(@reader.history, location, result.bytes) }
   claim (old @reader.history).is_prefix_of(@reader.history)
 
-  @reader.read(location.container, location.offset, location.end())
+  _ = @reader.read(location.container, location.offset, location.end())
   if @reader.chunk(location) is some(stored) and location.is_intact(stored) {
     return HeldChunk { bytes: copy stored, fingerprint: location.fingerprint }
   }

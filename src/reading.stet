@@ -59,8 +59,8 @@ pub fn SpanReader.new(source: Store, max_open_files: Size) -> SpanReader {
   SpanReader { source, max_open_files }
 }
 
-// Reads a span in one call. If the file ends first, it gets what there is.
-pub fn SpanReader.read(edit self, id: ContainerId, start: Size, end: Size) {
+// Reads a span in one call, and returns its size. If the file ends first, it gets what there is.
+pub fn SpanReader.read(edit self, id: ContainerId, start: Size, end: Size) -> Size {
   // The history gains just what the disk gave.
   claim if succeeds {
     @history.size == old @history.size + 1
@@ -68,11 +68,11 @@ pub fn SpanReader.read(edit self, id: ContainerId, start: Size, end: Size) {
       and span.container == id
       and span.start == start
       and any Disk.read_at(_, at, into) returned :ok(count) {
-        at == start and span.bytes == into[..count]
+        at == start and count == result and span.bytes == into[..count]
       }
   }
 
-  claim (old @history).is_prefix_of(@history)
+  claim (old @history).is_prefix_of(@history) and (succeeds or @history == old @history)
   claim Disk.read_at.calls.size <= 1
 
   // It reads that container's file.
@@ -97,6 +97,7 @@ pub fn SpanReader.read(edit self, id: ContainerId, start: Size, end: Size) {
   }
 
   @history = proof_only(@history + [Span { container: id, start, bytes: @buffer[..@end - start] }])
+  @end - start
 }
 
 // Returns the bytes at `location`, if the last read covered them.

@@ -9,6 +9,7 @@ import xxh
 import ./chunker { ByteCount }
 import ./fetching { Cost, Fetched, Fetcher, RestoreError, Segment, Sequel }
 import ./output { SparseFile }
+import ./reading { SpanReader }
 import ./recipe { RecipeFile }
 import ./store { Store }
 
@@ -201,6 +202,8 @@ fn InFlight.give_back(edit self, take buffer: List<u8>) {
 }
 
 fn fetch_all(source: Store, wanted: RecipeFile, window: ByteCount) {
+  claim Fetcher.new.calls.size <= 1
+
   var fetcher = Fetcher(source, wanted, window), has_more = true
   while has_more {
     segment = fetcher.next_segment()
@@ -227,6 +230,9 @@ fn wait_for_checked() -> Checked {
 
 fn write_all(expected: [u8; 32], out: Path?) -> Cost {
   claim if succeeds { has_written(expected) }
+  claim if succeeds {
+    last wait_for_checked returned checked and checked.sequel is :finished(cost) and cost == result
+  }
 
   // A file isn't replaced until then, and until it has been given every segment.
   claim before PendingFile.commit(_) {
@@ -252,6 +258,10 @@ fn write_all(expected: [u8; 32], out: Path?) -> Cost {
 pub fn run(source: Store, wanted: RecipeFile, window: ByteCount, out: Path?) -> Cost {
   // A restore succeeds only if what it wrote has the backup's SHA-256.
   claim if succeeds { has_written(wanted.summary.sha256) }
+
+  // It reads containers only in the way that the cost counts.
+  claim never uses files except [SpanReader.read, RecipeFile.read_part, output.write_to]
+  claim never uses SpanReader.read except [Fetcher.next_segment]
 
   with Line = InFlight {} {
     (_, cost) = tasks.all(
