@@ -51,6 +51,9 @@ pub type OpenContainer {
       and location.size == @chunks[at].size
       and appears_at(joined(@chunks), @chunks[at], location.offset)
   }
+  claim every later, location in @locations {
+    every earlier in 0..later { @locations[earlier].end() <= location.offset }
+  }
 
 pub spec fn joined(chunks: [List<u8>]) -> [u8] { chunks.flat_map(chunk => chunk) }
 
@@ -101,8 +104,11 @@ pub fn OpenContainer.add(edit self, take chunk: HeldChunk) -> Location {
 // Returns the chunk that `add` put at `location`, if any.
 pub fn OpenContainer.chunk_at(self, location: Location) -> [u8]? {
   claim if result is some(chunk) { @holds(location, chunk) }
+  claim every at, held in @locations {
+    if held == location and location.size > 0 { result == @chunks[at] }
+  }
 
-  at = @locations.partition_point(other => other.offset < location.offset)
+  at = @locations.partition_point(other => other.end() < location.end())
   if @locations.get(at) != location { return none }
   @chunks[at][..]
 }

@@ -57,6 +57,8 @@ pub spec fn with_all(
 
 pub fn Index.add_all(edit self, locations: [Location]) {
   claim identical(@entries, with_all(old @entries, locations))
+  claim every location in locations { @entries.has(location.fingerprint) }
+  claim every fingerprint, _ in old @entries { @entries.has(fingerprint) }
 
   for location in locations { @prefetch(location.fingerprint) }
   for location in locations { @add(location) }

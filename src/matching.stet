@@ -87,12 +87,33 @@ pub fn Matches.add(edit self, edit finder: Finder, open: OpenContainer, chunks: 
   claim (old finder.reader.history).is_prefix_of(finder.reader.history)
   claim if succeeds { @chunks == old @chunks + chunks.map(chunk => chunk.bytes) }
 
+  // A chunk is taken for fresh only if the index has no copy of it, or that compared unequal.
+  claim if succeeds {
+    are_not_missed(@distinct[old @distinct.size..], old finder.newest)
+  }
+
   for at, candidate in finder.candidates(chunks) {
+    invariant old @distinct.size <= @distinct.size
+    invariant are_not_missed(@distinct[old @distinct.size..], old finder.newest)
     invariant @is_faithful(finder.reader.history, open)
     invariant (old finder.reader.history).is_prefix_of(finder.reader.history)
     invariant at <= chunks.size and @chunks == old @chunks + chunks[..at].map(chunk => chunk.bytes)
 
     @add_one(edit finder, open, chunks[at], candidate)
+  }
+}
+
+spec fn are_not_missed(added: [Match], newest: Index) -> Bool {
+  every one in added {
+    if one is :fresh(held) and newest.entries.get(held.fingerprint) is some(location) {
+      compared_unequal(location, held.bytes)
+    }
+  }
+}
+
+spec fn compared_unequal(location: Location, chunk: [u8]) -> Bool {
+  any Finder.is_copy(_, _, asked, compared) returned false {
+    asked.location == location and compared == chunk
   }
 }
 
@@ -119,6 +140,13 @@ fn Matches.add_one(
   }
 
   claim (old @order).is_prefix_of(@order) and (old @distinct).is_prefix_of(@distinct)
+  claim every one in @distinct[old @distinct.size..] {
+    if one is :fresh(held) {
+      held.bytes == chunk.bytes
+        and held.fingerprint == chunk.fingerprint
+        and (candidate is not some(likely) or compared_unequal(likely.location, chunk.bytes))
+    }
+  }
 
   if @latest.get(chunk.fingerprint) is some(seen) {
     is_repeat = match @distinct[seen] {
@@ -152,6 +180,11 @@ fn Matches.add_one(
 
 // Returns the location of each distinct chunk's stored copy, if it has one.
 pub fn Matches.copies(self) -> List<Location?> {
+  claim result.size == @distinct.size
+  claim every at, one in @distinct {
+    if one is :stored(location, _) { result[at] == location } else { result[at] is none }
+  }
+
   @distinct.map(one => if one is :stored(location, _) { some(location) } else { none })
 }
 
@@ -164,22 +197,32 @@ pub fn Matches.finish(edit self) -> (List<Match>, List<Size>) {
 }
 
 // A chunk's likely copy. Those of the chunks after it follow it in its file, as far as `run_end`.
-data Candidate { location: Location, run_end: Size }
+type Candidate { location: Location, run_end: Size }
+  claim @run_end >= @location.end()
 
 fn Candidate.alone(location: Location) -> Candidate {
   Candidate { location, run_end: location.end() }
 }
 
 pub type Finder {
-  newest: Index,
+  pub readonly newest: Index,
   pub readonly damaged: Set<ContainerId> = Set(),
   pub readonly reader: SpanReader,
 }
 
 // Reads the tables of these containers, which are given oldest first.
 pub fn Finder.load(source: Store, ids: [ContainerId]) -> Finder {
+  // It indexes every chunk in every table that isn't damaged.
+  claim if succeeds {
+    every id in ids { Store.open_container(id: id) returned _ }
+      and container.read_table.calls.size == ids.size
+      and are_indexed(result.newest)
+  }
+
   var finder = Finder { newest: Index(source.settings), reader: SpanReader(source, max_open_files) }
   for id in ids {
+    invariant are_indexed(finder.newest)
+
     match container.read_table(source.open_container(id)) {
       some(locations) => finder.newest.add_all(locations)
       none => finder.damaged.add(id)
@@ -189,10 +232,19 @@ pub fn Finder.load(source: Store, ids: [ContainerId]) -> Finder {
   finder
 }
 
+spec fn are_indexed(newest: Index) -> Bool {
+  every container.read_table(_) returned found {
+    every location in (found else []) { newest.entries.has(location.fingerprint) }
+  }
+}
+
 pub fn Finder.add(edit self, location: Location) { @newest.add(location) }
 
 fn Finder.candidates(self, chunks: [Chunk]) -> List<Candidate?> {
   claim result.size == chunks.size
+  claim every at, chunk in chunks {
+    if @newest.entries.get(chunk.fingerprint) is some(location) { result[at]?.location == location }
+  }
 
   var found = chunks.map(chunk => @newest.get(chunk.fingerprint).map(Candidate.alone))
   for at in reverse 1..found.size {
@@ -210,6 +262,21 @@ fn Finder.candidates(self, chunks: [Chunk]) -> List<Candidate?> {
 fn Finder.is_copy(edit self, open: OpenContainer, candidate: Candidate, wanted: [u8]) -> Bool {
   claim if succeeds and result { was_seen(@reader.history, open, candidate.location, wanted) }
   claim (old @reader.history).is_prefix_of(@reader.history)
+
+  // It says no only if the bytes that are there differ, or a read of all of them came up short.
+  spec place = candidate.location
+  claim if succeeds and not result and not wanted.is_empty() {
+    if place.container == open.id {
+      not open.holds(place, wanted)
+    } else {
+      match @reader.chunk(place) {
+        some(stored) => stored != wanted
+        none => any SpanReader.read(_, id, start, end) returned count {
+          id == place.container and start == place.offset and start + count < place.end() <= end
+        }
+      }
+    }
+  }
 
   location = candidate.location
   if location.container == open.id { return open.chunk_at(location) == wanted }

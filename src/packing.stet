@@ -206,6 +206,9 @@ fn Packer.pack(edit self, take chunk: HeldChunk) -> Location {
       and @open.chunks.last() == old chunk.bytes
   }
 
+  // Later stretches will find this copy.
+  claim @finder.newest.entries == (old @finder.newest.entries).with_entry(chunk.fingerprint, result)
+
   if not @open.has_room(chunk.bytes.size, @target.settings.container_size) { @flush() }
   location = @open.add(chunk)
   @finder.add(location)

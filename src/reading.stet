@@ -75,6 +75,11 @@ pub fn SpanReader.read(edit self, id: ContainerId, start: Size, end: Size) -> Si
   claim (old @history).is_prefix_of(@history) and (succeeds or @history == old @history)
   claim Disk.read_at.calls.size <= 1
 
+  // It asks for the whole span, unless that's more than the whole file.
+  claim before Disk.read_at(_, _, into) {
+    into.size == end - start or any io.File.size(_) returned size { into.size == size }
+  }
+
   // It reads that container's file.
   claim if succeeds {
     @files.last() is some((last, file)) and last == id and Disk.read_at(file.handle) called
@@ -103,6 +108,11 @@ pub fn SpanReader.read(edit self, id: ContainerId, start: Size, end: Size) -> Si
 // Returns the bytes at `location`, if the last read covered them.
 pub fn SpanReader.chunk(self, location: Location) -> [u8]? {
   claim if result is some(chunk) { was_read(@history, location, chunk) }
+  claim if @history.last() is some(span) and @start < @end {
+    every chunk: List<u8> {
+      if chunk.size == location.size and span.has(location, chunk) { result == chunk }
+    }
+  }
 
   if location.container != @container or location.offset < @start or location.end() > @end {
     return none
