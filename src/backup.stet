@@ -4,9 +4,9 @@ import io
 import sha256 { Sha256 }
 import tasks
 import ./chunker { Chunker }
-import ./container { ContainerId }
+import ./container { ContainerId, joined }
 import ./drafting { Draft, Policy }
-import ./intake { Conveyor }
+import ./intake { Batch, Conveyor }
 import ./new_file { NewFile }
 import ./recipe { RecipeWriter, Summary }
 import ./saving { Outbox }
@@ -52,9 +52,14 @@ fn pack_batches(target: Store, policy: Policy, edit file: NewFile) -> Outcome {
   // Every stretch that's saved is held to the cap and the size that were asked for.
   claim before RecipeWriter.add_stretch(_, stretch, _) { policy.allows(stretch) }
 
-  // The recipe isn't complete until the input has ended.
-  claim before RecipeWriter.finish(_, _, _) {
-    last Conveyor.pass_on(_, batch) returned _ and batch.is_last
+  // Each batch is packed once.
+  claim before Conveyor.pass_on(_, _) { pack_batch.calls.size == Conveyor.pass_on.calls.size + 1 }
+
+  // The recipe isn't complete until the input has ended, and it has the hash at that point.
+  claim before RecipeWriter.finish(_, summary, _) {
+    last Conveyor.pass_on(_, batch) returned _
+      and batch.is_last
+      and summary.sha256 == batch.digest.digest_spec()
   }
 
   // The recipe isn't complete until its containers are durable.
@@ -62,7 +67,7 @@ fn pack_batches(target: Store, policy: Policy, edit file: NewFile) -> Outcome {
     saving.finish returned _ and after saving.submit(_) returned _ { saving.finish returned _ }
   }
 
-  claim before saving.submit(_) { saving.finish never called }
+  claim never uses saving.finish except [Draft.finish]
   claim if succeeds { RecipeWriter.finish returned _ }
 
   // If a container's file has been lost, its number stays free for it to be put back.
@@ -71,13 +76,29 @@ fn pack_batches(target: Store, policy: Policy, edit file: NewFile) -> Outcome {
   var draft = Draft(target, policy, lowest_id), digest = Sha256()
   intake.run_stage(:packing, (edit batch) => {
     digest = batch.digest
-    draft.add(batch.chunks(), digest, edit file)
-
-    // This stretch's fresh chunks take the memory that the last one's give up as they're written.
-    fresh_bytes = draft.packer.matches.fresh_bytes
-    saving.wait_for_room(max(policy.stretch_size - fresh_bytes, 0) + spare_bytes)
+    pack_batch(edit draft, batch, edit file)
   })
 
   summary = draft.finish((earlier.last()?.number else 0) + 1, digest, edit file)
   Outcome { summary, damaged: draft.packer.finder.damaged.keys().sorted() }
+}
+
+fn pack_batch(edit draft: Draft, batch: Batch, edit file: NewFile) {
+  proved require draft.is_sound()
+  claim if succeeds { draft.is_sound() and draft.policy == old draft.policy }
+  claim if succeeds and batch.is_cut() {
+    joined(draft.chunks()) == joined((old draft).chunks()) + batch.bytes()
+  }
+
+  chunks = batch.chunks()
+  draft.add(chunks, batch.digest, edit file)
+  proof {
+    added = chunks.map(chunk => chunk.bytes)
+    flat_map_join((old draft).chunks(), added, chunk => chunk)
+    flat_map_same(chunks, chunk => chunk.bytes, added, chunk => chunk)
+  }
+
+  // This stretch's fresh chunks take the memory that the last one's give up as they're written.
+  room = max(draft.policy.stretch_size - draft.packer.matches.fresh_bytes, 0)
+  saving.wait_for_room(room + spare_bytes)
 }

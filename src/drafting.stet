@@ -26,7 +26,7 @@ pub type Draft {
 }
 
 // The chunks that have been added, in order.
-spec fn Draft.chunks(self) -> [List<u8>] { @listed + @packer.matches.chunks }
+pub spec fn Draft.chunks(self) -> [List<u8>] { @listed + @packer.matches.chunks }
 
 // This holds until a call fails, which ends the backup.
 pub spec fn Draft.is_sound(self) -> Bool {
@@ -118,6 +118,7 @@ fn Draft.end_stretch(edit self, edit file: NewFile) {
 pub fn Draft.finish(edit self, number: Size, digest: Sha256, edit file: NewFile) -> Summary {
   proved require @is_sound()
   claim before RecipeWriter.add_stretch(_, stretch, _) { (old @policy).allows(stretch) }
+  claim before saving.submit(_) { saving.finish never called }
 
   // The recipe has a location for each chunk, in order, and that chunk's bytes were read from there
   // or are there in a container that was sent to be saved.

@@ -26,9 +26,9 @@ pub type Batch {
 }
   claim @start <= @end <= @buffer.size
 
-fn Batch.bytes(self) -> [u8] { @buffer[@start..@end] }
+pub fn Batch.bytes(self) -> [u8] { @buffer[@start..@end] }
 
-spec fn Batch.is_cut(self) -> Bool { @cuts.sum(cut => cut.size) == @end - @start }
+pub spec fn Batch.is_cut(self) -> Bool { @cuts.sum(cut => cut.size) == @end - @start }
 
 pub fn Batch.chunks(self) -> List<Chunk> {
   claim if @is_cut() { result.flat_map(chunk => chunk.bytes) == @bytes() }

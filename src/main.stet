@@ -27,9 +27,17 @@ claim never uses files except [
 ]
 
 claim before output.write_to(out, _) {
-  if out is some(path) {
-    last Store.would_hold(_, checked) returned false and checked.display() == path.display()
-  }
+  if out is some(path) { is_outside_store(path) }
+}
+
+claim before io.save_or_print(out, _) {
+  if out is some(path) { is_outside_store(path) }
+}
+
+claim before output.try_plain_file(path, _) { is_outside_store(path) }
+
+spec fn is_outside_store(path: Path) -> Bool {
+  last Store.would_hold(_, checked) returned false and checked.display() == path.display()
 }
 
 // A container counts as saved only once its file has been committed.

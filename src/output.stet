@@ -15,6 +15,8 @@ const sync_pause = 5ms
 
 pub fn write_to<E>(out: Path?, fill: fn(fn([u8]) fails io.Error) fails E | io.Error)
     fails E | io.Error {
+  claim never uses files except [try_plain_file, io.save_or_print, SparseFile.add]
+
   if out is some(path) and try_plain_file(path, fill) { return }
   io.save_or_print(out, fill)
 }
