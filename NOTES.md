@@ -41,6 +41,7 @@
 - A file of over 64K is backed up to the size that it had at the start, and refused if it shrinks.
 - A file that a restore writes with `-o` has holes in place of its long runs of zeros, unless it's
   named through a link.
+- `-o` refuses a link to a file that doesn't exist, since that could lead into the store.
 - Backups that the first release made still restore, but their SHA-256 is checked on one core. That
   release reports a newer backup's recipe as damaged.
 - If a restore to a pipe meets damage, it stops before the damaged chunk, and exits with 1.

@@ -11,3 +11,10 @@ test "a file is read to the size that it had, and one that shrinks is refused" {
   file.resize(90_000)
   expect shrinking.fill(edit buffer) fails io.Error { reason: :busy, .. }
 }
+
+test "a pipe that fails isn't taken for one that ended" {
+  Stdin.read_into.answer_next(:ok(3))
+  Stdin.read_into.answer_next(each(:failed(:other), :canceled))
+  var piped = Input(none), buffer = List.filled(10, u8(0))
+  expect piped.fill(edit buffer) fails io.Error { path: "standard input", .. }
+}

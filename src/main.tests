@@ -303,6 +303,21 @@ test "after any damage, a restore is exact or fails, and a new backup is whole" 
   })
 }
 
+test "damage that keeps a chunk's fingerprint is caught by the SHA-256" with scenarios {
+  path = StoredFile.first_container.path
+  with_store(() => {
+    _ = back_up("first", "pay Ann $100.00.")
+    contents = read_file_bytes(path) else panic("{path} is missing")
+    write_file(path, concat(["000312051CHufhde", contents[16..]]))
+    expect run_command("restore store first -o documents/letter")
+      == refusal("the restored bytes don't have the backup's SHA-256")
+    expect read_file("documents/letter") == "Dear Ann"
+
+    expect figure(back_up("second", "pay Ann $100.00."), "new") == 16
+    expect restored("second") == "pay Ann $100.00."
+  })
+}
+
 test "list marks a damaged recipe, and still shows the others" with scenarios {
   with_monday(() => {
     _ = back_up("tuesday", "a")

@@ -91,6 +91,13 @@ test "checkpoints that lead to the right hash don't excuse wrong bytes" {
   expect io.read_text("restored") == "what was there before"
 }
 
+test "a restore goes on when it has more segments than buffers" {
+  words = "aa ff ".repeat(max_in_flight + 1)
+  (source, wanted) = stored(words, words, words)
+  expect run(source, wanted, 6, "restored").bytes_restored == 4 * (max_in_flight + 1)
+  expect io.read_text("restored") == words.replace(" ", "")
+}
+
 test "segments are written in order, however the threads take turns" {
   words = "aa ff bb ee cc dd dd dd ".repeat(3)
   (source, wanted) = stored(words, words, words)

@@ -26,6 +26,7 @@ pub table StoreError | message: LogLine {
   no_such_backup     | "there's no backup with that name"
   damaged_recipe     | "a backup's recipe is damaged"
   output_in_store    | "the output can't be inside the store"
+  dangling_output    | "the output is a link to a file that doesn't exist"
 }
 
 pub StoreError is Shown {
@@ -75,7 +76,13 @@ pub fn open(folder: Path) -> Store {
 
 // Whether a file that's saved at `path` would be in the store. A pipe has no place to compare.
 pub fn Store.would_hold(self, path: Path) -> Bool {
-  if io.stat(path) is some(found) and found.kind is not :file { return false }
+  match io.stat(path) {
+    some(found) => if found.kind is not :file { return false }
+
+    // A save would follow a link to nothing, but `is_within` doesn't.
+    none => if io.stat_no_follow(path) is not none { fail StoreError.dangling_output }
+  }
+
   io.is_within(path, @folder)
 }
 

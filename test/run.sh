@@ -24,6 +24,7 @@ expect_text out usage
 expect_exit 0 "$PROGRAM" init store
 expect_exit 1 "$PROGRAM" init store
 expect_text err 'already a store'
+test "$(stat -c %a store/containers store/backups | uniq)" = 700
 
 seq 200000 > input
 expect_exit 0 "$PROGRAM" backup store from-file input
@@ -43,6 +44,10 @@ expect_exit 0 "$PROGRAM" restore store from-file -o /dev/null
 ln -s store/containers/00000001 link
 expect_exit 1 "$PROGRAM" restore store from-file -o link
 expect_text err 'inside the store'
+ln -s store/backups/planted dangling
+expect_exit 1 "$PROGRAM" restore store from-file -o dangling
+expect_text err 'a link to a file that'
+test ! -e store/backups/planted
 
 # This file's reported size is 0.
 if [ -r /proc/version ]; then
@@ -58,6 +63,13 @@ chmod 640 restored
 expect_exit 0 "$PROGRAM" restore store padded -o restored
 cmp padded restored
 ls -l restored | grep -q '^-rw-r-----'
+
+# Those zeros take no space, on a disk that has holes.
+truncate -s 1M hole
+if [ "$(stat -c %b hole)" = 0 ]; then
+  test $(($(stat -c '%b * %B' restored))) -lt $(($(stat -c %s input) + 500000))
+fi
+
 ln -s restored alias
 expect_exit 0 "$PROGRAM" restore store from-file -o alias
 cmp input restored
