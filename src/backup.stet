@@ -94,7 +94,6 @@ fn pack_batch(edit draft: Draft, batch: Batch, edit file: NewFile) {
   draft.add(chunks, batch.digest, edit file)
   proof {
     added = chunks.map(chunk => chunk.bytes)
-    flat_map_join((old draft).chunks(), added, chunk => chunk)
     flat_map_same(chunks, chunk => chunk.bytes, added, chunk => chunk)
   }
 

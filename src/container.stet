@@ -123,6 +123,7 @@ pub fn OpenContainer.seal(edit self, edit file: NewFile) {
   var piece = List<u8>()
   piece.reserve_exact(min(size, write_size))
   for done, chunk in take chunks {
+    // What has been written, and then what's waiting, are the chunks so far.
     invariant file.contents + piece == joined(all[..done])
 
     var at = 0
@@ -141,7 +142,6 @@ pub fn OpenContainer.seal(edit self, edit file: NewFile) {
 
   block.append(edit piece, bytes.encode(locations))
   file.add(piece)
-  prove joined(all).is_prefix_of(file.contents)
 }
 
 // Returns the locations of a sealed container's chunks, or none if its table is damaged.

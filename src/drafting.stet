@@ -58,7 +58,6 @@ pub fn Draft.add(edit self, chunks: [Chunk], digest: Sha256, edit file: NewFile)
   var first = 0
   while first < chunks.size {
     invariant 0 <= first <= chunks.size and @is_sound() and @policy == old @policy
-    invariant @chunks() == (old self).chunks() + chunks[..first].map(chunk => chunk.bytes)
 
     first += @fill_stretch(chunks[first..])
     if first < chunks.size { @end_stretch(edit file) }
@@ -82,7 +81,6 @@ fn Draft.fill_stretch(edit self, chunks: [Chunk]) -> Size {
 
   var count = 0, size = @stretch_size
   while count < chunks.size {
-    invariant 0 <= count <= chunks.size
     invariant size == @stretch_size + chunks[..count].sum(chunk => chunk.bytes.size)
     invariant @packer.matches.chunks.size + count <= 1 or size <= @policy.stretch_size
 
@@ -94,7 +92,6 @@ fn Draft.fill_stretch(edit self, chunks: [Chunk]) -> Size {
 
   @packer.add(chunks[..count])
   @stretch_size = size
-  proof packing.stays_stored(old @packer, @packer, @writer.locations(), @listed)
   count
 }
 

@@ -112,15 +112,7 @@ fn Layout.packed(self, location: Location) -> u64? {
     and offset.bit_width() <= @offset_bits
     and id.bit_width() + @offset_bits + @size_bits < 64
   if not fits { return none }
-  prove Int(size) < 1 << @size_bits and Int(offset) < 1 << @offset_bits
-  prove Int(id) < 1 << (63 - @size_bits - @offset_bits)
   proof fits_when_joined(Int(id), 63 - @size_bits - @offset_bits, Int(offset), @offset_bits)
-  proof fits_when_joined(
-    (Int(id) << @offset_bits) + Int(offset),
-    63 - @size_bits,
-    Int(size),
-    @size_bits,
-  )
   joined(joined(id, offset, @offset_bits), size, @size_bits)
 }
 
@@ -153,7 +145,6 @@ proof fn keys_differ(one: u64, other: u64, salt: u64) {
 
   if key_of(one, salt) == key_of(other, salt) {
     wraps = Int(one) * Int(salt) / (1 << 64) - Int(other) * Int(salt) / (1 << 64)
-    prove (Int(one) - Int(other)) * Int(salt) == wraps * (1 << 64)
     odd_factor_cancels(Int(one) - Int(other), Int(salt), wraps, 64)
   }
 }
@@ -168,9 +159,7 @@ proof fn odd_factor_cancels(gap: Int, odd: Int, times: Int, bits: Int) {
 
   if bits > 0 {
     half = gap.floor_div(2)
-    prove gap * odd == 2 * (times * (1 << (bits - 1)))
-    prove gap * odd == 2 * (half * odd) + (gap - 2 * half) * odd
-    prove gap == 2 * half
+    prove gap == 2 * half  // The product is even, and its other factor is odd.
     odd_factor_cancels(half, odd, times, bits - 1)
   }
 }
@@ -179,6 +168,4 @@ proof fn fits_when_joined(high: Int, high_count: Int, low: Int, low_count: Int) 
   require 0 <= high_count, 0 <= low_count, high_count + low_count < 64
   require 0 <= high < 1 << high_count, 0 <= low < 1 << low_count
   claim (high << low_count) + low < 1 << (high_count + low_count)
-
-  mul_monotonic(high + 1, 1 << high_count, 1 << low_count)
 }

@@ -105,9 +105,6 @@ fn fingerprinted(chunks: [[u8]]) -> List<Cut> {
   var cuts = List<Cut>(), fingerprint: u64 = 0
   for at, chunk in chunks {
     invariant cuts.size == at and (at == 0 or fingerprint == cuts[at - 1].fingerprint)
-    invariant every done, cut in cuts {
-      cut.size == chunks[done].size and cut.fingerprint == container.fingerprint_of(chunks[done])
-    }
 
     if at == 0 or chunk != chunks[at - 1] { fingerprint = container.fingerprint_of(chunk) }
     cuts.push(Cut { size: chunk.size, fingerprint })

@@ -2,14 +2,14 @@
 import cli
 import io
 import ./backup
+import ./drafting { Policy }
+import ./new_file
 import ./options { BackupOptions, Command, InitOptions, RestoreOptions }
 import ./output
 import ./report
 import ./restore
 import ./saving
 import ./store { BackupName, Store, StoreError }
-import ./drafting { Policy }
-import ./new_file
 
 // The store only ever gains files: `save_new` and `new_file.save` refuse a name that's taken. The
 // one call that can replace a file writes a restore's output, and only once that's known to be

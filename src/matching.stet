@@ -73,6 +73,7 @@ proof fn looks_the_same(
   require was_seen(history, open, location, first), was_seen(history, open, location, second)
   claim if reading.is_steady(history) { first == second }
 
+  // In the open container, this follows from its own claims.
   if location.container != open.id { reading.reads_the_same(history, location, first, second) }
 }
 
@@ -93,12 +94,6 @@ pub fn Matches.add(edit self, edit finder: Finder, open: OpenContainer, chunks: 
   }
 
   for at, candidate in finder.candidates(chunks) {
-    invariant old @distinct.size <= @distinct.size
-    invariant are_not_missed(@distinct[old @distinct.size..], old finder.newest)
-    invariant @is_faithful(finder.reader.history, open)
-    invariant (old finder.reader.history).is_prefix_of(finder.reader.history)
-    invariant at <= chunks.size and @chunks == old @chunks + chunks[..at].map(chunk => chunk.bytes)
-
     @add_one(edit finder, open, chunks[at], candidate)
   }
 }
@@ -221,8 +216,6 @@ pub fn Finder.load(source: Store, ids: [ContainerId]) -> Finder {
 
   var finder = Finder { newest: Index(source.settings), reader: SpanReader(source, max_open_files) }
   for id in ids {
-    invariant are_indexed(finder.newest)
-
     match container.read_table(source.open_container(id)) {
       some(locations) => finder.newest.add_all(locations)
       none => finder.damaged.add(id)

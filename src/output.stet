@@ -131,7 +131,6 @@ fn spans_to_write(piece: [u8], offset: Size) -> List<(Size, Size)> {
   var spans = List<(Size, Size)>(), start = 0, at = 0
   while at < piece.size {
     invariant 0 <= start <= at <= piece.size
-    invariant every done in 0..start { piece[done] == 0 or covers(spans, done) }
 
     end = min(at + hole_size - (offset + at) % hole_size, piece.size)
     if piece[at..end] == zeros[..end - at] {

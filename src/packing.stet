@@ -2,10 +2,10 @@
 import ./capping
 import ./container { Chunk, ContainerId, HeldChunk, Location, OpenContainer }
 import ./matching { Finder, Match, Matches }
+import ./reading
 import ./recipe { Stretch, Usage }
 import ./saving
 import ./store { Store }
-import ./reading
 
 pub type Packer {
   target: read Store,

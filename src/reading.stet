@@ -18,16 +18,13 @@ pub spec fn was_read(history: [Span], location: Location, chunk: [u8]) -> Bool {
 // Whether the reads agree wherever they overlap, as they do unless a sealed file is changed.
 pub spec fn is_steady(history: [Span]) -> Bool {
   every one in history {
-    every other in history {
-      one.container != other.container
-        or every at in max(one.start, other.start)..min(
-          one.start + one.bytes.size,
-          other.start + other.bytes.size,
-        ) {
-          one.bytes[at - one.start] == other.bytes[at - other.start]
-        }
-    }
+    every other in history { one.container != other.container or one.agrees_with(other) }
   }
+}
+
+spec fn Span.agrees_with(self, other: Span) -> Bool {
+  end = min(@start + @bytes.size, other.start + other.bytes.size)
+  every at in max(@start, other.start)..end { @bytes[at - @start] == other.bytes[at - other.start] }
 }
 
 pub proof fn reads_the_same(history: [Span], location: Location, first: [u8], second: [u8]) {

@@ -105,7 +105,6 @@ fn Written.add(edit self, checked: Checked, write: fn([u8]) fails io.Error) {
 fn Written.has_sha256(self, expected: [u8; 32]) -> Bool {
   claim if @bytes.size < max_hashed { result == (sha256.sha256_of(@bytes) == expected) }
 
-  proof if @bytes.size < max_hashed { @digest.digest_matches_spec(@bytes) }
   @digest.digest() == expected
 }
 

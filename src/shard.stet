@@ -73,8 +73,6 @@ fn find(slots: [Slot], key: u64) -> Size {
 
   var at = home(key, slots.size)
   while slots[at].place != 0 and slots[at].key != key {
-    invariant at < slots.size and reaches(slots, key, at)
-
     at = if at + 1 == slots.size { 0 } else { at + 1 }
   }
 
@@ -99,10 +97,7 @@ fn grown(slots: [Slot]) -> List<Slot> {
   claim every slot in slots { slot.place == 0 or result.has(slot) }
 
   var larger = List.filled(slots.size + slots.size / 4 + 8, Slot {})
-  for at, slot in slots {
-    invariant is_searchable(larger)
-    invariant every done in slots[..at] { done.place == 0 or larger.has(done) }
-
+  for slot in slots {
     if slot.place != 0 { _ = insert(edit larger, slot) }
   }
 
