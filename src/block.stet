@@ -8,7 +8,7 @@ const trailer_size = 16
 pub data Block { start: Size, payload: List<u8> }
 
 pub fn append(edit contents: List<u8>, payload: [u8]) {
-  claim (old contents).is_prefix_of(contents)
+  claim (old contents + payload).is_prefix_of(contents)
 
   contents.extend(payload)
   contents.put_le64(u64(payload.size))

@@ -51,6 +51,8 @@ pub fn Window.location(self, position: Size) -> Location { @locations[position -
 // Adds the next chunk, or returns false if it doesn't fit. Any chunk fits in an empty window.
 pub fn Window.try_push(edit self, location: Location) -> Bool {
   claim @first == old @first and @end() == (old self).end() + Int(result)
+  claim result or not @is_empty()
+  claim if result { @locations.items() == (old @locations).items() + [location] }
   claim every position in @first..@end() {
     @wants(position) == ((old self).wants(position) or position == (old self).end())
   }
@@ -90,6 +92,7 @@ pub fn Window.pop(edit self) -> Location {
   // No chunk leaves the window until it has been fetched.
   proved require not @wants(@first)
   claim @first == old @first + 1 and @end() == (old self).end()
+  claim [result] + @locations.items() == (old @locations).items()
   claim every position in @first..@end() { @wants(position) == (old self).wants(position) }
 
   location = @locations.pop_front() else panic("the window is empty")

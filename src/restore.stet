@@ -257,6 +257,9 @@ fn write_all(expected: [u8; 32], out: Path?) -> Cost {
 pub fn run(source: Store, wanted: RecipeFile, window: ByteCount, out: Path?) -> Cost {
   // A restore succeeds only if what it wrote has the backup's SHA-256.
   claim if succeeds { has_written(wanted.summary.sha256) }
+  claim if succeeds {
+    any write_all(_, _) returned cost { cost == result }
+  }
 
   // It reads containers only in the way that the cost counts.
   claim never uses files except [SpanReader.read, RecipeFile.read_part, output.write_to]
