@@ -1,6 +1,11 @@
 # Notes
 
 ## Open questions about the spec
+- **May a backup count on sealed containers staying as they are while it runs?** Here it does, to
+  save memory: a chunk that's stored again is read again, and checked by its 64-bit fingerprint. A
+  change that's crafted to keep that fingerprint would get into the backup, whose restore would then
+  fail by its SHA-256. Holding the chunks instead would take up to a stretch (20M) more memory, and
+  wouldn't protect those that are shared.
 - **Which containers are old?** Here, all that were sealed before the stretch began, even earlier in
   the same backup. Otherwise a backup that repeats itself could be scattered without limit.
 - **Who supplies a chunk that has been stored more than once?** Here, only the container with its
@@ -34,8 +39,8 @@
   read the containers and recipes.
 - A backup waits for any other that's running on the store. Other commands never wait.
 - A backup that meets damage in an old container stores those chunks afresh, warns, and exits with
-  0. If the disk refuses a read, or a copy changes between being compared and being stored again, it
-  fails and names the file.
+  0. If the disk refuses a read, or a copy that's to be stored again no longer has its fingerprint,
+  it fails and names the file.
 - Containers that an interrupted backup sealed stay in the store, and later backups may share them.
   One that's killed may also leave hidden, unfinished files, which every command ignores.
 - A file of over 64K is backed up to the size that it had at the start, and refused if it shrinks.

@@ -61,28 +61,69 @@ of new chunks, and an index of about 20 bytes for each chunk in the store. A res
 chunks that it has read ahead, so a smaller `--window` saves memory and costs more reads.
 
 ## What's proved
-- No stretch is saved that refers to more old containers than the cap that its backup was given.
-  That containers are numbered by age, which is how old ones are told from new, is only tested.
-- Given the copies that were found, the containers that a stretch keeps supply at least as many
-  bytes as any that it leaves out, and none is left out until the cap is reached. Finding the copies
-  is only tested.
-- A chunk is matched with a stored copy only after the bytes that were read from there compared
-  equal to it. Carrying that match into the recipe, and reading and writing the files, is only tested.
-- Cutting a batch of input loses, repeats and reorders no bytes. Joining the batches is only tested.
-- The only call that can replace or remove a file is the one that writes a restore's output, and it
-  follows a check that the output is outside the store. That check itself is only tested.
+The proofs say what a command has done if it succeeds, and what it never does. That it succeeds is
+only tested. Each thread is proved apart from the others, so no proof follows a byte all the way.
+
+**Cutting.** Cutting batches of input into chunks, and joining one batch to the next, loses, repeats
+and moves no bytes. The queues between the threads keep their order, and a recipe isn't finished
+until the last batch is in it. Reading the input, and each thread's loop, are only tested.
+
+**Each chunk's place.** The recipe is given one location for each chunk, in order. That's either
+where the chunk's bytes were packed, or a copy that compared equal to them.
+- That supposes that two reads of the same part of a sealed container, in one backup, give the same
+  bytes. A chunk that's stored again is read a second time, and that read is only checked by its
+  fingerprint. NOTES.md has a question about this.
+- A sealed container's file is written with each chunk at its location.
+- That recipes and containers' tables read back as they were written is only tested.
+
+**The cap.** No stretch is saved that refers to more old containers than the cap that its backup was
+given, or that's over the stretch size, unless it's one chunk. New containers are numbered above all
+that were listed in the store, which is how old ones are told from new.
+- The containers that a stretch keeps supply at least as many bytes as any that it leaves out, and
+  none is left out until the cap is reached. That a repeated chunk counts once is only tested.
+- A chunk whose copy is in a kept container is shared with that copy, even at the cap.
+
+**Finding copies.** A chunk is taken for new only if the index has nothing with its fingerprint, or
+the bytes at that location differ or are missing. The index is given the chunks of every undamaged
+table, and each chunk that's packed, and it finds the last that it was given with a fingerprint.
+That all the containers are listed, and loaded oldest first, is only tested.
+
+**Saving.** A backup that succeeds has committed its recipe, under its name, after a sync of the
+containers' folder.
+- Each container that it fills joins a backlog, and leaves only once its file has been committed.
+  The recipe isn't finished until that backlog has been found empty, after the last one joined.
+  Those are separate proofs, and that they work together across threads is tested.
+- No save of a container, a recipe or the settings can replace a file. The only call that can
+  replace or remove one writes a restore's output, and it follows a check that the output is outside
+  the store. That check itself is only tested.
+
+**Restoring.** Only whole chunks that match their checksums are passed to the output. A restore
+succeeds only if they have the backup's SHA-256, whatever the recipe's checkpoints say, for any
+output under an exbibyte. Both rules are checked on every restore, and what's proved is that the
+checks can't be missed.
+- A plain file that `-o` names is given just those bytes, each at its own offset, and only zeros are
+  left as holes. It replaces the old file only after the SHA-256 has matched. Writing through a link
+  or to a pipe is only tested.
+- The plan of reads takes each chunk exactly once, before its turn. That it saves reads, and that
+  the right bytes are handed on for each chunk, are only tested.
+- The cost counts every read of a container, each byte that those gave, and each container that was
+  read. Printing it is only tested.
 
 ## What's checked at run time
-A restore checks each chunk's checksum before writing it, and the SHA-256 of the whole at the end.
-If either is wrong it fails, and a file named by `-o` is left as it was.
+- A restore checks each chunk's checksum before writing it, and the SHA-256 of the whole at the end.
+  If either is wrong it fails, and a file named by `-o` is left as it was.
+- A backup checks the fingerprint of each chunk that it reads to store again, and fails if that's
+  wrong.
+- The settings, recipes and containers' tables have checksums, which are checked as they're read.
 
 ## What's only tested
 - Restores match their inputs, for generated inputs and settings, for chunks whose fingerprints
   collide, and for each night of a year.
-- The cutting and placing of chunks, the index and the plan of a restore's reads agree with simple
-  models.
+- Where chunks are cut, which containers they go in, and which reads a restore makes agree with
+  simple models.
 - A store that the first release wrote can be restored from, and added to.
 - A kill, a power cut or a failing disk leaves a backup whole or absent, and earlier ones unharmed.
   Commands that run beside a backup act as if they took turns.
 - After damage to a container or a recipe, a restore is exact or fails, and new backups are whole.
+- A pipe that gives an error, or a file that shrinks, isn't taken for the end of the input.
 - The cost that a restore reports agrees with the kernel's count of its reads.
