@@ -39,8 +39,8 @@
   read the containers and recipes.
 - A backup waits for any other that's running on the store. Other commands never wait.
 - A backup that meets damage in an old container stores those chunks afresh, warns, and exits with
-  0. If the disk refuses a read, or a copy that's to be stored again no longer has its fingerprint,
-  it fails and names the file.
+  0. If the disk refuses a read, or a copy changes between being compared and being stored again, it
+  fails and names the file. It tells such a change by the fingerprint (see the first question).
 - Containers that an interrupted backup sealed stay in the store, and later backups may share them.
   One that's killed may also leave hidden, unfinished files, which every command ignores.
 - A file of over 64K is backed up to the size that it had at the start, and refused if it shrinks.

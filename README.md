@@ -102,8 +102,8 @@ succeeds only if they have the backup's SHA-256, whatever the recipe's checkpoin
 output under an exbibyte. Both rules are checked on every restore, and what's proved is that the
 checks can't be missed.
 - A plain file that `-o` names is given just those bytes, each at its own offset, and only zeros are
-  left as holes. It replaces the old file only after the SHA-256 has matched. Writing through a link
-  or to a pipe is only tested.
+  left as holes. It replaces the old file only after the SHA-256 has matched. The general way to
+  write, which is used for links and pipes, and if that file can't be begun, is only tested.
 - The plan of reads takes each chunk exactly once, before its turn. That it saves reads, and that
   the right bytes are handed on for each chunk, are only tested.
 - The cost counts every read of a container, each byte that those gave, and each container that was
