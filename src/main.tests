@@ -4,8 +4,9 @@ import random
 import sha256
 import server/scenarios {
   CommandResult, check_all_or_nothing, check_concurrent, read_file, read_file_bytes, remove_file,
-  run_command, write_file,
+  run_command, write_file, main_host,
 }
+import sim
 
 fn with_tool(scene: fn()) {
   scenarios.run(main, autostart: false, files: [("documents/letter", "Dear Ann")], scene)
@@ -264,6 +265,32 @@ test "another command beside a backup acts as if one ran after the other" with s
   command = "backup store tuesday tuesday --cap 1"
   (first, second) = if backup_is_paused { (command, other) } else { (other, command) }
   with_monday(() => check_concurrent(first, second, reads: restores + ["list store"]))
+}
+
+// Backs up `before` as monday, and makes the file `after` just before the backup's `operation`th
+// file operation. Returns none if the backup ended first.
+fn back_up_changing_file(before: [u8], after: [u8], operation: Int) -> CommandResult? {
+  expect run_command("init store") == CommandResult {}
+  write_file("dump", before)
+  scenarios.wait(1s)
+  (result, change) = sim.pause_at_file_operation(
+    operation,
+    1m,
+    () => run_command("backup store monday dump"),
+    _ => main_host().edit_disk(disk => disk.write_file("dump", after)),
+  )
+
+  if change is none { none } else { result }
+}
+
+const change_warning = "capstore: warning: the input changed while it was being backed up. This backup may mix its old and new bytes\n"
+
+test "a file that's written over during its backup is saved with a warning" with scenarios {
+  with_tool(() => {
+    result = back_up_changing_file("o".repeat(300_000), "n".repeat(300_000), 20)
+    expect result?.exit_code == 0 and result?.stderr == change_warning
+    expect restored("monday").size == 300_000
+  })
 }
 
 fn damage(path: Str, at: Size, is_cut: Bool) {
