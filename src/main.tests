@@ -293,6 +293,29 @@ test "a file that's written over during its backup is saved with a warning" with
   })
 }
 
+test "however and whenever a file changes, a silent backup has one version of it" with scenarios {
+  set_time_limit(120s)
+
+  // A small file is read to its end, and a large one to the size that it had.
+  size = each(1000, 270_000)
+  before = "o".repeat(size)
+  after = each("n".repeat(size), "n".repeat(size + 9), "n".repeat(size - 9), before + "n", "")
+  last_operation = 50
+  operation = each(1..=last_operation)
+  with_tool(() => {
+    result = back_up_changing_file(before, after, operation) else return
+    expect operation < last_operation  // So no operation was left out.
+
+    if result.exit_code != 0 {
+      expect after.size < size and result == refusal("\"dump\": it's busy")
+      expect run_command("restore store monday") == refusal("there's no backup with that name")
+    } else if result.stderr != change_warning {
+      saved = restored("monday")
+      expect result.stderr == "" and (saved == before or saved == after)
+    }
+  })
+}
+
 fn damage(path: Str, at: Size, is_cut: Bool) {
   var contents = read_file_bytes(path) else panic("{path} is missing")
   if is_cut { contents.truncate(at) } else { contents[at] ^= 0x10 }
