@@ -6,6 +6,9 @@
   change that's crafted to keep that fingerprint would get into the backup, whose restore would then
   fail by its SHA-256. Holding the chunks instead would take up to a stretch (20M) more memory, and
   wouldn't protect those that are shared.
+- **Should a file that's written to during its backup be refused?** Here it's saved with a warning
+  and exit code 0, though it may mix old and new bytes. Refusing it, or exiting with 1, would also
+  fail every backup of a growing log or a disk image that's in use.
 - **Which containers are old?** Here, all that were sealed before the stretch began, even earlier in
   the same backup. Otherwise a backup that repeats itself could be scattered without limit.
 - **Who supplies a chunk that has been stored more than once?** Here, only the container with its
@@ -43,7 +46,10 @@
   fails and names the file. It tells such a change by the fingerprint (see the first question).
 - Containers that an interrupted backup sealed stay in the store, and later backups may share them.
   One that's killed may also leave hidden, unfinished files, which every command ignores.
-- A file of over 64K is backed up to the size that it had at the start, and refused if it shrinks.
+- A file of over 64K is backed up to the size that it had at the start, and refused if it ends
+  sooner.
+- If a file's size or time of modification changes during its backup, the backup is saved, warns,
+  and exits with 0. A change to a device, or one that keeps both of those, isn't noticed.
 - A file that a restore writes with `-o` has holes in place of its long runs of zeros, unless it's
   named through a link.
 - `-o` refuses a link to a file that doesn't exist, since that could lead into the store.

@@ -125,5 +125,6 @@ checks can't be missed.
 - A kill, a power cut or a failing disk leaves a backup whole or absent, and earlier ones unharmed.
   Commands that run beside a backup act as if they took turns.
 - After damage to a container or a recipe, a restore is exact or fails, and new backups are whole.
-- A pipe that gives an error, or a file that shrinks, isn't taken for the end of the input.
+- A pipe that gives an error, or a file that shrinks, isn't taken for the end of the input. A file
+  that's written to during its backup gets a warning.
 - The cost that a restore reports agrees with the kernel's count of its reads.

@@ -6,6 +6,7 @@ import tasks
 import ./chunker { Chunker }
 import ./container { ContainerId, joined }
 import ./drafting { Draft, Policy }
+import ./input
 import ./intake { Batch, Conveyor }
 import ./new_file { NewFile }
 import ./recipe { RecipeWriter, Summary }
@@ -15,8 +16,11 @@ import ./store { BackupName, Store, StoreError }
 // Beyond a stretch, this many bytes may wait to be written.
 const spare_bytes = 1 << 20
 
-// `damaged` has the old containers in which damage was found. The backup doesn't use those parts.
-pub data Outcome { summary: Summary, damaged: List<ContainerId> }
+pub data Outcome {
+  summary: Summary,
+  damaged: List<ContainerId>,  // The old containers with damaged parts, which it doesn't use.
+  has_input_changed: Bool = false,
+}
 
 // Backs up `file`, or standard input if there's none.
 pub fn run(target: Store, name: BackupName, policy: Policy, file: io.File?) -> Outcome {
@@ -32,6 +36,7 @@ pub fn run(target: Store, name: BackupName, policy: Policy, file: io.File?) -> O
   _lock = target.lock()
   if target.has_backup(name) { fail StoreError.name_taken }
 
+  version = input.version_of(file)
   with Conveyor = intake.Queues(), Outbox = saving.Backlog() {
     (_, outcome) = tasks.all(
       () => cores.each(5, core => match core {
@@ -41,7 +46,10 @@ pub fn run(target: Store, name: BackupName, policy: Policy, file: io.File?) -> O
         4 => saving.save_all(target)
         else => {}  // This core's other task packs.
       }),
-      () => target.save_recipe(name, (edit saved) => pack_batches(target, policy, edit saved)),
+      () => target.save_recipe(name, (edit saved) => {
+        packed = pack_batches(target, policy, edit saved)
+        Outcome { ..packed, has_input_changed: input.version_of(file) != version }
+      }),
     )
 
     outcome

@@ -5,6 +5,12 @@ import system
 // A file in /proc or /sys says that it has no bytes, or a page of them, whatever it holds.
 const largest_false_size = 64 << 10
 
+// A regular file's size and time, which a write changes. A pipe or a device has none.
+pub fn version_of(file: io.File?) -> io.Stat? {
+  found = (try file).stat()
+  if found.kind is :file { found } else { none }
+}
+
 pub type Input {
   file: read io.File?,  // This is none for standard input, unless that's redirected from a file.
   size: Size?,          // A regular file is read up to the size that it had at the start.

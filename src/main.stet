@@ -63,6 +63,12 @@ fn run_backup(folder: Path, name: BackupName, chosen: BackupOptions) {
     )
   }
 
+  if outcome.has_input_changed {
+    io.print_error(
+      "capstore: warning: the input changed while it was being backed up. This backup may mix its old and new bytes"
+    )
+  }
+
   io.write_stdout(report.usage(outcome.summary.usage))
 }
 

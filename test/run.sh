@@ -49,9 +49,17 @@ expect_exit 1 "$PROGRAM" restore store from-file -o dangling
 expect_text err 'a link to a file that'
 test ! -e store/backups/planted
 
+# A write changes a named pipe's time, but that's no cause for a warning.
+mkfifo fifo
+cat input > fifo &
+expect_exit 0 "$PROGRAM" backup store from-fifo fifo
+expect_text out 'shared           1,288,895'
+test ! -s err
+
 # This file's reported size is 0.
 if [ -r /proc/version ]; then
   expect_exit 0 "$PROGRAM" backup store from-proc /proc/version
+  test ! -s err
   expect_exit 0 "$PROGRAM" restore store from-proc
   cat /proc/version | cmp - out
 fi
