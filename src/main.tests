@@ -24,6 +24,13 @@ test "init makes a store once, and only in an empty folder" with scenarios {
   })
 }
 
+test "init doesn't take over somebody's own folder of backups" with scenarios {
+  with_tool(() => {
+    write_file("disk/backups/photos.tar", "not a recipe")
+    expect run_command("init disk") == refusal("that folder has other files in it")
+  })
+}
+
 test "a size has to be in range" with scenarios {
   size = each("0", "-1", "2T", "big")
   with_tool(() => {
