@@ -38,8 +38,9 @@
   control character.
 - A size is from 1 byte to 1T, and K, M, G and T are powers of 1,024. A chunk is from a quarter of
   the average size to eight times it, except that the input's last may be smaller.
-- `init` takes a new or empty folder, or a store that has lost its settings file. Only its owner can
-  read the containers and recipes.
+- `init` takes a new or empty folder, or a store that has lost its settings file, which it knows by
+  a `containers` folder that's empty or has a container. Only the owner can read the folders that it
+  makes for containers and recipes. One that's already there keeps its permissions.
 - A backup waits for any other that's running on the store. Other commands never wait.
 - A backup that meets damage in an old container stores those chunks afresh, warns, and exits with
   0. If the disk refuses a read, or a copy changes between being compared and being stored again, it

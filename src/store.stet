@@ -54,7 +54,7 @@ pub fn create(folder: Path, settings: Settings) {
   io.make_folders(folder)
   names = finished_names(folder)
   if names.has("settings") { fail StoreError.already_a_store }
-  if names.any(name => name != "containers" and name != "backups") { fail StoreError.not_empty }
+  if not names.is_empty() and not is_left_by_store(folder, names) { fail StoreError.not_empty }
 
   io.make_private_folders("{folder}/containers")
   io.make_private_folders("{folder}/backups")
@@ -62,6 +62,14 @@ pub fn create(folder: Path, settings: Settings) {
   io.save_new("{folder}/settings", contents) catch io.Error { reason: :exists, .. } {
     fail StoreError.already_a_store
   }
+}
+
+// People have folders of their own with these two names. A store makes `containers` first, and that
+// stays empty until it has a container.
+fn is_left_by_store(folder: Path, names: [Text]) -> Bool {
+  if names != ["containers"] and names != ["backups", "containers"] { return false }
+  held = finished_names("{folder}/containers")
+  held.is_empty() or held.any(name => id_of(name) is not none)
 }
 
 pub fn open(folder: Path) -> Store {
