@@ -391,6 +391,16 @@ test "list marks a damaged recipe, and still shows the others" with scenarios {
   })
 }
 
+test "what a file manager leaves among the recipes isn't taken for a backup" with scenarios {
+  stray = each(".DS_Store", "@eaDir/thumbnail")
+  with_monday(() => {
+    listed = run_command("list store")
+    write_file("store/backups/{stray}", "stray")
+    expect run_command("list store") == listed
+    _ = back_up("tuesday", "a")
+  })
+}
+
 test "a lost container can be put back, even after another backup" with scenarios {
   path = StoredFile.last_container.path
   with_monday(() => {
