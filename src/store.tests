@@ -109,6 +109,24 @@ test "recipes read back, and are listed in the order that they were made" {
   expect store.backups().map(listing => copy listing.name) == ["thursday", "friday"]
 }
 
+type FileName = Text
+  where 1 <= it.size <= 200 and it != "." and it != ".." and not it.has('/') and not it.has(0)
+
+test "a listing has just the files that could be asked for by name" (drawn: FileName) {
+  name = each("", ".", "\r") + drawn
+  is_folder = each(false, true)
+  store = new_store()
+  if is_folder {
+    io.make_folders("store/backups/{name}")
+  } else {
+    io.save("store/backups/{name}", "")
+  }
+
+  is_backup = not is_folder and BackupName.of(copy name) is not none
+  expected: List<Listing> = if is_backup { [Listing { name, summary: none }] } else { [] }
+  expect store.backups() == expected
+}
+
 test "a recipe can't be replaced" {
   store = new_store()
   store.save("monday", recipe_numbered(1))
