@@ -60,3 +60,4 @@
 - A restore's cost counts its reads of containers, and not of the recipe. Each read runs from the
   first chunk that's wanted to the last, and the bytes between them count as read.
 - `list` reads only each recipe's summary. If one is damaged it marks that line, and exits with 1.
+  Among the recipes, a folder is ignored, and so is a file whose name no backup could have.

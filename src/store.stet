@@ -141,9 +141,10 @@ fn Store.recipe_path(self, name: Str) -> Path { "{@folder}/backups/{name}" }
 
 pub fn Store.has_backup(self, name: BackupName) -> Bool { io.exists(@recipe_path(name)) }
 
-// Oldest first, after any that are damaged.
+// Oldest first, after any that are damaged. Folders and hidden files aren't backups.
 pub fn Store.backups(self) -> List<Listing> {
-  finished_names(@backups_folder())
+  io.list_names(@backups_folder())
+    .filter(name => is_backup_name(name) and io.stat(@recipe_path(name))?.kind != :folder)
     .map(name => Listing { name, summary: recipe.read_summary(io.open(@recipe_path(name))) })
     .sorted_by(listing => listing.summary?.number else 0)
 }
