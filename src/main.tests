@@ -416,6 +416,18 @@ test "a lost container can be put back, even after another backup" with scenario
   })
 }
 
+test "a container that's put back under the wrong number doesn't stop later backups"
+    with scenarios {
+  path = StoredFile.last_container.path
+  with_monday(() => {
+    write_file("store/containers/00000004", read_file_bytes(path) else panic("{path} is missing"))
+    remove_file(path)
+    result = run_command("backup store again", input: letters(1, 1200))
+    expect result.exit_code == 0 and result.stderr.contains("container 00000004 is damaged")
+    expect restored("again") == letters(1, 1200)
+  })
+}
+
 // The first release wrote these files, which are given in hex, for a backup of "Dear Bob".
 const first_release_store: List<(Text, Text)> = [
   ("settings", "827d3005321a0000401900200c00000000000000cc68636c219b3bd8"),
