@@ -68,3 +68,27 @@ test "damaged chunks and tables are noticed, and aren't shared" {
   expect finder.holders(["a", "b", "c", "d"]) == [0, 1, 2, 0]
   expect finder.damaged.keys().sorted() == [1, 3]
 }
+
+type Number = Int where 1 <= it <= 4
+
+test "whatever the files have been renamed to, a chunk is found only where it is" (
+  renames: List<(Number, Number)>,
+) {
+  texts: List<Text> = ["a", "b", "c"]
+  source = store_with(texts.map(text => [copy text]))
+
+  // Which text each file has. The fourth isn't there yet.
+  var held: List<Text?> = ["a", "b", "c", none]
+  for (from, to) in renames {
+    if from == to or held[from - 1] is none { continue }
+    io.rename(source.container_path(from), source.container_path(to))
+    held[to - 1] = held[from - 1].take()
+  }
+
+  var finder = Finder.load(source, source.container_ids())
+  expect finder.holders(["a", "b", "c"])
+    == List.filled_by(3, at => if held[at] == texts[at] { at + 1 } else { 0 })
+  for at, text in held {
+    expect finder.damaged.has(at + 1) == (text is some(found) and texts.get(at) != found)
+  }
+}
