@@ -45,6 +45,7 @@
 - A backup that meets damage in an old container stores those chunks afresh, warns, and exits with
   0. If the disk refuses a read, or a copy changes between being compared and being stored again, it
   fails and names the file. It tells such a change by the fingerprint (see the first question).
+- To a backup, a container that's under the wrong number is damaged.
 - Containers that an interrupted backup sealed stay in the store, and later backups may share them.
   One that's killed may also leave hidden, unfinished files, which every command ignores.
 - A file of over 64K is backed up to the size that it had at the start, and refused if it ends

@@ -144,8 +144,14 @@ pub fn OpenContainer.seal(edit self, edit file: NewFile) {
   file.add(piece)
 }
 
-// Returns the locations of a sealed container's chunks, or none if its table is damaged.
-pub fn read_table(file: io.File) -> List<Location>? {
+// Returns the locations of a sealed container's chunks, or none if its table is damaged, or is
+// another container's.
+pub fn read_table(file: io.File, id: ContainerId) -> List<Location>? {
+  claim if succeeds and result is some(locations) {
+    every location in locations { location.container == id }
+  }
+
   found = try block.read_last(file)
-  bytes.try_decode<List<Location>>(found.payload)
+  listed = try bytes.try_decode<List<Location>>(found.payload)
+  if listed.all(location => location.container == id) { listed } else { none }
 }

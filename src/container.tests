@@ -7,7 +7,7 @@ test "a sealed container lists its chunks, and holds each where it said" (chunks
   locations = chunks.map(chunk => open.add(Chunk(chunk).held()))
   new_file.save(".", "container", (edit file) => open.seal(edit file))
   file = io.open("container")
-  expect read_table(file) == locations
+  expect read_table(file, 7) == locations
   for index, location in locations {
     expect file.read_exact(location.offset, location.size) == chunks[index]
   }

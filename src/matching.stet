@@ -216,7 +216,7 @@ pub fn Finder.load(source: Store, ids: [ContainerId]) -> Finder {
 
   var finder = Finder { newest: Index(source.settings), reader: SpanReader(source, max_open_files) }
   for id in ids {
-    match container.read_table(source.open_container(id)) {
+    match container.read_table(source.open_container(id), id) {
       some(locations) => finder.newest.add_all(locations)
       none => finder.damaged.add(id)
     }
@@ -226,7 +226,7 @@ pub fn Finder.load(source: Store, ids: [ContainerId]) -> Finder {
 }
 
 spec fn are_indexed(newest: Index) -> Bool {
-  every container.read_table(_) returned found {
+  every container.read_table(_, _) returned found {
     every location in (found else []) { newest.entries.has(location.fingerprint) }
   }
 }
