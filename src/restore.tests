@@ -79,6 +79,14 @@ test "a restore stops before it writes a damaged chunk" {
   expect restored == "aa".bytes
 }
 
+test "a container that's cut short still gives the chunks that it has" {
+  (source, wanted) = stored("dd aa ee bb", "dd aa ee bb", "")
+  Fs.files["store/containers/00000002"].truncate(3)
+  var restored = List<u8>()
+  expect run_in_turn(source, wanted, 100, edit restored) fails RestoreError.damaged_container(2)
+  expect restored == "ddaa".bytes
+}
+
 test "intact chunks that don't add up to the backup are refused" {
   (source, wrong) = stored(each("aa bb aa bb", "cc bb", "aa cc"), "aa bb", each("aa bb", ""))
   expect run(source, wrong, 100, "restored") fails RestoreError.wrong_digest
