@@ -87,6 +87,36 @@ test "a container that's cut short still gives the chunks that it has" {
   expect restored == "ddaa".bytes
 }
 
+type Word = Int where 0 <= it < 6
+type Words = List<Word> where it.size <= 12
+type WindowSize = Int where 1 <= it <= 24
+
+test "whatever the damage and the window, all that's before the first lost chunk is written" (
+  drawn: Words,
+  spoiled: Word,
+  is_cut: Bool,
+  window: WindowSize,
+) {
+  texts = drawn.map(word => "abcdef"[word..word + 1].repeat(2))
+  (source, wanted) = stored(texts.join(" "), texts.join(" "), each(texts.join(" "), ""))
+  (id, at) = (1 + spoiled / 3, spoiled % 3 * 2 + 1)
+  edit file = Fs.files["store/containers/{store.file_name(id)}"]
+  if is_cut { file.truncate(at) } else { file[at] = 'x' }
+
+  first_lost =
+    drawn.find_where(word => if is_cut { spoiled <= word < 3 * id } else { word == spoiled })
+  var restored = List<u8>()
+  if first_lost is none {
+    _ = run_in_turn(source, wanted, window, edit restored)
+  } else {
+    expect run_in_turn(source, wanted, window, edit restored) fails RestoreError.damaged_container(
+      id
+    )
+  }
+
+  expect restored == texts[..first_lost else texts.size].join("").bytes
+}
+
 test "intact chunks that don't add up to the backup are refused" {
   (source, wrong) = stored(each("aa bb aa bb", "cc bb", "aa cc"), "aa bb", each("aa bb", ""))
   expect run(source, wrong, 100, "restored") fails RestoreError.wrong_digest
