@@ -57,7 +57,8 @@
 - `-o` refuses a link to a file that doesn't exist, since that could lead into the store.
 - Backups that the first release made still restore, but their SHA-256 is checked on one core. That
   release reports a newer backup's recipe as damaged.
-- If a restore to a pipe meets damage, it stops before the damaged chunk, and exits with 1.
+- If a restore to a pipe meets damage, it writes all that's before the first damaged chunk, and
+  exits with 1. If the recipe is damaged, it writes nothing.
 - A restore's cost counts its reads of containers, and not of the recipe. Each read runs from the
   first chunk that's wanted to the last, and the bytes between them count as read.
 - `list` reads only each recipe's summary. If one is damaged it marks that line, and exits with 1.

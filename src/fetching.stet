@@ -47,14 +47,16 @@ pub data Segment { checkpoint: Sha256?, chunks: List<Fetched> = [], sequel: Sequ
 
 pub fn Segment.size(self) -> Int { @chunks.sum(chunk => chunk.location.size) }
 
+// A chunk in the window. It's `cut_off` if its container's file ends too soon.
+type Awaited = unread | cut_off | held(Frozen<List<u8>>)
+
 pub type Fetcher {
   wanted: read RecipeFile,
   parts_read: Size = 0,
   upcoming: Deque<Location> = Deque(),  // Those that have been read, and are beyond the window.
   checkpoints: Deque<Sha256> = Deque(),
   window: Window,
-  // For each chunk in the window, its bytes if fetched.
-  waiting: Deque<Frozen<List<u8>>?> = Deque(),
+  waiting: Deque<Awaited> = Deque(),  // One for each chunk in the window.
   reader: SpanReader,
   visited: Set<ContainerId> = Set(),
   cost: Cost = Cost {},
@@ -108,8 +110,12 @@ fn Fetcher.gather(edit self, edit chunks: List<Fetched>) -> Sequel {
     if @window.take_visit() is some(visit) { @fetch(visit) }
 
     location = @window.pop()
-    some(some(bytes)) = take @waiting.pop_front() else panic("no visit fetched this chunk")
-    chunks.push(Fetched { location, bytes })
+    match take @waiting.pop_front() {
+      some(:held(bytes)) => chunks.push(Fetched { location, bytes })
+      some(:cut_off) => fail RestoreError.damaged_container(location.container)
+      else => panic("no visit fetched this chunk")
+    }
+
     @cost.bytes_restored += location.size
   }
 
@@ -121,7 +127,7 @@ fn Fetcher.fill_window(edit self) {
     while @upcoming.is_empty() and @parts_read < @wanted.part_count() { @read_part() }
     if @upcoming.is_empty() or not @window.try_push(@upcoming[0]) { return }
     @upcoming.pop_front()
-    @waiting.push_back(none)
+    @waiting.push_back(:unread)
   }
 }
 
@@ -154,9 +160,10 @@ fn Fetcher.fetch(edit self, visit: Visit) {
     // A run of one chunk, as of zeros, is held once.
     @waiting[at] = if at > 0 and @window.location(position - 1) == location {
       @waiting[at - 1]
+    } else if @reader.chunk(location) is some(stored) {
+      :held(Frozen.of(copy stored))
     } else {
-      stored = @reader.chunk(location) else fail RestoreError.damaged_container(visit.container)
-      some(Frozen.of(copy stored))
+      :cut_off
     }
   }
 }
