@@ -29,6 +29,8 @@ pub fn run(target: Store, name: BackupName, policy: Policy, file: io.File?) -> O
     Store.save_recipe(name: name) returned _ and RecipeWriter.finish returned _
   }
 
+  claim before pack_batches(_, given, _) { given == policy }
+
   // The name isn't checked, and nothing is packed, until the lock has been taken.
   claim before Store.has_backup(_, _) { Store.lock returned _ }
   claim before pack_batches(_, _, _) { Store.lock returned _ }

@@ -53,6 +53,12 @@ fn run_init(folder: Path, chosen: InitOptions) {
 }
 
 fn run_backup(folder: Path, name: BackupName, chosen: BackupOptions) {
+  claim if succeeds {
+    any backup.run(_, saved, given, _) returned _ {
+      saved == name and given.cap == chosen.cap and given.stretch_size == chosen.stretch_size.bytes
+    }
+  }
+
   target = store.open(folder)
   policy = Policy { cap: chosen.cap, stretch_size: chosen.stretch_size.bytes }
   input = if chosen.file?.path() is some(path) { some(io.open(path)) } else { io.open_stdin() }
@@ -73,6 +79,10 @@ fn run_backup(folder: Path, name: BackupName, chosen: BackupOptions) {
 }
 
 fn run_restore(folder: Path, name: BackupName, chosen: RestoreOptions) {
+  claim if succeeds {
+    Store.open_recipe(name: name) returned _ and restore.run returned _
+  }
+
   source = store.open(folder)
   out = chosen.out?.path()
   if out is some(path) and source.would_hold(path) { fail StoreError.output_in_store }
@@ -92,6 +102,12 @@ fn run_show(folder: Path, name: BackupName) {
 }
 
 fn run(command: Command) {
+  claim if succeeds and command is :backup(_, name, chosen) {
+    run_backup(_, name, chosen) returned _
+  }
+
+  claim if succeeds and command is :restore(_, name, _) { run_restore(name: name) returned _ }
+
   match command {
     :init(folder, chosen) => run_init(folder.path(), chosen)
     :backup(folder, name, chosen) => run_backup(folder.path(), name, chosen)
@@ -102,6 +118,9 @@ fn run(command: Command) {
 }
 
 fn main() -> u8 {
+  // A command that fails never exits with 0.
+  claim if result == 0 { run never failed }
+
   command = cli.read<Command>("capstore") catch e { return cli.report(e) }
   run(command) catch e { return io.report(1, "capstore: {e}") }
   0

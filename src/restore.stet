@@ -237,6 +237,7 @@ fn write_all(expected: [u8; 32], out: Path?) -> Cost {
   claim before PendingFile.commit(_) {
     has_written(expected)
       and SparseFile.add.calls.size == Written.add.calls.size
+      and SparseFile.add never failed
       and SparseFile.finish returned _
   }
 
