@@ -455,3 +455,23 @@ test "a store from the first release is restored, and shared" with scenarios {
     expect figure(back_up("tuesday", "Dear Bob"), "shared") == 8
   })
 }
+
+// The second release wrote this for the same backup. It's a part with a checkpoint, and the
+// summary.
+const second_release_recipe =
+  "820b994ed861586a730167e6096a85ae67bb72f36e3c3af54fa57f520e518c68059babd9831f19cde05b"
+    + "08000000000000004465617220426f620000000000000000000000000000000000000000000000000000"
+    + "000000000000000000000000000000000000000000000000000000000000a104a903cf5738aff5f20118"
+    + "2060a104d77c02c7fcfaf7fe0100081f5e53ade42d11c1ee960000000000000010ccf72ce7a0df7685a7"
+    + "22cf57fb60766b2ea902182083076801a2fcfa0800080158206c3d0d39ad019c43b1fcb04cdb7403aa3c"
+    + "648a89b8d11bcacea9bf77018de9e83b00000000000000188513a37e7ea93c"
+
+test "a recipe from the second release is restored" with scenarios {
+  with_store(() => {
+    for (name, hex) in first_release_store + [("backups/tuesday", second_release_recipe)] {
+      write_file("store/{name}", codec.from_hex(hex) else panic("{name} isn't hex"))
+    }
+
+    expect restored("tuesday") == "Dear Bob"
+  })
+}
