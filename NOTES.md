@@ -12,9 +12,17 @@
 - **Which containers are old?** Here, all that were sealed before the stretch began, even earlier in
   the same backup. Otherwise a backup that repeats itself could be scattered without limit.
 - **Who supplies a chunk that has been stored more than once?** Here, only the container with its
-  newest copy, so that each night's backup stays close to the last night's.
+  newest copy, so that each night's backup stays close to the last night's. So a stretch may store
+  chunks again though one older container has them all.
 - **Does a chunk that repeats in a stretch count each time in the ranking?** Here it counts once,
   since it would be read once, and stored again once.
+- **Should a restore split a read where the chunks that it wants are far apart?** Here it doesn't,
+  so that a container costs one read in a window. That's cheap with 4M containers. With 1G ones, a
+  shuffled 500M backup read 4 GB, and with `--window 1M` it read 233 GB. Splitting would bound the
+  bytes and the memory, and make more reads.
+- **Should one old file that the disk can't read stop new backups?** Here it does, until the file is
+  moved away. The alternative is to warn and go on, as for damage, which could store much again
+  after a passing fault.
 - **Are backups ever deleted?** The spec doesn't say so, and there is no command for it. A store
   only grows.
 - **Does a backup need the plain SHA-256 of its input?** The spec doesn't ask for it, but `show`
@@ -34,8 +42,8 @@
 - Of two containers that supply the same number of bytes, the newer is kept.
 - The container that's being filled when a stretch begins isn't old, and doesn't count toward the
   cap. A cap of 0 shares nothing with any sealed container.
-- A backup's name can be used only once. It can't be empty, begin with a dot, or have a slash or a
-  control character.
+- A backup's name can be used only once. It can't be empty, begin with a dot, or have a slash or an
+  ASCII control character. `list` shows other control characters, and bytes that aren't UTF-8, as �.
 - A size is from 1 byte to 1T, and K, M, G and T are powers of 1,024. A chunk is from a quarter of
   the average size to eight times it, except that the input's last may be smaller.
 - `init` takes a new or empty folder, or a store that has lost its settings file, which it knows by
@@ -54,12 +62,16 @@
   and exits with 0. A change to a device, or one that keeps both of those, isn't noticed.
 - A file that a restore writes with `-o` has holes in place of its long runs of zeros, unless it's
   named through a link.
+- A restore with `-o` that's killed leaves a hidden, unfinished file beside the output, until the
+  next restore to that name.
+- The store's own folder may be a link, but a link inside it that leads outside is refused.
 - `-o` refuses a link to a file that doesn't exist, since that could lead into the store.
 - Backups that the first release made still restore, but their SHA-256 is checked on one core. That
   release reports a newer backup's recipe as damaged.
 - If a restore to a pipe meets damage, it writes all that's before the first damaged chunk, and
   exits with 1. If the recipe is damaged, it writes nothing.
 - A restore's cost counts its reads of containers, and not of the recipe. Each read runs from the
-  first chunk that's wanted to the last, and the bytes between them count as read.
+  first chunk that's wanted to the last, and the bytes between them count as read. A container
+  counts once among those opened, however often it's opened.
 - `list` reads only each recipe's summary. If one is damaged it marks that line, and exits with 1.
   Among the recipes, a folder is ignored, and so is a file whose name no backup could have.

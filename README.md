@@ -58,11 +58,14 @@ machine's times vary from run to run, by a fifth or more.
 
 A backup takes little longer than one core needs for the input's SHA-256. It holds up to a stretch
 of new chunks, and an index of about 20 bytes for each chunk in the store. A restore holds the
-chunks that it has read ahead, so a smaller `--window` saves memory and costs more reads.
+chunks that it has read ahead, so a smaller `--window` saves memory and costs more reads. It also
+holds one read, which can be a whole container whatever the window, so very large containers can
+make a restore slow and costly in memory.
 
 ## What's proved
 The proofs say what a command has done if it succeeds, and what it never does. That it succeeds is
-only tested. Each thread is proved apart from the others, so no proof follows a byte all the way.
+only tested. A command that fails never exits with 0. Each thread is proved apart from the others,
+so no proof follows a byte all the way.
 
 **Cutting.** Cutting batches of input into chunks, and joining one batch to the next, loses, repeats
 and moves no bytes. The queues between the threads keep their order, and a recipe isn't finished
@@ -80,7 +83,8 @@ where the chunk's bytes were packed, or a copy that compared equal to them.
 given, or that's over the stretch size, unless it's one chunk. New containers are numbered above all
 that were listed in the store, which is how old ones are told from new.
 - The containers that a stretch keeps supply at least as many bytes as any that it leaves out, and
-  none is left out until the cap is reached. That a repeated chunk counts once is only tested.
+  none is left out until the cap is reached. A chunk counts only for the container with its newest
+  copy. That a repeated chunk counts once is only tested.
 - A chunk whose copy is in a kept container is shared with that copy, even at the cap.
 
 **Finding copies.** A chunk is taken for new only if the index has nothing with its fingerprint, or
@@ -101,9 +105,10 @@ containers' folder.
 succeeds only if they have the backup's SHA-256, whatever the recipe's checkpoints say, for any
 output under an exbibyte. Both rules are checked on every restore, and what's proved is that the
 checks can't be missed.
-- A plain file that `-o` names is given just those bytes, each at its own offset, and only zeros are
-  left as holes. It replaces the old file only after the SHA-256 has matched. The general way to
-  write, which is used for links and pipes, and if that file can't be begun, is only tested.
+- A plain file that `-o` names is given just those bytes, each after the last, and only zeros are
+  left as holes. It replaces the old file only after every write has succeeded and the SHA-256 has
+  matched. That one count of the file's length is kept from start to end is only tested. So is the
+  general way to write, which is used for links and pipes, and if that file can't be begun.
 - The plan of reads takes each chunk exactly once, before its turn. That it saves reads, and that
   the right bytes are handed on for each chunk, are only tested.
 - The cost counts every read of a container, each byte that those gave, and each container that was
@@ -125,6 +130,7 @@ checks can't be missed.
 - A kill, a power cut or a failing disk leaves a backup whole or absent, and earlier ones unharmed.
   Commands that run beside a backup act as if they took turns.
 - After damage to a container or a recipe, a restore is exact or fails, and new backups are whole.
+  A restore to a pipe writes all that's before the first damaged chunk.
 - A pipe that gives an error, or a file that shrinks, isn't taken for the end of the input. A file
   that's written to during its backup gets a warning.
 - The cost that a restore reports agrees with the kernel's count of its reads.
