@@ -124,6 +124,7 @@ test "any bytes come back exactly, whatever the settings" (
   cap: Cap,
   window: Small,
 ) with scenarios {
+  set_time_limit(120s)  // A long piece can fill thousands of tiny containers.
   inputs = [piece, concat([List.filled(repeats / 8, piece).join([]), "end"])]
   with_tool(() => {
     sizes = "--chunk-size {chunk_size} --container-size {container_size * 4}"
