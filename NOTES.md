@@ -59,7 +59,8 @@
 - A file of over 64K is backed up to the size that it had at the start, and refused if it ends
   sooner.
 - If a file's size or time of modification changes during its backup, the backup is saved, warns,
-  and exits with 0. A change to a device, or one that keeps both of those, isn't noticed.
+  and exits with 0. A change that keeps both of those isn't noticed. Nor is one to a device, or to a
+  file on standard input that's partly read already or open for writing.
 - A file that a restore writes with `-o` has holes in place of its long runs of zeros, unless it's
   named through a link.
 - A restore with `-o` that's killed leaves a hidden, unfinished file beside the output, until the

@@ -64,8 +64,8 @@ make a restore slow and costly in memory.
 
 ## What's proved
 The proofs say what a command has done if it succeeds, and what it never does. That it succeeds is
-only tested. A command that fails never exits with 0. Each thread is proved apart from the others,
-so no proof follows a byte all the way.
+only tested. A command whose work fails never exits with 0. Each thread is proved apart from the
+others, so no proof follows a byte all the way.
 
 **Cutting.** Cutting batches of input into chunks, and joining one batch to the next, loses, repeats
 and moves no bytes. The queues between the threads keep their order, and a recipe isn't finished
@@ -105,10 +105,10 @@ containers' folder.
 succeeds only if they have the backup's SHA-256, whatever the recipe's checkpoints say, for any
 output under an exbibyte. Both rules are checked on every restore, and what's proved is that the
 checks can't be missed.
-- A plain file that `-o` names is given just those bytes, each after the last, and only zeros are
-  left as holes. It replaces the old file only after every write has succeeded and the SHA-256 has
-  matched. That one count of the file's length is kept from start to end is only tested. So is the
-  general way to write, which is used for links and pipes, and if that file can't be begun.
+- A plain file that `-o` names is given just those bytes, and only zeros are left as holes. It
+  replaces the old file only after every write has succeeded and the SHA-256 has matched. That each
+  piece begins where the last one ended is only tested. So is the general way to write, which is
+  used for links and pipes, and if that file can't be begun.
 - The plan of reads takes each chunk exactly once, before its turn. That it saves reads, and that
   the right bytes are handed on for each chunk, are only tested.
 - The cost counts every read of a container, each byte that those gave, and each container that was
