@@ -1,32 +1,14 @@
 # Notes
 
 ## Open questions about the spec
-- **May a backup count on sealed containers staying as they are while it runs?** Here it does, to
-  save memory: a chunk that's stored again is read again, and checked by its 64-bit fingerprint. A
-  change that's crafted to keep that fingerprint would get into the backup, whose restore would then
-  fail by its SHA-256. Holding the chunks instead would take up to a stretch (20M) more memory, and
-  wouldn't protect those that are shared.
-- **Should a file that's written to during its backup be refused?** Here it's saved with a warning
-  and exit code 0, though it may mix old and new bytes. Refusing it, or exiting with 1, would also
-  fail every backup of a growing log or a disk image that's in use.
-- **Which containers are old?** Here, all that were sealed before the stretch began, even earlier in
-  the same backup. Otherwise a backup that repeats itself could be scattered without limit.
-- **Who supplies a chunk that has been stored more than once?** Here, only the container with its
-  newest copy, so that each night's backup stays close to the last night's. So a stretch may store
-  chunks again though one older container has them all.
-- **Does a chunk that repeats in a stretch count each time in the ranking?** Here it counts once,
-  since it would be read once, and stored again once.
-- **Should a restore split a read where the chunks that it wants are far apart?** Here it doesn't,
-  so that a container costs one read in a window. That's cheap with 4M containers. With 1G ones, a
-  shuffled 500M backup read 4 GB, and with `--window 1M` it read 233 GB. Splitting would bound the
-  bytes and the memory, and make more reads.
-- **Should one old file that the disk can't read stop new backups?** Here it does, until the file is
-  moved away. The alternative is to warn and go on, as for damage, which could store much again
-  after a passing fault.
-- **Are backups ever deleted?** The spec doesn't say so, and there is no command for it. A store
-  only grows.
-- **Does a backup need the plain SHA-256 of its input?** The spec doesn't ask for it, but `show`
-  prints it, so it's kept. It can't be split among cores, and is nearly all of a backup's time.
+- **Should prune remove a container that the disk can't read, if no backup needs its number?** Here
+  it's left and named, and prune exits with 1. It could be a needed one under the wrong number, and
+  the fault may pass.
+- **What does a removed container free, if its table is damaged?** Here it counts as removed, but
+  adds nothing to the bytes freed, since nothing says which of its bytes were chunks.
+- **How hard should prune look for damage?** Here it checks every container's table, but reads only
+  the chunks that it's about to copy. So a prune that succeeds doesn't show that every backup is
+  whole, and damage to an unused copy doesn't stop a rewrite. Checking all would read the whole store.
 
 ## Rules that must always hold
 1. A restore gives me exactly the bytes that I backed up, or else it tells me that it failed.
@@ -34,28 +16,40 @@
 3. The old containers that a stretch keeps are the ones that supply the most bytes, and nothing is
    stored again unless the cap is reached.
 4. My data shares a stored chunk only after their bytes have compared equal.
-5. A backup that was reported as saved stays restorable, whatever later backups, crashes or power
-   cuts do. One that didn't finish is either whole or absent.
+5. A backup that was reported as saved stays restorable until I forget it, whatever later backups,
+   crashes or power cuts do. One that didn't finish is either whole or absent.
 6. The cost that a restore reports is what it really read.
+7. Only the backups that I asked to forget leave the list. Every listed backup restores as exactly as
+   before, however forgetting and pruning are interrupted, or overlap other commands.
+8. After a prune that succeeds, no container is left that its rules would remove or rewrite, and the
+   figures that it printed are true.
 
 ## Other rules
+- The old containers are all that were sealed before the stretch began, even earlier in the same
+  backup.
+- Only the container with a chunk's newest copy supplies it, and a chunk that repeats in a stretch
+  counts once in the ranking. A copy that prune has freed is gone, and a rewritten container keeps
+  its age.
 - Of two containers that supply the same number of bytes, the newer is kept.
 - The container that's being filled when a stretch begins isn't old, and doesn't count toward the
   cap. A cap of 0 shares nothing with any sealed container.
-- A backup's name can be used only once. It can't be empty, begin with a dot, or have a slash or an
-  ASCII control character. `list` shows other control characters, and bytes that aren't UTF-8, as �.
+- A backup's name is taken until that backup is forgotten. It can't be empty, begin with a dot, or
+  have a slash or an ASCII control character, and any command that's given such a name exits with 2.
+  `list` and `forget` show other control characters, and bytes that aren't UTF-8, as �.
 - A size is from 1 byte to 1T, and K, M, G and T are powers of 1,024. A chunk is from a quarter of
   the average size to eight times it, except that the input's last may be smaller.
 - `init` takes a new or empty folder, or a store that has lost its settings file, which it knows by
   a `containers` folder that's empty or has a container. Only the owner can read the folders that it
   makes for containers and recipes. One that's already there keeps its permissions.
-- A backup waits for any other that's running on the store. Other commands never wait.
+- `backup`, `forget` and `prune` take turns, even in a dry run. Other commands never wait. A restore
+  of a backup that's forgotten and pruned meanwhile is exact, or fails.
 - A backup that meets damage in an old container stores those chunks afresh, warns, and exits with
   0. If the disk refuses a read, or a copy changes between being compared and being stored again, it
-  fails and names the file. It tells such a change by the fingerprint (see the first question).
+  fails and names the file. It tells such a change only by the 64-bit fingerprint.
 - To a backup, a container that's under the wrong number is damaged.
-- Containers that an interrupted backup sealed stay in the store, and later backups may share them.
-  One that's killed may also leave hidden, unfinished files, which every command ignores.
+- Containers that an interrupted backup sealed stay in the store until a prune, and later backups
+  may share them. A command that's killed may also leave hidden, unfinished files, which prune
+  removes and the other commands ignore.
 - A file of over 64K is backed up to the size that it had at the start, and refused if it ends
   sooner.
 - If a file's size or time of modification changes during its backup, the backup is saved, warns,
@@ -70,9 +64,24 @@
 - Backups that the first release made still restore, but their SHA-256 is checked on one core. That
   release reports a newer backup's recipe as damaged.
 - If a restore to a pipe meets damage, it writes all that's before the first damaged chunk, and
-  exits with 1. If the recipe is damaged, it writes nothing.
+  exits with 1. If the recipe is damaged, it writes nothing. A rewritten container whose table is
+  damaged or cut off has lost all of its chunks.
 - A restore's cost counts its reads of containers, and not of the recipe. Each read runs from the
   first chunk that's wanted to the last, and the bytes between them count as read. A container
-  counts once among those opened, however often it's opened.
+  counts once among those opened, however often it's opened. The read of a rewritten container's
+  table counts too, and is made again only if a prune rewrites it again during the restore.
 - `list` reads only each recipe's summary. If one is damaged it marks that line, and exits with 1.
   Among the recipes, a folder is ignored, and so is a file whose name no backup could have.
+- `forget` takes a named backup even if its recipe can't be read, and prints it among the damaged.
+  With `--keep-last`, such a recipe stops it, unless `--prefix` leaves that one out. An empty prefix
+  matches every name.
+- A `forget` that's interrupted may have forgotten only some of its backups. If it fails partway, it
+  prints those.
+- A prune that leaves a container alone still prints its figures. The bytes in use are all that the
+  backups refer to, even in a container that's missing or damaged.
+- Prune makes all of its removals before any rewrite, and stops at the first write that fails.
+- A rewritten container's file is named as in `00000007.pruned`, which earlier releases can't read.
+  If `00000007` is there too, as after a kill or if it's put back, that one counts, and prune removes
+  the other once it has checked the copies in use.
+- After a prune, new containers may take the numbers of removed ones that were newer than every
+  remaining backup.
