@@ -3,17 +3,18 @@ import cli
 import io
 import ./backup
 import ./drafting { Policy }
+import ./forgetting
 import ./new_file
-import ./options { BackupOptions, Command, InitOptions, RestoreOptions }
+import ./options { BackupOptions, Command, ForgetOptions, InitOptions, RestoreOptions }
 import ./output
 import ./report
 import ./restore
 import ./saving
 import ./store { BackupName, Store, StoreError }
 
-// The store only ever gains files: `save_new` and `new_file.save` refuse a name that's taken. The
-// one call that can replace a file writes a restore's output, and only once that's known to be
-// outside the store.
+// Only forgetting takes a file from the store: `save_new` and `new_file.save` refuse a name that's
+// taken. The one call that can replace a file writes a restore's output, and only once that's known
+// to be outside the store.
 claim never uses files except [
   files.read,
   new_file.save,
@@ -24,7 +25,10 @@ claim never uses files except [
   io.save_new,
   io.sync,
   output.write_to,
+  Store.remove_recipe,
 ]
+
+claim never uses Store.remove_recipe except [forgetting.run]
 
 claim before output.write_to(out, _) {
   if out is some(path) { is_outside_store(path) }
@@ -101,6 +105,16 @@ fn run_show(folder: Path, name: BackupName) {
   io.write_stdout(report.stretches(store.open(folder).read_recipe(name)))
 }
 
+fn run_forget(folder: Path, chosen: ForgetOptions) {
+  var forgotten = List<Text>()
+  forgetting.run(store.open(folder), chosen.names, chosen.dry_run, edit forgotten) catch e {
+    io.write_stdout(report.names(forgotten))
+    fail e
+  }
+
+  io.write_stdout(report.names(forgotten))
+}
+
 fn run(command: Command) {
   claim if succeeds and command is :backup(_, name, chosen) {
     run_backup(_, name, chosen) returned _
@@ -114,6 +128,7 @@ fn run(command: Command) {
     :restore(folder, name, chosen) => run_restore(folder.path(), name, chosen)
     :list(folder) => run_list(folder.path())
     :show(folder, name) => run_show(folder.path(), name)
+    :forget(folder, chosen) => run_forget(folder.path(), chosen)
   }
 }
 

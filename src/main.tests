@@ -1,5 +1,6 @@
 // These tests run the real main on a simulated machine.
 import codec
+import file_details
 import random
 import sha256
 import server/scenarios {
@@ -475,4 +476,81 @@ test "a recipe from the second release is restored" with scenarios {
 
     expect restored("tuesday") == "Dear Bob"
   })
+}
+
+// Runs a scene with a small backup under each of these names, which is also its contents.
+fn with_backups(names: Str, scene: fn()) {
+  with_store(() => {
+    for name in names.words() { _ = back_up(name, name) }
+    scene()
+  })
+}
+
+fn listed_names() -> Text {
+  run_command("list store").stdout.lines()[1..].map(line => line.cut(' ').0).join(" ")
+}
+
+fn make_unreadable(folder: Path, name: Str) {
+  main_host().edit_disk(disk => {
+    with Fs, Disk, FileInfo, FileControl = edit disk {
+      file_details.chmod("{folder}/{name}", 0) catch e { panic("{e}") }
+    }
+  })
+}
+
+test "forget prints each name once, in list's order, and the names can be used again"
+    with scenarios {
+  with_backups("thu fri sat", () => {
+    forgotten = CommandResult { stdout: "thu\nsat\n" }
+    expect run_command("forget store sat thu sat --dry-run") == forgotten
+    expect listed_names() == "thu fri sat"
+    expect run_command("forget store sat thu sat") == forgotten
+    expect listed_names() == "fri"
+    expect run_command("restore store thu") == refusal("there's no backup with that name")
+
+    expect figure(back_up("thu", "sat"), "shared") == 3  // Forgetting freed no chunks.
+    expect listed_names() == "fri thu" and restored("thu") == "sat"
+  })
+}
+
+test "if a name is unknown, forget names it and forgets nothing" with scenarios {
+  with_backups("thu fri", () => {
+    write_file("store/backups/@eaDir/thumbnail", "stray")
+    expect run_command("forget store wed thu @eaDir wed")
+      == refusal(`nothing was forgotten, since these aren't backups: ["wed", "@eaDir"]`)
+    expect run_command("forget store thu ../settings").exit_code == 2
+    expect listed_names() == "thu fri"
+  })
+}
+
+test "forget takes a backup that's damaged or can't be read, and isn't stopped by another"
+    with scenarios {
+  with_backups("thu fri sat sun", () => {
+    damage("store/backups/sun", 5, true)
+    make_unreadable("store/backups", "sat")
+    expect run_command("forget store thu sun") == CommandResult { stdout: "sun\nthu\n" }
+    expect run_command("forget store sat") == CommandResult { stdout: "sat\n" }
+    expect listed_names() == "fri"
+  })
+}
+
+test "a forget that fails partway prints the names that are gone" with scenarios {
+  with_backups("thu fri sat", () => {
+    main_host().edit_disk(disk => { disk.failing_changes = [1] })
+    result = run_command("forget store thu fri")
+    expect result.exit_code == 1 and result.stdout == "thu\n"
+    expect listed_names() == "fri sat"
+  })
+}
+
+test "whatever fails, a backup is forgotten or whole, and the others are unharmed" with scenarios {
+  with_backups("monday tuesday", () => check_all_or_nothing("forget store monday", reads: restores))
+}
+
+test "another command beside a forget acts as if one ran after the other" with scenarios {
+  set_time_limit(120s)
+  other = each("list store", "show store monday", "forget store monday", "backup store monday")
+  command = "forget store monday"
+  (first, second) = each((command, other), (other, command))
+  with_backups("monday tuesday", () => check_concurrent(first, second, reads: ["list store"]))
 }

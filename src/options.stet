@@ -11,6 +11,7 @@ pub type Command =
   | restore(store: cli.File, name: BackupName, RestoreOptions)  // write a backup out, with its cost
   | list(store: cli.File)  // list the backups, oldest first
   | show(store: cli.File, name: BackupName)  // show the containers that each stretch refers to
+  | forget(store: cli.File, ForgetOptions)  // take backups off the list, which frees no space
 
 pub Command is cli.Cli
 
@@ -39,6 +40,13 @@ pub data RestoreOptions {
 }
 
 RestoreOptions is cli.Cli { out as "-o --out FILE", window as "--window SIZE" }
+
+pub data ForgetOptions {
+  names: List<BackupName>,
+  dry_run: Bool,  // print the names, and change nothing
+} where not names.is_empty(), "give the names of the backups to forget"
+
+ForgetOptions is cli.Cli { names as "NAME" }
 
 pub data SizeOption { bytes: ByteCount }
 

@@ -1,4 +1,4 @@
-// A store's folder. Each file in it appears whole, and is never changed or removed afterward.
+// A store's folder. Each file in it appears whole, and is never changed in place.
 //
 //     settings             a block with the Settings
 //     containers/00000001  a sealed container
@@ -94,7 +94,8 @@ pub fn Store.would_hold(self, path: Path) -> Bool {
   io.is_within(path, @folder)
 }
 
-// Backups take turns by this lock. Readers need none, since no file ever changes.
+// Commands that change the store take turns by this lock. Readers need none, since a file that
+// they've opened never changes.
 pub fn Store.lock(self) -> io.Lock { io.lock("{@folder}/") }
 
 fn Store.containers_folder(self) -> Path { "{@folder}/containers" }
@@ -141,13 +142,44 @@ fn Store.recipe_path(self, name: Str) -> Path { "{@folder}/backups/{name}" }
 
 pub fn Store.has_backup(self, name: BackupName) -> Bool { io.exists(@recipe_path(name)) }
 
-// Oldest first, after any that are damaged. Folders and hidden files aren't backups.
-pub fn Store.backups(self) -> List<Listing> {
+// Folders and hidden files aren't backups.
+pub fn Store.backup_names(self) -> List<BackupName> {
   io.list_names(@backups_folder())
-    .filter(name => is_backup_name(name) and io.stat(@recipe_path(name))?.kind != :folder)
-    .map(name => Listing { name, summary: recipe.read_summary(io.open(@recipe_path(name))) })
-    .sorted_by(listing => listing.summary?.number else 0)
+    .filter_map(name => BackupName.of(copy name))
+    .filter(name => not @is_folder(name))
 }
+
+// One that can't be looked at is left to fail when it's read.
+fn Store.is_folder(self, name: BackupName) -> Bool {
+  (io.stat(@recipe_path(name))?.kind == :folder) catch _ { false }
+}
+
+// Returns none if the backup has been forgotten since its name was listed.
+pub fn Store.listing(self, name: BackupName) -> Listing? {
+  path = @recipe_path(name)
+  file = io.open(path) catch io.Error { reason: :missing, .. } {
+    if io.stat_no_follow(path)?.kind == :link { fail io.error(path, :missing) }
+    return none
+  }
+
+  Listing { name, summary: recipe.read_summary(file) }
+}
+
+// Oldest first, after any that are damaged.
+pub fn in_order(listings: [Listing]) -> List<Listing> {
+  listings.sorted_by(listing => listing.summary?.number else 0)
+}
+
+pub fn Store.backups(self) -> List<Listing> {
+  in_order(@backup_names().filter_map(name => @listing(name)))
+}
+
+// This isn't durable until `sync_recipes`.
+pub fn Store.remove_recipe(self, name: Str) {
+  file_changes.remove_file(@recipe_path(name), durable: false)
+}
+
+pub fn Store.sync_recipes(self) { io.sync(@backups_folder()) }
 
 pub fn Store.open_recipe(self, name: BackupName) -> RecipeFile {
   file = io.open(@recipe_path(name)) catch io.Error { reason: :missing, .. } {
