@@ -2,20 +2,30 @@
 import io
 import ./store { BackupName, Listing, Store }
 
-pub type ForgetError = unknown(List<Text>)
+pub type KeepCount = Int where it >= 1, "must be at least 1"
+
+pub type Choice = named(List<BackupName>) | all_but_newest(count: KeepCount, prefix: Text)
+
+pub type ForgetError = unknown(List<Text>) | damaged(List<Text>)
 
 pub ForgetError is Shown {
   fn text(self) -> LogLine {
     match self {
       :unknown(names) => "nothing was forgotten, since these aren't backups: {names}"
+      :damaged(names) => "nothing was forgotten, since these backups are damaged: {names}"
     }
   }
 }
 
 // Adds each name to `forgotten` as it goes, so that a failure partway still says which are gone.
-pub fn run(target: Store, names: [BackupName], is_dry_run: Bool, edit forgotten: List<Text>) {
+pub fn run(target: Store, choice: Choice, is_dry_run: Bool, edit forgotten: List<Text>) {
   _lock = target.lock()
-  for listing in choose_named(target, names) {
+  chosen = match choice {
+    :named(names) => choose_named(target, names)
+    :all_but_newest(count, prefix) => all_but_newest(target.backups(prefix), count)
+  }
+
+  for listing in chosen {
     if not is_dry_run { target.remove_recipe(listing.name) }
     forgotten.push(listing.name)
   }
@@ -32,4 +42,14 @@ fn choose_named(target: Store, names: [BackupName]) -> List<Listing> {
   store.in_order(known.filter(name => asked.has(name)).filter_map(name => {
     target.listing(name) catch io.Error(_) { Listing { name, summary: none } }
   }))
+}
+
+// `listings` are oldest first. A damaged one has no known age, so it could be among the newest.
+fn all_but_newest(listings: [Listing], count: KeepCount) -> List<Listing> {
+  damaged = listings.filter(listing => listing.summary is none)
+  if not damaged.is_empty() {
+    fail ForgetError.damaged(damaged.map(listing => copy listing.name))
+  }
+
+  copy listings[..max(listings.size - count, 0)]
 }

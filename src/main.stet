@@ -107,7 +107,7 @@ fn run_show(folder: Path, name: BackupName) {
 
 fn run_forget(folder: Path, chosen: ForgetOptions) {
   var forgotten = List<Text>()
-  forgetting.run(store.open(folder), chosen.names, chosen.dry_run, edit forgotten) catch e {
+  forgetting.run(store.open(folder), chosen.choice(), chosen.dry_run, edit forgotten) catch e {
     io.write_stdout(report.names(forgotten))
     fail e
   }

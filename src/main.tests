@@ -554,3 +554,68 @@ test "another command beside a forget acts as if one ran after the other" with s
   (first, second) = each((command, other), (other, command))
   with_backups("monday tuesday", () => check_concurrent(first, second, reads: ["list store"]))
 }
+
+test "--keep-last forgets all but the newest of those that it considers" with scenarios {
+  (options, printed, left) = each(
+    ("--keep-last 1", "pc-z\nmac-z\npc-y\nmac-pc-\n", "pc-x"),
+    ("--keep-last 4", "pc-z\n", "mac-z pc-y mac-pc- pc-x"),
+    ("--keep-last 5", "", "pc-z mac-z pc-y mac-pc- pc-x"),
+    ("--keep-last {Int.max_value()}", "", "pc-z mac-z pc-y mac-pc- pc-x"),
+    ("--keep-last 1 --prefix pc-", "pc-z\npc-y\n", "mac-z mac-pc- pc-x"),
+    ("--keep-last 1 --prefix mac-", "mac-z\n", "pc-z pc-y mac-pc- pc-x"),
+    ("--keep-last 1 --prefix nas-", "", "pc-z mac-z pc-y mac-pc- pc-x"),
+  )
+
+  with_backups("pc-z mac-z pc-y mac-pc- pc-x", () => {
+    expect run_command("forget store {options} --dry-run") == CommandResult { stdout: printed }
+    expect run_command("forget store {options}") == CommandResult { stdout: printed }
+    expect listed_names() == left
+  })
+}
+
+test "--keep-last is stopped by a bad recipe only if it considers that one" with scenarios {
+  with_backups("pc-1 pc-2 pc-3 mac-1 mac-2 nas-1", () => {
+    damage("store/backups/pc-3", 5, true)
+    make_unreadable("store/backups", "nas-1")
+    expect run_command("forget store --keep-last 1 --prefix pc-")
+      == refusal(`nothing was forgotten, since these backups are damaged: ["pc-3"]`)
+    expect run_command("forget store --keep-last 1")
+      == refusal("\"store/backups/nas-1\": access is denied")
+    expect run_command("forget store --keep-last 1 --prefix mac-")
+      == CommandResult { stdout: "mac-1\n" }
+    remove_file("store/backups/nas-1")
+    expect listed_names() == "pc-3 pc-1 pc-2 mac-2"
+  })
+}
+
+test "forget takes either names or --keep-last" with scenarios {
+  options = each(
+    "",
+    "--dry-run",
+    "--prefix t",
+    "thu --prefix t",
+    "thu --prefix=",
+    "thu --keep-last 1",
+    "--keep-last 0",
+    "--keep-last=-1",
+    "--keep-last 1.5",
+  )
+
+  with_backups("thu fri", () => {
+    expect run_command("forget store {options}").exit_code == 2
+    expect listed_names() == "thu fri"
+  })
+}
+
+test "whatever fails, --keep-last keeps the newest, and can be run again" with scenarios {
+  with_backups("thu fri sat sun", () => {
+    first = simulate(() => run_command("forget store --keep-last 2"))
+    expect listed_names().ends_with("sat sun")
+    if first.exit_code != 0 {
+      expect run_command("forget store --keep-last 2").exit_code == 0
+    }
+
+    scenarios.power_loss()
+    expect listed_names() == "sat sun" and restored("sat") == "sat"
+  })
+}

@@ -2,6 +2,7 @@
 import cli
 import settings
 import ./chunker { ByteCount }
+import ./forgetting { Choice, KeepCount }
 import ./store { BackupName }
 
 // Keeps deduplicated backups that restore quickly. A SIZE is written as in 4096, 8K or 20M.
@@ -43,10 +44,20 @@ RestoreOptions is cli.Cli { out as "-o --out FILE", window as "--window SIZE" }
 
 pub data ForgetOptions {
   names: List<BackupName>,
-  dry_run: Bool,  // print the names, and change nothing
-} where not names.is_empty(), "give the names of the backups to forget"
+  keep_last: KeepCount?,  // forget all but the newest N
+  prefix: Text?,          // with --keep-last, consider only the names that begin with TEXT
+  dry_run: Bool,          // print the names, and change nothing
+}
+  where names.is_empty() == (keep_last is not none), "give either names or --keep-last",
+    prefix is none or names.is_empty(), "--prefix goes with --keep-last, and not with names"
 
-ForgetOptions is cli.Cli { names as "NAME" }
+ForgetOptions is cli.Cli {
+  names as "NAME", keep_last as "--keep-last N", prefix as "--prefix TEXT"
+}
+
+pub fn ForgetOptions.choice(self) -> Choice {
+  if @keep_last is some(count) { :all_but_newest(count, @prefix else "") } else { :named(@names) }
+}
 
 pub data SizeOption { bytes: ByteCount }
 

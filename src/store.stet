@@ -170,8 +170,10 @@ pub fn in_order(listings: [Listing]) -> List<Listing> {
   listings.sorted_by(listing => listing.summary?.number else 0)
 }
 
-pub fn Store.backups(self) -> List<Listing> {
-  in_order(@backup_names().filter_map(name => @listing(name)))
+// Reads only the recipes whose names begin with `prefix`.
+pub fn Store.backups(self, prefix: Str = "") -> List<Listing> {
+  names = @backup_names().filter(name => name.starts_with(prefix))
+  in_order(names.filter_map(name => @listing(name)))
 }
 
 // This isn't durable until `sync_recipes`.
