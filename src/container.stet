@@ -152,6 +152,12 @@ pub fn read_table(file: io.File, id: ContainerId) -> List<Location>? {
   }
 
   found = try block.read_last(file)
-  listed = try bytes.try_decode<List<Location>>(found.payload)
-  if listed.all(location => location.container == id) { listed } else { none }
+  listed = try decode_table(found.payload)
+  if is_table_of(listed, id) { listed } else { none }
+}
+
+pub fn decode_table(payload: [u8]) -> List<Location>? { bytes.try_decode<List<Location>>(payload) }
+
+pub fn is_table_of(listed: [Location], id: ContainerId) -> Bool {
+  listed.all(location => location.container == id)
 }

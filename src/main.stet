@@ -5,16 +5,19 @@ import ./backup
 import ./drafting { Policy }
 import ./forgetting
 import ./new_file
-import ./options { BackupOptions, Command, ForgetOptions, InitOptions, RestoreOptions }
+import ./options {
+  BackupOptions, Command, ForgetOptions, InitOptions, PruneOptions, RestoreOptions,
+}
 import ./output
+import ./pruning { PruneError }
 import ./report
 import ./restore
 import ./saving
 import ./store { BackupName, Store, StoreError }
 
-// Only forgetting takes a file from the store: `save_new` and `new_file.save` refuse a name that's
-// taken. The one call that can replace a file writes a restore's output, and only once that's known
-// to be outside the store.
+// Only forgetting and pruning take a file from the store: `save_new` and `new_file.save` refuse a
+// name that's taken. The one call that can replace a file writes a restore's output, and only once
+// that's known to be outside the store.
 claim never uses files except [
   files.read,
   new_file.save,
@@ -25,10 +28,12 @@ claim never uses files except [
   io.save_new,
   io.sync,
   output.write_to,
+  Store.remove_container,
   Store.remove_recipe,
 ]
 
 claim never uses Store.remove_recipe except [forgetting.run]
+claim never uses Store.remove_container except [pruning.run]
 
 claim before output.write_to(out, _) {
   if out is some(path) { is_outside_store(path) }
@@ -115,6 +120,15 @@ fn run_forget(folder: Path, chosen: ForgetOptions) {
   io.write_stdout(report.names(forgotten))
 }
 
+fn run_prune(folder: Path, chosen: PruneOptions) {
+  figures = pruning.run(store.open(folder), chosen.dry_run, problem => {
+    io.print_error("capstore: {problem}")
+  })
+
+  io.write_stdout(report.pruned(figures))
+  if figures.left_alone > 0 { fail PruneError.left_alone }
+}
+
 fn run(command: Command) {
   claim if succeeds and command is :backup(_, name, chosen) {
     run_backup(_, name, chosen) returned _
@@ -129,6 +143,7 @@ fn run(command: Command) {
     :list(folder) => run_list(folder.path())
     :show(folder, name) => run_show(folder.path(), name)
     :forget(folder, chosen) => run_forget(folder.path(), chosen)
+    :prune(folder, chosen) => run_prune(folder.path(), chosen)
   }
 }
 

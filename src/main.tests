@@ -619,3 +619,153 @@ test "whatever fails, --keep-last keeps the newest, and can be run again" with s
     expect listed_names() == "sat sun" and restored("sat") == "sat"
   })
 }
+
+// Runs a scene in which each byte is a chunk. The containers hold abcd, efgh and ijkl from mon,
+// and ixy from tue, which is abcefixyab.
+fn with_two_days(scene: fn()) {
+  with_tool(() => {
+    expect run_command("init store --chunk-size 1 --container-size 4") == CommandResult {}
+    _ = back_up("mon", "abcdefghijkl")
+    _ = back_up("tue --cap 2", "abcefixyab")
+    scene()
+  })
+}
+
+fn forget(names: Str) { expect run_command("forget store {names}").exit_code == 0 }
+
+// Every file on the machine.
+fn all_files() -> Map<Text, List<u8>> { main_host().edit_disk(disk => copy disk.files) }
+
+fn container_names() -> Text {
+  all_files().keys().filter_map(path => path.strip_prefix("store/containers/")).sorted().join(" ")
+}
+
+// Prunes, after a dry run that has to print the same and change nothing.
+fn prune(options: Str = "") -> CommandResult {
+  before = all_files()
+  dry_run = run_command("prune store {options} --dry-run")
+  expect all_files() == before
+  expect run_command("prune store {options}") == dry_run
+  dry_run
+}
+
+// The bytes in use, freed and still unused, and the containers removed and rewritten.
+fn five_figures(result: CommandResult) -> List<Int> {
+  [
+    "bytes in use",
+    "bytes freed",
+    "bytes still unused",
+    "containers removed",
+    "containers rewritten",
+  ].map(label => figure(result.stdout, label))
+}
+
+fn pruned(options: Str = "") -> List<Int> {
+  result = prune(options)
+  expect result.exit_code == 0 and result.stderr == ""
+  five_figures(result)
+}
+
+test "prune removes the containers that have nothing in use" with scenarios {
+  with_two_days(() => {
+    expect pruned() == [15, 0, 0, 0, 0]
+    forget("tue")
+    expect pruned() == [12, 3, 0, 1, 0]
+    expect container_names() == "00000001 00000002 00000003" and restored("mon") == "abcdefghijkl"
+
+    forget("mon")
+    expect pruned() == [0, 12, 0, 3, 0] and container_names() == ""
+    expect figure(back_up("mon", "abc"), "new") == 3 and restored("mon") == "abc"
+  })
+}
+
+test "prune removes a damaged container that has nothing in use" with scenarios {
+  (at, freed) = each((0, 3), (9, 0))  // Only a table says which bytes were chunks.
+  with_two_days(() => {
+    forget("tue")
+    damage("store/containers/00000004", at, false)
+    expect pruned() == [12, freed, 0, 1, 0] and container_names() == "00000001 00000002 00000003"
+  })
+}
+
+test "prune names each bad recipe, and changes nothing" with scenarios {
+  with_backups("thu fri sat sun", () => {
+    forget("thu")
+    damage("store/backups/fri", 5, false)  // This leaves the summary whole.
+    make_unreadable("store/backups", "sun")
+    before = all_files()
+    expect prune() == CommandResult {
+      exit_code: 1,
+      stderr: """
+        capstore: the recipe of fri is damaged
+        capstore: "store/backups/sun": access is denied
+        capstore: nothing was pruned, since a recipe is damaged or can't be read
+
+        """,
+    }
+
+    expect all_files() == before
+  })
+}
+
+// Returns where a file's last `count` blocks begin.
+fn block_start(contents: [u8], count: Int) -> Int {
+  var at = contents.size
+  for _ in 0..count { at -= 16 + Int(contents.load_le64(at - 16)) }
+  at
+}
+
+test "a recipe that has lost a whole part stops a prune" with scenarios {
+  with_store(() => {
+    _ = back_up("long --stretch-size 10K", letters(1, 5000).repeat(40))
+    contents = read_file_bytes("store/backups/long") else panic("the recipe is missing")
+    write_file("store/backups/long", contents[block_start(contents, 2)..])
+    expect run_command("restore store long").stderr.contains("SHA-256")
+      and prune().stderr.contains("the recipe of long is damaged")
+  })
+}
+
+fn contents_of(path: Str) -> List<u8> { read_file_bytes(path) else panic("{path} is missing") }
+
+table Trouble  | complaint: Str {
+  missing      | `"store/containers/00000002": no such file or folder`
+  unreadable   | `"store/containers/00000002": access is denied`
+  cut_short    | "container 00000002 is damaged"
+  shifted      | "container 00000002 is damaged"
+  from_another | "container 00000002 is damaged"
+  overwritten  | "container 00000002 is under the wrong number"
+  moved        | "container 00000009 is under the wrong number"
+}
+
+fn Trouble.cause(self) {
+  path = "store/containers/00000002"
+  match self {
+    :missing => remove_file(path)
+    :unreadable => make_unreadable("store/containers", "00000002")
+    :cut_short => damage(path, 9, true)
+    :shifted => write_file(path, contents_of(path)[1..])
+    :from_another => {
+      expect run_command("init other --chunk-size 1 --container-size 4").exit_code == 0
+      expect run_command("backup other mon", input: "ABCDEFGH").exit_code == 0
+      write_file(path, contents_of("other/containers/00000002"))
+    }
+    :overwritten => write_file(path, contents_of("store/containers/00000001"))
+    :moved => {
+      write_file("store/containers/00000009", contents_of(path))
+      remove_file(path)
+    }
+  }
+}
+
+test "prune leaves a troubled container alone, names it, and does the rest" with scenarios {
+  trouble = each(Trouble.all)
+  with_two_days(() => {
+    forget("tue")
+    trouble.cause()
+    var expected = all_files()
+    expected.swap_remove("store/containers/00000004")
+    result = prune()
+    expect result.exit_code == 1 and result.stderr.contains(trouble.complaint)
+    expect five_figures(result) == [12, 3, 0, 1, 0] and all_files() == expected
+  })
+}

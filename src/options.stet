@@ -13,6 +13,7 @@ pub type Command =
   | list(store: cli.File)  // list the backups, oldest first
   | show(store: cli.File, name: BackupName)  // show the containers that each stretch refers to
   | forget(store: cli.File, ForgetOptions)  // take backups off the list, which frees no space
+  | prune(store: cli.File, PruneOptions)  // give back the space that no backup uses
 
 pub Command is cli.Cli
 
@@ -58,6 +59,12 @@ ForgetOptions is cli.Cli {
 pub fn ForgetOptions.choice(self) -> Choice {
   if @keep_last is some(count) { :all_but_newest(count, @prefix else "") } else { :named(@names) }
 }
+
+pub data PruneOptions {
+  dry_run: Bool,  // print the figures, and change nothing
+}
+
+PruneOptions is cli.Cli
 
 pub data SizeOption { bytes: ByteCount }
 

@@ -2,6 +2,7 @@
 import codec
 import unicode
 import ./fetching { Cost }
+import ./pruning
 import ./recipe { Recipe, Stretch, Usage }
 import ./store { Listing }
 
@@ -25,6 +26,16 @@ pub fn cost(spent: Cost) -> Text {
     ("bytes read", spent.bytes_read),
     ("containers opened", spent.containers),
     ("container reads", spent.reads),
+  ])
+}
+
+pub fn pruned(done: pruning.Figures) -> Text {
+  figures([
+    ("bytes in use", done.in_use),
+    ("bytes freed", done.freed),
+    ("bytes still unused", done.still_unused),
+    ("containers removed", done.removed),
+    ("containers rewritten", done.rewritten),
   ])
 }
 

@@ -138,6 +138,13 @@ pub fn Store.save_container(self, take filled: OpenContainer, on_written: fn()) 
   })
 }
 
+// This isn't durable until `sync_containers`.
+pub fn Store.remove_container(self, id: ContainerId) {
+  file_changes.remove_file(@container_path(id), durable: false)
+}
+
+pub fn Store.sync_containers(self) { io.sync(@containers_folder()) }
+
 fn Store.recipe_path(self, name: Str) -> Path { "{@folder}/backups/{name}" }
 
 pub fn Store.has_backup(self, name: BackupName) -> Bool { io.exists(@recipe_path(name)) }

@@ -1,0 +1,38 @@
+// The stored copies that are in use, which are those that some backup refers to.
+import ./container { ContainerId, Location }
+import ./recipe { Recipe }
+
+pub type References { by_container: Map<ContainerId, Set<Location>> = Map() }
+
+pub fn References.new() -> References { References {} }
+
+pub fn References.add_recipe(edit self, added: Recipe) {
+  for stretch in added.stretches {
+    for location in stretch.locations { @add(location) }
+  }
+}
+
+fn References.add(edit self, location: Location) {
+  @by_container.get_or_insert_by(location.container, () => Set()).add(location)
+}
+
+pub fn References.has(self, location: Location) -> Bool {
+  @by_container.get(location.container) is some(copies) and copies.has(location)
+}
+
+pub fn References.needs(self, id: ContainerId) -> Bool { @by_container.has(id) }
+
+// Oldest first.
+pub fn References.needed_ids(self) -> List<ContainerId> { @by_container.keys().sorted() }
+
+// Each copy counts once, however often it's referred to.
+pub fn References.bytes_in(self, id: ContainerId) -> Int {
+  copies = @by_container.get(id) else return 0
+  copies.keys().sum(location => location.size)
+}
+
+// Whether a container's table has every copy that's needed from it.
+pub fn References.are_all_in(self, id: ContainerId, listed: [Location]) -> Bool {
+  copies = @by_container.get(id) else return true
+  Set.of(listed).has_all(copies)
+}
