@@ -1,5 +1,6 @@
 // A container is a file of chunks, end to end, followed by a block with a table of them. It's
-// filled in memory, and never changes once it's sealed.
+// filled in memory, and never changes once it's sealed, though a prune may replace it with a
+// smaller file (see compacting.stet).
 import bytes { Bytes }
 import io
 import xxh
@@ -27,12 +28,15 @@ pub fn Chunk.held(self) -> HeldChunk { HeldChunk { bytes: copy @bytes, fingerpri
 
 pub fn fingerprint_of(contents: [u8]) -> u64 { xxh.xxh64(contents, 0) }
 
-// Where a copy of a chunk is stored.
+// Where a copy of a chunk is stored. The offset is the one that it was packed at, even if a prune
+// has moved it since (see gaps.stet).
 pub data Location { container: ContainerId, offset: Size, size: Size, fingerprint: u64 }
 
 pub Location is Bytes
 
 pub fn Location.end(self) -> Int { @offset + @size }
+
+pub fn total_size(locations: [Location]) -> Int { locations.sum(location => location.size) }
 
 // Whether bytes that were read from here still have the fingerprint that they were stored with.
 pub fn Location.is_intact(self, stored: [u8]) -> Bool { fingerprint_of(stored) == @fingerprint }
@@ -156,7 +160,14 @@ pub fn read_table(file: io.File, id: ContainerId) -> List<Location>? {
   if is_table_of(listed, id) { listed } else { none }
 }
 
-pub fn decode_table(payload: [u8]) -> List<Location>? { bytes.try_decode<List<Location>>(payload) }
+pub fn decode_table(payload: [u8]) -> List<Location>? {
+  listed = try bytes.try_decode<List<Location>>(payload)
+  for at in 1..listed.size {
+    if listed[at - 1].end() > listed[at].offset { return none }
+  }
+
+  listed
+}
 
 pub fn is_table_of(listed: [Location], id: ContainerId) -> Bool {
   listed.all(location => location.container == id)

@@ -1,6 +1,7 @@
 // Finds the chunks that can be shared. A fingerprint only proposes a match, and the bytes decide.
 import io
 import ./container { Chunk, ContainerId, HeldChunk, Location, OpenContainer }
+import ./gaps { Gaps, StoreGaps }
 import ./index { Index }
 import ./reading { Span, SpanReader }
 import ./saving
@@ -26,6 +27,7 @@ pub spec fn Match.bytes(self) -> [u8] {
 // Whether these bytes have been read from `location`, or are there in the open container.
 pub spec fn was_seen(
   history: [Span],
+  moved: StoreGaps,
   open: OpenContainer,
   location: Location,
   chunk: [u8],
@@ -33,13 +35,18 @@ pub spec fn was_seen(
   if location.container == open.id {
     open.holds(location, chunk)
   } else {
-    reading.was_read(history, location, chunk)
+    reading.was_read(history, gaps.place(moved, location), chunk)
   }
 }
 
-pub spec fn are_compared(distinct: [Match], history: [Span], open: OpenContainer) -> Bool {
+pub spec fn are_compared(
+  distinct: [Match],
+  history: [Span],
+  moved: StoreGaps,
+  open: OpenContainer,
+) -> Bool {
   every one in distinct {
-    if one is :stored(location, compared) { was_seen(history, open, location, compared) }
+    if one is :stored(location, compared) { was_seen(history, moved, open, location, compared) }
   }
 }
 
@@ -56,8 +63,13 @@ pub type Matches {
 
 // Whether each chunk is matched with its own bytes. A repeat is compared with the stored copy, and
 // not with the earlier chunk, so those two are equal only if the copy didn't change in between.
-pub spec fn Matches.is_faithful(self, history: [Span], open: OpenContainer) -> Bool {
-  are_compared(@distinct, history, open)
+pub spec fn Matches.is_faithful(
+  self,
+  history: [Span],
+  moved: StoreGaps,
+  open: OpenContainer,
+) -> Bool {
+  are_compared(@distinct, history, moved, open)
     and (every at, position in @order { @distinct[position].bytes().size == @chunks[at].size })
     and (not reading.is_steady(history)
       or every at, position in @order { @distinct[position].bytes() == @chunks[at] })
@@ -65,16 +77,20 @@ pub spec fn Matches.is_faithful(self, history: [Span], open: OpenContainer) -> B
 
 proof fn looks_the_same(
   history: [Span],
+  moved: StoreGaps,
   open: OpenContainer,
   location: Location,
   first: [u8],
   second: [u8],
 ) {
-  require was_seen(history, open, location, first), was_seen(history, open, location, second)
+  require was_seen(history, moved, open, location, first),
+    was_seen(history, moved, open, location, second)
   claim if reading.is_steady(history) { first == second }
 
   // In the open container, this follows from its own claims.
-  if location.container != open.id { reading.reads_the_same(history, location, first, second) }
+  if location.container != open.id {
+    reading.reads_the_same(history, gaps.place(moved, location), first, second)
+  }
 }
 
 pub fn Matches.new() -> Matches { Matches {} }
@@ -83,8 +99,8 @@ pub fn Matches.is_empty(self) -> Bool { @distinct.is_empty() }
 
 // `open` is the container that's still being filled.
 pub fn Matches.add(edit self, edit finder: Finder, open: OpenContainer, chunks: [Chunk]) {
-  proved require @is_faithful(finder.reader.history, open)
-  claim @is_faithful(finder.reader.history, open)
+  proved require @is_faithful(finder.reader.history, finder.moved, open)
+  claim @is_faithful(finder.reader.history, finder.moved, open)
   claim (old finder.reader.history).is_prefix_of(finder.reader.history)
   claim if succeeds { @chunks == old @chunks + chunks.map(chunk => chunk.bytes) }
 
@@ -119,8 +135,8 @@ fn Matches.add_one(
   chunk: Chunk,
   candidate: Candidate?,
 ) {
-  proved require @is_faithful(finder.reader.history, open)
-  claim @is_faithful(finder.reader.history, open)
+  proved require @is_faithful(finder.reader.history, finder.moved, open)
+  claim @is_faithful(finder.reader.history, finder.moved, open)
   claim (old finder.reader.history).is_prefix_of(finder.reader.history)
   claim if succeeds { @chunks == old @chunks + [chunk.bytes] }
 
@@ -151,7 +167,7 @@ fn Matches.add_one(
 
     if is_repeat {
       proof if @distinct[seen] is :stored(location, compared) {
-        looks_the_same(finder.reader.history, open, location, compared, chunk.bytes)
+        looks_the_same(finder.reader.history, finder.moved, open, location, compared, chunk.bytes)
       }
 
       @order.push(seen)
@@ -202,6 +218,7 @@ fn Candidate.alone(location: Location) -> Candidate {
 pub type Finder {
   pub readonly newest: Index,
   pub readonly damaged: Set<ContainerId> = Set(),
+  pub readonly moved: StoreGaps = Map(),
   pub readonly reader: SpanReader,
 }
 
@@ -216,8 +233,12 @@ pub fn Finder.load(source: Store, ids: [ContainerId]) -> Finder {
 
   var finder = Finder { newest: Index(source.settings), reader: SpanReader(source, max_open_files) }
   for id in ids {
-    match container.read_table(source.open_container(id), id) {
-      some(locations) => finder.newest.add_all(locations)
+    file = source.open_container(id)
+    match container.read_table(file, id) {
+      some(locations) => {
+        finder.newest.add_all(locations)
+        if store.is_rewritten(file) { finder.moved[id] = Gaps.of(locations) }
+      }
       none => finder.damaged.add(id)
     }
   }
@@ -253,14 +274,17 @@ fn Finder.candidates(self, chunks: [Chunk]) -> List<Candidate?> {
 
 // Whether the bytes that are stored at a candidate's location are `wanted`.
 fn Finder.is_copy(edit self, open: OpenContainer, candidate: Candidate, wanted: [u8]) -> Bool {
-  claim if succeeds and result { was_seen(@reader.history, open, candidate.location, wanted) }
+  claim if succeeds and result {
+    was_seen(@reader.history, @moved, open, candidate.location, wanted)
+  }
+
   claim (old @reader.history).is_prefix_of(@reader.history)
 
   // It says no only if the bytes that are there differ, or a read of all of them came up short.
-  spec place = candidate.location
+  spec place = gaps.place(old @moved, candidate.location)
   claim if succeeds and not result and not wanted.is_empty() {
     if place.container == open.id {
-      not open.holds(place, wanted)
+      not open.holds(candidate.location, wanted)
     } else {
       match @reader.chunk(place) {
         some(stored) => stored != wanted
@@ -271,11 +295,11 @@ fn Finder.is_copy(edit self, open: OpenContainer, candidate: Candidate, wanted: 
     }
   }
 
-  location = candidate.location
-  if location.container == open.id { return open.chunk_at(location) == wanted }
+  if candidate.location.container == open.id { return open.chunk_at(candidate.location) == wanted }
+  location = gaps.place(@moved, candidate.location)
   if @reader.chunk(location) is none {
     saving.wait_for(location.container)
-    end = min(candidate.run_end, location.end() + read_size)
+    end = location.end() + min(candidate.run_end - candidate.location.end(), read_size)
     _ = @reader.read(location.container, location.offset, end)
   }
 
@@ -287,13 +311,18 @@ fn Finder.is_copy(edit self, open: OpenContainer, candidate: Candidate, wanted: 
 
 // Returns a chunk whose copy, in a sealed container, compared equal earlier in this stretch.
 pub fn Finder.read_again(edit self, source: Store, location: Location) -> HeldChunk {
-  claim if succeeds { reading.was_read(@reader.history, location, result.bytes) }
+  claim if succeeds {
+    reading.was_read(@reader.history, gaps.place(@moved, location), result.bytes)
+  }
+
   claim (old @reader.history).is_prefix_of(@reader.history)
 
-  _ = @reader.read(location.container, location.offset, location.end())
-  if @reader.chunk(location) is some(stored) and location.is_intact(stored) {
+  (id, place) = (location.container, gaps.place(@moved, location))
+  _ = @reader.read(id, place.offset, place.end())
+  if @reader.chunk(place) is some(stored) and location.is_intact(stored) {
     return HeldChunk { bytes: copy stored, fingerprint: location.fingerprint }
   }
 
-  fail io.error(source.container_path(location.container), :changed)
+  path = if @moved.has(id) { source.rewritten_path(id) } else { source.container_path(id) }
+  fail io.error(path, :changed)
 }

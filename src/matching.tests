@@ -1,4 +1,5 @@
 import system { FakeDisk }
+import ./harness
 
 with Fs, Disk, FileInfo, FileControl = FakeDisk.new()
 
@@ -43,6 +44,18 @@ test "a chunk is found at its newest copy" {
   source = store_with([["a", "b"], ["c"], ["a"]])
   var finder = Finder.load(source, source.container_ids())
   expect finder.holders(["c", "a", "d", "b"]) == [2, 3, 0, 1]
+}
+
+test "a rewritten container keeps its age, and supplies only what it still holds" {
+  source = store_with([["a", "b"], ["a", "b", "cc", "d", "ee", "f", "g"], ["g"]])
+  harness.rewrite(source, 2, offset => offset is 1 | 2 | 5 | 7 | 8)
+  var finder = Finder.load(source, source.container_ids())
+  expect finder.holders(["a", "b", "cc", "d", "ee", "f", "g"]) == [1, 2, 2, 0, 2, 2, 3]
+  expect finder.damaged.is_empty()
+
+  // A recipe gets the location that the chunk was packed at.
+  [some(found)] = finder.matched(OpenContainer(99), ["ee"]).copies() else panic("ee wasn't found")
+  expect found.offset == 5 and finder.read_again(source, found).bytes == "ee".bytes
 }
 
 test "a chunk is found in the container that's being filled" {

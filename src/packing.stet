@@ -1,6 +1,7 @@
 // Decides, a stretch at a time, which chunks to share and which to store, and stores them.
 import ./capping
 import ./container { Chunk, ContainerId, HeldChunk, Location, OpenContainer }
+import ./gaps
 import ./matching { Finder, Match, Matches }
 import ./reading
 import ./recipe { Stretch, Usage }
@@ -15,7 +16,7 @@ pub type Packer {
   pub readonly usage: Usage = Usage {},
   pub readonly submitted: ProofOnly<List<OpenContainer>> = proof_only([]),
 }
-  claim @matches.is_faithful(@finder.reader.history, @open)
+  claim @matches.is_faithful(@finder.reader.history, @finder.moved, @open)
   // Containers are numbered in the order that they're filled, so no two have the same number.
   claim every at, filled in @submitted { filled.id == @open.id - @submitted.size + at }
 
@@ -23,7 +24,7 @@ pub type Packer {
 pub spec fn Packer.has_stored(self, location: Location, chunk: [u8]) -> Bool {
   @open.holds(location, chunk)
     or (any filled in @submitted { filled.holds(location, chunk) })
-    or reading.was_read(@finder.reader.history, location, chunk)
+    or reading.was_read(@finder.reader.history, gaps.place(@finder.moved, location), chunk)
 }
 
 // Whether no container has been seen to change.
@@ -39,6 +40,7 @@ pub spec fn Packer.has_stored_all(self, locations: [Location], chunks: [List<u8>
 // Whether all that `earlier` had packed or read is still known.
 pub spec fn Packer.follows(self, earlier: Packer) -> Bool {
   earlier.finder.reader.history.is_prefix_of(@finder.reader.history)
+    and identical(earlier.finder.moved, @finder.moved)
     and earlier.submitted.is_prefix_of(@submitted)
     and earlier.open.is_start_of(
       if @submitted.size > earlier.submitted.size {
@@ -146,7 +148,7 @@ fn old_copies(copies: [Location?], first_new: ContainerId) -> List<Location> {
 // wherever it has now been packed.
 fn Packer.place(edit self, take distinct: List<Match>, kept: Set<ContainerId>) -> List<Location> {
   proved require @matches.distinct.is_empty()
-  proved require matching.are_compared(distinct, @finder.reader.history, @open)
+  proved require matching.are_compared(distinct, @finder.reader.history, @finder.moved, @open)
   claim if succeeds { @has_stored_all(result, distinct.map(one => one.bytes())) }
   claim if succeeds { @follows(old self) and identical(@matches, old @matches) }
   claim if succeeds {

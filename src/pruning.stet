@@ -2,7 +2,7 @@
 // and never a recipe, so every backup can be restored throughout.
 import io
 import ./block
-import ./container { ContainerId, Location }
+import ./container { ContainerId, Location, total_size }
 import ./recipe { Recipe }
 import ./references { References }
 import ./store { BackupName, Store, StoreError }
@@ -90,8 +90,6 @@ fn read_recipe(source: Store, name: BackupName) -> Recipe {
   if size != found.summary.usage.size { fail Problem.damaged_recipe(name) }
   found
 }
-
-fn total_size(locations: [Location]) -> Int { locations.sum(location => location.size) }
 
 // Fails with a Problem if it leaves the container alone, and with an io.Error if a change fails.
 fn prune_container(

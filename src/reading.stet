@@ -44,7 +44,10 @@ pub type SpanReader {
   end: Size = 0,
   pub readonly history: ProofOnly<List<Span>> = proof_only([]),
 }
-  claim every (id, file) in @files { file.name == @source.container_path(id).display() }
+  claim every (id, file) in @files {
+    file.name == @source.container_path(id).display()
+      or file.name == @source.rewritten_path(id).display()
+  }
   claim @start <= @end <= @start + @buffer.size
   claim @start == @end
     or @history.last() is some(span)

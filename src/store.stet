@@ -1,14 +1,19 @@
 // A store's folder. Each file in it appears whole, and is never changed in place.
 //
-//     settings             a block with the Settings
-//     containers/00000001  a sealed container
-//     backups/NAME         a backup's recipe
+//     settings                    a block with the Settings
+//     containers/00000001         a sealed container
+//     containers/00000002.pruned  one that has been rewritten
+//     backups/NAME                a backup's recipe
+//
+// A rewritten container has another name so that a restore can tell it without a read. If both
+// names are there, the plain one counts.
 import bytes { Bytes }
 import file_changes { PendingFile }
 import file_trees
 import io
 import ./block
 import ./chunker { ByteCount }
+import ./compacting { Compacted }
 import ./container { ContainerId, OpenContainer }
 import ./new_file { NewFile }
 import ./recipe { Recipe, RecipeFile, Stretch, Summary }
@@ -106,19 +111,38 @@ pub fn Store.container_path(self, id: ContainerId) -> Path {
   "{@folder}/containers/{file_name(id)}"
 }
 
+pub fn Store.rewritten_path(self, id: ContainerId) -> Path {
+  "{@folder}/containers/{file_name(id)}{rewritten_suffix}"
+}
+
 pub fn file_name(id: ContainerId) -> Text { id.zero_pad(8) }
+
+const rewritten_suffix = ".pruned"
+
+// `file` is from `open_container`.
+pub fn is_rewritten(file: io.File) -> Bool { file.name.ends_with(rewritten_suffix) }
 
 // Oldest first.
 pub fn Store.container_ids(self) -> List<ContainerId> {
-  io.list_names(@containers_folder()).filter_map(id_of).sorted()
+  Set.of(io.list_names(@containers_folder()).filter_map(id_of)).keys().sorted()
 }
 
 fn id_of(name: Str) -> ContainerId? {
-  id = try Size.of(try name.parse_digits(10))
-  if file_name(id) == name { id } else { none }
+  digits = name.trim_suffix(rewritten_suffix)
+  id = try Size.of(try digits.parse_digits(10))
+  if file_name(id) == digits { id } else { none }
 }
 
-pub fn Store.open_container(self, id: ContainerId) -> io.File { io.open(@container_path(id)) }
+// A rewrite saves the new name before it removes the old, so trying them in this order can't miss.
+pub fn Store.open_container(self, id: ContainerId) -> io.File {
+  io.open(@container_path(id)) catch io.Error { reason: :missing, .. } {
+    @open_rewritten(id) else fail io.error(@container_path(id), :missing)
+  }
+}
+
+pub fn Store.open_rewritten(self, id: ContainerId) -> io.File? {
+  some(io.open(@rewritten_path(id))) catch io.Error { reason: :missing, .. } { none }
+}
 
 // `on_written` is called once the container's memory is free, which is before it's durable.
 pub fn Store.save_container(self, take filled: OpenContainer, on_written: fn()) {
@@ -138,9 +162,16 @@ pub fn Store.save_container(self, take filled: OpenContainer, on_written: fn()) 
   })
 }
 
+// The old file may come back after a power cut, until `sync_containers`.
+pub fn Store.replace_container(self, compacted: Compacted) {
+  io.save(@rewritten_path(compacted.id), compacted.contents)
+  io.remove(@container_path(compacted.id), durable: false)
+}
+
 // This isn't durable until `sync_containers`.
 pub fn Store.remove_container(self, id: ContainerId) {
-  file_changes.remove_file(@container_path(id), durable: false)
+  io.remove(@rewritten_path(id), durable: false)
+  io.remove(@container_path(id), durable: false)
 }
 
 pub fn Store.sync_containers(self) { io.sync(@containers_folder()) }
