@@ -33,4 +33,12 @@ pub fn read_before(file: io.File, end: Size) -> Block? {
   Block { start, payload }
 }
 
+// Returns the payload of the block that `tail` ends with, or none if it's damaged or not all there.
+pub fn last_in(tail: [u8]) -> [u8]? {
+  payload_end = try Size.of(tail.size - trailer_size)
+  size = try Size.of(tail.load_le64(payload_end))
+  payload = try tail.slice(payload_end - size, payload_end)
+  if xxh.xxh64(payload, 0) == tail.load_le64(payload_end + 8) { payload } else { none }
+}
+
 pub fn read_last(file: io.File) -> Block? { read_before(file, file.size()) }

@@ -15,6 +15,8 @@ test "blocks read back from the end" (first: List<u8>, second: List<u8>) {
   last = read_last(file) else panic("the last block is missing")
   expect last.payload == second
   expect read_before(file, last.start) == Block { start: 0, payload: first }
+  expect last_in(contents) == second and last_in(contents[last.start..]) == second
+  expect last_in(contents[last.start + 1..]) is none
 }
 
 test "a block with a changed byte, or cut short, is refused" {
@@ -22,5 +24,5 @@ test "a block with a changed byte, or cut short, is refused" {
   append(edit contents, "payload")
   at = each(0..23)
   if each(true, false) { contents[at] ^= 0x81 } else { contents.truncate(at) }
-  expect read_last(file_with(contents)) is none
+  expect read_last(file_with(contents)) is none and last_in(contents) is none
 }

@@ -160,6 +160,12 @@ pub fn read_table(file: io.File, id: ContainerId) -> List<Location>? {
   if is_table_of(listed, id) { listed } else { none }
 }
 
+// The same, from the last bytes of a container's file. It's none too if they're too few.
+pub fn table_in(tail: [u8], id: ContainerId) -> List<Location>? {
+  listed = try decode_table(try block.last_in(tail))
+  if is_table_of(listed, id) { listed } else { none }
+}
+
 pub fn decode_table(payload: [u8]) -> List<Location>? {
   listed = try bytes.try_decode<List<Location>>(payload)
   for at in 1..listed.size {

@@ -3,6 +3,7 @@ import io
 import sha256 { Sha256 }
 import ./chunker { ByteCount }
 import ./container { ContainerId, Location }
+import ./gaps { Gaps }
 import ./lookahead { Visit, Window }
 import ./reading { SpanReader }
 import ./recipe { RecipeFile }
@@ -10,6 +11,9 @@ import ./store { Store, StoreError }
 
 // Where a recipe has no checkpoint to end a segment, one ends once it has this many bytes.
 pub const max_segment_size = 320 << 10
+
+// A table takes about half of this for each chunk.
+const generous_entry_size = 32
 
 // What a restore read from containers. Each read is of one unbroken range of a file.
 pub data Cost {
@@ -52,12 +56,14 @@ type Awaited = unread | cut_off | held(Frozen<List<u8>>)
 
 pub type Fetcher {
   wanted: read RecipeFile,
+  chunk_size: ByteCount,
   parts_read: Size = 0,
   upcoming: Deque<Location> = Deque(),  // Those that have been read, and are beyond the window.
   checkpoints: Deque<Sha256> = Deque(),
   window: Window,
   waiting: Deque<Awaited> = Deque(),  // One for each chunk in the window.
   reader: SpanReader,
+  rewritten: Map<ContainerId, (io.Stat, Gaps)> = Map(),  // As each was when its table was read.
   visited: Set<ContainerId> = Set(),
   cost: Cost = Cost {},
 }
@@ -71,7 +77,12 @@ pub type Fetcher {
   }
 
 pub fn Fetcher.new(source: Store, wanted: RecipeFile, window: ByteCount) -> Fetcher {
-  Fetcher { wanted, window: Window(window), reader: SpanReader(source, max_open_files: 1) }
+  Fetcher {
+    wanted,
+    chunk_size: source.settings.chunk_size,
+    window: Window(window),
+    reader: SpanReader(source, max_open_files: 1),
+  }
 }
 
 // Call this until the segment's sequel isn't `:more`.
@@ -142,16 +153,19 @@ fn Fetcher.read_part(edit self) {
 
 // Reads from the first of a visit's chunks to the last, and adds them to `waiting`.
 fn Fetcher.fetch(edit self, visit: Visit) {
+  reads_before = @cost.reads
+  moved = @open(visit.container)
   var start = Int.max_value(), end = 0
   for position in visit.positions {
-    start = min(start, @window.location(position).offset)
-    end = max(end, @window.location(position).end())
+    place = moved.place(@window.location(position))
+    start = min(start, place.offset)
+    end = max(end, place.end())
   }
 
-  @cost.bytes_read += @reader.read(visit.container, start, end)
-  @visited.add(visit.container)
-  @cost.containers = @visited.size
-  @cost.reads += 1
+  // The read of a table may have brought the chunks too.
+  if @cost.reads == reads_before or not @reader.covers(start, end) {
+    @read(visit.container, start, end)
+  }
 
   for position in visit.positions {
     location = @window.location(position)
@@ -160,10 +174,40 @@ fn Fetcher.fetch(edit self, visit: Visit) {
     // A run of one chunk, as of zeros, is held once.
     @waiting[at] = if at > 0 and @window.location(position - 1) == location {
       @waiting[at - 1]
-    } else if @reader.chunk(location) is some(stored) {
+    } else if @reader.chunk(moved.place(location)) is some(stored) {
       :held(Frozen.of(copy stored))
     } else {
       :cut_off
     }
   }
+}
+
+// Opens a container, and returns its gaps. A prune may have rewritten it since the last visit.
+fn Fetcher.open(edit self, id: ContainerId) -> Gaps {
+  version = @reader.open(id) else return Gaps()
+  if @rewritten.get(id) is some((seen, known)) and seen == version { return known }
+
+  found = Gaps.of(@read_table(id, version.size))
+  @rewritten[id] = (version, found)
+  found
+}
+
+// A table may cost only one more read, so there's none to spare for its size. If the guess is too
+// small, the second read takes the whole file, and so stands in for the visit's own.
+fn Fetcher.read_table(edit self, id: ContainerId, file_size: Size) -> List<Location> {
+  guess = (file_size / @chunk_size + 4) * generous_entry_size
+  if guess < file_size {
+    @read(id, file_size - guess, file_size)
+    if container.table_in(@reader.bytes(), id) is some(listed) { return listed }
+  }
+
+  @read(id, 0, file_size)
+  container.table_in(@reader.bytes(), id) else fail RestoreError.damaged_container(id)
+}
+
+fn Fetcher.read(edit self, id: ContainerId, start: Size, end: Size) {
+  @cost.bytes_read += @reader.read(id, start, end)
+  @visited.add(id)
+  @cost.containers = @visited.size
+  @cost.reads += 1
 }

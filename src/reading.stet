@@ -59,6 +59,17 @@ pub fn SpanReader.new(source: Store, max_open_files: Size) -> SpanReader {
   SpanReader { source, max_open_files }
 }
 
+// Opens a container for the reads that follow. If it has been rewritten, returns what tells this
+// version of it from a later one.
+pub fn SpanReader.open(edit self, id: ContainerId) -> io.Stat? {
+  claim @history == old @history
+  claim never uses files except [Store.open_container, io.File.stat]
+
+  @bring_to_last(id)
+  file = @files[@files.size - 1].1
+  if store.is_rewritten(file) { file.stat() } else { none }
+}
+
 // Reads a span in one call, and returns its size. If the file ends first, it gets what there is.
 pub fn SpanReader.read(edit self, id: ContainerId, start: Size, end: Size) -> Size {
   // The history gains just what the disk gave.
@@ -105,6 +116,11 @@ pub fn SpanReader.read(edit self, id: ContainerId, start: Size, end: Size) -> Si
   @end - start
 }
 
+// Returns what the last read gave.
+pub fn SpanReader.bytes(self) -> [u8] { @buffer[..@end - @start] }
+
+pub fn SpanReader.covers(self, start: Int, end: Int) -> Bool { @start <= start and end <= @end }
+
 // Returns the bytes at `location`, if the last read covered them.
 pub fn SpanReader.chunk(self, location: Location) -> [u8]? {
   claim if result is some(chunk) { was_read(@history, location, chunk) }
@@ -114,7 +130,7 @@ pub fn SpanReader.chunk(self, location: Location) -> [u8]? {
     }
   }
 
-  if location.container != @container or location.offset < @start or location.end() > @end {
+  if location.container != @container or not @covers(location.offset, location.end()) {
     return none
   }
 

@@ -263,7 +263,13 @@ pub fn run(source: Store, wanted: RecipeFile, window: ByteCount, out: Path?) -> 
   }
 
   // It reads containers only in the way that the cost counts.
-  claim never uses files except [SpanReader.read, RecipeFile.read_part, output.write_to]
+  claim never uses files except [
+    SpanReader.open,
+    SpanReader.read,
+    RecipeFile.read_part,
+    output.write_to,
+  ]
+
   claim never uses SpanReader.read except [Fetcher.next_segment]
 
   with Line = InFlight {} {

@@ -142,3 +142,49 @@ test "segments are written in order, however the threads take turns" {
   simulate(only: [], () => { _ = run(source, wanted, 6, "restored") })
   expect io.read_text("restored") == words.replace(" ", "")
 }
+
+test "rewritten containers give the same bytes, for at most one more read each" (
+  drawn: Words,
+  window: WindowSize,
+) {
+  words = drawn.map(word => "abcdef"[word..word + 1].repeat(2)).join(" ")
+  (source, wanted) = stored(words, words, "")
+  var before = List<u8>(), after = List<u8>()
+  cost_before = run_in_turn(source, wanted, window, edit before)
+  for id in 1..=2 {
+    harness.rewrite(source, id, offset => drawn.has(3 * (id - 1) + offset / 2))
+  }
+
+  cost = run_in_turn(source, wanted, window, edit after)
+  expect after == before and cost.containers == cost_before.containers
+  expect cost.reads <= cost_before.reads + cost.containers
+}
+
+test "a restore follows a container that's rewritten between its visits, and then again" {
+  words = "ff aa ff aa ff aa ff"
+  (source, wanted) = stored(words, words, words)
+  var fetcher = Fetcher(source, wanted, 2), restored = List<u8>()
+  cost = write_in_order(
+    wanted.summary.sha256,
+    () => check(fetcher.next_segment(), []),
+    bytes => {
+      restored.extend(bytes)
+      if restored.size == 2 { harness.rewrite(source, 2, offset => offset >= 2) }
+      if restored.size == 8 { harness.rewrite(source, 2, offset => offset >= 4) }
+    },
+    (take _) => {},
+  )
+
+  expect restored == words.replace(" ", "").bytes and cost.containers == 2
+}
+
+test "a restore stops at a rewritten container whose table is lost" {
+  (source, wanted) = stored("aa ff bb", "aa ff bb", "")
+  harness.rewrite(source, 2, offset => offset == 4)
+  (at, is_cut) = (each(2..40), each(true, false))
+  edit file = Fs.files["store/containers/00000002.pruned"]
+  if is_cut { file.truncate(at) } else { file[at] ^= 1 }
+  var restored = List<u8>()
+  expect run_in_turn(source, wanted, 100, edit restored) fails RestoreError.damaged_container(2)
+  expect restored == "aa".bytes
+}
