@@ -15,9 +15,9 @@ import ./restore
 import ./saving
 import ./store { BackupName, Store, StoreError }
 
-// Only forgetting and pruning take a file from the store: `save_new` and `new_file.save` refuse a
-// name that's taken. The one call that can replace a file writes a restore's output, and only once
-// that's known to be outside the store.
+// Only forgetting and pruning remove or replace a file in the store: `save_new` and `new_file.save`
+// refuse a name that's taken. The one other call that can replace a file writes a restore's output,
+// and only once that's known to be outside the store.
 claim never uses files except [
   files.read,
   new_file.save,
@@ -30,10 +30,14 @@ claim never uses files except [
   output.write_to,
   Store.remove_container,
   Store.remove_recipe,
+  Store.remove_spare,
+  Store.replace_container,
 ]
 
 claim never uses Store.remove_recipe except [forgetting.run]
 claim never uses Store.remove_container except [pruning.run]
+claim never uses Store.remove_spare except [pruning.run]
+claim never uses Store.replace_container except [pruning.run]
 
 claim before output.write_to(out, _) {
   if out is some(path) { is_outside_store(path) }
@@ -121,9 +125,9 @@ fn run_forget(folder: Path, chosen: ForgetOptions) {
 }
 
 fn run_prune(folder: Path, chosen: PruneOptions) {
-  figures = pruning.run(store.open(folder), chosen.dry_run, problem => {
-    io.print_error("capstore: {problem}")
-  })
+  plan = pruning.Plan { min_unused: chosen.min_unused, is_dry_run: chosen.dry_run }
+  figures =
+    pruning.run(store.open(folder), plan, problem => { io.print_error("capstore: {problem}") })
 
   io.write_stdout(report.pruned(figures))
   if figures.left_alone > 0 { fail PruneError.left_alone }

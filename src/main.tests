@@ -769,3 +769,132 @@ test "prune leaves a troubled container alone, names it, and does the rest" with
     expect five_figures(result) == [12, 3, 0, 1, 0] and all_files() == expected
   })
 }
+
+test "the ticket's example" with scenarios {
+  with_tool(() => {
+    expect run_command("init store --chunk-size 1 --container-size 4") == CommandResult {}
+    expect back_up("mon", "abcdefghijkl")
+      == "bytes backed up  12\nshared            0\nnew              12\nstored again      0\n"
+    expect back_up("tue --cap 2", "abcefixyab")
+      == "bytes backed up  10\nshared            7\nnew               2\nstored again      1\n"
+    expect run_command("forget store mon wed")
+      == refusal(`nothing was forgotten, since these aren't backups: ["wed"]`)
+    expect run_command("forget store --keep-last 1") == CommandResult { stdout: "mon\n" }
+    expect prune("--min-unused 50") == CommandResult {
+      stdout: """
+        bytes in use          8
+        bytes freed           6
+        bytes still unused    1
+        containers removed    1
+        containers rewritten  1
+
+        """,
+    }
+
+    expect restored("tue") == "abcefixyab"
+    expect back_up("mon", "abcdefghijkl")
+      == "bytes backed up  12\nshared            7\nnew               5\nstored again      0\n"
+  })
+}
+
+test "a container is rewritten if at least the percentage of it is unused" with scenarios {
+  (options, figures, names) = each(
+    ("", [8, 7, 0, 1, 2], "00000001.pruned 00000002.pruned 00000004"),
+    ("--min-unused 0", [8, 7, 0, 1, 2], "00000001.pruned 00000002.pruned 00000004"),
+    ("--min-unused 25", [8, 7, 0, 1, 2], "00000001.pruned 00000002.pruned 00000004"),
+    ("--min-unused 26", [8, 6, 1, 1, 1], "00000001 00000002.pruned 00000004"),
+    ("--min-unused 51", [8, 4, 3, 1, 0], "00000001 00000002 00000004"),
+    ("--min-unused 100", [8, 4, 3, 1, 0], "00000001 00000002 00000004"),
+  )
+
+  with_two_days(() => {
+    forget("mon")
+    (listed, shown) = (run_command("list store"), run_command("show store tue"))
+    expect pruned(options) == figures and container_names() == names
+    expect run_command("list store") == listed and run_command("show store tue") == shown
+    expect restored("tue") == "abcefixyab"
+    expect pruned(options) == [8, 0, figures[2], 0, 0]
+  })
+}
+
+test "the percentage is a whole number from 0 to 100, and 20 by default" with scenarios {
+  with_tool(() => {
+    expect run_command("init store --chunk-size 1 --container-size 100") == CommandResult {}
+    for wrong in ["-1", "101", "2.5", "20%"] {
+      expect run_command("prune store --min-unused={wrong}").exit_code == 2
+    }
+
+    for size in [100, 81, 80] { _ = back_up("{size}", List.filled_by(size, at => u8(at))) }
+    forget("100")
+    expect pruned() == [81, 0, 19, 0, 0]
+    forget("81")
+    expect pruned() == [80, 20, 0, 0, 1]
+  })
+}
+
+test "a container isn't rewritten if a copy that's in use is damaged" with scenarios {
+  with_two_days(() => {
+    forget("mon")
+    damage("store/containers/00000001", 2, false)
+    damage("store/containers/00000002", 2, false)  // This copy is unused.
+    result = prune()
+    expect result.exit_code == 1 and result.stderr.starts_with("capstore: container 00000001 is")
+    expect five_figures(result) == [8, 6, 1, 1, 1]
+    expect container_names() == "00000001 00000002.pruned 00000004"
+  })
+}
+
+// Runs a scene in which tue is the only backup, and the second container has been rewritten and
+// then put back as it was.
+fn with_spare(scene: fn()) {
+  with_two_days(() => {
+    forget("mon")
+    original = contents_of("store/containers/00000002")
+    _ = pruned("--min-unused 50")
+    write_file("store/containers/00000002", original)
+    scene()
+  })
+}
+
+test "a container that's put back counts in place of its rewritten file" with scenarios {
+  (percent, figures, names) = each(
+    (50, [9, 0, 2, 0, 0], "00000001 00000002 00000004"),
+    (25, [9, 2, 0, 0, 2], "00000001.pruned 00000002.pruned 00000004"),
+  )
+
+  with_spare(() => {
+    expect figure(back_up("wed", "h"), "shared") == 1
+    expect pruned("--min-unused {percent}") == figures and container_names() == names
+    expect restored("tue") == "abcefixyab" and restored("wed") == "h"
+  })
+}
+
+test "a hidden rewritten file stays if it could be needed" with scenarios {
+  is_another = each(true, false)
+  with_spare(() => {
+    if is_another {
+      write_file("store/containers/00000002.pruned", contents_of("store/containers/00000001"))
+    } else {
+      damage("store/containers/00000002", 0, false)
+    }
+
+    before = all_files()
+    result = prune("--min-unused 100")
+    expect result.exit_code == 1 and result.stderr.contains("container 00000002")
+    expect all_files() == before
+  })
+}
+
+test "a rewritten file that has lost its suffix is damaged" with scenarios {
+  path = "store/containers/00000001"
+  with_two_days(() => {
+    _ = back_up("wed", "bd")
+    forget("mon tue")
+    _ = pruned()
+    write_file(path, contents_of("{path}.pruned"))
+    remove_file("{path}.pruned")
+    expect prune().stderr.contains("container 00000001 is damaged")
+    again = run_command("backup store again", input: "db")
+    expect again.stderr.contains("is damaged") and restored("again") == "db"
+  })
+}

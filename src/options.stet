@@ -3,6 +3,7 @@ import cli
 import settings
 import ./chunker { ByteCount }
 import ./forgetting { Choice, KeepCount }
+import ./pruning { Percent }
 import ./store { BackupName }
 
 // Keeps deduplicated backups that restore quickly. A SIZE is written as in 4096, 8K or 20M.
@@ -61,10 +62,11 @@ pub fn ForgetOptions.choice(self) -> Choice {
 }
 
 pub data PruneOptions {
-  dry_run: Bool,  // print the figures, and change nothing
+  min_unused: Percent = 20,  // rewrite a container if at least this much of it is unused
+  dry_run: Bool,             // print the figures, and change nothing
 }
 
-PruneOptions is cli.Cli
+PruneOptions is cli.Cli { min_unused as "--min-unused PERCENT" }
 
 pub data SizeOption { bytes: ByteCount }
 

@@ -2,10 +2,16 @@
 // and never a recipe, so every backup can be restored throughout.
 import io
 import ./block
+import ./compacting { Compacted }
 import ./container { ContainerId, Location, total_size }
+import ./gaps { Gaps }
 import ./recipe { Recipe }
 import ./references { References }
 import ./store { BackupName, Store, StoreError }
+
+pub type Percent = Int where 0 <= it <= 100, "must be a whole number from 0 to 100"
+
+pub data Plan { min_unused: Percent, is_dry_run: Bool }
 
 // The bytes count only chunks, each copy once.
 pub data Figures {
@@ -44,23 +50,24 @@ pub PruneError is Shown {
 }
 
 // `warn` is told of each recipe that stops it, and each container that it leaves alone.
-pub fn run(target: Store, is_dry_run: Bool, warn: fn(Problem)) -> Figures {
+pub fn run(target: Store, plan: Plan, warn: fn(Problem)) -> Figures {
   _lock = target.lock()
   in_use = read_recipes(target, warn)
 
   // A power cut could otherwise bring back a backup whose forget was killed, without its chunks.
-  if not is_dry_run { target.sync_recipes() }
+  if not plan.is_dry_run { target.sync_recipes() }
 
+  // The removals come first, since a full disk needs their space for the rewrites.
   var figures = Figures {}
   unneeded = target.container_ids().filter(id => not in_use.needs(id))
   for id in unneeded + in_use.needed_ids() {
-    prune_container(target, id, in_use, is_dry_run, edit figures) catch Problem(problem) {
+    prune_container(target, id, in_use, plan, edit figures) catch Problem(problem) {
       warn(problem)
       figures.left_alone += 1
     }
   }
 
-  if not is_dry_run { target.sync_containers() }
+  if not plan.is_dry_run { target.sync_containers() }
   figures
 }
 
@@ -96,27 +103,64 @@ fn prune_container(
   target: Store,
   id: ContainerId,
   in_use: References,
-  is_dry_run: Bool,
+  plan: Plan,
   edit figures: Figures,
 ) {
   figures.in_use += in_use.bytes_in(id)
-  listed = read_table(target, id) catch io.Error(reason) { fail Problem.unreadable(reason) }
+  found = inspect(target, id) catch io.Error(reason) { fail Problem.unreadable(reason) }
   if not in_use.needs(id) {
-    if not is_dry_run { target.remove_container(id) }
-    figures.freed += if listed is some(locations) { total_size(locations) } else { 0 }
+    if not plan.is_dry_run { target.remove_container(id) }
+    figures.freed += if found.listed is some(held) { total_size(held) } else { 0 }
     figures.removed += 1
     return
   }
 
-  held = listed else fail Problem.damaged(id)
+  held = found.listed else fail Problem.damaged(id)
   if not in_use.are_all_in(id, held) { fail Problem.damaged(id) }
-  figures.still_unused += total_size(held.filter(location => not in_use.has(location)))
+  kept = held.filter(location => in_use.has(location))
+  unused = total_size(held) - total_size(kept)
+  figures.still_unused += unused
+  if is_due(unused, total_size(held), plan.min_unused) {
+    compacted = compact(found.file, id, held, kept)
+    if not plan.is_dry_run { target.replace_container(compacted) }
+    figures.still_unused -= unused
+    figures.freed += unused
+    figures.rewritten += 1
+  } else if found.has_spare {
+    _ = compact(found.file, id, held, kept)  // The spare could have the only good copy.
+    if not plan.is_dry_run { target.remove_spare(id) }
+  }
 }
 
-// Returns none if the table is damaged, or the file doesn't have room for just those chunks.
-fn read_table(source: Store, id: ContainerId) -> List<Location>? {
-  found = try block.read_last(source.open_container(id))
+fn is_due(unused: Int, held: Int, min_unused: Percent) -> Bool {
+  unused > 0 and unused * 100 >= held * min_unused
+}
+
+// `listed` is none if the container is damaged. A spare is a rewritten file that's hidden by the
+// plain one, as when a prune was killed between saving the one and removing the other.
+type Inspected { file: io.File, listed: List<Location>?, has_spare: Bool }
+
+fn inspect(source: Store, id: ContainerId) -> Inspected {
+  file = source.open_container(id)
+  spare = if store.is_rewritten(file) { none } else { source.open_rewritten(id) }
+  if spare is some(other) { _ = read_table(other, id) }  // It mustn't be another container.
+  listed = read_table(file, id)
+  Inspected { file, listed, has_spare: spare is not none }
+}
+
+// Returns none if the table is damaged, or a restore wouldn't find the chunks where it says.
+fn read_table(file: io.File, id: ContainerId) -> List<Location>? {
+  found = try block.read_last(file)
   listed = try container.decode_table(found.payload)
   if not container.is_table_of(listed, id) { fail Problem.misnumbered(id) }
+  if not store.is_rewritten(file) and not Gaps.of(listed).is_empty() { return none }
   if total_size(listed) == found.start { listed } else { none }
+}
+
+fn compact(file: io.File, id: ContainerId, held: [Location], kept: [Location]) -> Compacted {
+  compacted = compacting.compact(file, id, Gaps.of(held), kept) catch reason {
+    fail Problem.unreadable(reason)
+  }
+
+  compacted else fail Problem.damaged(id)
 }

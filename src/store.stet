@@ -174,6 +174,13 @@ pub fn Store.remove_container(self, id: ContainerId) {
   io.remove(@container_path(id), durable: false)
 }
 
+// Removes a rewritten file that the plain one hides. That may have only just been put back.
+pub fn Store.remove_spare(self, id: ContainerId) {
+  io.sync(@container_path(id))
+  @sync_containers()
+  io.remove(@rewritten_path(id), durable: false)
+}
+
 pub fn Store.sync_containers(self) { io.sync(@containers_folder()) }
 
 fn Store.recipe_path(self, name: Str) -> Path { "{@folder}/backups/{name}" }
