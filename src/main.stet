@@ -31,12 +31,14 @@ claim never uses files except [
   Store.remove_container,
   Store.remove_recipe,
   Store.remove_spare,
+  Store.remove_unfinished,
   Store.replace_container,
 ]
 
 claim never uses Store.remove_recipe except [forgetting.run]
 claim never uses Store.remove_container except [pruning.run]
 claim never uses Store.remove_spare except [pruning.run]
+claim never uses Store.remove_unfinished except [pruning.run]
 claim never uses Store.replace_container except [pruning.run]
 
 claim before output.write_to(out, _) {

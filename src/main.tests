@@ -693,6 +693,7 @@ test "prune names each bad recipe, and changes nothing" with scenarios {
     forget("thu")
     damage("store/backups/fri", 5, false)  // This leaves the summary whole.
     make_unreadable("store/backups", "sun")
+    write_file("store/backups/.wed.5be6b533e58c2c80.saving~", "unfinished")
     before = all_files()
     expect prune() == CommandResult {
       exit_code: 1,
@@ -896,5 +897,30 @@ test "a rewritten file that has lost its suffix is damaged" with scenarios {
     expect prune().stderr.contains("container 00000001 is damaged")
     again = run_command("backup store again", input: "db")
     expect again.stderr.contains("is damaged") and restored("again") == "db"
+  })
+}
+
+test "prune removes the store's unfinished files, and nobody else's" with scenarios {
+  mark = "5be6b533e58c2c80.saving~"
+  ours = [".settings", "containers/.00000009", "containers/.00000001.pruned", "backups/.a b.c"]
+  others: List<Text> = [
+    "README",
+    ".letter.{mark}",
+    "containers/.notes.{mark}",
+    "containers/.00000009.saving~",
+    "containers/9",
+    "containers/00000009.bak",
+    "containers/.00000008.{mark}/inside",
+    "backups/.DS_Store",
+    "backups/.partial-tree-of-site",
+    "backups/@eaDir/.wed.{mark}",
+  ]
+
+  with_two_days(() => {
+    _ = back_up("wed.{mark}", "")
+    for path in others { write_file("store/{path}", "somebody's") }
+    expected = all_files()
+    for path in ours { write_file("store/{path}.{mark}", "unfinished") }
+    expect pruned() == [15, 0, 0, 0, 0] and all_files() == expected
   })
 }

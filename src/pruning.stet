@@ -54,8 +54,11 @@ pub fn run(target: Store, plan: Plan, warn: fn(Problem)) -> Figures {
   _lock = target.lock()
   in_use = read_recipes(target, warn)
 
-  // A power cut could otherwise bring back a backup whose forget was killed, without its chunks.
-  if not plan.is_dry_run { target.sync_recipes() }
+  if not plan.is_dry_run {
+    // A power cut could otherwise bring back a backup whose forget was killed, without its chunks.
+    target.sync_recipes()
+    target.remove_unfinished()
+  }
 
   // The removals come first, since a full disk needs their space for the rewrites.
   var figures = Figures {}

@@ -269,3 +269,25 @@ pub fn Store.save_recipe<T: Owned, E>(
 fn finished_names(folder: Path) -> List<Text> {
   io.list_names(folder).filter(name => not file_trees.is_unfinished(name))
 }
+
+// Removes the temporary files of the store's own saves. The caller holds the lock, so those were
+// all killed.
+pub fn Store.remove_unfinished(self) {
+  remove_unfinished_in(@folder, name => name == "settings")
+  remove_unfinished_in(@containers_folder(), name => id_of(name) is not none)
+  remove_unfinished_in(@backups_folder(), is_backup_name)
+}
+
+fn remove_unfinished_in(folder: Path, is_ours: fn(Str) -> Bool) {
+  for name in io.list_names(folder) {
+    if not (intended_name(name) is some(intended) and is_ours(intended)) { continue }
+    path: Path = "{folder}/{name}"
+    if io.stat_no_follow(path)?.kind == :file { io.remove(path) }
+  }
+}
+
+// Returns the NAME of a temporary file, which is named as in .NAME.5be6b533e58c2c80.saving~.
+fn intended_name(name: Str) -> Str? {
+  if not file_trees.is_unfinished(name) { return none }
+  (try (try name.strip_prefix(".")).strip_suffix(".saving~")).cut_last('.').0
+}
