@@ -12,8 +12,28 @@ test "$new_bytes" -lt 200000
 "$PROGRAM" restore store first 2> report | cmp input -
 "$PROGRAM" restore store second 2> report | tail -c +9 | cmp input -
 
+# Keeping every other mebibyte makes a prune rewrite every container. A restore that has begun, and
+# is held up by its pipe, still finishes.
+for at in $(seq 0 2 511); do dd if=input bs=1M skip="$at" count=1 status=none; done > thinned
+"$PROGRAM" backup store thinned thinned > report
+"$PROGRAM" forget store --keep-last 1 > report
+"$PROGRAM" restore store thinned 2> cost | {
+  dd bs=1 count=1 status=none
+  timeout -s KILL 0.2 "$PROGRAM" prune store > report || true
+  "$PROGRAM" prune store > report
+  cat
+} | cmp thinned -
+test "$(du -sm --apparent-size store | cut -f 1)" -lt 265
+test -z "$(find store -name '.*')"
+"$PROGRAM" restore store thinned 2> report | cmp thinned -
+
 # The largest sizes and cap reserve no memory that the input doesn't need.
 "$PROGRAM" init huge --chunk-size 1T --container-size 1T
 head -c 16M input > part
 "$PROGRAM" backup huge only part --stretch-size 1T --cap 1000000000000 > report
 "$PROGRAM" restore huge only --window 1T 2> report | cmp part -
+tail -c 8M part > end
+"$PROGRAM" backup huge end end > report
+"$PROGRAM" forget huge only > report
+"$PROGRAM" prune huge --min-unused 100 > report
+"$PROGRAM" restore huge end 2> report | cmp end -

@@ -81,3 +81,15 @@ fi
 ln -s restored alias
 expect_exit 0 "$PROGRAM" restore store from-file -o alias
 cmp input restored
+
+# A recipe that's a dangling link can't be read, and isn't taken for one that was just forgotten.
+ln -s absent store/backups/linked
+expect_exit 1 "$PROGRAM" list store
+expect_exit 1 "$PROGRAM" prune store
+expect_text err 'the recipe of linked'
+expect_exit 0 "$PROGRAM" forget store linked
+
+# Prune knows the file that a killed backup really leaves.
+sleep 2 | timeout -s KILL 1 "$PROGRAM" backup store killed 2> err || true
+expect_exit 0 "$PROGRAM" prune store
+test -z "$(find store -name '.*')"

@@ -1,5 +1,6 @@
 #!/usr/bin/env python3
 """Backs up a slowly changing image for 365 nights, with a cap and without, and compares the two.
+Then it forgets all but the last month, and prunes.
 
 Every size is the program's default divided by SCALE, which is 64 unless it's given as an argument.
 Any further arguments are the caps to try.
@@ -15,7 +16,7 @@ SCALE = int(sys.argv[1]) if len(sys.argv) > 1 else 64
 IMAGE, CHUNK, CONTAINER, STRETCH, WINDOW = (
     size // SCALE for size in (128 << 20, 8 << 10, 4 << 20, 20 << 20, 64 << 20)
 )
-NIGHTS = 365
+NIGHTS, KEPT_NIGHTS = 365, 30
 UNCAPPED = 1_000_000
 CAPS = {f"cap-{cap}": int(cap) for cap in (sys.argv[2:] or [32]) + [UNCAPPED]}
 
@@ -102,6 +103,36 @@ def check_cost_is_true(store, night):
     assert abs(all_calls - base_calls - cost["container reads"]) < 5, (all_calls, base_calls, cost)
 
 
+def container_bytes(store):
+    return sum(entry.stat().st_size for entry in os.scandir(f"{store}/containers"))
+
+
+def check_pruning(store, digests):
+    def observe(night):
+        result = run("restore", store, night, "--window", WINDOW)
+        assert hashlib.sha256(result.stdout).digest() == digests[night], (store, night)
+        return run("show", store, night).stdout, figures(result.stderr)
+
+    kept = range(NIGHTS - KEPT_NIGHTS, NIGHTS)
+    before, size_before = [observe(night) for night in kept], container_bytes(store)
+    forgotten = run("forget", store, "--keep-last", KEPT_NIGHTS).stdout.split()
+    assert list(map(int, forgotten)) == list(range(kept[0])), forgotten
+
+    done = figures(run("prune", store).stdout)
+    print(f"{store}: {container_bytes(store):,} bytes after a prune: {done}")
+    assert done["containers rewritten"] > 0, done
+    assert container_bytes(store) <= size_before - done["bytes freed"], done
+    for night, (shown_before, cost_before) in zip(kept, before):
+        shown, cost = observe(night)
+        assert shown == shown_before, (store, night)
+        assert cost["containers opened"] == cost_before["containers opened"], (store, night)
+        extra_reads = cost["container reads"] - cost_before["container reads"]
+        assert extra_reads <= min(done["containers rewritten"], cost["containers opened"])
+
+    if os.path.exists("/proc/self/io"):
+        check_cost_is_true(store, kept[-1])
+
+
 def main():
     digests = back_up_year()
     last = NIGHTS - 1
@@ -112,10 +143,11 @@ def main():
             check_cost_is_true(store, last)
 
         cost = figures(run("restore", store, last, "--window", WINDOW, "-o", "/dev/null").stderr)
-        stored = sum(entry.stat().st_size for entry in os.scandir(f"{store}/containers"))
+        stored = container_bytes(store)
         print(f"{store}: {stored:,} bytes in containers; the last night's restore: {cost}")
         assert stored < NIGHTS * IMAGE / 10
         reads[store] = cost["container reads"]
+        check_pruning(store, digests)
 
     uncapped_reads = reads.pop(f"cap-{UNCAPPED}")
     assert all(count * 4 < uncapped_reads for count in reads.values()), (reads, uncapped_reads)
