@@ -1082,7 +1082,7 @@ fn Model.back_up(edit self, name: Str, text: Str, cap: Int) -> List<Int> {
       else => continue
     }
 
-    if (fresh + stored_again) % 4 == 1 { @containers.push([]) }
+    if (fresh + stored_again) % 6 == 1 { @containers.push([]) }
     @containers[@containers.size - 1].push(letter)
   }
 
@@ -1125,10 +1125,9 @@ fn checked_cost(backup: ModelBackup) -> (Int, Int) {
   (figure(result.stderr, "containers opened"), figure(result.stderr, "container reads"))
 }
 
-test "backups, forgets and prunes do what a simple model does" (nights: Nights) with scenarios {
-  set_time_limit(120s)
+fn compare_with_model(nights: [Night]) {
   with_tool(() => {
-    expect run_command("init store --chunk-size 1 --container-size 4") == CommandResult {}
+    expect run_command("init store --chunk-size 1 --container-size 6") == CommandResult {}
     var model = Model {}, first_costs = Map<Text, (Int, Int)>()
     for number, night in nights {
       text = night.letters.map(letter => "abcdefghijklmnop"[letter..letter + 1]).join("")
@@ -1153,4 +1152,21 @@ test "backups, forgets and prunes do what a simple model does" (nights: Nights) 
       }
     }
   })
+}
+
+test "backups, forgets and prunes do what a simple model does" (nights: Nights) with scenarios {
+  set_time_limit(120s)
+  compare_with_model(nights)
+}
+
+// Generated nights are mostly short, and seldom leave a container with several gaps.
+test "busy nights do what a simple model does" with scenarios {
+  set_time_limit(120s)
+  var rng = random.new(each(0..8))
+  compare_with_model(List.filled_by(10, _ => Night {
+    letters: List.filled_by(14, _ => Letter(rng.below(16))),
+    cap: rng.below(4),
+    forgets: [rng.below(3) > 0, rng.below(3) == 0, false, false],
+    min_unused: rng.below(60),
+  }))
 }
