@@ -166,7 +166,22 @@ pub fn table_in(tail: [u8], id: ContainerId) -> List<Location>? {
   if is_table_of(listed, id) { listed } else { none }
 }
 
+pub spec fn are_in_order(listed: [Location]) -> Bool {
+  every later, location in listed {
+    every earlier in 0..later { listed[earlier].end() <= location.offset }
+  }
+}
+
+// The offset in a container's file of the chunk that its table lists at `at`.
+pub spec fn file_offset(listed: [Location], at: Int) -> Int {
+  require 0 <= at <= listed.size
+
+  listed[..at].sum(location => location.size)
+}
+
 pub fn decode_table(payload: [u8]) -> List<Location>? {
+  claim if result is some(listed) { are_in_order(listed) }
+
   listed = try bytes.try_decode<List<Location>>(payload)
   for at in 1..listed.size {
     if listed[at - 1].end() > listed[at].offset { return none }

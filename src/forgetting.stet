@@ -19,6 +19,10 @@ pub ForgetError is Shown {
 
 // Adds each name to `forgotten` as it goes, so that a failure partway still says which are gone.
 pub fn run(target: Store, choice: Choice, is_dry_run: Bool, edit forgotten: List<Text>) {
+  // It forgets only what was asked for, and nothing in a dry run.
+  claim before Store.remove_recipe(_, name) { not is_dry_run and is_asked_for(choice, name) }
+  claim before Store.backup_names(_) { Store.lock returned _ }
+
   _lock = target.lock()
   chosen = match choice {
     :named(names) => choose_named(target, names)
@@ -33,7 +37,34 @@ pub fn run(target: Store, choice: Choice, is_dry_run: Bool, edit forgotten: List
   if not is_dry_run { target.sync_recipes() }
 }
 
+spec fn is_asked_for(choice: Choice, name: Str) -> Bool {
+  match choice {
+    :named(names) => any asked in names { asked == name }
+    :all_but_newest(count, prefix) => any Store.backups(_, _) returned listings {
+      is_superseded(name, listings, count, prefix)
+    }
+  }
+}
+
+// Whether `listings` all have the prefix and a known age, and their last `count` come after this
+// name and are no older.
+spec fn is_superseded(name: Str, listings: [Listing], count: Int, prefix: Str) -> Bool {
+  (every listing in listings {
+    listing.name.starts_with(prefix) and listing.summary is not none
+  })
+    and any at in 0..listings.size - count {
+      listings[at].name == name
+        and every later in at..listings.size { listings[at].number() <= listings[later].number() }
+    }
+}
+
 fn choose_named(target: Store, names: [BackupName]) -> List<Listing> {
+  claim if succeeds {
+    every listing in result {
+      any asked in names { asked == listing.name }
+    }
+  }
+
   (asked, known) = (Set.of(names), target.backup_names())
   unknown = asked.difference(Set.of(known))
   if not unknown.is_empty() { fail ForgetError.unknown(unknown.map(name => Text(name))) }
@@ -46,6 +77,9 @@ fn choose_named(target: Store, names: [BackupName]) -> List<Listing> {
 
 // `listings` are oldest first. A damaged one has no known age, so it could be among the newest.
 fn all_but_newest(listings: [Listing], count: KeepCount) -> List<Listing> {
+  claim succeeds == every listing in listings { listing.summary is not none }
+  claim if succeeds { result == listings[..max(listings.size - count, 0)] }
+
   damaged = listings.filter(listing => listing.summary is none)
   if not damaged.is_empty() {
     fail ForgetError.damaged(damaged.map(listing => copy listing.name))

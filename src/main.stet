@@ -36,6 +36,8 @@ claim never uses files except [
 ]
 
 claim never uses Store.remove_recipe except [forgetting.run]
+claim never uses forgetting.run except [run_forget]
+claim never uses pruning.run except [run_prune]
 claim never uses Store.remove_container except [pruning.run]
 claim never uses Store.remove_spare except [pruning.run]
 claim never uses Store.remove_unfinished except [pruning.run]
@@ -117,6 +119,14 @@ fn run_show(folder: Path, name: BackupName) {
 }
 
 fn run_forget(folder: Path, chosen: ForgetOptions) {
+  claim before forgetting.run(_, choice, is_dry_run, _) {
+    is_dry_run == chosen.dry_run and match choice {
+      :named(names) => names == chosen.names
+      :all_but_newest(count, prefix) =>
+        count == chosen.keep_last and prefix == (chosen.prefix else "")
+    }
+  }
+
   var forgotten = List<Text>()
   forgetting.run(store.open(folder), chosen.choice(), chosen.dry_run, edit forgotten) catch e {
     io.write_stdout(report.names(forgotten))
@@ -127,6 +137,14 @@ fn run_forget(folder: Path, chosen: ForgetOptions) {
 }
 
 fn run_prune(folder: Path, chosen: PruneOptions) {
+  claim before pruning.run(_, plan, _) {
+    plan.is_dry_run == chosen.dry_run and plan.min_unused == chosen.min_unused
+  }
+
+  claim if succeeds {
+    any pruning.run(_, _, _) returned figures { figures.left_alone == 0 }
+  }
+
   plan = pruning.Plan { min_unused: chosen.min_unused, is_dry_run: chosen.dry_run }
   figures =
     pruning.run(store.open(folder), plan, problem => { io.print_error("capstore: {problem}") })
@@ -141,6 +159,9 @@ fn run(command: Command) {
   }
 
   claim if succeeds and command is :restore(_, name, _) { run_restore(name: name) returned _ }
+  claim if succeeds and command is :prune(_, chosen) { run_prune(_, chosen) returned _ }
+  claim before run_forget(_, given) { command is :forget(_, chosen) and given == chosen }
+  claim before run_prune(_, given) { command is :prune(_, chosen) and given == chosen }
 
   match command {
     :init(folder, chosen) => run_init(folder.path(), chosen)

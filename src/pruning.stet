@@ -51,6 +51,35 @@ pub PruneError is Shown {
 
 // `warn` is told of each recipe that stops it, and each container that it leaves alone.
 pub fn run(target: Store, plan: Plan, warn: fn(Problem)) -> Figures {
+  // A dry run changes nothing. Nor does any other, until it has the lock, has read every recipe,
+  // and has made the list of backups durable.
+  claim before Store.remove_container(_, _) { may_change(plan) }
+  claim before Store.replace_container(_, _) { may_change(plan) }
+  claim before Store.remove_spare(_, _) { may_change(plan) }
+  claim before Store.remove_unfinished(_) { may_change(plan) }
+  claim before Store.backup_names(_) { Store.lock returned _ }
+
+  // No copy that a backup refers to is removed, or left out of a rewrite.
+  claim before Store.remove_container(_, id) {
+    every location: Location { location.container != id or not is_referred_to(location) }
+  }
+
+  claim before Store.replace_container(_, compacted) {
+    every location: Location {
+      if location.container == compacted.id and is_referred_to(location) {
+        compacted.kept.has(location)
+      }
+    }
+  }
+
+  // It deals with every container, and counts each that it leaves alone.
+  claim if succeeds and result.left_alone == 0 {
+    prune_container never failed
+      and any Store.container_ids(_) returned ids {
+        every id in ids { prune_container(id: id, plan: plan) returned _ }
+      }
+  }
+
   _lock = target.lock()
   in_use = read_recipes(target, warn)
 
@@ -63,7 +92,13 @@ pub fn run(target: Store, plan: Plan, warn: fn(Problem)) -> Figures {
   // The removals come first, since a full disk needs their space for the rewrites.
   var figures = Figures {}
   unneeded = target.container_ids().filter(id => not in_use.needs(id))
-  for id in unneeded + in_use.needed_ids() {
+  turns = unneeded + in_use.needed_ids()
+  for done, id in turns {
+    invariant if figures.left_alone == 0 {
+      prune_container never failed
+        and every earlier in turns[..done] { prune_container(id: earlier, plan: plan) returned _ }
+    }
+
     prune_container(target, id, in_use, plan, edit figures) catch Problem(problem) {
       warn(problem)
       figures.left_alone += 1
@@ -74,9 +109,34 @@ pub fn run(target: Store, plan: Plan, warn: fn(Problem)) -> Figures {
   figures
 }
 
+spec fn may_change(plan: Plan) -> Bool {
+  not plan.is_dry_run and has_read_every_recipe() and Store.sync_recipes returned _
+}
+
+spec fn has_read_every_recipe() -> Bool {
+  any Store.backup_names(_) returned names {
+    every wanted in names { Store.read_recipe(name: wanted) returned _ }
+  }
+}
+
+spec fn is_referred_to(location: Location) -> Bool {
+  any Store.read_recipe(_, _) returned found { references.refers_to(found, location) }
+}
+
 fn read_recipes(source: Store, warn: fn(Problem)) -> References {
+  claim if succeeds {
+    has_read_every_recipe()
+      and every location: Location { result.has(location) == is_referred_to(location) }
+  }
+
   var in_use = References(), are_all_read = true
-  for name in source.backup_names() {
+  names = source.backup_names()
+  for done, name in names {
+    invariant if are_all_read {
+      (every earlier in names[..done] { Store.read_recipe(name: earlier) returned _ })
+        and every location: Location { in_use.has(location) == is_referred_to(location) }
+    }
+
     in_use.add_recipe(read_recipe(source, name)) catch problem {
       warn(problem)
       are_all_read = false
@@ -109,6 +169,31 @@ fn prune_container(
   plan: Plan,
   edit figures: Figures,
 ) {
+  claim figures.left_alone == old figures.left_alone
+
+  // It removes a container that has nothing in use, and no other.
+  claim if succeeds and not plan.is_dry_run {
+    (Store.remove_container(id: id) returned _) == not in_use.needs(id)
+  }
+
+  // It rewrites one that has enough unused, to hold just the copies in use, and no other.
+  claim if succeeds and not plan.is_dry_run {
+    Store.replace_container.calls.size == figures.rewritten - old figures.rewritten
+  }
+
+  claim if succeeds {
+    any inspect(_, _) returned found {
+      is_counted(old figures, figures, found.listed else [], in_use, id, plan.min_unused)
+    }
+  }
+
+  claim before Store.replace_container(_, compacted) {
+    compacted.id == id and every location in compacted.kept { in_use.has(location) }
+  }
+
+  // A spare isn't removed until the copies in use have been checked in the file that stays.
+  claim before Store.remove_spare(_, _) { compact returned _ }
+
   figures.in_use += in_use.bytes_in(id)
   found = inspect(target, id) catch io.Error(reason) { fail Problem.unreadable(reason) }
   if not in_use.needs(id) {
@@ -130,9 +215,30 @@ fn prune_container(
     figures.freed += unused
     figures.rewritten += 1
   } else if found.has_spare {
-    _ = compact(found.file, id, held, kept)  // The spare could have the only good copy.
+    _ = compact(found.file, id, held, kept)
     if not plan.is_dry_run { target.remove_spare(id) }
   }
+}
+
+// Whether the figures have gained what the rules do to a container whose table lists `held`.
+spec fn is_counted(
+  earlier: Figures,
+  later: Figures,
+  held: [Location],
+  in_use: References,
+  id: ContainerId,
+  min_unused: Int,
+) -> Bool {
+  size = held.sum(location => location.size)
+  unused = size - held.filter(location => in_use.has(location)).sum(location => location.size)
+  is_removed = not in_use.needs(id)
+  is_rewritten = not is_removed and unused > 0 and size > 0 and unused * 100 / size >= min_unused
+  freed = if is_removed { size } else if is_rewritten { unused } else { 0 }
+  later.removed == earlier.removed + Int(is_removed)
+    and later.rewritten == earlier.rewritten + Int(is_rewritten)
+    and later.freed == earlier.freed + freed
+    and later.still_unused
+      == earlier.still_unused + if freed > 0 or is_removed { 0 } else { unused }
 }
 
 fn is_due(unused: Int, held: Int, min_unused: Percent) -> Bool {

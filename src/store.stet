@@ -52,6 +52,8 @@ fn is_backup_name(name: Str) -> Bool {
 // The summary is none if it's damaged.
 pub data Listing { name: Text, summary: Summary? }
 
+pub fn Listing.number(self) -> Size { @summary?.number else 0 }
+
 pub type Store { folder: Path, pub readonly settings: Settings }
 
 // This also finishes a store that was half made, or that has lost its settings.
@@ -164,6 +166,15 @@ pub fn Store.save_container(self, take filled: OpenContainer, on_written: fn()) 
 
 // The old file may come back after a power cut, until `sync_containers`.
 pub fn Store.replace_container(self, compacted: Compacted) {
+  // The old file isn't removed until the new one is durable.
+  claim before io.remove(_, _) {
+    any io.save(path, saved, durable) returned _ {
+      durable
+        and saved == compacted.contents
+        and path.display() == @rewritten_path(compacted.id).display()
+    }
+  }
+
   io.save(@rewritten_path(compacted.id), compacted.contents)
   io.remove(@container_path(compacted.id), durable: false)
 }
@@ -201,6 +212,8 @@ fn Store.is_folder(self, name: BackupName) -> Bool {
 
 // Returns none if the backup has been forgotten since its name was listed.
 pub fn Store.listing(self, name: BackupName) -> Listing? {
+  claim if succeeds and result is some(found) { found.name == name }
+
   path = @recipe_path(name)
   file = io.open(path) catch io.Error { reason: :missing, .. } {
     if io.stat_no_follow(path)?.kind == :link { fail io.error(path, :missing) }
@@ -212,11 +225,18 @@ pub fn Store.listing(self, name: BackupName) -> Listing? {
 
 // Oldest first, after any that are damaged.
 pub fn in_order(listings: [Listing]) -> List<Listing> {
-  listings.sorted_by(listing => listing.summary?.number else 0)
+  listings.sorted_by(listing => listing.number())
 }
 
 // Reads only the recipes whose names begin with `prefix`.
 pub fn Store.backups(self, prefix: Str = "") -> List<Listing> {
+  claim if succeeds {
+    every later, listing in result {
+      listing.name.starts_with(prefix)
+        and every earlier in 0..later { result[earlier].number() <= listing.number() }
+    }
+  }
+
   names = @backup_names().filter(name => name.starts_with(prefix))
   in_order(names.filter_map(name => @listing(name)))
 }
