@@ -19,6 +19,8 @@ one read of a container serves all the chunks that will soon be needed, and repo
     ./capstore show vault tuesday       # the containers that each stretch refers to
     ./capstore restore vault tuesday -o restored.tar
     ./capstore restore vault monday | tar -tf -
+    ./capstore forget vault monday      # or by age, with --keep-last 7
+    ./capstore prune vault              # gives the space back
 
 | Command | Option | Default | |
 |-|-|-|-|
@@ -27,9 +29,28 @@ one read of a container serves all the chunks that will soon be needed, and repo
 | backup | `--cap` | 32 | The most old containers that a stretch may refer to |
 | backup | `--stretch-size` | 20M | The most input in a stretch, unless one chunk is larger |
 | restore | `--window` | 64M | How far to look ahead |
+| forget | `--keep-last` | | Forget all but this many of the newest, in place of naming them |
+| forget | `--prefix` | | With `--keep-last`, consider only the names that begin with this |
+| prune | `--min-unused` | 20 | Rewrite a container if at least this percentage of it is unused |
+| forget, prune | `--dry-run` | | Print the same, and change nothing |
 
 A restore prints its cost on standard error. The exit code is 1 for a failure, and 2 for a wrong
 command line. A pipe whose writer died looks finished, so check the writer's exit code too.
+
+## Getting space back
+`forget` takes backups off the list, and prints their names. It forgets nothing if a name is
+unknown, or if `--keep-last` considers a backup that `list` marks as damaged.
+
+`prune` then removes each container that no backup refers to, and rewrites each that has enough
+unused bytes, to hold just the copies in use. It also removes the unfinished files of killed
+commands. It changes no recipe, so restores go on meanwhile, and each makes at most one more read of
+a rewritten container. It needs spare disk space for one container, and if it's interrupted, another
+prune finishes the job.
+
+If a recipe is damaged or can't be read, prune names it and changes nothing, until that backup is
+forgotten. If it finds a needed container missing or damaged, or any under the wrong number, it names
+that one and does the rest. Either way it exits with 1. It checks only tables and the chunks that it
+copies, so it's no test of your backups.
 
 ## Choosing a cap
 This is a 128 MiB image after 365 nightly backups with 20 small edits each, which is 46 GiB in all
@@ -61,6 +82,11 @@ of new chunks, and an index of about 20 bytes for each chunk in the store. A res
 chunks that it has read ahead, so a smaller `--window` saves memory and costs more reads. It also
 holds one read, which can be a whole container whatever the window, so very large containers can
 make a restore slow and costly in memory.
+
+In a store of 60 nightly backups of a 1 GiB image, a prune that kept the last 7 took 2.3 s and 19 MB.
+It removed 93 containers and rewrote 447, and freed 1,287 of 2,532 MiB. A prune holds one container,
+and an entry for each copy in use. A restore reads the end of a rewritten container for its table,
+which is 0.4% of it by default, or the whole file if the table turns out to be larger.
 
 ## What's proved
 The proofs say what a command has done if it succeeds, and what it never does. That it succeeds is
@@ -97,9 +123,9 @@ containers' folder.
 - Each container that it fills joins a backlog, and leaves only once its file has been committed.
   The recipe isn't finished until that backlog has been found empty, after the last one joined.
   Those are separate proofs, and that they work together across threads is tested.
-- No save of a container, a recipe or the settings can replace a file. The only call that can
-  replace or remove one writes a restore's output, and it follows a check that the output is outside
-  the store. That check itself is only tested.
+- No save by `init` or `backup` can replace a file. Apart from forgetting and pruning, the only call
+  that can replace or remove one writes a restore's output, and it follows a check that the output is
+  outside the store. That check itself is only tested.
 
 **Restoring.** Only whole chunks that match their checksums are passed to the output. A restore
 succeeds only if they have the backup's SHA-256, whatever the recipe's checkpoints say, for any
@@ -114,11 +140,30 @@ checks can't be missed.
 - The cost counts every read of a container, each byte that those gave, and each container that was
   read. Printing it is only tested.
 
+**Forgetting.** Only `forget` removes a backup's recipe, and never in a dry run. It removes one only
+if it was named, or if as many as `--keep-last` with the same prefix come after it in the list, and
+are no older. That it forgets all that it should, and prints them, is only tested.
+
+**Pruning.** Only `prune` removes or rewrites a container, and never in a dry run. It changes nothing
+until it has taken the lock, read every listed recipe and synced their folder. That all the recipes
+and containers are listed, that the lock is kept, and which files a removal takes are only tested.
+- No container that one of those recipes refers to is removed. A rewrite keeps every copy that they
+  refer to, and no other.
+- A rewritten file has those chunks end to end, and each matches its checksum, which is checked on
+  every rewrite. It's saved before the old file is removed. Given its table, each chunk is looked for
+  where it now is. That the table reads back, and that backups and restores use the right one, are
+  only tested.
+- A prune that succeeds has dealt with every listed container, and removed or rewritten just those
+  that the rules name. Each adds what its table says to the bytes freed or still unused, and to the
+  counts. The bytes in use, the totals and their printing are only tested.
+
 ## What's checked at run time
 - A restore checks each chunk's checksum before writing it, and the SHA-256 of the whole at the end.
   If either is wrong it fails, and a file named by `-o` is left as it was.
 - A backup checks the fingerprint of each chunk that it reads to store again, and fails if that's
   wrong.
+- A prune checks the fingerprint of each chunk that it copies, and leaves the container alone if
+  that's wrong.
 - The settings, recipes and containers' tables have checksums, which are checked as they're read.
 
 ## What's only tested
@@ -129,6 +174,12 @@ checks can't be missed.
 - A store that the first release wrote can be restored from, and added to.
 - A kill, a power cut or a failing disk leaves a backup whole or absent, and earlier ones unharmed.
   Commands that run beside a backup act as if they took turns.
+- A kill, a power cut or a failing disk in a forget or a prune leaves every listed backup whole, and
+  another run finishes the job. Commands that run beside them act as if they took turns, except that
+  the restore of a forgotten backup may fail.
+- What forgets and prunes leave, their figures, and what later backups share agree with a simple
+  model. A restore opens the same containers afterward, with at most one more read for each that was
+  rewritten. Prune removes unfinished files, and leaves other people's.
 - After damage to a container or a recipe, a restore is exact or fails, and new backups are whole.
   A restore to a pipe writes all that's before the first damaged chunk.
 - A pipe that gives an error, or a file that shrinks, isn't taken for the end of the input. A file
