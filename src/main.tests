@@ -911,6 +911,7 @@ test "prune removes the store's unfinished files, and nobody else's" with scenar
     "containers/.00000009.saving~",
     "containers/9",
     "containers/00000009.bak",
+    "containers/00000009.pruned.pruned",
     "containers/.00000008.{mark}/inside",
     "backups/.DS_Store",
     "backups/.partial-tree-of-site",
