@@ -1,14 +1,11 @@
 # Notes
 
 ## Open questions about the spec
-- **Should prune remove a container that the disk can't read, if no backup needs its number?** Here
-  it's left and named, and prune exits with 1. It could be a needed one under the wrong number, and
-  the fault may pass.
-- **What does a removed container free, if its table is damaged?** Here it counts as removed, but
-  adds nothing to the bytes freed, since nothing says which of its bytes were chunks.
-- **How hard should prune look for damage?** Here it checks every container's table, but reads only
-  the chunks that it's about to copy. So a prune that succeeds doesn't show that every backup is
-  whole, and damage to an unused copy doesn't stop a rewrite. Checking all would read the whole store.
+- **What should `--resume` do if FILE's bytes aren't the start of the backup?** Rule 1 forbids adding
+  to them and reporting success, and the ticket says to keep them. Here it exits with 1, leaves FILE
+  as it is, and says how many of its bytes are good. So every resume first reads all of FILE.
+- **Does FILE "have" a chunk that's still to come, if the same chunk is also earlier in it?** Here it
+  doesn't. Each chunk that ends beyond FILE is fetched from its container, which has to be there.
 
 ## Rules that must always hold
 1. A restore gives me exactly the bytes that I backed up, or else it tells me that it failed.
@@ -23,6 +20,7 @@
    before, however forgetting and pruning are interrupted, or overlap other commands.
 8. After a prune that succeeds, no container is left that its rules would remove or rewrite, and the
    figures that it printed are true.
+9. A resumed restore opens no container that's needed only for the part that I already have.
 
 ## Other rules
 - The old containers are all that were sealed before the stretch began, even earlier in the same
@@ -41,8 +39,8 @@
 - `init` takes a new or empty folder, or a store that has lost its settings file, which it knows by
   a `containers` folder that's empty or has a container. Only the owner can read the folders that it
   makes for containers and recipes. One that's already there keeps its permissions.
-- `backup`, `forget` and `prune` take turns, even in a dry run. Other commands never wait. A restore
-  of a backup that's forgotten and pruned meanwhile is exact, or fails.
+- `backup`, `forget` and `prune` take turns, even in a dry run, and so do resumes of one file. Other
+  commands never wait. A restore of a backup that's forgotten and pruned meanwhile is exact, or fails.
 - A backup that meets damage in an old container stores those chunks afresh, warns, and exits with
   0. If the disk refuses a read, or a copy changes between being compared and being stored again, it
   fails and names the file. It tells such a change only by the 64-bit fingerprint.
@@ -56,9 +54,16 @@
   and exits with 0. A change that keeps both of those isn't noticed. Nor is one to a device, or to a
   file on standard input that's partly read already or open for writing.
 - A file that a restore writes with `-o` has holes in place of its long runs of zeros, unless it's
-  named through a link.
-- A restore with `-o` that's killed leaves a hidden, unfinished file beside the output, until the
-  next restore to that name.
+  named through a link without `--resume`.
+- Without `--resume`, a restore with `-o` that's killed leaves a hidden, unfinished file beside the
+  output, until the next such restore to that name. `--resume` neither uses nor removes it.
+- `--resume` keeps FILE's bytes, and adds the rest to FILE itself. It refuses a FILE that's longer than
+  the backup, isn't a plain file or a link to one, can't be written, or is a hard link to one of the
+  store's files. It fails if another program changes FILE's size meanwhile.
+- What a resume has added stays, however it stops, unless the disk fails to sync it. Then it cuts off
+  what that run added, since those bytes would read back as good without being on the disk.
+- A resume's `bytes restored` are those that it added. The chunk that FILE ends in is fetched whole,
+  and all of it counts as read.
 - The store's own folder may be a link, but a link inside it that leads outside is refused.
 - `-o` refuses a link to a file that doesn't exist, since that could lead into the store.
 - Backups that the first release made still restore, but their SHA-256 is checked on one core. That
@@ -85,3 +90,8 @@
   the other once it has checked the copies in use.
 - After a prune, new containers may take the numbers of removed ones that were newer than every
   remaining backup.
+- Prune leaves a container that the disk can't read, names it and exits with 1, even if no backup
+  needs its number.
+- A removed container whose table is damaged adds nothing to the bytes freed.
+- Prune checks every container's table, but reads only the chunks that it's about to copy. So damage
+  to an unused copy doesn't stop a rewrite.
