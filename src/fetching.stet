@@ -57,6 +57,9 @@ type Awaited = unread | cut_off | held(Frozen<List<u8>>)
 pub type Fetcher {
   wanted: read RecipeFile,
   chunk_size: ByteCount,
+  kept_size: Size,  // The output has this many bytes already, so their whole chunks are skipped.
+  skipped_size: Size = 0,
+  listed_size: Int = 0,  // Of the chunks in the parts that have been read.
   parts_read: Size = 0,
   upcoming: Deque<Location> = Deque(),  // Those that have been read, and are beyond the window.
   checkpoints: Deque<Sha256> = Deque(),
@@ -76,9 +79,10 @@ pub type Fetcher {
     any span in @reader.history { span.container == id }
   }
 
-pub fn Fetcher.new(source: Store, wanted: RecipeFile, window: ByteCount) -> Fetcher {
+pub fn Fetcher.new(source: Store, wanted: RecipeFile, window: ByteCount, kept_size: Size = 0) -> Fetcher {
   Fetcher {
     wanted,
+    kept_size,
     chunk_size: source.settings.chunk_size,
     window: Window(window),
     reader: SpanReader(source, max_open_files: 1),
@@ -110,7 +114,7 @@ spec fn Fetcher.is_at_end(self) -> Bool {
 }
 
 fn Fetcher.has_reached_checkpoint(self) -> Bool {
-  @checkpoints.first() is some(next) and next.size() <= @cost.bytes_restored
+  @checkpoints.first() is some(next) and next.size() <= @skipped_size + @cost.bytes_restored
 }
 
 fn Fetcher.gather(edit self, edit chunks: List<Fetched>) -> Sequel {
@@ -145,9 +149,19 @@ fn Fetcher.fill_window(edit self) {
 fn Fetcher.read_part(edit self) {
   found = @wanted.read_part(@parts_read) else fail RestoreError.damaged_recipe
   @parts_read += 1
-  @upcoming = Deque.of(found.stretches.flat_map(stretch => stretch.locations))
+  for location in found.stretches.flat_map(stretch => stretch.locations) { @list(location) }
   for state in found.checkpoints {
-    @checkpoints.push_back(Sha256.restore_state(state) else fail RestoreError.damaged_recipe)
+    checkpoint = Sha256.restore_state(state) else fail RestoreError.damaged_recipe
+    if checkpoint.size() >= @kept_size { @checkpoints.push_back(checkpoint) }
+  }
+}
+
+fn Fetcher.list(edit self, location: Location) {
+  @listed_size += location.size
+  if @listed_size <= @kept_size {
+    @skipped_size = @listed_size
+  } else {
+    @upcoming.push_back(location)
   }
 }
 

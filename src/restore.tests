@@ -188,3 +188,37 @@ test "a restore stops at a rewritten container whose table is lost" {
   expect run_in_turn(source, wanted, 100, edit restored) fails RestoreError.damaged_container(2)
   expect restored == "aa".bytes
 }
+
+// Returns each segment's bytes, after the size of its checkpoint, and then the cost.
+fn segments_after(
+  source: Store,
+  wanted: RecipeFile,
+  kept_size: Size,
+) -> (List<(Int?, Text)>, Cost) {
+  var fetcher = Fetcher(source, wanted, 100, kept_size), found = List<(Int?, Text)>()
+  loop {
+    segment = fetcher.next_segment()
+    found.push((segment.checkpoint?.size(), check(segment, []).bytes.utf8_lossy()))
+    match segment.sequel {
+      :more => {}
+      :failed(reason) => fail reason
+      :finished(cost) => return (found, cost)
+    }
+  }
+}
+
+test "fetching begins at the first chunk that isn't wholly kept" {
+  (source, wanted) = stored("aa bb dd ee ff", "aa bb dd ee ff", "")
+  (kept_size, rest, containers) =
+    each((1, "aabbddeeff", 2), (3, "bbddeeff", 2), (4, "ddeeff", 1), (9, "ff", 1), (10, "", 0))
+  for id in 1..=2 - containers { io.remove(source.container_path(id)) }
+  (segments, cost) = segments_after(source, wanted, kept_size)
+  expect segments == [(none, rest)]
+  expect cost
+    == Cost { bytes_restored: rest.size, containers, reads: containers, bytes_read: rest.size }
+}
+
+test "the checkpoints beyond the kept bytes still begin their segments" {
+  (source, wanted) = stored("aa bb cc dd ee ff", "aa bb cc dd ee ff", "aa bbccdd eeff")
+  expect segments_after(source, wanted, each(4, 5)).0 == [(none, "ccdd"), (8, "eeff"), (12, "")]
+}
