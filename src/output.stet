@@ -1,5 +1,6 @@
 // Writes a restore's output as `io.save_or_print` does, but a plain file is written quicker: it's
-// sent to the disk as it grows, and long runs of zeros are left as holes.
+// sent to the disk as it grows, and long runs of zeros are left as holes. A resumed restore adds to
+// its file in the same way, but in place.
 import file_changes
 import file_details
 import io
@@ -66,13 +67,39 @@ fn fill_sparsely<E>(file: FileId, path: Path, fill: fn(fn([u8]) fails io.Error) 
   sparse.finish() catch reason { fail io.error(path, reason) }
 }
 
-// A file that began empty, so that it reads as zeros wherever it hasn't been written.
+// Adds to `file`, which has `start` bytes. Whatever stops this, the file holds no bytes but those
+// and the first of the ones that it was given.
+pub fn add_to<E>(
+  file: io.File,
+  path: Path,
+  start: Size,
+  fill: fn(fn([u8]) fails io.Error) fails E | io.Error,
+) fails E | io.Error {
+  id = file.handle.id()
+  var sparse = SparseFile { file: id, start, size: start }
+  tasks.all(
+    () => {
+      fill(piece => {
+        sparse.add_in_place(piece) catch reason { fail file.error(reason) }
+        _ = tasks.yield_now()  // Lets the next sync begin.
+      })
+
+      tasks.cancel_siblings()
+    },
+    () => keep_syncing(id, path),
+  )
+
+  file.sync()
+}
+
+// A file that ended at `start`, so that it reads as zeros wherever it hasn't been written since.
 pub type SparseFile {
   file: FileId,
+  pub readonly start: Size = 0,
   size: Size = 0,
-  pub readonly contents: ProofOnly<List<u8>> = proof_only([]),
+  pub readonly contents: ProofOnly<List<u8>> = proof_only([]),  // From `start` on.
 }
-  claim @size == @contents.size
+  claim @size == @start + @contents.size
 
 fn SparseFile.add(edit self, piece: [u8]) {
   claim if succeeds { @contents == old @contents + piece }
@@ -96,6 +123,12 @@ fn SparseFile.add(edit self, piece: [u8]) {
   @contents = proof_only(@contents + piece)
 }
 
+// The file's size is all that tells the next resume where to begin, so it has to take in each hole.
+fn SparseFile.add_in_place(edit self, piece: [u8]) {
+  @add(piece)
+  if piece.last() == 0 { @finish() }
+}
+
 spec fn was_written(position: Int) -> Bool {
   any OpenFile.write_at(_, at, data) returned _ { at <= position < at + data.size }
 }
@@ -103,7 +136,7 @@ spec fn was_written(position: Int) -> Bool {
 // Gives the file any zeros that it ends with.
 fn SparseFile.finish(self) {
   claim if succeeds {
-    last OpenFile.resize(_, size) returned _ and size == @contents.size
+    last OpenFile.resize(_, size) returned _ and size == @start + @contents.size
   }
 
   @file.resize(@size)

@@ -5,11 +5,14 @@ with Fs, Disk, FileInfo, FileControl = FakeDisk.new()
 // Each piece is a run of zeros, some other bytes, and another run of zeros.
 type Pieces = List<(u16, List<u8>, u16)> where it.size <= 4
 
-test "a file with holes reads back as it was written" (drawn: Pieces) {
-  pieces = drawn.map(((before, middle, after)) => {
+fn pieces_of(drawn: Pieces) -> List<List<u8>> {
+  drawn.map(((before, middle, after)) => {
     concat([List.filled(before, u8(0)), middle, List.filled(after, u8(0))])
   })
+}
 
+test "a file with holes reads back as it was written" (drawn: Pieces) {
+  pieces = pieces_of(drawn)
   io.save("restored", "what was there before")
   expect try_plain_file("restored", write => for piece in pieces { write(piece) })
   expect io.read("restored") == pieces.join([])
@@ -38,4 +41,36 @@ test "a sync that fails while the file grows isn't made up for by a later one" {
   }) fails io.Error { .. }
 
   expect io.read_text("restored") == "what was there before"
+}
+
+fn opened_with(kept: [u8]) -> io.File {
+  io.save("resumed", kept)
+  io.open_to_write("resumed")
+}
+
+test "a file that's added to has each piece at once, even one that ends in a hole" (
+  kept: List<u8>,
+  drawn: Pieces,
+) {
+  var expected = copy kept
+  add_to(
+    opened_with(kept),
+    "resumed",
+    kept.size,
+    write => for piece in pieces_of(drawn) {
+      write(piece)
+      expected.extend(piece)
+      expect io.read("resumed") == expected
+    },
+  )
+
+  Disk.restart(0)
+  expect io.read("resumed") == expected
+}
+
+test "the zeros that are added take no space" {
+  file = opened_with("kept")
+  free_before = Fs.free_bytes
+  add_to(file, "resumed", 4, write => write(List.filled(3 * hole_size, u8(0))))
+  expect file.size() == 4 + 3 * hole_size and Fs.free_bytes == free_before
 }
