@@ -1,0 +1,51 @@
+// Checks the bytes that a resumed restore's file already has. It needs no container for that: the
+// recipe has each whole chunk's fingerprint, and the rest is compared once its chunk is fetched.
+import io
+import sha256 { Sha256 }
+import ./container { Location }
+import ./recipe { RecipeFile }
+import ./store { StoreError }
+
+pub type ResumeError = too_long | differs(good_size: Size)
+
+pub ResumeError is Shown {
+  fn text(self) -> LogLine {
+    match self {
+      :too_long => "the output is longer than the backup"
+      :differs(good_size) => "the output isn't the start of this backup; only its first {good_size} bytes are known to be"
+    }
+  }
+}
+
+// What a file has of a backup: some whole chunks, and then perhaps the start of another.
+pub type Kept {
+  pub readonly whole_size: Size = 0,
+  pub readonly digest: Sha256 = Sha256(),  // Of the whole chunks.
+  pub readonly partial: List<u8> = [],
+}
+
+// `size` is the file's.
+pub fn read_kept(file: io.File, size: Size, wanted: RecipeFile) -> Kept {
+  if size > wanted.summary.usage.size { fail ResumeError.too_long }
+
+  var kept = Kept {}
+  for number in 0..wanted.part_count() {
+    found = wanted.read_part(number) else fail StoreError.damaged_recipe
+    for location in found.stretches.flat_map(stretch => stretch.locations) {
+      left = size - kept.whole_size
+      held =
+        file.read_exact(kept.whole_size, min(location.size, left)) else fail file.error(:changed)
+      if left < location.size { return Kept { ..kept, partial: held } }
+      kept.add_whole(location, held)
+    }
+  }
+
+  if kept.whole_size < size { fail StoreError.damaged_recipe }
+  kept
+}
+
+fn Kept.add_whole(edit self, location: Location, chunk: [u8]) {
+  if not location.is_intact(chunk) { fail ResumeError.differs(@whole_size) }
+  @digest.add(chunk)
+  @whole_size += chunk.size
+}
