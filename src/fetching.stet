@@ -79,7 +79,12 @@ pub type Fetcher {
     any span in @reader.history { span.container == id }
   }
 
-pub fn Fetcher.new(source: Store, wanted: RecipeFile, window: ByteCount, kept_size: Size = 0) -> Fetcher {
+pub fn Fetcher.new(
+  source: Store,
+  wanted: RecipeFile,
+  window: ByteCount,
+  kept_size: Size = 0,
+) -> Fetcher {
   Fetcher {
     wanted,
     kept_size,

@@ -12,11 +12,12 @@ import ./output
 import ./pruning { PruneError }
 import ./report
 import ./restore
+import ./resuming
 import ./saving
 import ./store { BackupName, Store, StoreError }
 
 // Only forgetting and pruning remove or replace a file in the store: `save_new` and `new_file.save`
-// refuse a name that's taken. The one other call that can replace a file writes a restore's output,
+// refuse a name that's taken. The other calls that can change a file write a restore's output,
 // and only once that's known to be outside the store.
 claim never uses files except [
   files.read,
@@ -27,7 +28,9 @@ claim never uses files except [
   io.make_private_folders,
   io.save_new,
   io.sync,
+  output.add_to,
   output.write_to,
+  resuming.open,
   Store.remove_container,
   Store.remove_recipe,
   Store.remove_spare,
@@ -52,6 +55,7 @@ claim before io.save_or_print(out, _) {
 }
 
 claim before output.try_plain_file(path, _) { is_outside_store(path) }
+claim before resuming.open(path) { is_outside_store(path) }
 
 spec fn is_outside_store(path: Path) -> Bool {
   last Store.would_hold(_, checked) returned false and checked.display() == path.display()
@@ -97,14 +101,21 @@ fn run_backup(folder: Path, name: BackupName, chosen: BackupOptions) {
 
 fn run_restore(folder: Path, name: BackupName, chosen: RestoreOptions) {
   claim if succeeds {
-    Store.open_recipe(name: name) returned _ and restore.run returned _
+    Store.open_recipe(name: name) returned _
+      and if chosen.resume { restore.resume returned _ } else { restore.run returned _ }
   }
 
   source = store.open(folder)
   out = chosen.out?.path()
   if out is some(path) and source.would_hold(path) { fail StoreError.output_in_store }
 
-  cost = restore.run(source, source.open_recipe(name), chosen.window.bytes, out)
+  wanted = source.open_recipe(name)
+  cost = if chosen.resume and out is some(path) {
+    restore.resume(source, wanted, chosen.window.bytes, path)
+  } else {
+    restore.run(source, wanted, chosen.window.bytes, out)
+  }
+
   io.print_error(report.cost(cost).trim_end())
 }
 

@@ -1171,3 +1171,124 @@ test "busy nights do what a simple model does" with scenarios {
     min_unused: rng.below(60),
   }))
 }
+
+fn resume(arguments: Str) -> CommandResult { run_command("restore store {arguments} --resume") }
+
+// The bytes restored and read, the containers opened, and the reads of them.
+fn four_figures(result: CommandResult) -> List<Int> {
+  expect result.exit_code == 0 and result.stdout == ""
+  ["bytes restored", "bytes read", "containers opened", "container reads"].map(
+    label => figure(result.stderr, label)
+  )
+}
+
+test "the resuming ticket's example" with scenarios {
+  with_tool(() => {
+    expect run_command("init store --chunk-size 1 --container-size 4") == CommandResult {}
+    _ = back_up("mon", "abcdefghijkl")
+    no_output = resume("mon")
+    expect no_output.exit_code == 2 and no_output.stdout == ""
+
+    write_file("long", "abcdefghijklm")
+    expect resume("mon -o long") == refusal("the output is longer than the backup")
+    expect read_file("long") == "abcdefghijklm"
+
+    write_file("out", "abcde")
+    write_file("store/containers/00000001", "lost")
+    expect resume("mon -o out") == CommandResult {
+      stderr: """
+        bytes restored     7
+        bytes read         7
+        containers opened  2
+        container reads    2
+
+        """,
+    }
+
+    expect four_figures(resume("mon -o out")) == [0, 0, 0, 0]
+    check = run_command("backup store check out")
+    expect check.exit_code == 0
+    expect check.stdout
+      == "bytes backed up  12\nshared            8\nnew               4\nstored again      0\n"
+    expect restored("check") == "abcdefghijkl"
+  })
+}
+
+test "a resume into an empty or missing file costs what a restore does" with scenarios {
+  (name, text) = each(("monday", letters(1, 1200)), ("empty", ""))
+  with_monday(() => {
+    _ = back_up("empty", "")
+    write_file("blank", "")
+    for out in ["blank", "absent"] {
+      expect resume("{name} -o {out}") == run_command("restore store {name} -o plain")
+      expect read_file(out) == text
+    }
+  })
+}
+
+test "a resume that stops at a missing container keeps what it added" with scenarios {
+  path = "store/containers/00000003"
+  with_two_days(() => {
+    lost = contents_of(path)
+    remove_file(path)
+    write_file("out", "ab")
+    names = all_files().keys().sorted()
+    expect resume("mon -o out") == refusal("\"{path}\": no such file or folder")
+    expect read_file("out") == "abcdefgh" and all_files().keys().sorted() == names
+
+    write_file(path, lost)
+    expect four_figures(resume("mon -o out")) == [4, 4, 1, 1] and read_file("out") == "abcdefghijkl"
+  })
+}
+
+test "a resume leaves a file alone if any byte of it is wrong" (end: u16, at: u16) with scenarios {
+  size = 1 + Int(end) % 1200
+  wrong_at = each(at % size, size - 1)
+  with_monday(() => {
+    write_file("out", letters(1, size))
+    damage("out", wrong_at, false)
+    before = all_files()
+    result = resume("monday -o out")
+    expect result.exit_code == 1 and all_files() == before
+
+    // Cutting it back to the size in the message mends it.
+    good_size = result.stderr.words().filter_map(word => word.to_int())[0]
+    expect wrong_at - 8 * 64 < good_size <= wrong_at
+    damage("out", good_size, true)
+    expect four_figures(resume("monday -o out"))[0] == 1200 - good_size
+    expect read_file("out") == letters(1, 1200)
+  })
+}
+
+test "kept bytes that have the right fingerprint are caught by the SHA-256" with scenarios {
+  with_store(() => {
+    _ = back_up("first", "pay Ann $100.00.")
+    write_file("out", "000312051CHufhde")
+    expect resume("first -o out") == refusal("the restored bytes don't have the backup's SHA-256")
+  })
+}
+
+test "a resume that's refused changes nothing" with scenarios {
+  (arguments, message) = each(
+    ("sunday -o out", "there's no backup with that name"),
+    ("monday -o store/out", "the output can't be inside the store"),
+    ("monday -o documents", "the output isn't a plain file, so it can't be resumed"),
+  )
+
+  with_monday(() => {
+    before = all_files()
+    expect resume(arguments) == refusal(message) and all_files() == before
+  })
+}
+
+test "backups from the first two releases can be resumed" with scenarios {
+  (name, size) = (each("monday", "tuesday"), each(0, 5, 8))
+  with_store(() => {
+    for (file, hex) in first_release_store + [("backups/tuesday", second_release_recipe)] {
+      write_file("store/{file}", codec.from_hex(hex) else panic("{file} isn't hex"))
+    }
+
+    write_file("out", "Dear Bob"[..size])
+    expect four_figures(resume("{name} -o out"))[0] == 8 - size and read_file("out") == "Dear Bob"
+  })
+}

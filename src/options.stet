@@ -39,8 +39,9 @@ BackupOptions is cli.Cli {
 
 pub data RestoreOptions {
   out: cli.File?,  // where to write, in place of standard output
+  resume: Bool,  // keep what FILE already has, and add the rest
   window: SizeOption = SizeOption { bytes: 64 << 20 },  // how far to look ahead
-}
+} where not resume or out is not none, "--resume goes with -o"
 
 RestoreOptions is cli.Cli { out as "-o --out FILE", window as "--window SIZE" }
 

@@ -11,6 +11,7 @@ import ./fetching { Cost, Fetched, Fetcher, RestoreError, Segment, Sequel }
 import ./output { SparseFile }
 import ./reading { SpanReader }
 import ./recipe { RecipeFile }
+import ./resuming { Kept }
 import ./store { Store }
 
 const checker_count = 3
@@ -79,7 +80,7 @@ type Written { digest: Sha256 = Sha256(), bytes: ProofOnly<List<u8>> = proof_onl
   claim if @bytes.size < max_hashed { @digest.has_input(@bytes) }
 
 // A segment's own hash is used only if it began from the very state that this one has reached.
-fn Written.add(edit self, checked: Checked, write: fn([u8]) fails io.Error) {
+fn Written.add<E>(edit self, checked: Checked, write: fn([u8]) fails E) fails E {
   claim if succeeds { @bytes == old @bytes + checked.bytes }
 
   write(checked.bytes)
@@ -121,10 +122,11 @@ spec fn has_sha256(bytes: [u8], expected: [u8; 32]) -> Bool {
 fn write_in_order<E>(
   expected: [u8; 32],
   next: fn() -> Checked fails E,
-  write: fn([u8]) fails io.Error,
+  write: fn([u8]) fails E | io.Error,
   reuse: fn(take List<u8>),
+  before: Written = Written {},
 ) -> Cost fails E | io.Error | RestoreError {
-  var so_far = Written {}
+  var so_far = copy before
   loop {
     checked = next()
     so_far.add(checked, write)
@@ -200,10 +202,10 @@ fn InFlight.give_back(edit self, take buffer: List<u8>) {
   written.wake_all()
 }
 
-fn fetch_all(source: Store, wanted: RecipeFile, window: ByteCount) {
+fn fetch_all(source: Store, wanted: RecipeFile, window: ByteCount, kept_size: Size) {
   claim Fetcher.new.calls.size <= 1
 
-  var fetcher = Fetcher(source, wanted, window), has_more = true
+  var fetcher = Fetcher(source, wanted, window, kept_size), has_more = true
   while has_more {
     segment = fetcher.next_segment()
     has_more = segment.sequel is :more
@@ -220,6 +222,14 @@ fn check_all() {
     job = take next else return
     Line.put_checked(job.number, check(job.segment, take job.buffer))
   }
+}
+
+fn fetch_and_check(source: Store, wanted: RecipeFile, window: ByteCount, kept_size: Size) {
+  cores.each(2 + checker_count, core => match core {
+    0 => {}  // This core's other task writes.
+    1 => fetch_all(source, wanted, window, kept_size)
+    else => check_all()
+  })
 }
 
 fn wait_for_checked() -> Checked {
@@ -274,12 +284,40 @@ pub fn run(source: Store, wanted: RecipeFile, window: ByteCount, out: Path?) -> 
 
   with Line = InFlight {} {
     (_, cost) = tasks.all(
-      () => cores.each(2 + checker_count, core => match core {
-        0 => {}  // This core's other task writes.
-        1 => fetch_all(source, wanted, window)
-        else => check_all()
-      }),
+      () => fetch_and_check(source, wanted, window, kept_size: 0),
       () => write_all(wanted.summary.sha256, out),
+    )
+
+    cost
+  }
+}
+
+fn write_rest(expected: [u8; 32], file: io.File, path: Path, kept: Kept) -> Cost {
+  var cost = Cost {}, rest = copy kept
+  partial_size = rest.partial.size
+  before = Written { digest: rest.digest }
+  output.add_to(file, path, rest.whole_size + partial_size, write => {
+    cost = write_in_order(
+      expected,
+      wait_for_checked,
+      piece => write(rest.missing_from(piece)),
+      (take bytes) => Line.give_back(bytes),
+      before,
+    )
+  })
+
+  Cost { ..cost, bytes_restored: cost.bytes_restored - partial_size }
+}
+
+// Adds what the file at `path` lacks.
+pub fn resume(source: Store, wanted: RecipeFile, window: ByteCount, path: Path) -> Cost {
+  file = resuming.open(path)
+  kept_size = file.size()
+  kept = resuming.read_kept(file, kept_size, wanted)
+  with Line = InFlight {} {
+    (_, cost) = tasks.all(
+      () => fetch_and_check(source, wanted, window, kept_size),
+      () => write_rest(wanted.summary.sha256, file, path, kept),
     )
 
     cost

@@ -6,15 +6,23 @@ import ./container { Location }
 import ./recipe { RecipeFile }
 import ./store { StoreError }
 
-pub type ResumeError = too_long | differs(good_size: Size)
+pub type ResumeError = not_plain | too_long | differs(good_size: Size)
 
 pub ResumeError is Shown {
   fn text(self) -> LogLine {
     match self {
+      :not_plain => "the output isn't a plain file, so it can't be resumed"
       :too_long => "the output is longer than the backup"
-      :differs(good_size) => "the output isn't the start of this backup; only its first {good_size} bytes are known to be"
+      :differs(good_size) =>
+        "the output doesn't match the backup; only its first {good_size} bytes are known to be good"
     }
   }
+}
+
+// Makes the file if it's missing.
+pub fn open(path: Path) -> io.File {
+  if io.stat(path) is some(found) and found.kind is not :file { fail ResumeError.not_plain }
+  io.open_to_write(path)
 }
 
 // What a file has of a backup: some whole chunks, and then perhaps the start of another.
@@ -48,4 +56,13 @@ fn Kept.add_whole(edit self, location: Location, chunk: [u8]) {
   if not location.is_intact(chunk) { fail ResumeError.differs(@whole_size) }
   @digest.add(chunk)
   @whole_size += chunk.size
+}
+
+// Is given the backup's bytes from the end of the whole chunks on, and returns those that the file
+// lacks. A piece is whole chunks, so the first that isn't empty has all of the partial one.
+pub fn Kept.missing_from(edit self, piece: [u8]) -> [u8] {
+  if piece.is_empty() { return piece }
+  missing = piece.strip_prefix(@partial) else fail ResumeError.differs(@whole_size)
+  @partial.clear()
+  missing
 }
