@@ -1292,3 +1292,28 @@ test "backups from the first two releases can be resumed" with scenarios {
     expect four_figures(resume("{name} -o out"))[0] == 8 - size and read_file("out") == "Dear Bob"
   })
 }
+
+fn make_hard_link(from: Path, at: Path) {
+  main_host().edit_disk(disk => {
+    with Fs, Disk, FileInfo, FileControl = edit disk {
+      file_details.make_hard_link(from, at) catch e { panic("{e}") }
+    }
+  })
+}
+
+test "a resume adds to a hard link, unless the store has the same file" with scenarios {
+  path: Path =
+    each("store/settings", "store/backups/monday", "store/containers/00000001", "tuesday")
+  with_monday(() => {
+    original = contents_of(path.display())
+    _ = back_up("longer", concat([original, "more"]))
+    make_hard_link(path, "out")
+    result = resume("longer -o out")
+    if path.display() == "tuesday" {
+      expect four_figures(result)[0] == 4 and contents_of("tuesday") == concat([original, "more"])
+    } else {
+      expect result == refusal("the output can't be inside the store")
+      expect contents_of(path.display()) == original
+    }
+  })
+}

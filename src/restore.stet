@@ -12,7 +12,7 @@ import ./output { SparseFile }
 import ./reading { SpanReader }
 import ./recipe { RecipeFile }
 import ./resuming { Kept }
-import ./store { Store }
+import ./store { Store, StoreError }
 
 const checker_count = 3
 
@@ -312,6 +312,8 @@ fn write_rest(expected: [u8; 32], file: io.File, path: Path, kept: Kept) -> Cost
 // Adds what the file at `path` lacks.
 pub fn resume(source: Store, wanted: RecipeFile, window: ByteCount, path: Path) -> Cost {
   file = resuming.open(path)
+  if source.is_linked_to(file) { fail StoreError.output_in_store }
+
   kept_size = file.size()
   kept = resuming.read_kept(file, kept_size, wanted)
   with Line = InFlight {} {

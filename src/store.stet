@@ -9,6 +9,7 @@
 // names are there, the plain one counts.
 import bytes { Bytes }
 import file_changes { PendingFile }
+import file_details
 import file_trees
 import io
 import ./block
@@ -99,6 +100,16 @@ pub fn Store.would_hold(self, path: Path) -> Bool {
   }
 
   io.is_within(path, @folder)
+}
+
+// Whether `file` is a hard link to one of the store's own, so that a write in place would damage
+// that.
+pub fn Store.is_linked_to(self, file: io.File) -> Bool {
+  if file_details.metadata_of(file).links < 2 { return false }
+  linked = file.stat()
+  [@folder, @containers_folder(), @backups_folder()].any(
+    folder => io.list(folder).any(entry => entry.stat.is_same_file(linked))
+  )
 }
 
 // Commands that change the store take turns by this lock. Readers need none, since a file that
