@@ -1317,3 +1317,15 @@ test "a resume adds to a hard link, unless the store has the same file" with sce
     }
   })
 }
+
+test "another command beside a resume acts as if one ran after the other" with scenarios {
+  set_time_limit(120s)
+  command = "restore store wed -o out --resume --window 1"
+  other = each(command, "restore store fri -o out --resume", "prune store")
+  (first, second) = each((command, other), (other, command))
+  with_work_to_prune(() => {
+    _ = back_up("fri", "cfxxx")
+    write_file("out", "cf")
+    check_concurrent(first, second)
+  })
+}

@@ -4,7 +4,7 @@
 import file_changes
 import file_details
 import io
-import system { FileId, OpenFile }
+import system { FileId, FsError, OpenFile }
 import tasks
 
 // A hole is left wherever an aligned span of this size is all zeros.
@@ -125,6 +125,8 @@ fn SparseFile.add(edit self, piece: [u8]) {
 
 // The file's size is all that tells the next resume where to begin, so it has to take in each hole.
 fn SparseFile.add_in_place(edit self, piece: [u8]) {
+  // If another program had cut the file, the write would leave zeros in place of what was lost.
+  if @file.size() != @size { fail FsError.changed }
   @add(piece)
   if piece.last() == 0 { @finish() }
 }

@@ -74,3 +74,14 @@ test "the zeros that are added take no space" {
   add_to(file, "resumed", 4, write => write(List.filled(3 * hole_size, u8(0))))
   expect file.size() == 4 + 3 * hole_size and Fs.free_bytes == free_before
 }
+
+test "a file that another program cuts or grows isn't added to" {
+  size = each(0, 7, 9)
+  expect add_to(opened_with("kept"), "resumed", 4, write => {
+    write("more")
+    io.open_to_write("resumed").resize(size)
+    write("last")
+  }) fails io.Error { reason: :changed, .. }
+
+  expect io.read("resumed").size == size
+}

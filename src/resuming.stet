@@ -19,10 +19,13 @@ pub ResumeError is Shown {
   }
 }
 
-// Makes the file if it's missing.
+// Makes the file if it's missing, and waits for any other resume of it. Otherwise one that was
+// behind could cut the file short, as it left a hole.
 pub fn open(path: Path) -> io.File {
   if io.stat(path) is some(found) and found.kind is not :file { fail ResumeError.not_plain }
-  io.open_to_write(path)
+  file = io.open_to_write(path)
+  file.lock()
+  file
 }
 
 // What a file has of a backup: some whole chunks, and then perhaps the start of another.
