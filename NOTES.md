@@ -61,7 +61,8 @@
   the backup, isn't a plain file or a link to one, can't be written, or is a hard link to one of the
   store's files. It fails if another program changes FILE's size meanwhile.
 - What a resume has added stays, however it stops, unless the disk fails to sync it. Then it cuts off
-  what that run added, since those bytes would read back as good without being on the disk.
+  what that run added, since those bytes would read back as good without being on the disk. If it
+  can't, it says where to cut. After a power cut, the next resume may refuse a torn FILE.
 - A resume's `bytes restored` are those that it added. The chunk that FILE ends in is fetched whole,
   and all of it counts as read.
 - The store's own folder may be a link, but a link inside it that leads outside is refused.

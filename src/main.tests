@@ -1241,6 +1241,11 @@ test "a resume that stops at a missing container keeps what it added" with scena
   })
 }
 
+fn good_size_in(result: CommandResult) -> Int {
+  expect result.exit_code == 1 and result.stderr.contains("the output doesn't match the backup")
+  result.stderr.words().filter_map(word => word.to_int())[0]
+}
+
 test "a resume leaves a file alone if any byte of it is wrong" (end: u16, at: u16) with scenarios {
   size = 1 + Int(end) % 1200
   wrong_at = each(at % size, size - 1)
@@ -1248,11 +1253,10 @@ test "a resume leaves a file alone if any byte of it is wrong" (end: u16, at: u1
     write_file("out", letters(1, size))
     damage("out", wrong_at, false)
     before = all_files()
-    result = resume("monday -o out")
-    expect result.exit_code == 1 and all_files() == before
+    good_size = good_size_in(resume("monday -o out"))
+    expect all_files() == before
 
     // Cutting it back to the size in the message mends it.
-    good_size = result.stderr.words().filter_map(word => word.to_int())[0]
     expect wrong_at - 8 * 64 < good_size <= wrong_at
     damage("out", good_size, true)
     expect four_figures(resume("monday -o out"))[0] == 1200 - good_size
@@ -1327,5 +1331,47 @@ test "another command beside a resume acts as if one ran after the other" with s
     _ = back_up("fri", "cfxxx")
     write_file("out", "cf")
     check_concurrent(first, second)
+  })
+}
+
+// Returns what's left. On this disk, `write_file` alone wouldn't free the blocks that a sync lost.
+fn cut_back(path: Str, size: Size) -> List<u8> {
+  left = copy contents_of(path)[..size]
+  remove_file(path)
+  write_file(path, left)
+  left
+}
+
+test "whatever fails in a resume, the kept bytes stay, and another finishes the job"
+    with scenarios {
+  set_time_limit(120s)
+  text = letters(1, 300) + "\0".repeat(40_000) + letters(2, 5000) + "\0".repeat(20_000)
+  kept_size = each(0, 200)
+
+  // Errors aren't mixed with kills. If a run is killed between a failed sync and its cutting back,
+  // the next can't tell that from any other kill.
+  left_out: List<sim.FaultKind> = each([:error, :power_loss], [:error], [:crash, :power_loss])
+  with_tool(() => {
+    expect run_command("init store --chunk-size 1K --container-size 8K") == CommandResult {}
+    _ = back_up("monday", text)
+    if kept_size > 0 { write_file("out", text[..kept_size]) }
+    first = simulate(except: left_out, () => resume("monday -o out"))
+    var left = read_file_bytes("out") else []
+    expect left.starts_with(text[..kept_size])
+
+    if first.exit_code != 0 {
+      // It has to be cut back by hand if the resume couldn't do that, or if a power cut tore it.
+      if first.stderr.contains("cut that back to {kept_size} bytes") {
+        left = cut_back("out", kept_size)
+      } else if not text.bytes.starts_with(left) {
+        expect not left_out.has(:power_loss)
+        left = cut_back("out", good_size_in(resume("monday -o out")))
+      }
+
+      expect four_figures(resume("monday -o out"))[0] == text.size - left.size
+    }
+
+    scenarios.power_loss()
+    expect read_file("out") == text
   })
 }

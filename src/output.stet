@@ -74,7 +74,7 @@ pub fn add_to<E>(
   path: Path,
   start: Size,
   fill: fn(fn([u8]) fails io.Error) fails E | io.Error,
-) fails E | io.Error {
+) fails E | io.Error | LostWrites {
   id = file.handle.id()
   var sparse = SparseFile { file: id, start, size: start }
   tasks.all(
@@ -87,9 +87,32 @@ pub fn add_to<E>(
       tasks.cancel_siblings()
     },
     () => keep_syncing(id, path),
-  )
+  ) catch e {
+    sync_or_cut_back(file, start)
+    fail e
+  }
 
-  file.sync()
+  sync_or_cut_back(file, start)
+}
+
+pub data LostWrites { good_size: Size }
+
+pub LostWrites is Shown {
+  fn text(self) -> LogLine {
+    "the disk failed to save the output; cut that back to {@good_size} bytes before you resume it"
+  }
+}
+
+// After a failed sync, bytes that never reached the disk still read back, so the next resume would
+// keep them. This sync fails too if an earlier one did.
+fn sync_or_cut_back(file: io.File, start: Size) {
+  file.sync() catch e {
+    if Disk.truncate_and_reopen(file.handle, start) is :failed(_) {
+      fail LostWrites { good_size: start }
+    }
+
+    fail e
+  }
 }
 
 // A file that ended at `start`, so that it reads as zeros wherever it hasn't been written since.

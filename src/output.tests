@@ -85,3 +85,33 @@ test "a file that another program cuts or grows isn't added to" {
 
   expect io.read("resumed").size == size
 }
+
+test "what a failed sync lost isn't left to read back as good" {
+  pause = each(0s, sync_pause * 2)  // It's the last sync, or one while the file grows.
+  file = opened_with("kept")
+  Disk.failing_syncs = 1
+  expect add_to(file, "resumed", 4, write => {
+    write("lost")
+    _ = tasks.sleep(pause)
+    write("more")
+  }) fails io.Error { reason: :other, .. }
+
+  expect io.read_text("resumed") == "kept"
+}
+
+test "if what a failed sync lost can't be cut off, the failure says where to cut" {
+  file = opened_with("kept")
+  Disk.failing_syncs = 1
+  Disk.truncate_and_reopen.answer_next(:failed(:other))
+  expect add_to(file, "resumed", 4, write => write("lost")) fails LostWrites { good_size: 4 }
+}
+
+test "what was added before another failure is synced" {
+  expect add_to(opened_with("kept"), "resumed", 4, write => {
+    write("more")
+    fail NoAnswer {}
+  }) fails NoAnswer {}
+
+  Disk.restart(each(0..10))
+  expect io.read_text("resumed") == "keptmore"
+}
