@@ -9,6 +9,7 @@ import server/scenarios {
 }
 import sim
 import tasks
+import ./plain
 
 fn with_tool(scene: fn()) {
   scenarios.run(main, autostart: false, files: [("documents/letter", "Dear Ann")], scene)
@@ -1126,6 +1127,25 @@ fn checked_cost(backup: ModelBackup) -> (Int, Int) {
   (figure(result.stderr, "containers opened"), figure(result.stderr, "container reads"))
 }
 
+// Resumes a backup after its first `size` bytes, while the containers that supply none of the rest
+// are missing.
+fn Model.check_resume(self, backup: ModelBackup, size: Size) {
+  needed = Set.of(backup.copies[size..].map(((at, _)) => at))
+  stored = List.filled_by(@containers.size, at => at).filter(at => not @containers[at].is_empty())
+  var hidden = Map<Text, List<u8>>()
+  for position, name in container_names().words().list() {
+    path = "store/containers/{name}"
+    if not needed.has(stored[position]) { hidden[path] = contents_of(path) }
+  }
+
+  for path, _ in hidden { remove_file(path) }
+  write_file("out", backup.text[..size])
+  cost = four_figures(resume("{backup.name} -o out --window 3"))
+  expect read_file("out") == backup.text
+  expect cost[0] == backup.text.size - size and cost[2] == needed.size
+  for path, contents in hidden { write_file(path, contents) }
+}
+
 fn compare_with_model(nights: [Night]) {
   with_tool(() => {
     expect run_command("init store --chunk-size 1 --container-size 6") == CommandResult {}
@@ -1152,10 +1172,15 @@ fn compare_with_model(nights: [Night]) {
         expect opened == first.0 and reads <= first.1 + min(opened, rewritten)
       }
     }
+
+    for backup in model.backups {
+      for size in 0..=backup.text.size { model.check_resume(backup, size) }
+    }
   })
 }
 
-test "backups, forgets and prunes do what a simple model does" (nights: Nights) with scenarios {
+test "backups, forgets, prunes and resumes do what a simple model does" (nights: Nights)
+    with scenarios {
   set_time_limit(120s)
   compare_with_model(nights)
 }
@@ -1373,5 +1398,35 @@ test "whatever fails in a resume, the kept bytes stay, and another finishes the 
 
     scenarios.power_loss()
     expect read_file("out") == text
+  })
+}
+
+test "a file is finished exactly from any point, whatever the settings" (
+  seed: Int,
+  end: u16,
+  chunk_size: Small,
+  window: Small,
+) with scenarios {
+  set_time_limit(120s)
+  input = plain.mixed_input(seed, 1500)
+  size = Int(end) % (input.size + 1)
+  with_tool(() => {
+    expect run_command("init store --chunk-size {chunk_size} --container-size 200").exit_code == 0
+    _ = back_up("monday --stretch-size 400 --cap 1", input)
+    write_file("out", input[..size])
+    expect four_figures(resume("monday -o out --window {window}"))[0] == input.size - size
+    expect read_file_bytes("out") == input
+  })
+}
+
+test "a backup with several checkpoints and parts is finished from any of them" with scenarios {
+  set_time_limit(120s)
+  text = letters(1, 5000).repeat(110)
+  with_store(() => {
+    _ = back_up("long --stretch-size 10K", text)
+    for size in [1, 150_001, 256 << 10, 400_000, text.size - 1, text.size] {
+      write_file("out", text[..size])
+      expect four_figures(resume("long -o out"))[0] == text.size - size and read_file("out") == text
+    }
   })
 }
