@@ -12,6 +12,18 @@ test "$new_bytes" -lt 200000
 "$PROGRAM" restore store first 2> report | cmp input -
 "$PROGRAM" restore store second 2> report | tail -c +9 | cmp input -
 
+# A restore that's cut short is carried on by resumes that are killed, and then by two at once.
+"$PROGRAM" restore store first 2> report | head -c 100000001 > resumed
+for seconds in 0.1 0.2 0.3; do
+  timeout -s KILL "$seconds" "$PROGRAM" restore store first -o resumed --resume 2> report || true
+done
+"$PROGRAM" restore store first -o resumed --resume 2> cost &
+"$PROGRAM" restore store first -o resumed --resume 2> report
+wait $!
+cmp input resumed
+test -z "$(find . -name '.*resumed*')"
+rm resumed
+
 # Keeping every other mebibyte makes a prune rewrite every container. A restore that has begun, and
 # is held up by its pipe, still finishes.
 for at in $(seq 0 2 511); do dd if=input bs=1M skip="$at" count=1 status=none; done > thinned
@@ -26,12 +38,18 @@ for at in $(seq 0 2 511); do dd if=input bs=1M skip="$at" count=1 status=none; d
 test "$(du -sm --apparent-size store | cut -f 1)" -lt 265
 test -z "$(find store -name '.*')"
 "$PROGRAM" restore store thinned 2> report | cmp thinned -
+head -c 200000001 thinned > resumed
+"$PROGRAM" restore store thinned -o resumed --resume 2> report
+cmp thinned resumed
 
 # The largest sizes and cap reserve no memory that the input doesn't need.
 "$PROGRAM" init huge --chunk-size 1T --container-size 1T
 head -c 16M input > part
 "$PROGRAM" backup huge only part --stretch-size 1T --cap 1000000000000 > report
 "$PROGRAM" restore huge only --window 1T 2> report | cmp part -
+head -c 15M part > resumed
+"$PROGRAM" restore huge only --window 1T -o resumed --resume 2> report
+cmp part resumed
 tail -c 8M part > end
 "$PROGRAM" backup huge end end > report
 "$PROGRAM" forget huge only > report

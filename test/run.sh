@@ -93,3 +93,31 @@ expect_exit 0 "$PROGRAM" forget store linked
 sleep 2 | timeout -s KILL 1 "$PROGRAM" backup store killed 2> err || true
 expect_exit 0 "$PROGRAM" prune store
 test -z "$(find store -name '.*')"
+
+# A resume makes its file with the usual mode, and leaves holes even through a link.
+expect_exit 0 "$PROGRAM" restore store padded -o resumed --resume
+cmp padded resumed
+test "$(stat -c %a resumed)" = "$(stat -c %a input)"
+head -c 100001 padded > restored
+expect_exit 0 "$PROGRAM" restore store padded -o alias --resume
+expect_text err 'bytes restored     2,237,470'
+cmp padded restored
+test -L alias
+if [ "$(stat -c %b hole)" = 0 ]; then
+  test $(($(stat -c '%b * %B' restored))) -lt $(($(stat -c %s input) + 500000))
+fi
+
+ln -s fifo fifo-link
+for other in fifo fifo-link /dev/null; do
+  expect_exit 1 timeout 20 "$PROGRAM" restore store padded -o "$other" --resume
+  expect_text err "isn't a plain file"
+done
+
+ln store/containers/00000001 hard-link
+for other in link hard-link; do
+  expect_exit 1 "$PROGRAM" restore store padded -o "$other" --resume
+  expect_text err 'inside the store'
+done
+
+expect_exit 1 "$PROGRAM" restore store padded -o dangling --resume
+test ! -e store/backups/planted
