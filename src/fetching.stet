@@ -59,7 +59,9 @@ pub type Fetcher {
   chunk_size: ByteCount,
   kept_size: Size,  // The output has this many bytes already, so their whole chunks are skipped.
   skipped_size: Size = 0,
-  listed_size: Int = 0,  // Of the chunks in the parts that have been read.
+  // The chunks of the parts that have been read.
+  listed: ProofOnly<List<Location>> = proof_only([]),
+  listed_size: Int = 0,
   parts_read: Size = 0,
   upcoming: Deque<Location> = Deque(),  // Those that have been read, and are beyond the window.
   checkpoints: Deque<Sha256> = Deque(),
@@ -78,6 +80,16 @@ pub type Fetcher {
   claim every id in @visited {
     any span in @reader.history { span.container == id }
   }
+  claim @listed_size == @listed.sum(location => location.size)
+  claim every location in @upcoming { @needs(location.container) }
+  claim every location in @window.locations { @needs(location.container) }
+
+// Whether this container has a chunk of the backup that ends beyond the kept bytes.
+spec fn Fetcher.needs(self, id: ContainerId) -> Bool {
+  any at, location in @listed {
+    location.container == id and @listed[..at].sum(each => each.size) + location.size > @kept_size
+  }
+}
 
 pub fn Fetcher.new(
   source: Store,
@@ -143,6 +155,8 @@ fn Fetcher.gather(edit self, edit chunks: List<Fetched>) -> Sequel {
 }
 
 fn Fetcher.fill_window(edit self) {
+  claim if succeeds and @window.is_empty() { @is_at_end() }
+
   loop {
     while @upcoming.is_empty() and @parts_read < @wanted.part_count() { @read_part() }
     if @upcoming.is_empty() or not @window.try_push(@upcoming[0]) { return }
@@ -152,6 +166,12 @@ fn Fetcher.fill_window(edit self) {
 }
 
 fn Fetcher.read_part(edit self) {
+  claim if succeeds {
+    last RecipeFile.read_part(_, number) returned some(found)
+      and number == old @parts_read
+      and @listed == old @listed + found.locations()
+  }
+
   found = @wanted.read_part(@parts_read) else fail RestoreError.damaged_recipe
   @parts_read += 1
   for location in found.stretches.flat_map(stretch => stretch.locations) { @list(location) }
@@ -162,6 +182,7 @@ fn Fetcher.read_part(edit self) {
 }
 
 fn Fetcher.list(edit self, location: Location) {
+  @listed = proof_only(@listed + [location])
   @listed_size += location.size
   if @listed_size <= @kept_size {
     @skipped_size = @listed_size
@@ -172,6 +193,8 @@ fn Fetcher.list(edit self, location: Location) {
 
 // Reads from the first of a visit's chunks to the last, and adds them to `waiting`.
 fn Fetcher.fetch(edit self, visit: Visit) {
+  proved require @needs(visit.container)
+
   reads_before = @cost.reads
   moved = @open(visit.container)
   var start = Int.max_value(), end = 0
@@ -203,6 +226,8 @@ fn Fetcher.fetch(edit self, visit: Visit) {
 
 // Opens a container, and returns its gaps. A prune may have rewritten it since the last visit.
 fn Fetcher.open(edit self, id: ContainerId) -> Gaps {
+  proved require @needs(id)
+
   version = @reader.open(id) else return Gaps()
   if @rewritten.get(id) is some((seen, known)) and seen == version { return known }
 
@@ -214,6 +239,8 @@ fn Fetcher.open(edit self, id: ContainerId) -> Gaps {
 // A table may cost only one more read, so there's none to spare for its size. If the guess is too
 // small, the second read takes the whole file, and so stands in for the visit's own.
 fn Fetcher.read_table(edit self, id: ContainerId, file_size: Size) -> List<Location> {
+  proved require @needs(id)
+
   guess = (file_size / @chunk_size + 4) * generous_entry_size
   if guess < file_size {
     @read(id, file_size - guess, file_size)
@@ -225,6 +252,8 @@ fn Fetcher.read_table(edit self, id: ContainerId, file_size: Size) -> List<Locat
 }
 
 fn Fetcher.read(edit self, id: ContainerId, start: Size, end: Size) {
+  proved require @needs(id)
+
   @cost.bytes_read += @reader.read(id, start, end)
   @visited.add(id)
   @cost.containers = @visited.size

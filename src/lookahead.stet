@@ -10,7 +10,7 @@ pub data Visit { container: ContainerId, positions: List<Size> }
 pub type Window {
   capacity: ByteCount,
   pub readonly first: Size = 0,
-  locations: Deque<Location> = Deque(),
+  pub readonly locations: Deque<Location> = Deque(),
   size: Size = 0,
   wanted: Map<ContainerId, List<Size>> = Map(),  // The chunks that no visit has fetched.
 }

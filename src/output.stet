@@ -75,6 +75,16 @@ pub fn add_to<E>(
   start: Size,
   fill: fn(fn([u8]) fails io.Error) fails E | io.Error,
 ) fails E | io.Error | LostWrites {
+  claim never uses files except [
+    SparseFile.add_in_place,
+    keep_syncing,
+    io.File.sync,
+    Disk.truncate_and_reopen,
+    fill,
+  ]
+
+  claim if succeeds { io.File.sync returned _ }
+
   id = file.handle.id()
   var sparse = SparseFile { file: id, start, size: start }
   tasks.all(
@@ -148,6 +158,11 @@ fn SparseFile.add(edit self, piece: [u8]) {
 
 // The file's size is all that tells the next resume where to begin, so it has to take in each hole.
 fn SparseFile.add_in_place(edit self, piece: [u8]) {
+  claim if succeeds { @contents == old @contents + piece }
+  claim if succeeds and not piece.is_empty() {
+    was_written(@size - 1) or last OpenFile.resize(_, size) returned _ and size == @size
+  }
+
   // If another program had cut the file, the write would leave zeros in place of what was lost.
   if @file.size() != @size { fail FsError.changed }
   @add(piece)

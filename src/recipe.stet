@@ -74,7 +74,7 @@ pub type RecipeWriter {
   pub readonly written: ProofOnly<List<Location>> = proof_only([]),
 }
 
-spec fn Part.locations(self) -> [Location] { @stretches.flat_map(stretch => stretch.locations) }
+pub spec fn Part.locations(self) -> [Location] { @stretches.flat_map(stretch => stretch.locations) }
 
 // The locations of all the stretches that have been added.
 pub spec fn RecipeWriter.locations(self) -> [Location] { @written + @gathered.locations() }

@@ -4,6 +4,7 @@ import cores
 import file_changes { PendingFile }
 import io
 import sha256 { Sha256 }
+import system { OpenFile }
 import tasks
 import xxh
 import ./chunker { ByteCount }
@@ -204,6 +205,7 @@ fn InFlight.give_back(edit self, take buffer: List<u8>) {
 
 fn fetch_all(source: Store, wanted: RecipeFile, window: ByteCount, kept_size: Size) {
   claim Fetcher.new.calls.size <= 1
+  claim before Fetcher.new(_, _, _, given) { given == kept_size }
 
   var fetcher = Fetcher(source, wanted, window, kept_size), has_more = true
   while has_more {
@@ -293,10 +295,29 @@ pub fn run(source: Store, wanted: RecipeFile, window: ByteCount, out: Path?) -> 
 }
 
 fn write_rest(expected: [u8; 32], file: io.File, path: Path, kept: Kept) -> Cost {
+  claim if succeeds { has_written(expected) }
+  claim before Written.add(so_far, _, _) { kept.whole.is_prefix_of(so_far.bytes) }
+
+  // The bytes that the file had are never written over, or cut off.
+  claim before OpenFile.write_at(_, at, _) { at >= kept.size() }
+  claim before OpenFile.resize(_, size) { size >= kept.size() }
+  claim before Disk.truncate_and_reopen(_, size) { size == kept.size() }
+
+  // It's given what it lacks of every checked segment, and nothing else.
+  claim if succeeds {
+    SparseFile.add.calls.size == Written.add.calls.size and SparseFile.add never failed
+  }
+
+  claim before SparseFile.add(_, piece) {
+    last wait_for_checked returned checked
+      and last Kept.missing_from(_, given) returned missing
+      and given == checked.bytes
+      and piece == missing
+  }
+
   var cost = Cost {}, rest = copy kept
-  partial_size = rest.partial.size
-  before = Written { digest: rest.digest }
-  output.add_to(file, path, rest.whole_size + partial_size, write => {
+  before = Written { digest: kept.digest, bytes: kept.whole }
+  output.add_to(file, path, kept.size(), write => {
     cost = write_in_order(
       expected,
       wait_for_checked,
@@ -306,19 +327,39 @@ fn write_rest(expected: [u8; 32], file: io.File, path: Path, kept: Kept) -> Cost
     )
   })
 
-  Cost { ..cost, bytes_restored: cost.bytes_restored - partial_size }
+  Cost { ..cost, bytes_restored: cost.bytes_restored - kept.partial.size }
 }
 
 // Adds what the file at `path` lacks.
 pub fn resume(source: Store, wanted: RecipeFile, window: ByteCount, path: Path) -> Cost {
+  claim if succeeds { has_written(wanted.summary.sha256) }
+
+  // It opens a container only by the two calls that require it to be needed.
+  claim never uses Store.open_container except [Fetcher.open, Fetcher.read]
+  claim never uses SpanReader.read except [Fetcher.next_segment]
+  claim never uses files except [
+    resuming.open,
+    Store.is_linked_to,
+    resuming.read_kept,
+    SpanReader.open,
+    SpanReader.read,
+    RecipeFile.read_part,
+    output.add_to,
+  ]
+
+  // It goes no further with a file of the store's, and fetches from where the file really ends.
+  claim before resuming.read_kept(_, _) { Store.is_linked_to returned false }
+  claim before fetch_and_check(_, _, _, kept_size) {
+    last resuming.read_kept returned found and kept_size == found.size()
+  }
+
   file = resuming.open(path)
   if source.is_linked_to(file) { fail StoreError.output_in_store }
 
-  kept_size = file.size()
-  kept = resuming.read_kept(file, kept_size, wanted)
+  kept = resuming.read_kept(file, wanted)
   with Line = InFlight {} {
     (_, cost) = tasks.all(
-      () => fetch_and_check(source, wanted, window, kept_size),
+      () => fetch_and_check(source, wanted, window, kept.size()),
       () => write_rest(wanted.summary.sha256, file, path, kept),
     )
 

@@ -23,7 +23,7 @@ fn kept_of(held: Str, listed_size: Size = 9) -> Kept {
   })
 
   io.save("resumed", held)
-  read_kept(io.open("resumed"), held.size, source.open_recipe("monday"))
+  read_kept(io.open("resumed"), source.open_recipe("monday"))
 }
 
 test "a file is taken as whole chunks, and the start of the next" {
