@@ -57,6 +57,7 @@ pub fn Draft.add(edit self, chunks: [Chunk], digest: Sha256, edit file: NewFile)
   @writer.add_checkpoint(digest)
   var first = 0
   while first < chunks.size {
+    // The draft is sound again after each stretch that these chunks fill.
     invariant 0 <= first <= chunks.size and @is_sound() and @policy == old @policy
 
     first += @fill_stretch(chunks[first..])
