@@ -18,6 +18,7 @@ one read of a container serves all the chunks that will soon be needed, and repo
     ./capstore list vault
     ./capstore show vault tuesday       # the containers that each stretch refers to
     ./capstore restore vault tuesday -o restored.tar
+    ./capstore restore vault tuesday -o restored.tar --resume
     ./capstore restore vault monday | tar -tf -
     ./capstore forget vault monday      # or by age, with --keep-last 7
     ./capstore prune vault              # gives the space back
@@ -29,6 +30,7 @@ one read of a container serves all the chunks that will soon be needed, and repo
 | backup | `--cap` | 32 | The most old containers that a stretch may refer to |
 | backup | `--stretch-size` | 20M | The most input in a stretch, unless one chunk is larger |
 | restore | `--window` | 64M | How far to look ahead |
+| restore | `--resume` | | Keep what the file that `-o` names already has, and add the rest |
 | forget | `--keep-last` | | Forget all but this many of the newest, in place of naming them |
 | forget | `--prefix` | | With `--keep-last`, consider only the names that begin with this |
 | prune | `--min-unused` | 20 | Rewrite a container if at least this percentage of it is unused |
@@ -36,6 +38,15 @@ one read of a container serves all the chunks that will soon be needed, and repo
 
 A restore prints its cost on standard error. The exit code is 1 for a failure, and 2 for a wrong
 command line. A pipe whose writer died looks finished, so check the writer's exit code too.
+
+## Carrying on a restore
+`--resume` adds to the file itself, from wherever that ends, and fetches only the chunks that end
+beyond it. If it's killed or stops at a missing container, run it again. Give it from the start of a
+long restore, since `-o` alone leaves nothing to carry on from.
+
+It first reads all of the file, to check it against the recipe. If that's longer than the backup, or
+has other bytes, as it may after a power cut, it exits with 1 and leaves it as it is. For other bytes
+it says how many are good, so `truncate -s N FILE` lets you carry on from there.
 
 ## Getting space back
 `forget` takes backups off the list, and prints their names. It forgets nothing if a name is
@@ -83,6 +94,9 @@ chunks that it has read ahead, so a smaller `--window` saves memory and costs mo
 holds one read, which can be a whole container whatever the window, so very large containers can
 make a restore slow and costly in memory.
 
+A resume checks its file on one core, which took 3 s and 13 MB for 2 GiB. It adds the rest as quickly
+as a restore does.
+
 In a store of 60 nightly backups of a 1 GiB image, a prune that kept the last 7 took 2.3 s and 19 MB.
 It removed 93 containers and rewrote 447, and freed 1,287 of 2,532 MiB. A prune holds one container,
 and an entry for each copy in use. A restore reads the end of a rewritten container for its table,
@@ -123,22 +137,31 @@ containers' folder.
 - Each container that it fills joins a backlog, and leaves only once its file has been committed.
   The recipe isn't finished until that backlog has been found empty, after the last one joined.
   Those are separate proofs, and that they work together across threads is tested.
-- No save by `init` or `backup` can replace a file. Apart from forgetting and pruning, the only call
-  that can replace or remove one writes a restore's output, and it follows a check that the output is
+- No save by `init` or `backup` can replace a file. Apart from forgetting and pruning, the only calls
+  that can change or remove one write a restore's output, and they follow a check that the output is
   outside the store. That check itself is only tested.
 
 **Restoring.** Only whole chunks that match their checksums are passed to the output. A restore
 succeeds only if they have the backup's SHA-256, whatever the recipe's checkpoints say, for any
 output under an exbibyte. Both rules are checked on every restore, and what's proved is that the
 checks can't be missed.
-- A plain file that `-o` names is given just those bytes, and only zeros are left as holes. It
-  replaces the old file only after every write has succeeded and the SHA-256 has matched. That each
-  piece begins where the last one ended is only tested. So is the general way to write, which is
-  used for links and pipes, and if that file can't be begun.
+- Without `--resume`, a plain file that `-o` names is given just those bytes, and only zeros are left
+  as holes. It replaces the old file only after every write has succeeded and the SHA-256 has matched.
+  That each piece begins where the last one ended is only tested. So is the general way to write,
+  which is used for links and pipes, and if that file can't be begun.
 - The plan of reads takes each chunk exactly once, before its turn. That it saves reads, and that
   the right bytes are handed on for each chunk, are only tested.
 - The cost counts every read of a container, each byte that those gave, and each container that was
   read. Printing it is only tested.
+
+**Resuming.** A resume opens a container only if the recipe has a chunk in it that ends beyond the
+file. It never writes over the bytes that it found there, or cuts them off. These proofs suppose that
+no other program changes the file meanwhile.
+- It succeeds only if the whole chunks that it read from the file, and then those that it fetched,
+  have the backup's SHA-256, and the file has been synced. That's checked on every resume.
+- The file is given each fetched chunk and nothing else, less the start of one that compared equal to
+  the file's end. That the fetched chunks begin at that one, that each piece is written where the last
+  ended, and the figure for the bytes restored are only tested.
 
 **Forgetting.** Only `forget` removes a backup's recipe, and never in a dry run. It removes one only
 if it was named, or if as many as `--keep-last` with the same prefix come after it in the list, and
@@ -159,7 +182,9 @@ and containers are listed, that the lock is kept, and which files a removal take
 
 ## What's checked at run time
 - A restore checks each chunk's checksum before writing it, and the SHA-256 of the whole at the end.
-  If either is wrong it fails, and a file named by `-o` is left as it was.
+  If either is wrong it fails, and a file named by `-o` is left as it was, unless it's being resumed.
+- A resume checks the fingerprint of each whole chunk in its file, and compares the rest with the
+  first chunk that it fetches, before it adds anything. The SHA-256 at the end covers those too.
 - A backup checks the fingerprint of each chunk that it reads to store again, and fails if that's
   wrong.
 - A prune checks the fingerprint of each chunk that it copies, and leaves the container alone if
@@ -180,6 +205,11 @@ and containers are listed, that the lock is kept, and which files a removal take
 - What forgets and prunes leave, their figures, and what later backups share agree with a simple
   model. A restore opens the same containers afterward, with at most one more read for each that was
   rewritten. Prune removes unfinished files, and leaves other people's.
+- A resume from any byte gives the backup, pruned or not, while the containers that it doesn't need
+  are missing. It leaves holes, refuses a hard link into the store, and takes turns with another.
+- After a kill, a power cut or a failing disk, another resume finishes the file or says where to cut
+  it. But if one is killed just as the disk fails a sync, the next may take lost bytes for good ones,
+  since the system still shows them.
 - After damage to a container or a recipe, a restore is exact or fails, and new backups are whole.
   A restore to a pipe writes all that's before the first damaged chunk.
 - A pipe that gives an error, or a file that shrinks, isn't taken for the end of the input. A file
