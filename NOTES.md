@@ -40,7 +40,8 @@
   a `containers` folder that's empty or has a container. Only the owner can read the folders that it
   makes for containers and recipes. One that's already there keeps its permissions.
 - `backup`, `forget` and `prune` take turns, even in a dry run, and so do resumes of one file. Other
-  commands never wait. A restore of a backup that's forgotten and pruned meanwhile is exact, or fails.
+  commands never wait. A restore of a backup that's forgotten and pruned meanwhile is exact, or
+  fails.
 - A backup that meets damage in an old container stores those chunks afresh, warns, and exits with
   0. If the disk refuses a read, or a copy changes between being compared and being stored again, it
   fails and names the file. It tells such a change only by the 64-bit fingerprint.
@@ -57,9 +58,9 @@
   named through a link without `--resume`.
 - Without `--resume`, a restore with `-o` that's killed leaves a hidden, unfinished file beside the
   output, until the next such restore to that name. `--resume` neither uses nor removes it.
-- `--resume` keeps FILE's bytes, and adds the rest to FILE itself. It refuses a FILE that's longer than
-  the backup, isn't a plain file or a link to one, can't be written, or is a hard link to one of the
-  store's files. It fails if another program changes FILE's size meanwhile.
+- `--resume` keeps FILE's bytes, and adds the rest to FILE itself. It refuses a FILE that's longer
+  than the backup, isn't a plain file or a link to one, can't be written, or is a hard link to one
+  of the store's files. It fails if another program changes FILE's size meanwhile.
 - What a resume has added stays, however it stops, unless the disk fails to sync it. Then it cuts off
   what that run added, since those bytes would read back as good without being on the disk. If it
   can't, it says where to cut. After a power cut, the next resume may refuse a torn FILE.

@@ -145,10 +145,10 @@ containers' folder.
 succeeds only if they have the backup's SHA-256, whatever the recipe's checkpoints say, for any
 output under an exbibyte. Both rules are checked on every restore, and what's proved is that the
 checks can't be missed.
-- Without `--resume`, a plain file that `-o` names is given just those bytes, and only zeros are left
-  as holes. It replaces the old file only after every write has succeeded and the SHA-256 has matched.
-  That each piece begins where the last one ended is only tested. So is the general way to write,
-  which is used for links and pipes, and if that file can't be begun.
+- Without `--resume`, a plain file that `-o` names is given just those bytes, and only zeros are
+  left as holes. It replaces the old file only after every write has succeeded and the SHA-256 has
+  matched. That each piece begins where the last one ended is only tested. So is the general way to
+  write, which is used for links and pipes, and if that file can't be begun.
 - The plan of reads takes each chunk exactly once, before its turn. That it saves reads, and that
   the right bytes are handed on for each chunk, are only tested.
 - The cost counts every read of a container, each byte that those gave, and each container that was
@@ -159,9 +159,9 @@ file. It never writes over the bytes that it found there, or cuts them off. Thes
 no other program changes the file meanwhile.
 - It succeeds only if the whole chunks that it read from the file, and then those that it fetched,
   have the backup's SHA-256, and the file has been synced. That's checked on every resume.
-- The file is given each fetched chunk and nothing else, less the start of one that compared equal to
-  the file's end. That the fetched chunks begin at that one, that each piece is written where the last
-  ended, and the figure for the bytes restored are only tested.
+- The file is given each fetched chunk and nothing else, less the start of one that compared equal
+  to the file's end. That the fetched chunks begin at that one, that each piece is written where the
+  last ended, and the figure for the bytes restored are only tested.
 
 **Forgetting.** Only `forget` removes a backup's recipe, and never in a dry run. It removes one only
 if it was named, or if as many as `--keep-last` with the same prefix come after it in the list, and

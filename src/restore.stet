@@ -253,6 +253,8 @@ fn write_all(expected: [u8; 32], out: Path?) -> Cost {
       and SparseFile.finish returned _
   }
 
+  claim before SparseFile.finish(sparse) { sparse.start == 0 }
+
   // Nothing goes into it but the bytes of a checked segment.
   claim before SparseFile.add(_, piece) {
     last wait_for_checked returned checked and piece == checked.bytes
@@ -295,7 +297,7 @@ pub fn run(source: Store, wanted: RecipeFile, window: ByteCount, out: Path?) -> 
 }
 
 fn write_rest(expected: [u8; 32], file: io.File, path: Path, kept: Kept) -> Cost {
-  claim if succeeds { has_written(expected) }
+  claim if succeeds { has_written(expected) and io.File.sync returned _ }
   claim before Written.add(so_far, _, _) { kept.whole.is_prefix_of(so_far.bytes) }
 
   // The bytes that the file had are never written over, or cut off.
