@@ -103,82 +103,91 @@ and an entry for each copy in use. A restore reads the end of a rewritten contai
 which is 0.4% of it by default, or the whole file if the table turns out to be larger.
 
 ## What's proved
-The proofs say what a command has done if it succeeds, and what it never does. That it succeeds is
-only tested. A command whose work fails never exits with 0. Each thread is proved apart from the
-others, so no proof follows a byte all the way.
+A backup's *recipe* lists where each of its chunks is stored, and a container's *table* lists the
+chunks in it. A chunk's *fingerprint* is a 64-bit checksum.
 
-**Cutting.** Cutting batches of input into chunks, and joining one batch to the next, loses, repeats
-and moves no bytes. The queues between the threads keep their order, and a recipe isn't finished
-until the last batch is in it. Reading the input, and each thread's loop, are only tested.
+The proofs say what a command has done if it succeeds, and what it never does. A command whose work
+fails never exits with 0. These limits apply to all that follows:
+- That a command succeeds, and what it prints, are only tested.
+- Each thread is proved apart from the others. That they work together is only tested, so no proof
+  follows a byte all the way from input to output.
+- That recipes and tables read back as they were written, and that none is missed when the store's
+  files are listed, are only tested.
+- The proofs suppose that no other program changes the store or the output while a command runs.
 
-**Each chunk's place.** The recipe is given one location for each chunk, in order. That's either
-where the chunk's bytes were packed, or a copy that compared equal to them.
-- That supposes that two reads of the same part of a sealed container, in one backup, give the same
-  bytes. A chunk that's stored again is read a second time, and that read is only checked by its
-  fingerprint. NOTES.md has a question about this.
-- A sealed container's file is written with each chunk at its location.
-- That recipes and containers' tables read back as they were written is only tested.
+**Cutting.** Cutting the input into chunks loses, repeats and moves no bytes, and a recipe isn't
+finished until the last of the input is in it. Reading the input, and each thread's loop, are only
+tested.
 
-**The cap.** No stretch is saved that refers to more old containers than the cap that its backup was
-given, or that's over the stretch size, unless it's one chunk. New containers are numbered above all
-that were listed in the store, which is how old ones are told from new.
-- The containers that a stretch keeps supply at least as many bytes as any that it leaves out, and
-  none is left out until the cap is reached. A chunk counts only for the container with its newest
-  copy. That a repeated chunk counts once is only tested.
-- A chunk whose copy is in a kept container is shared with that copy, even at the cap.
+**Each chunk's place.** The recipe is given one place for each chunk, in order. That's either where
+the chunk was stored, or a copy whose bytes compared equal to it.
+- A container's file is written with each chunk at its place.
+- A chunk that's stored again is read a second time from its old container. That read is checked
+  only by its fingerprint.
 
-**Finding copies.** A chunk is taken for new only if the index has nothing with its fingerprint, or
-the bytes at that location differ or are missing. The index is given the chunks of every undamaged
-table, and each chunk that's packed, and it finds the last that it was given with a fingerprint.
-That all the containers are listed, and loaded oldest first, is only tested.
+**The cap.** No stretch is saved that refers to more old containers than the cap that you gave. Nor
+is one that's over the stretch size, unless it's a single chunk.
+- New containers are numbered above all that are in the store, which is how old ones are told from
+  new.
+- Each container that a stretch keeps supplies at least as many bytes as any that it leaves out, and
+  none is left out until the cap is reached. That a chunk counts for the container with its newest
+  copy, and just once if it repeats, is only tested.
+- A chunk that was found in a kept container is shared with that copy, even at the cap.
 
-**Saving.** A backup that succeeds has committed its recipe, under its name, after a sync of the
-containers' folder.
-- Each container that it fills joins a backlog, and leaves only once its file has been committed.
-  The recipe isn't finished until that backlog has been found empty, after the last one joined.
-  Those are separate proofs, and that they work together across threads is tested.
-- No save by `init` or `backup` can replace a file. Apart from forgetting and pruning, the only calls
-  that can change or remove one write a restore's output, and they follow a check that the output is
-  outside the store. That check itself is only tested.
+**Finding copies.** A backup looks for each chunk by its fingerprint, in an index of every undamaged
+table and of the chunks that it has stored so far. It takes the chunk for new only if there's no
+entry, or if the bytes at the last entry differ or are missing. That the last entry is the newest
+copy is only tested.
 
-**Restoring.** Only whole chunks that match their checksums are passed to the output. A restore
-succeeds only if they have the backup's SHA-256, whatever the recipe's checkpoints say, for any
-output under an exbibyte. Both rules are checked on every restore, and what's proved is that the
-checks can't be missed.
+**Saving.** A backup that succeeds has saved its recipe under its name, after syncing the containers'
+folder.
+- The recipe isn't finished while a container is waiting to be saved, and a container counts as
+  waiting until its file is on the disk.
+- `init` and `backup` never replace a file. Apart from `forget` and `prune`, only a restore can change
+  or remove one. That's its output, and it first checks that this is outside the store. That the
+  check gives the right answer is only tested.
+
+**Restoring.** Only whole chunks that match their fingerprints are sent to the output. A restore
+succeeds only if all that it sent has the backup's SHA-256, for any backup under an exbibyte. Both
+rules are checked on every restore, and what's proved is that the checks can't be missed.
 - Without `--resume`, a plain file that `-o` names is given just those bytes, and only zeros are
   left as holes. It replaces the old file only after every write has succeeded and the SHA-256 has
-  matched. That each piece begins where the last one ended is only tested. So is the general way to
-  write, which is used for links and pipes, and if that file can't be begun.
-- The plan of reads takes each chunk exactly once, before its turn. That it saves reads, and that
-  the right bytes are handed on for each chunk, are only tested.
+  matched. That each write goes to the right place in the file is only tested. So is the other way
+  to write, which is used for links and pipes, or if the usual one can't start.
+- The plan of reads takes each chunk exactly once, before it's needed. That it saves reads, and that
+  each chunk gets the right bytes from them, are only tested.
 - The cost counts every read of a container, each byte that those gave, and each container that was
-  read. Printing it is only tested.
+  read. That a resume reports its cost rightly is only tested.
 
-**Resuming.** A resume opens a container only if the recipe has a chunk in it that ends beyond the
-file. It never writes over the bytes that it found there, or cuts them off. These proofs suppose that
-no other program changes the file meanwhile.
-- It succeeds only if the whole chunks that it read from the file, and then those that it fetched,
-  have the backup's SHA-256, and the file has been synced. That's checked on every resume.
-- The file is given each fetched chunk and nothing else, less the start of one that compared equal
-  to the file's end. That the fetched chunks begin at that one, that each piece is written where the
-  last ended, and the figure for the bytes restored are only tested.
+**Resuming.** A resume opens a container only if it needs a chunk from it that the file doesn't
+wholly have yet. It never writes over the bytes that it found in the file, or cuts them off.
+- It succeeds only if the whole chunks that it read from the file, followed by those that it fetched,
+  have the backup's SHA-256. That's checked on every resume.
+- It doesn't read the finished file back. So if another program cuts, overwrites or replaces the file
+  meanwhile, a resume can exit with 0 and leave a wrong file (see REVIEWS.md).
+- It adds the chunks that it fetched, and nothing else. If the file ends partway through the first,
+  it compares that part, and adds the rest. That it fetches from the right chunk on, and that each
+  write goes to the right place, are only tested.
+- It syncs the file before it succeeds. That the sync comes after the last write is only tested.
 
 **Forgetting.** Only `forget` removes a backup's recipe, and never in a dry run. It removes one only
-if it was named, or if as many as `--keep-last` with the same prefix come after it in the list, and
-are no older. That it forgets all that it should, and prints them, is only tested.
+if you named it, or if with `--keep-last N` at least N with the prefix come after it in the list.
+- That the list is in the order that the backups were made is only tested. It can be wrong after a
+  damaged recipe is put back, and then `--keep-last` can forget the newest (see REVIEWS.md).
+- That it forgets all that it should is only tested.
 
 **Pruning.** Only `prune` removes or rewrites a container, and never in a dry run. It changes nothing
-until it has taken the lock, read every listed recipe and synced their folder. That all the recipes
-and containers are listed, that the lock is kept, and which files a removal takes are only tested.
-- No container that one of those recipes refers to is removed. A rewrite keeps every copy that they
-  refer to, and no other.
-- A rewritten file has those chunks end to end, and each matches its checksum, which is checked on
-  every rewrite. It's saved before the old file is removed. Given its table, each chunk is looked for
-  where it now is. That the table reads back, and that backups and restores use the right one, are
-  only tested.
-- A prune that succeeds has dealt with every listed container, and removed or rewritten just those
-  that the rules name. Each adds what its table says to the bytes freed or still unused, and to the
-  counts. The bytes in use, the totals and their printing are only tested.
+until it has locked the store, read every recipe and synced their folder. That it keeps the lock,
+and that removing a container takes the right files, are only tested.
+- No container that a recipe refers to is removed. A rewrite keeps every copy that the recipes refer
+  to, and no other.
+- Each chunk in a rewritten file matches its fingerprint, which is checked on every rewrite. That
+  file is saved before the old one is removed.
+- A rewritten container's table leads to where each chunk now is. That backups and restores use the
+  right table is only tested.
+- A prune that succeeds has dealt with every container. It has removed just those with nothing in
+  use, and rewritten just those with enough unused. Each adds what its table says to the bytes freed
+  or still unused, and to the counts. The bytes in use and the totals are only tested.
 
 ## What's checked at run time
 - A restore checks each chunk's checksum before writing it, and the SHA-256 of the whole at the end.
