@@ -83,3 +83,99 @@ I couldn't try a power cut, or a kill just as the disk really loses a sync.
   zeros.
 - Names of 255 bytes, with odd Unicode, or not in UTF-8; links and `..` in paths; closed, full and
   slow streams; a late writer to a named pipe; a restore piped into a backup; and a single core.
+
+## 2027-01-07, of a5e9d58
+
+This looked where the review above didn't. The code is the same, so that one's bugs are still open.
+
+### Bugs, worst first
+
+**1. If a store's link is repointed, or its folder replaced, while a command runs, the command
+carries on in the other store.** A prune then destroys that store's backups, and exits with 0.
+
+    head -c 1G /dev/urandom > image
+    capstore init a; capstore backup a mon image; echo tue | capstore backup a tue
+    cp -a a b; capstore forget a mon; ln -s a v
+    capstore prune v &
+    while [ -e a/containers/00000001 ]; do :; done
+    ln -sfn b v; wait $!; echo $?; capstore restore b mon -o out
+
+It should finish pruning `a`, or fail. NOTES.md lets the store's folder be a link, and nobody forgot
+`mon` in `b` (rules 5 and 7). In 10 of 10 runs it removed over 250 of `b`'s 258 containers, gave no
+warning and exited with 0. `b` still lists `mon`, which can't be restored. When `b` was an unrelated
+store, it removed 46 or 47 of its 51 containers, all of them in use, and only then exited with 1.
+
+A backup goes wrong in the same way, as when the owner starts a new store during the nightly run:
+
+    rm v; capstore init v
+    { head -c 50M image; sleep 1; mv v v.old; capstore init v; tail -c 50M image; } |
+      capstore backup v mon
+
+It should be whole in one store, or fail (rule 5). Each time it exited with 0 and no warning, with
+its recipe and 10 containers in `v.old` and the other 16 in `v`. Neither store can restore it, and a
+prune of `v` removed those 16. README.md says that the proofs suppose that no other program changes
+the store, but the rules make no such exception, and no file in either store was touched.
+
+**2. `forget --keep-last` counts a link to a recipe as a newer backup, and can forget every real
+one.**
+
+    capstore init t
+    for day in 01 02 03; do echo $day | capstore backup t 2027-01-$day; done
+    ln -s 2027-01-03 t/backups/latest
+    capstore forget t --keep-last 1
+
+Before the forget, `list` shows `latest` and it restores. NOTES.md refuses only links that lead
+outside the store. So the newest backup should still restore afterward (rule 7), or else the command
+should refuse. It forgot all three, exited with 0, and left just the link, which now leads nowhere.
+Nothing can be restored, and `list`, `prune` and every new backup fail until `latest` is forgotten.
+
+**3. One unreadable sector fails the restore of a backup that has no chunk on it.** I made the 4K at
+1.5M in `containers/00000001` unreadable by changing the results of the program's reads with ptrace.
+As with a disk, a read that began before it came up short, and one that began in it gave EIO.
+
+    head -c 3M /dev/urandom > one; { head -c 1M one; tail -c 1M one; } > two
+    capstore init s; capstore backup s one one
+    # The sector goes bad here.
+    capstore backup s two two
+    capstore restore s two | wc -c; capstore restore s one | wc -c
+
+- `two` was saved without a warning, and all of its chunks can be read, so it should restore (rule
+  5). It wrote nothing, and exited with 1 and "the system reported an error". `-o` and `--resume`
+  failed too. `--window 1` restored it exactly, but nothing tells the user to try that.
+- NOTES.md says that a restore to a pipe writes all that's before the first damaged chunk, which for
+  `one` was 1,566,568 bytes. It wrote none.
+
+With wrong bytes at that place, and no read error, both restores did as they should.
+
+**4. Two small ones.**
+- `list` and `forget` leave U+200E out of a name, so they can print another backup's. With backups
+  named `mon` and `$'mon\xe2\x80\x8e'`, forgetting the second printed `mon`, which was still there.
+  Such marks come with pasted dates. It should print the name, or � as for other hidden characters.
+- README.md says that a backup holds up to a stretch of new chunks. With `--container-size 1G`, a
+  backup of 1 GiB held 1,190 MiB, though its stretch was 20M.
+
+### Gaps for the owner to decide
+NOTES.md or README.md allows each of these. I saw each happen.
+- If the disk can't read one old recipe, every new backup fails, and `list` shows none of the others.
+  A bad sector under a chunk that the input still has fails each backup too, even with `--cap 0`. So
+  a disk that's starting to fail stops the nightly backups, where wrong bytes only bring a warning.
+- `capstore prune v | capstore backup v log` hangs if the backup gets its turn first. So does
+  `flock v capstore backup v …`, as a cron job might have it. After 10 s the waiting command says
+  that it's waiting for the lock.
+- A restore holds a chunk three times over, and a resume nearly five. With `--chunk-size 1G`, a
+  2.5 GiB image of zeros took 7.6 GiB to restore, and 12.3 GiB to resume.
+
+I didn't try a block device, a network disk, or a user other than root.
+
+### What else I tried, and found sound
+- 2,079 random stores in which containers were flipped, cut, lengthened, lost, renamed, copied and
+  put back, or the settings remade, between backups, forgets, prunes and resumes. Over 157,000
+  restores, no command harmed a backup that had been restorable, every new backup was whole, and
+  each of 12,449 dry runs printed what its prune did.
+- Input from a connection that's reset, a terminal that hangs up and a non-blocking pipe, and eight
+  signals in the middle of a backup. Output to a terminal, a non-blocking pipe and `/dev/fd/3`.
+- An input file that's removed, renamed, replaced, linked, cut or added to during its backup.
+- Limits on file size and open files, odd names for `-o`, repeated and extreme options, and the
+  hidden files of killed backups with very long names.
+- One chunk of 2.5 GiB, sizes of 1 and 1T, 4,000 backups in a store, periodic and sparse data, a
+  store inside another, and a store's own files as input.
