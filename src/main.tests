@@ -1,6 +1,7 @@
 // These tests run the real main on a simulated machine.
 import codec
 import file_details
+import io
 import random
 import sha256
 import server/scenarios {
@@ -8,6 +9,7 @@ import server/scenarios {
   run_command, write_file, main_host, start_command,
 }
 import sim
+import system
 import tasks
 import ./plain
 
@@ -1428,5 +1430,70 @@ test "a backup with several checkpoints and parts is finished from any of them" 
       write_file("out", text[..size])
       expect four_figures(resume("long -o out"))[0] == text.size - size and read_file("out") == text
     }
+  })
+}
+
+// Makes a symbolic link, in place of any that's there.
+fn make_link(at: Str, to: Str) {
+  main_host().run_function(() => {
+    io.remove(system.any_path(at)) catch e { panic("{e}") }
+    file_details.make_symlink(system.any_path(to), system.any_path(at)) catch e { panic("{e}") }
+  })
+}
+
+fn move(from: Path, to: Path) {
+  main_host().run_function(() => io.rename(from, to) catch e { panic("{e}") })
+}
+
+// The files below a folder, by their paths from it.
+fn files_in(folder: Str) -> Map<Text, List<u8>> {
+  var found = Map<Text, List<u8>>()
+  for path, contents in all_files() {
+    if path.strip_prefix("{folder}/") is some(below) { found[below] = contents }
+  }
+
+  found
+}
+
+fn copy_store(to: Str) {
+  for path, contents in files_in("store") { write_file("{to}/{path}", contents) }
+}
+
+test "a prune stays in its store when the link to that is repointed" with scenarios {
+  with_two_days(() => {
+    copy_store("other")
+    forget("mon tue")
+    make_link("v", to: "store")
+    (result, left) = sim.pause_at_file_operation(
+      30,
+      1m,
+      () => run_command("prune v"),
+      _ => {
+        make_link("v", to: "other")
+        container_names()
+      },
+    )
+
+    expect left is some(names) and not names.is_empty()
+    expect run_command("restore other mon").stdout == "abcdefghijkl"
+    expect result.exit_code == 0 and container_names() == ""
+  })
+}
+
+test "a backup stays in its store when that's renamed, and another is made" with scenarios {
+  text = letters(1, 9000)
+  with_store(() => {
+    (result, begun) = sim.pause_at_file_operation(
+      60,
+      1m,
+      () => run_command("backup store mon", input: text),
+      _ => {
+        move("store", "renamed")
+        run_command("init store")
+      },
+    )
+
+    expect begun == CommandResult {} and result.exit_code == 0 and container_names() == ""
+    expect run_command("restore renamed mon").stdout == text
   })
 }
