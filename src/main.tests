@@ -1441,8 +1441,10 @@ fn make_link(at: Str, to: Str) {
   })
 }
 
-fn move(from: Path, to: Path) {
-  main_host().run_function(() => io.rename(from, to) catch e { panic("{e}") })
+fn move(from: Str, to: Str) {
+  main_host().run_function(() => io.rename(system.any_path(from), system.any_path(to)) catch e {
+    panic("{e}")
+  })
 }
 
 // The files below a folder, by their paths from it.
@@ -1455,13 +1457,13 @@ fn files_in(folder: Str) -> Map<Text, List<u8>> {
   found
 }
 
-fn copy_store(to: Str) {
-  for path, contents in files_in("store") { write_file("{to}/{path}", contents) }
+fn write_files(folder: Str, files: Map<Text, List<u8>>) {
+  for path, contents in files { write_file("{folder}/{path}", contents) }
 }
 
 test "a prune stays in its store when the link to that is repointed" with scenarios {
   with_two_days(() => {
-    copy_store("other")
+    write_files("other", files_in("store"))
     forget("mon tue")
     make_link("v", to: "store")
     (result, left) = sim.pause_at_file_operation(
@@ -1495,5 +1497,99 @@ test "a backup stays in its store when that's renamed, and another is made" with
 
     expect begun == CommandResult {} and result.exit_code == 0 and container_names() == ""
     expect run_command("restore renamed mon").stdout == text
+  })
+}
+
+// Runs a command on the folder `first`, by the path `v`. Just before its `operation`th file
+// operation, `v` comes to mean the folder `second`. Returns none if the command ended first.
+fn run_swapped(command: Str, operation: Int, is_by_link: Bool) -> CommandResult? {
+  if is_by_link { make_link("v", to: "first") } else { move("first", "v") }
+  (result, swap) = sim.pause_at_file_operation(
+    operation,
+    1m,
+    () => run_command(command),
+    _ => {
+      if is_by_link {
+        make_link("v", to: "second")
+      } else {
+        move("v", "first")
+        move("second", "v")
+      }
+    },
+  )
+
+  if not is_by_link {
+    move("v", if swap is none { "first" } else { "second" })
+  }
+
+  if swap is none { none } else { result }
+}
+
+test "whenever its path comes to mean another store, a command acts on the first alone"
+    with scenarios {
+  set_time_limit(120s)
+  is_by_link = each(true, false)
+  command = each(
+    "backup v fri documents/letter",
+    "restore v wed --window 1",
+    "restore v wed -o out",
+    "restore v wed -o out --resume",
+    "list v",
+    "show v wed",
+    "forget v wed",
+    "forget v --keep-last 1",
+    "prune v",
+  )
+
+  with_work_to_prune(() => {
+    _ = back_up("sat", "f")
+    write_file("store/containers/.00000009.5be6b533e58c2c80.saving~", "unfinished")
+    expect run_command("init other --chunk-size 1 --container-size 2") == CommandResult {}
+    for name in ["sat", "wed", "sun"] {
+      expect run_command("backup other {name}", input: "{name}day").exit_code == 0
+    }
+
+    (first, second) = (files_in("store"), files_in("other"))
+    write_files("first", first)
+    write_files("second", second)
+    expected = run_command(command.replace(" v", " store"))
+    (expected_files, expected_out) = (files_in("store"), read_file("out"))
+    expect expected.exit_code == 0
+
+    // Until its first operation, a command hasn't begun in either store.
+    for operation in 2..1000 {
+      for path, _ in files_in("first") { remove_file("first/{path}") }
+      write_files("first", first)
+      if read_file("out") is not none { remove_file("out") }
+      result = run_swapped(command, operation, is_by_link) else return
+      expect files_in("second") == second
+      if result.exit_code == 1 {
+        // It can no longer tell whether its output is in the store.
+        expect command.contains(" -o ") and files_in("first") == first and read_file("out") is none
+      } else {
+        expect result == expected and read_file("out") == expected_out
+        expect files_in("first") == expected_files
+      }
+    }
+
+    panic("the command never ended")
+  })
+}
+
+test "whenever its path comes to mean another folder, init makes one whole store" with scenarios {
+  last_operation = 80
+  (operation, is_by_link) = (each(1..=last_operation), each(true, false))
+  with_tool(() => {
+    for folder in ["first", "second"] {
+      main_host().run_function(() => io.make_folders("./{folder}") catch e { panic("{e}") })
+    }
+
+    result = run_swapped("init v", operation, is_by_link) else return
+    expect result == CommandResult {} and operation < last_operation
+    held = ["first", "second"].map(
+      folder => main_host().run_function(() => io.list_names("./{folder}") catch e { panic("{e}") })
+    )
+
+    expect held.map(names => names.join(" ")).sorted() == ["", "backups containers settings"]
   })
 }
