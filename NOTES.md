@@ -1,11 +1,7 @@
 # Notes
 
 ## Open questions about the spec
-- **What should `--resume` do if FILE's bytes aren't the start of the backup?** Rule 1 forbids adding
-  to them and reporting success, and the ticket says to keep them. Here it exits with 1, leaves FILE
-  as it is, and says how many of its bytes are good. So every resume first reads all of FILE.
-- **Does FILE "have" a chunk that's still to come, if the same chunk is also earlier in it?** Here it
-  doesn't. Each chunk that ends beyond FILE is fetched from its container, which has to be there.
+None.
 
 ## Rules that must always hold
 1. A restore gives me exactly the bytes that I backed up, or else it tells me that it failed.
@@ -21,6 +17,7 @@
 8. After a prune that succeeds, no container is left that its rules would remove or rewrite, and the
    figures that it printed are true.
 9. A resumed restore opens no container that's needed only for the part that I already have.
+10. A command never changes any store but the one where it began.
 
 ## Other rules
 - The old containers are all that were sealed before the stretch began, even earlier in the same
@@ -61,12 +58,18 @@
 - `--resume` keeps FILE's bytes, and adds the rest to FILE itself. It refuses a FILE that's longer
   than the backup, isn't a plain file or a link to one, can't be written, or is a hard link to one
   of the store's files. It fails if another program changes FILE's size meanwhile.
+- A resume fetches each chunk that ends beyond FILE from its container, even if the same chunk is
+  also earlier in FILE.
 - What a resume has added stays, however it stops, unless the disk fails to sync it. Then it cuts off
   what that run added, since those bytes would read back as good without being on the disk. If it
   can't, it says where to cut. After a power cut, the next resume may refuse a torn FILE.
 - A resume's `bytes restored` are those that it added. The chunk that FILE ends in is fetched whole,
   and all of it counts as read.
-- The store's own folder may be a link, but a link inside it that leads outside is refused.
+- The store's own folder may be a link, but a link inside it that leads outside is refused. So is a
+  link among the recipes or the containers that leaves their folder on its way.
+- A command finishes in the store where it began, even if that's renamed or its link is repointed.
+  It may exit with 1 instead if the store is removed, is moved just as the command begins, or has
+  links inside it.
 - `-o` refuses a link to a file that doesn't exist, since that could lead into the store.
 - Backups that the first release made still restore, but their SHA-256 is checked on one core. That
   release reports a newer backup's recipe as damaged.

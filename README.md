@@ -211,6 +211,8 @@ and that removing a container takes the right files, are only tested.
 - A kill, a power cut or a failing disk in a forget or a prune leaves every listed backup whole, and
   another run finishes the job. Commands that run beside them act as if they took turns, except that
   the restore of a forgotten backup may fail.
+- If a store is renamed, or its link repointed, at any point in a command, the other store is left
+  alone.
 - What forgets and prunes leave, their figures, and what later backups share agree with a simple
   model. A restore opens the same containers afterward, with at most one more read for each that was
   rewritten. Prune removes unfinished files, and leaves other people's.

@@ -5,7 +5,7 @@ with Fs, Disk, FileInfo, FileControl = FakeDisk.new()
 test "a sealed container lists its chunks, and holds each where it said" (chunks: List<List<u8>>) {
   var open = OpenContainer(7)
   locations = chunks.map(chunk => open.add(Chunk(chunk).held()))
-  new_file.save(".", "container", (edit file) => open.seal(edit file))
+  new_file.save(io.Folder.open_to_edit("."), "container", (edit file) => open.seal(edit file))
   file = io.open("container")
   expect read_table(file, 7) == locations
   for index, location in locations {
@@ -25,6 +25,6 @@ test "chunks that cross the pieces of a write come out whole" {
   chunks = [write_size - 1, 1, 2 * write_size + 5, 9].map(size => List.filled(size, u8.wrap(size)))
   var open = OpenContainer(1)
   for chunk in chunks { _ = open.add(Chunk(chunk).held()) }
-  new_file.save(".", "container", (edit file) => open.seal(edit file))
+  new_file.save(io.Folder.open_to_edit("."), "container", (edit file) => open.seal(edit file))
   expect io.read("container").starts_with(chunks.join([]))
 }

@@ -23,11 +23,12 @@ claim never uses files except [
   files.read,
   new_file.save,
   new_file.NewFile.add,
-  io.lock,
-  io.make_folders,
-  io.make_private_folders,
-  io.save_new,
-  io.sync,
+  io.Folder.lock,
+  io.Folder.make_folders,
+  io.Folder.open_or_create,
+  io.Folder.open_to_edit,
+  io.Folder.save_new,
+  io.Folder.sync,
   output.add_to,
   output.write_to,
   resuming.open,

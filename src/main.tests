@@ -1593,3 +1593,78 @@ test "whenever its path comes to mean another folder, init makes one whole store
     expect held.map(names => names.join(" ")).sorted() == ["", "backups containers settings"]
   })
 }
+
+test "a link to a recipe is followed as far as it stays in their folder" with scenarios {
+  (target, complaint) = each(
+    ("mon", ""),
+    ("./mon", ""),
+    ("old/../mon", ""),
+    ("old/alias", ""),
+    ("/here/store/backups/old/alias", ""),
+    ("../backups/mon", "access is denied"),
+    ("/here/documents/letter", "access is denied"),
+    ("tue", "no such file or folder"),
+    ("mon/mon", "it isn't a folder"),
+    ("latest", "the path or the operation is invalid"),
+  )
+
+  with_backups("mon", () => {
+    write_file("store/backups/old/README", "")
+    make_link("store/backups/old/alias", to: "../mon")
+    make_link("store/backups/attic", to: "old")  // This counts as a folder.
+    make_link("store/backups/latest", to: target)
+    if complaint.is_empty() {
+      expect listed_names() == "latest mon" and restored("latest") == "mon"
+    } else {
+      expect run_command("list store") == refusal("\"store/backups/latest\": {complaint}")
+    }
+  })
+}
+
+test "any other part of a store may be a link to somewhere inside it" with scenarios {
+  (path, target) = each(
+    ("settings", "moved"),
+    ("containers", "../store/moved"),
+    ("backups", "/here/store/moved"),
+    ("containers/00000001", "moved"),
+  )
+
+  with_two_days(() => {
+    move("store/{path}", if path.has('/') { "store/containers/moved" } else { "store/moved" })
+    make_link("store/{path}", to: target)
+    expect figure(back_up("wed", "abz"), "shared") == 2
+    forget("mon")
+    expect pruned() == [9, 7, 0, 1, 2] and restored("tue") == "abcefixyab"
+  })
+}
+
+test "a store that has lost its containers' folder can still be listed" with scenarios {
+  with_backups("mon", () => {
+    move("store/containers", "elsewhere")
+    expect listed_names() == "mon"
+    expect run_command("restore store mon")
+      == refusal("\"store/containers/00000001\": no such file or folder")
+  })
+}
+
+test "a link in a store never leads into the store that has taken its path" with scenarios {
+  (path, target) = each(("backups/mon", "backups/.moved"), ("containers", "moved"))
+  last_operation = 40
+  operation = each(2..=last_operation)
+  with_tool(() => {
+    for folder in ["first", "second"] {
+      expect run_command("init {folder}") == CommandResult {}
+      expect run_command("backup {folder} mon", input: folder).exit_code == 0
+      move("{folder}/{path}", "{folder}/{target}")
+      make_link("{folder}/{path}", to: target.trim_prefix("backups/"))
+    }
+
+    result = run_swapped("restore v mon", operation, is_by_link: true) else return
+    expect operation < last_operation
+    if result.exit_code == 0 {
+      expect result.stdout == "first"
+    } else {
+      expect result.exit_code == 1 and result.stdout == "" and result.stderr.contains("changed")
+    }
+  })
+}

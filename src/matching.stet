@@ -324,5 +324,5 @@ pub fn Finder.read_again(edit self, source: Store, location: Location) -> HeldCh
   }
 
   path = if @moved.has(id) { source.rewritten_path(id) } else { source.container_path(id) }
-  fail io.error(path, :changed)
+  fail io.Error { path, reason: :changed }
 }

@@ -94,7 +94,7 @@ test "whatever the files have been renamed to, a chunk is found only where it is
   var held: List<Text?> = ["a", "b", "c", none]
   for (from, to) in renames {
     if from == to or held[from - 1] is none { continue }
-    io.rename(source.container_path(from), source.container_path(to))
+    io.rename("store/containers/{store.file_name(from)}", "store/containers/{store.file_name(to)}")
     held[to - 1] = held[from - 1].take()
   }
 

@@ -24,7 +24,7 @@ pub fn NewFile.add(edit self, piece: [u8]) {
 
 // The file appears whole and durable once `fill` has returned, and not at all if that fails.
 pub fn save<T: Owned, E>(
-  folder: Path,
+  folder: io.Folder,
   name: Str,
   fill: fn(edit NewFile) -> T fails E | io.Error,
 ) -> T fails E | io.Error {
@@ -33,19 +33,13 @@ pub fn save<T: Owned, E>(
     saved == name and chosen.overwrite is :nothing
   }
 
-  claim never uses files except [
-    io.Folder.open_to_edit,
-    file_changes.with_uncommitted_file_in,
-    PendingFile.commit,
-    fill,
-  ]
+  claim never uses files except [file_changes.with_uncommitted_file_in, PendingFile.commit, fill]
 
   claim if succeeds { PendingFile.commit returned _ }
 
-  parent = io.Folder.open_to_edit(folder)
   options = file_changes.SaveOptions { mode: 0o666, overwrite: :nothing }
-  file_changes.with_uncommitted_file_in(parent, name, options, pending => {
-    var file = NewFile { file: pending.file, path: parent.name_of(name) }
+  file_changes.with_uncommitted_file_in(folder, name, options, pending => {
+    var file = NewFile { file: pending.file, path: folder.name_of(name) }
     result = fill(edit file)
     pending.commit()
     result

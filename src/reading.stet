@@ -45,8 +45,7 @@ pub type SpanReader {
   pub readonly history: ProofOnly<List<Span>> = proof_only([]),
 }
   claim every (id, file) in @files {
-    file.name == @source.container_path(id).display()
-      or file.name == @source.rewritten_path(id).display()
+    file.name == @source.container_path(id) or file.name == @source.rewritten_path(id)
   }
   claim @start <= @end <= @start + @buffer.size
   claim @start == @end

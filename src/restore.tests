@@ -211,7 +211,7 @@ test "fetching begins at the first chunk that isn't wholly kept" {
   (source, wanted) = stored("aa bb dd ee ff", "aa bb dd ee ff", "")
   (kept_size, rest, containers) =
     each((1, "aabbddeeff", 2), (3, "bbddeeff", 2), (4, "ddeeff", 1), (9, "ff", 1), (10, "", 0))
-  for id in 1..=2 - containers { io.remove(source.container_path(id)) }
+  for id in 1..=2 - containers { io.remove("store/containers/{store.file_name(id)}") }
   (segments, cost) = segments_after(source, wanted, kept_size)
   expect segments == [(none, rest)]
   expect cost

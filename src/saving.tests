@@ -15,8 +15,8 @@ fn filled_with_id(id: ContainerId) -> OpenContainer {
   filled
 }
 
-fn has_file(target: Store, id: ContainerId) -> Bool {
-  io.read(target.container_path(id)).starts_with("{id};")
+fn has_file(id: ContainerId) -> Bool {
+  io.read("store/containers/{store.file_name(id)}").starts_with("{id};")
 }
 
 test "a wait ends only when its containers are in their files, however the saves take turns" {
@@ -28,7 +28,7 @@ test "a wait ends only when its containers are in their files, however the saves
       () => {
         for id in 1..=count { submit(filled_with_id(id)) }
         wait_for(2)
-        expect has_file(target, 2)
+        expect has_file(2)
         finish()
         expect target.container_ids().size == count
       },
@@ -36,12 +36,12 @@ test "a wait ends only when its containers are in their files, however the saves
   })
 
   Disk.restart(0)
-  for id in 1..=count { expect has_file(target, id) }
+  for id in 1..=count { expect has_file(id) }
 }
 
 test "finish doesn't return if a save has failed" {
   target = new_store()
-  io.save(target.container_path(2), "taken")
+  io.save("store/containers/{store.file_name(2)}", "taken")
   expect tasks.all(
     () => save_all(target),
     () => {

@@ -7,6 +7,9 @@
 //
 // A rewritten container has another name so that a restore can tell it without a read. If both
 // names are there, the plain one counts.
+//
+// The store's path may come to mean another store while a command runs. So its folders are opened
+// once, and each file is reached through those.
 import bytes { Bytes }
 import file_changes { PendingFile }
 import file_details
@@ -18,6 +21,7 @@ import ./compacting { Compacted }
 import ./container { ContainerId, OpenContainer }
 import ./new_file { NewFile }
 import ./recipe { Recipe, RecipeFile, Stretch, Summary }
+import ./subfolder { Subfolder }
 
 pub data Settings { chunk_size: ByteCount, container_size: ByteCount }
 
@@ -28,6 +32,7 @@ pub table StoreError | message: LogLine {
   already_a_store    | "there's already a store in that folder"
   not_empty          | "that folder has other files in it"
   damaged_settings   | "the store's settings file is damaged; remove it, and run init again"
+  moved              | "the store was moved or replaced as the command began"
   name_taken         | "there's already a backup with that name"
   no_such_backup     | "there's no backup with that name"
   damaged_recipe     | "a backup's recipe is damaged"
@@ -55,39 +60,65 @@ pub data Listing { name: Text, summary: Summary? }
 
 pub fn Listing.number(self) -> Size { @summary?.number else 0 }
 
-pub type Store { folder: Path, pub readonly settings: Settings }
+pub type Store {
+  path: Path,
+  top: io.Folder,
+  containers: Subfolder,
+  recipes: Subfolder,
+  pub readonly settings: Settings,
+}
 
 // This also finishes a store that was half made, or that has lost its settings.
-pub fn create(folder: Path, settings: Settings) {
-  io.make_folders(folder)
-  names = finished_names(folder)
+pub fn create(path: Path, settings: Settings) {
+  top = io.Folder.open_or_create(path)
+  names = finished_names(top)
   if names.has("settings") { fail StoreError.already_a_store }
-  if not names.is_empty() and not is_left_by_store(folder, names) { fail StoreError.not_empty }
+  if not names.is_empty() and not is_left_by_store(top, path, names) { fail StoreError.not_empty }
 
-  io.make_private_folders("{folder}/containers")
-  io.make_private_folders("{folder}/backups")
+  make_private_folder(top, "containers")
+  make_private_folder(top, "backups")
   contents = block.of(bytes.encode(settings))
-  io.save_new("{folder}/settings", contents) catch io.Error { reason: :exists, .. } {
+  top.save_new("settings", contents) catch io.Error { reason: :exists, .. } {
     fail StoreError.already_a_store
+  }
+}
+
+// One that's already there, perhaps as a link, keeps its permissions.
+fn make_private_folder(top: io.Folder, name: Str) {
+  top.make_folders(name, mode: 0o700) catch io.Error { reason: :link, .. } { return }
+  if file_details.metadata_in(top, name) is some(found) and (found.mode & 0o077) != 0 {
+    Log.line(
+      "The folder {top.name_of(name)} should be private, but it's open to other users. Run chmod 700 on it."
+    )
   }
 }
 
 // People have folders of their own with these two names. A store makes `containers` first, and that
 // stays empty until it has a container.
-fn is_left_by_store(folder: Path, names: [Text]) -> Bool {
+fn is_left_by_store(top: io.Folder, path: Path, names: [Text]) -> Bool {
   if names != ["containers"] and names != ["backups", "containers"] { return false }
-  held = finished_names("{folder}/containers")
+  held = finished_names(Subfolder(top, "containers", "{path}/containers").folder())
   held.is_empty() or held.any(name => id_of(name) is not none)
 }
 
-pub fn open(folder: Path) -> Store {
-  file = io.open("{folder}/settings") catch io.Error { reason: :missing, .. } {
+pub fn open(path: Path) -> Store {
+  top = io.Folder.open_to_edit(path) catch io.Error { reason: :missing, .. } {
+    fail StoreError.not_a_store
+  }
+
+  file = subfolder.open_file(
+    top,
+    "settings",
+    "{path}/settings",
+  ) catch io.Error { reason: :missing, .. } {
     fail StoreError.not_a_store
   }
 
   found = block.read_last(file) else fail StoreError.damaged_settings
   settings = bytes.try_decode<Settings>(found.payload) else fail StoreError.damaged_settings
-  Store { folder, settings }
+  containers = Subfolder(top, "containers", "{path}/containers")
+  recipes = Subfolder(top, "backups", "{path}/backups")
+  Store { path, top, containers, recipes, settings }
 }
 
 // Whether a file that's saved at `path` would be in the store. A pipe has no place to compare.
@@ -99,7 +130,12 @@ pub fn Store.would_hold(self, path: Path) -> Bool {
     none => if io.stat_no_follow(path) is not none { fail StoreError.dangling_output }
   }
 
-  io.is_within(path, @folder)
+  is_within = io.is_within(path, @path)
+  if not (io.stat(@path) is some(now) and @top.stat() is some(held) and now.is_same_file(held)) {
+    fail StoreError.moved
+  }
+
+  is_within
 }
 
 // Whether `file` is a hard link to one of the store's own, so that a write in place would damage
@@ -107,37 +143,33 @@ pub fn Store.would_hold(self, path: Path) -> Bool {
 pub fn Store.is_linked_to(self, file: io.File) -> Bool {
   if file_details.metadata_of(file).links < 2 { return false }
   linked = file.stat()
-  [@folder, @containers_folder(), @backups_folder()].any(
-    folder => io.list(folder).any(entry => entry.stat.is_same_file(linked))
-  )
+  entries = @top.list() + @containers.folder().list() + @recipes.folder().list()
+  entries.any(entry => entry.stat.is_same_file(linked))
 }
 
 // Commands that change the store take turns by this lock. Readers need none, since a file that
 // they've opened never changes.
-pub fn Store.lock(self) -> io.Lock { io.lock("{@folder}/") }
+pub fn Store.lock(self) -> io.Lock { @top.lock() }
 
-fn Store.containers_folder(self) -> Path { "{@folder}/containers" }
+// These two are for messages.
+pub fn Store.container_path(self, id: ContainerId) -> Text { @containers.name_of(file_name(id)) }
 
-fn Store.backups_folder(self) -> Path { "{@folder}/backups" }
-
-pub fn Store.container_path(self, id: ContainerId) -> Path {
-  "{@folder}/containers/{file_name(id)}"
-}
-
-pub fn Store.rewritten_path(self, id: ContainerId) -> Path {
-  "{@folder}/containers/{file_name(id)}{rewritten_suffix}"
+pub fn Store.rewritten_path(self, id: ContainerId) -> Text {
+  @containers.name_of(rewritten_name(id))
 }
 
 pub fn file_name(id: ContainerId) -> Text { id.zero_pad(8) }
 
 const rewritten_suffix = ".pruned"
 
+fn rewritten_name(id: ContainerId) -> Text { "{file_name(id)}{rewritten_suffix}" }
+
 // `file` is from `open_container`.
 pub fn is_rewritten(file: io.File) -> Bool { file.name.ends_with(rewritten_suffix) }
 
 // Oldest first.
 pub fn Store.container_ids(self) -> List<ContainerId> {
-  Set.of(io.list_names(@containers_folder()).filter_map(id_of)).keys().sorted()
+  Set.of(@containers.folder().list_names().filter_map(id_of)).keys().sorted()
 }
 
 fn id_of(name: Str) -> ContainerId? {
@@ -148,20 +180,19 @@ fn id_of(name: Str) -> ContainerId? {
 
 // A rewrite saves the new name before it removes the old, so trying them in this order can't miss.
 pub fn Store.open_container(self, id: ContainerId) -> io.File {
-  io.open(@container_path(id)) catch io.Error { reason: :missing, .. } {
-    @open_rewritten(id) else fail io.error(@container_path(id), :missing)
+  @containers.open(file_name(id)) catch io.Error { reason: :missing, .. } {
+    @open_rewritten(id) else fail @containers.error(file_name(id), :missing)
   }
 }
 
 pub fn Store.open_rewritten(self, id: ContainerId) -> io.File? {
-  some(io.open(@rewritten_path(id))) catch io.Error { reason: :missing, .. } { none }
+  some(@containers.open(rewritten_name(id))) catch io.Error { reason: :missing, .. } { none }
 }
 
 // `on_written` is called once the container's memory is free, which is before it's durable.
 pub fn Store.save_container(self, take filled: OpenContainer, on_written: fn()) {
-  claim if succeeds {
-    new_file.save(@containers_folder(), file_name(filled.id)) returned _
-  }
+  claim if succeeds { new_file.save(name: file_name(filled.id)) returned _ }
+  claim before new_file.save(folder, _, _) { @containers.is_held_by(folder) }
 
   // The file has each chunk at its location.
   claim before PendingFile.commit(_) {
@@ -169,7 +200,7 @@ pub fn Store.save_container(self, take filled: OpenContainer, on_written: fn()) 
   }
 
   var rest = filled
-  new_file.save(@containers_folder(), file_name(rest.id), (edit file) => {
+  new_file.save(@containers.folder(), file_name(rest.id), (edit file) => {
     rest.seal(edit file)
     on_written()
   })
@@ -178,56 +209,55 @@ pub fn Store.save_container(self, take filled: OpenContainer, on_written: fn()) 
 // The old file may come back after a power cut, until `sync_containers`.
 pub fn Store.replace_container(self, compacted: Compacted) {
   // The old file isn't removed until the new one is durable.
-  claim before io.remove(_, _) {
-    any io.save(path, saved, durable) returned _ {
+  claim before io.Folder.remove(_, _, _) {
+    any io.Folder.save(folder, name, saved, _, durable) returned _ {
       durable
         and saved == compacted.contents
-        and path.display() == @rewritten_path(compacted.id).display()
+        and @containers.is_held_by(folder)
+        and name == rewritten_name(compacted.id)
     }
   }
 
-  io.save(@rewritten_path(compacted.id), compacted.contents)
-  io.remove(@container_path(compacted.id), durable: false)
+  @containers.folder().save(rewritten_name(compacted.id), compacted.contents)
+  @containers.folder().remove(file_name(compacted.id), durable: false)
 }
 
 // This isn't durable until `sync_containers`.
 pub fn Store.remove_container(self, id: ContainerId) {
-  io.remove(@rewritten_path(id), durable: false)
-  io.remove(@container_path(id), durable: false)
+  @containers.folder().remove(rewritten_name(id), durable: false)
+  @containers.folder().remove(file_name(id), durable: false)
 }
 
 // Removes a rewritten file that the plain one hides. That may have only just been put back.
 pub fn Store.remove_spare(self, id: ContainerId) {
-  io.sync(@container_path(id))
+  @containers.open(file_name(id)).sync()
   @sync_containers()
-  io.remove(@rewritten_path(id), durable: false)
+  @containers.folder().remove(rewritten_name(id), durable: false)
 }
 
-pub fn Store.sync_containers(self) { io.sync(@containers_folder()) }
+pub fn Store.sync_containers(self) { @containers.folder().sync() }
 
-fn Store.recipe_path(self, name: Str) -> Path { "{@folder}/backups/{name}" }
-
-pub fn Store.has_backup(self, name: BackupName) -> Bool { io.exists(@recipe_path(name)) }
+pub fn Store.has_backup(self, name: BackupName) -> Bool { @recipes.folder().exists(name) }
 
 // Folders and hidden files aren't backups.
 pub fn Store.backup_names(self) -> List<BackupName> {
-  io.list_names(@backups_folder())
+  @recipes.folder()
+    .list_names()
     .filter_map(name => BackupName.of(copy name))
     .filter(name => not @is_folder(name))
 }
 
 // One that can't be looked at is left to fail when it's read.
 fn Store.is_folder(self, name: BackupName) -> Bool {
-  (io.stat(@recipe_path(name))?.kind == :folder) catch _ { false }
+  @recipes.is_folder(name) catch _ { false }
 }
 
 // Returns none if the backup has been forgotten since its name was listed.
 pub fn Store.listing(self, name: BackupName) -> Listing? {
   claim if succeeds and result is some(found) { found.name == name }
 
-  path = @recipe_path(name)
-  file = io.open(path) catch io.Error { reason: :missing, .. } {
-    if io.stat_no_follow(path)?.kind == :link { fail io.error(path, :missing) }
+  file = @recipes.open(name) catch io.Error { reason: :missing, .. } {
+    if @recipes.folder().stat(name)?.kind == :link { fail @recipes.error(name, :missing) }
     return none
   }
 
@@ -253,14 +283,12 @@ pub fn Store.backups(self, prefix: Str = "") -> List<Listing> {
 }
 
 // This isn't durable until `sync_recipes`.
-pub fn Store.remove_recipe(self, name: Str) {
-  file_changes.remove_file(@recipe_path(name), durable: false)
-}
+pub fn Store.remove_recipe(self, name: Str) { @recipes.folder().remove(name, durable: false) }
 
-pub fn Store.sync_recipes(self) { io.sync(@backups_folder()) }
+pub fn Store.sync_recipes(self) { @recipes.folder().sync() }
 
 pub fn Store.open_recipe(self, name: BackupName) -> RecipeFile {
-  file = io.open(@recipe_path(name)) catch io.Error { reason: :missing, .. } {
+  file = @recipes.open(name) catch io.Error { reason: :missing, .. } {
     fail StoreError.no_such_backup
   }
 
@@ -284,36 +312,38 @@ pub fn Store.save_recipe<T: Owned, E>(
   name: BackupName,
   fill: fn(edit NewFile) -> T fails E | io.Error,
 ) -> T fails E | io.Error {
-  claim if succeeds { new_file.save(@backups_folder(), name) returned _ }
-  claim before PendingFile.commit(_) { io.sync(@containers_folder()) returned _ }
+  claim if succeeds { new_file.save(name: name) returned _ }
+  claim before new_file.save(folder, _, _) { @recipes.is_held_by(folder) }
+  claim before PendingFile.commit(_) {
+    any io.Folder.sync(folder, below) returned _ { @containers.is_held_by(folder) and below == "" }
+  }
 
-  new_file.save(@backups_folder(), name, (edit file) => {
+  new_file.save(@recipes.folder(), name, (edit file) => {
     outcome = fill(edit file)
 
     // It may share a container from a run that was killed before that container's name was synced.
-    io.sync(@containers_folder())
+    @sync_containers()
     outcome
   })
 }
 
 // Leaves out the temporary files of saves that are under way, or were killed.
-fn finished_names(folder: Path) -> List<Text> {
-  io.list_names(folder).filter(name => not file_trees.is_unfinished(name))
+fn finished_names(folder: io.Folder) -> List<Text> {
+  folder.list_names().filter(name => not file_trees.is_unfinished(name))
 }
 
 // Removes the temporary files of the store's own saves. The caller holds the lock, so those were
 // all killed.
 pub fn Store.remove_unfinished(self) {
-  remove_unfinished_in(@folder, name => name == "settings")
-  remove_unfinished_in(@containers_folder(), name => id_of(name) is not none)
-  remove_unfinished_in(@backups_folder(), is_backup_name)
+  remove_unfinished_in(@top, name => name == "settings")
+  remove_unfinished_in(@containers.folder(), name => id_of(name) is not none)
+  remove_unfinished_in(@recipes.folder(), is_backup_name)
 }
 
-fn remove_unfinished_in(folder: Path, is_ours: fn(Str) -> Bool) {
-  for name in io.list_names(folder) {
+fn remove_unfinished_in(folder: io.Folder, is_ours: fn(Str) -> Bool) {
+  for name in folder.list_names() {
     if not (intended_name(name) is some(intended) and is_ours(intended)) { continue }
-    path: Path = "{folder}/{name}"
-    if io.stat_no_follow(path)?.kind == :file { io.remove(path) }
+    if folder.stat(name)?.kind == :file { folder.remove(name) }
   }
 }
 
