@@ -1668,3 +1668,46 @@ test "a link in a store never leads into the store that has taken its path" with
     }
   })
 }
+
+fn with_latest(scene: fn()) {
+  with_backups("01 02 03", () => {
+    make_link("store/backups/latest", to: "03")
+    scene()
+  })
+}
+
+test "--keep-last refuses to consider a link, and no forget leaves one dead" with scenarios {
+  considered = `--keep-last can't tell the age of these links: ["latest"]`
+  stranded = `these links would be left dead: ["latest"]`
+  (options, complaint) = each(
+    ("--keep-last 1", considered),
+    ("--keep-last 9", considered),
+    ("--keep-last 1 --prefix l", considered),
+    ("03", stranded),
+    ("01 03", stranded),
+  )
+
+  with_latest(() => {
+    for dry_run in [" --dry-run", ""] {
+      expect run_command("forget store {options}{dry_run}")
+        == refusal("nothing was forgotten, since {complaint}")
+    }
+
+    expect listed_names() == "01 02 03 latest"
+  })
+}
+
+test "a link doesn't stop a forget that leaves it alive, or takes it too" with scenarios {
+  (options, printed, left) = each(
+    ("latest", "latest\n", "01 02 03"),
+    ("latest 03 01", "01\n03\nlatest\n", "02"),
+    ("02", "02\n", "01 03 latest"),
+    ("--keep-last 1 --prefix 0", "01\n02\n", "03 latest"),
+  )
+
+  with_latest(() => {
+    expect run_command("forget store {options} --dry-run") == CommandResult { stdout: printed }
+    expect run_command("forget store {options}") == CommandResult { stdout: printed }
+    expect listed_names() == left
+  })
+}
