@@ -1711,3 +1711,78 @@ test "a link doesn't stop a forget that leaves it alive, or takes it too" with s
     expect listed_names() == left
   })
 }
+
+// The ways to spell a link's target. The store refuses to follow the last.
+table Spelling | prefix: Str {
+  bare         | ""
+  roundabout   | "./attic/../"
+  by_attic     | "attic/"
+  absolute     | "/here/store/backups/"
+  from_above   | "../backups/"
+}
+
+// Each link leads to one of the backups, or of the links before it.
+type Links = List<(u8, Spelling)> where it.size <= 3
+
+fn is_alive(name: Str) -> Bool {
+  main_host()
+    .run_function(() => (io.stat(system.any_path("store/backups/{name}")) is not none) catch e {
+      panic("{e}")
+    })
+}
+
+// `is_chosen` picks the names to forget. If it picks none, this keeps the last of the backups.
+fn check_forget_among_links(links: Links, is_chosen: [Bool; 6]) {
+  names: List<Text> = ["b1", "b2", "b3", "a", "z", "m"]
+  with_backups("b1 b2 b3", () => {
+    write_file("store/backups/attic/README", "")
+    for at, (pick, spelling) in links {
+      target = names[pick % (3 + at)]
+      if spelling is :by_attic {
+        make_link("store/backups/attic/to-{target}", to: "../{target}")
+      }
+
+      spelled = if spelling is :by_attic { "to-{target}" } else { copy target }
+      make_link("store/backups/{names[3 + at]}", to: "{spelling.prefix}{spelled}")
+    }
+
+    listed = names[..3 + links.size]
+    named =
+      List.filled_by(listed.size, at => at).filter(at => is_chosen[at]).map(at => copy names[at])
+    options = if named.is_empty() { "--keep-last 1 --prefix b" } else { named.join(" ") }
+    chosen = if named.is_empty() { copy names[..2] } else { named }
+    left = listed.filter(name => not chosen.has(name))
+
+    // The system says which links would die.
+    for name in chosen { move("store/backups/{name}", "store/{name}") }
+    doomed = left.filter(name => not is_alive(name)).sorted()
+    for name in chosen { move("store/{name}", "store/backups/{name}") }
+
+    dry_run = run_command("forget store {options} --dry-run")
+    expect run_command("forget store {options}") == dry_run
+    if doomed.is_empty() {
+      expect dry_run.exit_code == 0 and listed.filter(is_alive) == left
+    } else {
+      expect dry_run.exit_code == 1 and dry_run.stdout == "" and listed.all(is_alive)
+      expect dry_run.stderr.contains("{doomed}")
+    }
+  })
+}
+
+test "a forget is refused just when it would kill a link, however that's spelled" (
+  links: Links,
+  is_chosen: [Bool; 6],
+) with scenarios {
+  set_time_limit(120s)
+  check_forget_among_links(links, is_chosen)
+}
+
+test "whatever fails as links are forgotten with their backup, none is left dead" with scenarios {
+  set_time_limit(120s)
+  with_latest(() => {
+    make_link("store/backups/newest", to: "latest")
+    _ = simulate(() => run_command("forget store 03 latest newest"))
+    scenarios.power_loss()
+    expect run_command("list store").exit_code == 0 and listed_names().starts_with("01 02")
+  })
+}
