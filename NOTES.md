@@ -85,8 +85,11 @@ None.
 - `forget` takes a named backup even if its recipe can't be read, and prints it among the damaged.
   With `--keep-last`, such a recipe stops it, unless `--prefix` leaves that one out. An empty prefix
   matches every name.
-- A `forget` that's interrupted may have forgotten only some of its backups. If it fails partway, it
-  prints those.
+- A `forget` that's interrupted may have forgotten only some of its backups, but leaves no link dead.
+  If it fails partway, it prints those.
+- A link that's dead already doesn't stop a forget, unless `--keep-last` considers it. One whose path
+  is absolute, or leaves the recipes' folder, is taken to lead back there: to what follows its last
+  `backups/`, or else to its final name.
 - A prune that leaves a container alone still prints its figures. The bytes in use are all that the
   backups refer to, even in a container that's missing or damaged.
 - Prune makes all of its removals before any rewrite, and stops at the first write that fails.

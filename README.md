@@ -52,6 +52,10 @@ it says how many are good, so `truncate -s N FILE` lets you carry on from there.
 `forget` takes backups off the list, and prints their names. It forgets nothing if a name is
 unknown, or if `--keep-last` considers a backup that `list` marks as damaged.
 
+A symbolic link beside the recipes, such as `latest`, is listed as a backup, and forgetting it by
+name removes just the link. `forget` names the link and forgets nothing if `--keep-last` considers
+it, or if it would be left dead. So leave it out with `--prefix`, or forget it with its backup.
+
 `prune` then removes each container that no backup refers to, and rewrites each that has enough
 unused bytes, to hold just the copies in use. It also removes the unfinished files of killed
 commands. It changes no recipe, so restores go on meanwhile, and each makes at most one more read of
@@ -174,7 +178,7 @@ wholly have yet. It never writes over the bytes that it found in the file, or cu
 if you named it, or if with `--keep-last N` at least N with the prefix come after it in the list.
 - That the list is in the order that the backups were made is only tested. It can be wrong after a
   damaged recipe is put back, and then `--keep-last` can forget the newest (see REVIEWS.md).
-- That it forgets all that it should is only tested.
+- That it forgets all that it should, and refuses to count a link or leave one dead, is only tested.
 
 **Pruning.** Only `prune` removes or rewrites a container, and never in a dry run. It changes nothing
 until it has locked the store, read every recipe and synced their folder. That it keeps the lock,

@@ -1,37 +1,56 @@
 // Chooses the backups to forget, and removes their recipes. Their chunks stay until a prune.
 import io
+import ./links { Link }
 import ./store { BackupName, Listing, Store }
 
 pub type KeepCount = Int where it >= 1, "must be at least 1"
 
 pub type Choice = named(List<BackupName>) | all_but_newest(count: KeepCount, prefix: Text)
 
-pub type ForgetError = unknown(List<Text>) | damaged(List<Text>)
+pub type ForgetError =
+  | unknown(List<Text>)
+  | damaged(List<Text>)
+  | considered_links(List<Text>)
+  | stranded_links(List<Text>)
 
 pub ForgetError is Shown {
   fn text(self) -> LogLine {
     match self {
       :unknown(names) => "nothing was forgotten, since these aren't backups: {names}"
       :damaged(names) => "nothing was forgotten, since these backups are damaged: {names}"
+      :considered_links(names) =>
+        "nothing was forgotten, since --keep-last can't tell the age of these links: {names}"
+      :stranded_links(names) =>
+        "nothing was forgotten, since these links would be left dead: {names}"
     }
   }
 }
 
-// Adds each name to `forgotten` as it goes, so that a failure partway still says which are gone.
-pub fn run(target: Store, choice: Choice, is_dry_run: Bool, edit forgotten: List<Text>) {
+// Adds each backup to `forgotten` as it goes, so that a failure partway still says which are gone.
+pub fn run(target: Store, choice: Choice, is_dry_run: Bool, edit forgotten: List<Listing>) {
   // It forgets only what was asked for, and nothing in a dry run.
   claim before Store.remove_recipe(_, name) { not is_dry_run and is_asked_for(choice, name) }
   claim before Store.backup_names(_) { Store.lock returned _ }
+  claim before Store.linked_backups(_) { Store.lock returned _ }
 
   _lock = target.lock()
+  linked = target.linked_backups()
   chosen = match choice {
     :named(names) => choose_named(target, names)
-    :all_but_newest(count, prefix) => all_but_newest(target.backups(prefix), count)
+    :all_but_newest(count, prefix) => {
+      check_not_considered(linked, prefix)
+      all_but_newest(target.backups(prefix), count)
+    }
   }
 
-  for listing in chosen {
+  check_not_stranded(linked, Set.of(chosen.map(listing => copy listing.name)))
+
+  // A link is gone for good before anything that it leads to, so no interruption leaves it dead.
+  depths = Map.of(linked, link => (copy link.name, link.trail.size))
+  for listing in chosen.sorted_by(listing => -(depths.get(listing.name) else 0)) {
     if not is_dry_run { target.remove_recipe(listing.name) }
-    forgotten.push(listing.name)
+    forgotten.push(listing)
+    if not is_dry_run and depths.has(listing.name) { target.sync_recipes() }
   }
 
   if not is_dry_run { target.sync_recipes() }
@@ -56,6 +75,22 @@ spec fn is_superseded(name: Str, listings: [Listing], count: Int, prefix: Str) -
       listings[at].name == name
         and every later in at..listings.size { listings[at].number() <= listings[later].number() }
     }
+}
+
+// A link has the summary of another backup, so it would be counted in place of that one.
+fn check_not_considered(linked: [Link], prefix: Str) {
+  considered = linked.filter(link => link.name.starts_with(prefix))
+  if not considered.is_empty() {
+    fail ForgetError.considered_links(considered.map(link => copy link.name))
+  }
+}
+
+fn check_not_stranded(linked: [Link], chosen: Set<Text>) {
+  stranded =
+    linked.filter(link => not chosen.has(link.name) and link.trail.any(path => chosen.has(path)))
+  if not stranded.is_empty() {
+    fail ForgetError.stranded_links(stranded.map(link => copy link.name))
+  }
 }
 
 fn choose_named(target: Store, names: [BackupName]) -> List<Listing> {

@@ -139,7 +139,7 @@ fn run_forget(folder: Path, chosen: ForgetOptions) {
     }
   }
 
-  var forgotten = List<Text>()
+  var forgotten = List<store.Listing>()
   forgetting.run(store.open(folder), chosen.choice(), chosen.dry_run, edit forgotten) catch e {
     io.write_stdout(report.names(forgotten))
     fail e

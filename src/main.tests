@@ -1786,3 +1786,14 @@ test "whatever fails as links are forgotten with their backup, none is left dead
     expect run_command("list store").exit_code == 0 and listed_names().starts_with("01 02")
   })
 }
+
+test "a link that's dead already can be forgotten, and stops no other name" with scenarios {
+  target = each("absent", "latest", "01/02", "/elsewhere/04", "x".repeat(300))
+  with_backups("01 02", () => {
+    make_link("store/backups/latest", to: target)
+    expect run_command("forget store --keep-last 1").stderr.contains(`links: ["latest"]`)
+    expect run_command("forget store 01") == CommandResult { stdout: "01\n" }
+    expect run_command("forget store latest") == CommandResult { stdout: "latest\n" }
+    expect listed_names() == "02"
+  })
+}

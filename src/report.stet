@@ -55,8 +55,10 @@ pub fn backups(listings: [Listing]) -> Text {
   unicode.format_table(rows, [:left, :right, :right, :right, :right])
 }
 
-// They're shown as in the list of backups.
-pub fn names(shown: [Text]) -> Text { unicode.format_table(shown.map(name => [copy name]), []) }
+// They're shown and ordered as in the list of backups.
+pub fn names(listings: [Listing]) -> Text {
+  unicode.format_table(store.in_order(listings).map(listing => [copy listing.name]), [])
+}
 
 pub fn stretches(shown: Recipe) -> Text {
   var rows: List<List<Text>> = [["stretch", "bytes", "old containers", "new containers"]]

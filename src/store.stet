@@ -19,6 +19,7 @@ import ./block
 import ./chunker { ByteCount }
 import ./compacting { Compacted }
 import ./container { ContainerId, OpenContainer }
+import ./links { Link }
 import ./new_file { NewFile }
 import ./recipe { Recipe, RecipeFile, Stretch, Summary }
 import ./subfolder { Subfolder }
@@ -248,8 +249,14 @@ pub fn Store.backup_names(self) -> List<BackupName> {
 }
 
 // One that can't be looked at is left to fail when it's read.
-fn Store.is_folder(self, name: BackupName) -> Bool {
+fn Store.is_folder(self, name: Str) -> Bool {
   @recipes.is_folder(name) catch _ { false }
+}
+
+// The listed names that are symbolic links.
+pub fn Store.linked_backups(self) -> List<Link> {
+  links.among(@recipes.folder(), "backups")
+    .filter(link => is_backup_name(link.name) and not @is_folder(link.name))
 }
 
 // Returns none if the backup has been forgotten since its name was listed.
@@ -264,9 +271,9 @@ pub fn Store.listing(self, name: BackupName) -> Listing? {
   Listing { name, summary: recipe.read_summary(file) }
 }
 
-// Oldest first, after any that are damaged.
+// Oldest first, after any that are damaged. Those of the same age go by name.
 pub fn in_order(listings: [Listing]) -> List<Listing> {
-  listings.sorted_by(listing => listing.number())
+  listings.sorted_by(listing => (listing.number(), listing.name[..]))
 }
 
 // Reads only the recipes whose names begin with `prefix`.

@@ -89,6 +89,18 @@ expect_exit 1 "$PROGRAM" prune store
 expect_text err 'the recipe of linked'
 expect_exit 0 "$PROGRAM" forget store linked
 
+# A link to a recipe is never counted as a backup, or left dead.
+for target in padded "$PWD/store/backups/padded"; do
+  ln -s "$target" store/backups/latest
+  for choice in '--keep-last 1' padded; do
+    expect_exit 1 "$PROGRAM" forget store $choice
+    expect_text err latest
+  done
+  expect_exit 0 "$PROGRAM" restore store latest
+  cmp padded out
+  expect_exit 0 "$PROGRAM" forget store latest
+done
+
 # Prune knows the file that a killed backup really leaves.
 sleep 2 | timeout -s KILL 1 "$PROGRAM" backup store killed 2> err || true
 expect_exit 0 "$PROGRAM" prune store
