@@ -86,6 +86,15 @@ test "a file that another program cuts or grows isn't added to" {
   expect io.read("resumed").size == size
 }
 
+test "a cut is noticed even if it comes just after the file's size is checked" {
+  expect add_to(opened_with("kept"), "resumed", 4, write => {
+    write("more")
+    io.open_to_write("resumed").resize(2)
+    Disk.size.answer_next(:ok(8))
+    write("last")
+  }) fails io.Error { reason: :changed, .. }
+}
+
 test "what a failed sync lost isn't left to read back as good" {
   pause = each(0s, sync_pause * 2)  // It's the last sync, or one while the file grows.
   file = opened_with("kept")
