@@ -1797,3 +1797,38 @@ test "a link that's dead already can be forgotten, and stops no other name" with
     expect listed_names() == "02"
   })
 }
+
+fn cut_in_place(path: Path, size: Size) {
+  main_host().run_function(() => io.open_to_write(path).resize(size) catch e { panic("{e}") })
+}
+
+test "whenever and wherever its file is cut, a resume is exact or fails" with scenarios {
+  set_time_limit(120s)
+
+  // It's written in several pieces, with holes within them, between them and at the end.
+  zeros = "\0".repeat(40_000)
+  text =
+    concat([letters(1, 3000), zeros, letters(2, 3000), zeros.repeat(7), letters(3, 3000), zeros])
+  kept_size = each(0, 2000, 30_000, text.size)
+  cut_size = each(0, 1999, 45_000, text.size - 40_001)
+  with_tool(() => {
+    expect run_command("init store --chunk-size 1K") == CommandResult {}
+    _ = back_up("monday", text)
+    for operation in 1..1000 {
+      write_file("out", text[..kept_size])
+      (result, cut) = sim.pause_at_file_operation(
+        operation,
+        1m,
+        () => resume("monday -o out"),
+        _ => {
+          if contents_of("out").size > cut_size { cut_in_place("out", cut_size) }
+        },
+      )
+
+      if cut is none { return }
+      expect result.exit_code == 1 or (result.exit_code == 0 and contents_of("out") == text)
+    }
+
+    panic("the resume never ended")
+  })
+}
