@@ -57,7 +57,8 @@ None.
   output, until the next such restore to that name. `--resume` neither uses nor removes it.
 - `--resume` keeps FILE's bytes, and adds the rest to FILE itself. It refuses a FILE that's longer
   than the backup, isn't a plain file or a link to one, can't be written, or is a hard link to one
-  of the store's files. It fails if another program changes FILE's size meanwhile.
+  of the store's files. It fails if another program changes FILE's size meanwhile, within the limits
+  that README.md gives. FILE may then have zeros in place of what was cut, which the next refuses.
 - A resume fetches each chunk that ends beyond FILE from its container, even if the same chunk is
   also earlier in FILE.
 - What a resume has added stays, however it stops, unless the disk fails to sync it. Then it cuts off

@@ -48,6 +48,17 @@ It first reads all of the file, to check it against the recipe. If that's longer
 has other bytes, as it may after a power cut, it exits with 1 and leaves it as it is. For other bytes
 it says how many are good, so `truncate -s N FILE` lets you carry on from there.
 
+If another program cuts the file meanwhile, the resume exits with 1, unless all that was lost was
+zeros and it has put them back. It doesn't read the finished file back, though. It checks only the
+size, and after each write the last byte before it that isn't zero. So it can exit with 0 and leave
+a wrong file if another program:
+- overwrites bytes in place, or cuts the file and writes that last byte back itself
+- renames the file, and puts another in its place
+- cuts it in the midst of a write that the system has split, as it does one of over 2 GiB
+- changes it after the last check, which follows the last sync.
+
+Without `--resume`, nothing checks for changes to the output, or to its hidden, unfinished file.
+
 ## Getting space back
 `forget` takes backups off the list, and prints their names. It forgets nothing if a name is
 unknown, or if `--keep-last` considers a backup that `list` marks as damaged.
@@ -167,8 +178,7 @@ rules are checked on every restore, and what's proved is that the checks can't b
 wholly have yet. It never writes over the bytes that it found in the file, or cuts them off.
 - It succeeds only if the whole chunks that it read from the file, followed by those that it fetched,
   have the backup's SHA-256. That's checked on every resume.
-- It doesn't read the finished file back. So if another program cuts, overwrites or replaces the file
-  meanwhile, a resume can exit with 0 and leave a wrong file (see REVIEWS.md).
+- That it notices when another program cuts the file is only tested, with a cut at each of its steps.
 - It adds the chunks that it fetched, and nothing else. If the file ends partway through the first,
   it compares that part, and adds the rest. That it fetches from the right chunk on, and that each
   write goes to the right place, are only tested.

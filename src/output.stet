@@ -68,15 +68,18 @@ fn fill_sparsely<E>(file: FileId, path: Path, fill: fn(fn([u8]) fails io.Error) 
 }
 
 // Adds to `file`, which has `start` bytes. Whatever stops this, the file holds no bytes but those
-// and the first of the ones that it was given.
+// and the first of the ones that it was given, unless another program changes it.
 pub fn add_to<E>(
   file: io.File,
   path: Path,
   start: Size,
+  kept_mark: Mark?,
   fill: fn(fn([u8]) fails io.Error) fails E | io.Error,
 ) fails E | io.Error | LostWrites {
   claim never uses files except [
     SparseFile.add_in_place,
+    SparseFile.check_size,
+    Mark.check,
     keep_syncing,
     io.File.sync,
     Disk.truncate_and_reopen,
@@ -86,11 +89,11 @@ pub fn add_to<E>(
   claim if succeeds { io.File.sync returned _ }
 
   id = file.handle.id()
-  var sparse = SparseFile { file: id, start, size: start }
+  var sparse = SparseFile { file: id, start, size: start }, mark = kept_mark
   tasks.all(
     () => {
       fill(piece => {
-        sparse.add_in_place(piece) catch reason { fail file.error(reason) }
+        sparse.add_in_place(piece, edit mark) catch reason { fail file.error(reason) }
         _ = tasks.yield_now()  // Lets the next sync begin.
       })
 
@@ -103,6 +106,28 @@ pub fn add_to<E>(
   }
 
   sync_or_cut_back(file, start)
+  {
+    if mark is some(last) { last.check(id) }
+    sparse.check_size()
+  } catch reason {
+    fail file.error(reason)
+  }
+}
+
+// The last byte that isn't zero in some part of a file. If another program cuts the file, our next
+// write gives it its size back, with zeros in place of what was lost. But a cut that loses anything
+// but zeros loses the file's last mark too.
+pub data Mark { at: Size, byte: u8 } where byte != 0
+
+// `piece` is at `offset` in the file.
+pub fn Mark.last_in(piece: [u8], offset: Size) -> Mark? {
+  (_, end) = try spans_to_write(piece, offset).last()  // This skips long runs of zeros quickly.
+  at = try piece[..end].find_last_where(byte => byte != 0)
+  Mark { at: offset + at, byte: piece[at] }
+}
+
+fn Mark.check(self, file: FileId) {
+  if file.read_exact(@at, 1) != [@byte] { fail FsError.changed }
 }
 
 pub data LostWrites { good_size: Size }
@@ -157,16 +182,28 @@ fn SparseFile.add(edit self, piece: [u8]) {
 }
 
 // The file's size is all that tells the next resume where to begin, so it has to take in each hole.
-fn SparseFile.add_in_place(edit self, piece: [u8]) {
+fn SparseFile.add_in_place(edit self, piece: [u8], edit mark: Mark?) {
   claim if succeeds { @contents == old @contents + piece }
   claim if succeeds and not piece.is_empty() {
     was_written(@size - 1) or last OpenFile.resize(_, size) returned _ and size == @size
   }
 
-  // If another program had cut the file, the write would leave zeros in place of what was lost.
-  if @file.size() != @size { fail FsError.changed }
+  offset = @size
+  @check_size()
   @add(piece)
   if piece.last() == 0 { @finish() }
+
+  // The file may have been cut since that check, or between two of the writes.
+  if mark is some(last) { last.check(@file) }
+  for (start, end) in spans_to_write(piece, offset) {
+    next = Mark.last_in(piece[start..end], offset + start) else continue
+    next.check(@file)
+    mark = next
+  }
+}
+
+fn SparseFile.check_size(self) {
+  if @file.size() != @size { fail FsError.changed }
 }
 
 spec fn was_written(position: Int) -> Bool {

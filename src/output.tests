@@ -43,6 +43,8 @@ test "a sync that fails while the file grows isn't made up for by a later one" {
   expect io.read_text("restored") == "what was there before"
 }
 
+const kept_mark = Mark { at: 3, byte: 't' }
+
 fn opened_with(kept: [u8]) -> io.File {
   io.save("resumed", kept)
   io.open_to_write("resumed")
@@ -57,6 +59,7 @@ test "a file that's added to has each piece at once, even one that ends in a hol
     opened_with(kept),
     "resumed",
     kept.size,
+    Mark.last_in(kept, 0),
     write => for piece in pieces_of(drawn) {
       write(piece)
       expected.extend(piece)
@@ -71,13 +74,13 @@ test "a file that's added to has each piece at once, even one that ends in a hol
 test "the zeros that are added take no space" {
   file = opened_with("kept")
   free_before = Fs.free_bytes
-  add_to(file, "resumed", 4, write => write(List.filled(3 * hole_size, u8(0))))
+  add_to(file, "resumed", 4, kept_mark, write => write(List.filled(3 * hole_size, u8(0))))
   expect file.size() == 4 + 3 * hole_size and Fs.free_bytes == free_before
 }
 
 test "a file that another program cuts or grows isn't added to" {
   size = each(0, 7, 9)
-  expect add_to(opened_with("kept"), "resumed", 4, write => {
+  expect add_to(opened_with("kept"), "resumed", 4, kept_mark, write => {
     write("more")
     io.open_to_write("resumed").resize(size)
     write("last")
@@ -87,7 +90,7 @@ test "a file that another program cuts or grows isn't added to" {
 }
 
 test "a cut is noticed even if it comes just after the file's size is checked" {
-  expect add_to(opened_with("kept"), "resumed", 4, write => {
+  expect add_to(opened_with("kept"), "resumed", 4, kept_mark, write => {
     write("more")
     io.open_to_write("resumed").resize(2)
     Disk.size.answer_next(:ok(8))
@@ -99,7 +102,7 @@ test "what a failed sync lost isn't left to read back as good" {
   pause = each(0s, sync_pause * 2)  // It's the last sync, or one while the file grows.
   file = opened_with("kept")
   Disk.failing_syncs = 1
-  expect add_to(file, "resumed", 4, write => {
+  expect add_to(file, "resumed", 4, kept_mark, write => {
     write("lost")
     _ = tasks.sleep(pause)
     write("more")
@@ -112,11 +115,13 @@ test "if what a failed sync lost can't be cut off, the failure says where to cut
   file = opened_with("kept")
   Disk.failing_syncs = 1
   Disk.truncate_and_reopen.answer_next(:failed(:other))
-  expect add_to(file, "resumed", 4, write => write("lost")) fails LostWrites { good_size: 4 }
+  expect add_to(file, "resumed", 4, kept_mark, write => write("lost")) fails LostWrites {
+    good_size: 4,
+  }
 }
 
 test "what was added before another failure is synced" {
-  expect add_to(opened_with("kept"), "resumed", 4, write => {
+  expect add_to(opened_with("kept"), "resumed", 4, kept_mark, write => {
     write("more")
     fail NoAnswer {}
   }) fails NoAnswer {}

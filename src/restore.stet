@@ -319,7 +319,7 @@ fn write_rest(expected: [u8; 32], file: io.File, path: Path, kept: Kept) -> Cost
 
   var cost = Cost {}, rest = copy kept
   before = Written { digest: kept.digest, bytes: kept.whole }
-  output.add_to(file, path, kept.size(), write => {
+  output.add_to(file, path, kept.size(), kept.mark, write => {
     cost = write_in_order(
       expected,
       wait_for_checked,

@@ -3,6 +3,7 @@
 import io
 import sha256 { Sha256 }
 import ./container { Location }
+import ./output { Mark }
 import ./recipe { RecipeFile }
 import ./store { StoreError }
 
@@ -36,6 +37,7 @@ pub type Kept {
   pub readonly whole_size: Size = 0,
   pub readonly digest: Sha256 = Sha256(),  // Of the whole chunks.
   pub readonly partial: List<u8> = [],
+  pub readonly mark: Mark? = none,
   pub readonly whole: ProofOnly<List<u8>> = proof_only([]),
 }
   claim @whole_size == @whole.size and @digest.has_input(@whole)
@@ -71,6 +73,7 @@ pub fn read_kept(file: io.File, wanted: RecipeFile) -> Kept {
       left = size - kept.whole_size
       held =
         file.read_exact(kept.whole_size, min(location.size, left)) else fail file.error(:changed)
+      kept.mark = Mark.last_in(held, kept.whole_size) else kept.mark
       if left < location.size { return Kept { ..kept, partial: held } }
       kept.add_whole(location, held)
     }

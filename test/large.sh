@@ -22,6 +22,15 @@ done
 wait $!
 cmp input resumed
 test -z "$(find . -name '.*resumed*')"
+
+# A resume whose file is cut as it runs fails, unless it had already made its last check.
+for _ in 1 2 3 4 5; do
+  : > resumed
+  "$PROGRAM" restore store first -o resumed --resume 2> report &
+  while [ "$(stat -c %s resumed)" -lt 20000000 ] && kill -0 $! 2> /dev/null; do :; done
+  truncate -s 1M resumed
+  if wait $!; then test "$(stat -c %s resumed)" = 1048576; else grep -q changed report; fi
+done
 rm resumed
 
 # Keeping every other mebibyte makes a prune rewrite every container. A restore that has begun, and
