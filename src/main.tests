@@ -1832,3 +1832,34 @@ test "whenever and wherever its file is cut, a resume is exact or fails" with sc
     panic("the resume never ended")
   })
 }
+
+test "a backup that's made while a recipe is damaged is still the newest once that's put back"
+    with scenarios {
+  with_backups("mon tue wed", () => {
+    original = contents_of("store/backups/wed")
+    damage("store/backups/wed", original.size - 1, true)
+    _ = back_up("thu", "thu")
+    write_file("store/backups/wed", original)
+    expect listed_names() == "mon tue wed thu"
+    expect run_command("forget store --keep-last 1") == CommandResult { stdout: "mon\ntue\nwed\n" }
+  })
+}
+
+test "a damaged recipe stops --keep-last until it's forgotten, but no backup" with scenarios {
+  with_tool(() => {
+    expect run_command("init store --chunk-size 1 --container-size 4") == CommandResult {}
+    for (name, text) in [("tue", "abcd"), ("wed", "efgh")] {
+      expect back_up(name, text)
+        == "bytes backed up  4\nshared           0\nnew              4\nstored again     0\n"
+    }
+
+    write_file("store/backups/wed", "lost")
+    expect back_up("thu", "abcdijkl")
+      == "bytes backed up  8\nshared           4\nnew              4\nstored again     0\n"
+    expect run_command("forget store --keep-last 1")
+      == refusal(`nothing was forgotten, since these backups are damaged: ["wed"]`)
+    expect run_command("forget store wed") == CommandResult { stdout: "wed\n" }
+    expect run_command("forget store --keep-last 1") == CommandResult { stdout: "tue\n" }
+    expect restored("thu") == "abcdijkl"
+  })
+}
