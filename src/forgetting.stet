@@ -66,14 +66,15 @@ spec fn is_asked_for(choice: Choice, name: Str) -> Bool {
 }
 
 // Whether `listings` all have the prefix and a known age, and their last `count` come after this
-// name and are no older.
+// name and are newer.
 spec fn is_superseded(name: Str, listings: [Listing], count: Int, prefix: Str) -> Bool {
   (every listing in listings {
     listing.name.starts_with(prefix) and listing.summary is not none
   })
     and any at in 0..listings.size - count {
-      listings[at].name == name
-        and every later in at..listings.size { listings[at].number() <= listings[later].number() }
+      listings[at].name == name and every kept in listings.size - count..listings.size {
+        listings[at].number() < listings[kept].number()
+      }
     }
 }
 

@@ -1863,3 +1863,72 @@ test "a damaged recipe stops --keep-last until it's forgotten, but no backup" wi
     expect restored("thu") == "abcdijkl"
   })
 }
+
+// Each step but the first picks one of the backups that are left, counting from the newest.
+type RecipeStep = back_up | forget(Cap) | cut(Cap) | empty(Cap) | put_back(Cap)
+type RecipeSteps = List<RecipeStep> where it.size <= 16
+
+fn check_order_after(steps: [RecipeStep]) {
+  with_store(() => {
+    var made = List<(Text, List<u8>)>()
+    for number, step in steps {
+      back = match step {
+        :back_up => {
+          name = "{99 - number}"  // So no tie is broken the right way by chance.
+          _ = back_up(name, "same")
+          made.push((name, contents_of("store/backups/{name}")))
+          continue
+        }
+        :forget(picked) | :cut(picked) | :empty(picked) | :put_back(picked) => picked
+      }
+
+      (name, original) = copy made.get(made.size - 1 - back) else continue
+      match step {
+        :forget(_) => forget(made.remove(made.size - 1 - back).0)
+        :cut(_) => write_file("store/backups/{name}", original[..original.size - 1])
+        :empty(_) => write_file("store/backups/{name}", "")
+        else => write_file("store/backups/{name}", original)
+      }
+    }
+
+    for (name, original) in made { write_file("store/backups/{name}", original) }
+    names = made.map(((name, _)) => copy name)
+    expect listed_names() == names.join(" ")
+    forget("--keep-last 1")
+    expect listed_names() == (names.last() else "")
+  })
+}
+
+test "whichever recipes are damaged and put back, backups are listed as they were made" (
+  steps: RecipeSteps,
+) with scenarios {
+  set_time_limit(120s)
+  check_order_after(steps)
+}
+
+// Generated steps seldom make enough backups to leave gaps below a damaged one.
+test "backups are listed as they were made after long runs of damage" with scenarios {
+  set_time_limit(120s)
+  var rng = random.new(each(0..12))
+  check_order_after(List.filled_by(40, _ => match rng.below(8) {
+    0 => RecipeStep.forget(rng.below(4))
+    1 => RecipeStep.cut(rng.below(2))
+    2 => RecipeStep.empty(rng.below(2))
+    3 | 4 => RecipeStep.put_back(rng.below(4))
+    else => RecipeStep.back_up
+  }))
+}
+
+test "--keep-last doesn't choose between two backups whose order is unknown" with scenarios {
+  with_backups("mon tue wed", () => {
+    move("store/backups/wed", "aside")
+    _ = back_up("thu", "thu")
+    move("aside", "store/backups/wed")
+    expect run_command("forget store --keep-last 1") == refusal(
+      `nothing was forgotten, since the order of these backups is unknown: ["thu", "wed"]`
+    )
+    expect run_command("forget store --keep-last 2") == CommandResult { stdout: "mon\ntue\n" }
+    _ = back_up("fri", "fri")
+    expect run_command("forget store --keep-last 1") == CommandResult { stdout: "thu\nwed\n" }
+  })
+}
