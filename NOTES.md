@@ -1,7 +1,10 @@
 # Notes
 
 ## Open questions about the spec
-None.
+- **Should a backup keep clear of the container numbers that a damaged recipe may need?** It can't
+  read them. So if a recipe is damaged and the newest container is lost too, a new backup may take
+  that container's number, and putting both files back ruins one of the two backups. Here it does
+  take it. Avoiding that needs a new file in the store, or much longer container numbers.
 
 ## Rules that must always hold
 1. A restore gives me exactly the bytes that I backed up, or else it tells me that it failed.
@@ -83,6 +86,8 @@ None.
   table counts too, and is made again only if a prune rewrites it again during the restore.
 - `list` reads only each recipe's summary. If one is damaged it marks that line, and exits with 1.
   Among the recipes, a folder is ignored, and so is a file whose name no backup could have.
+- A backup is listed after every earlier one, even one whose recipe is damaged at the time, within
+  the limits that README.md gives.
 - `forget` takes a named backup even if its recipe can't be read, and prints it among the damaged.
   With `--keep-last`, such a recipe stops it, unless `--prefix` leaves that one out. An empty prefix
   matches every name.

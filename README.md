@@ -67,6 +67,18 @@ A symbolic link beside the recipes, such as `latest`, is listed as a backup, and
 name removes just the link. `forget` names the link and forgets nothing if `--keep-last` considers
 it, or if it would be left dead. So leave it out with `--prefix`, or forget it with its backup.
 
+The order of backups is in their recipes. One that's made while another's recipe is damaged still
+comes after it, when that's put back. There are two cases in which the store can't tell the order,
+and a new backup can be listed before an older one:
+- The older recipe was missing altogether when the new backup was made, and has been put back.
+- The older recipe was damaged, and the clock has been set back to before an earlier backup that was
+  also made while one was damaged.
+
+Two backups that have the same place in the order, as a copy of a recipe does, are listed by name,
+and `--keep-last` forgets nothing if it would have to choose between them. Otherwise it goes by the
+list, so look at that after you put a recipe back. Earlier releases could save a backup out of order
+after any damage to a recipe, and those stay so.
+
 `prune` then removes each container that no backup refers to, and rewrites each that has enough
 unused bytes, to hold just the copies in use. It also removes the unfinished files of killed
 commands. It changes no recipe, so restores go on meanwhile, and each makes at most one more read of
@@ -185,9 +197,10 @@ wholly have yet. It never writes over the bytes that it found in the file, or cu
 - It syncs the file before it succeeds. That the sync comes after the last write is only tested.
 
 **Forgetting.** Only `forget` removes a backup's recipe, and never in a dry run. It removes one only
-if you named it, or if with `--keep-last N` at least N with the prefix come after it in the list.
-- That the list is in the order that the backups were made is only tested. It can be wrong after a
-  damaged recipe is put back, and then `--keep-last` can forget the newest (see REVIEWS.md).
+if you named it, or if with `--keep-last N` at least N with the prefix are later in the order, and
+not just tied with it.
+- That this is the order in which the backups were made is only tested, and has the limits that are
+  given above.
 - That it forgets all that it should, and refuses to count a link or leave one dead, is only tested.
 
 **Pruning.** Only `prune` removes or rewrites a container, and never in a dry run. It changes nothing

@@ -82,15 +82,15 @@ fn pack_batches(target: Store, policy: Policy, edit file: NewFile) -> Outcome {
   claim if succeeds { RecipeWriter.finish returned _ }
 
   // If a container's file has been lost, its number stays free for it to be put back.
-  earlier = target.backups().filter_map(listing => listing.summary)
-  lowest_id = earlier.map(summary => summary.next_container).max() else 1
+  earlier = target.backups()
+  lowest_id = earlier.filter_map(listing => listing.summary?.next_container).max() else 1
   var draft = Draft(target, policy, lowest_id), digest = Sha256()
   intake.run_stage(:packing, (edit batch) => {
     digest = batch.digest
     pack_batch(edit draft, batch, edit file)
   })
 
-  summary = draft.finish((earlier.last()?.number else 0) + 1, digest, edit file)
+  summary = draft.finish(store.next_number(earlier, Clock.now()), digest, edit file)
   Outcome { summary, damaged: draft.packer.finder.damaged.keys().sorted() }
 }
 

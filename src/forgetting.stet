@@ -10,6 +10,7 @@ pub type Choice = named(List<BackupName>) | all_but_newest(count: KeepCount, pre
 pub type ForgetError =
   | unknown(List<Text>)
   | damaged(List<Text>)
+  | unordered(List<Text>)
   | considered_links(List<Text>)
   | stranded_links(List<Text>)
 
@@ -18,6 +19,8 @@ pub ForgetError is Shown {
     match self {
       :unknown(names) => "nothing was forgotten, since these aren't backups: {names}"
       :damaged(names) => "nothing was forgotten, since these backups are damaged: {names}"
+      :unordered(names) =>
+        "nothing was forgotten, since the order of these backups is unknown: {names}"
       :considered_links(names) =>
         "nothing was forgotten, since --keep-last can't tell the age of these links: {names}"
       :stranded_links(names) =>
@@ -113,7 +116,11 @@ fn choose_named(target: Store, names: [BackupName]) -> List<Listing> {
 
 // `listings` are oldest first. A damaged one has no known age, so it could be among the newest.
 fn all_but_newest(listings: [Listing], count: KeepCount) -> List<Listing> {
-  claim succeeds == every listing in listings { listing.summary is not none }
+  claim succeeds
+    == ((every listing in listings { listing.summary is not none })
+      and (listings.size <= count
+        or listings[listings.size - count - 1].number()
+          != listings[listings.size - count].number()))
   claim if succeeds { result == listings[..max(listings.size - count, 0)] }
 
   damaged = listings.filter(listing => listing.summary is none)
@@ -121,5 +128,12 @@ fn all_but_newest(listings: [Listing], count: KeepCount) -> List<Listing> {
     fail ForgetError.damaged(damaged.map(listing => copy listing.name))
   }
 
-  copy listings[..max(listings.size - count, 0)]
+  // Two have the same number if one is a copy, or was made while the other's recipe was away.
+  end = max(listings.size - count, 0)
+  if end > 0 and listings[end - 1].number() == listings[end].number() {
+    tied = listings.filter(listing => listing.number() == listings[end].number())
+    fail ForgetError.unordered(tied.map(listing => copy listing.name))
+  }
+
+  copy listings[..end]
 }

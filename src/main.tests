@@ -1932,3 +1932,24 @@ test "--keep-last doesn't choose between two backups whose order is unknown" wit
     expect run_command("forget store --keep-last 1") == CommandResult { stdout: "thu\nwed\n" }
   })
 }
+
+// Makes a backup while these recipes are empty, and then puts them back.
+fn back_up_beside_damage(name: Str, damaged: Str) {
+  originals =
+    damaged.words().map(one => ("store/backups/{one}", contents_of("store/backups/{one}")))
+  for (path, _) in originals { write_file(path, "") }
+  _ = back_up(name, name)
+  for (path, original) in originals { write_file(path, original) }
+}
+
+test "the order survives a clock that's set back, while the last jump's recipe can be read"
+    with scenarios {
+  with_backups("z y", () => {
+    scenarios.move_clock(-24h * 365)
+    back_up_beside_damage("x", damaged: "z y")
+    for name in ["w", "v"] { _ = back_up(name, name) }
+    scenarios.move_clock(-24h * 365)
+    back_up_beside_damage("u", damaged: "w v")
+    expect listed_names() == "z y x w v u"
+  })
+}

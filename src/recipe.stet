@@ -47,7 +47,7 @@ pub data Usage {
 pub fn Usage.shared(self) -> Int { @size - @fresh - @stored_again }
 
 pub data Summary {
-  number: Size,  // Backups are numbered from 1, in the order that they're made.
+  number: Size,  // A later backup has a higher one (see `store.next_number`).
   cap: Size,
   usage: Usage,
   sha256: [u8; 32],

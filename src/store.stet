@@ -276,6 +276,20 @@ pub fn in_order(listings: [Listing]) -> List<Listing> {
   listings.sorted_by(listing => (listing.number(), listing.name[..]))
 }
 
+// Returns the number for a backup that's made after these. A damaged recipe hides its number, and
+// may be put back. So then the count jumps to the time in microseconds, which it can't have
+// reached, since a backup takes longer than that.
+pub fn next_number(listings: [Listing], now: Moment) -> Size {
+  claim every listing in listings { listing.number() < result }
+
+  highest = listings.map(listing => listing.number()).max() else 0
+  damaged_count = listings.count(listing => listing.summary is none)
+  if damaged_count == 0 { return highest + 1 }
+
+  // The first of these is for a clock that has been set back since an earlier jump.
+  max(highest + damaged_count + 1, Size.of(now.micros()) else 0)
+}
+
 // Reads only the recipes whose names begin with `prefix`.
 pub fn Store.backups(self, prefix: Str = "") -> List<Listing> {
   claim if succeeds {
