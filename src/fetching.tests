@@ -1,12 +1,13 @@
 import system { FakeDisk }
+import ./bad_sector { BadSector }
 import ./container { Chunk, OpenContainer }
 import ./harness
 
 with Fs, Disk, FileInfo, FileControl = FakeDisk.new()
 
-// Fetches chunks 3 and 5 from a container of a hundred, which has been rewritten without the even
-// ones. Each is a thousand bytes, whatever the store's settings say.
-fn cost_of_fetching(chunk_size: ByteCount) -> Cost {
+// Makes a backup of chunks 3 and `last` from a container of a hundred, which has been rewritten
+// without the even ones. Each is a thousand bytes, whatever the store's settings say.
+fn stored(chunk_size: ByteCount, last: u8) -> Store {
   store.create("store", store.Settings { chunk_size, container_size: 100_000 })
   source = store.open("store")
   chunks = List.filled_by(100, at => List.filled(1000, u8(at)))
@@ -17,7 +18,7 @@ fn cost_of_fetching(chunk_size: ByteCount) -> Cost {
 
   source.save_recipe("monday", (edit file) => {
     var writer = recipe.RecipeWriter()
-    writer.add_stretch(recipe.Stretch(0, 1, Set(), [locations[3], locations[5]]), edit file)
+    writer.add_stretch(recipe.Stretch(0, 1, Set(), [locations[3], locations[last]]), edit file)
     usage = recipe.Usage {}
     writer.finish(
       recipe.Summary { number: 1, cap: 0, usage, sha256: [0; 32], next_container: 2 },
@@ -25,21 +26,35 @@ fn cost_of_fetching(chunk_size: ByteCount) -> Cost {
     )
   })
 
+  source
+}
+
+fn cost_of_fetching(source: Store, last: u8) -> Cost {
   wanted = source.open_recipe("monday")
   var fetcher = Fetcher(source, wanted, 100_000)
   segment = fetcher.next_segment()
-  expect segment.chunks.map(chunk => copy chunk.bytes.value) == [copy chunks[3], copy chunks[5]]
+  expect segment.chunks.map(chunk => copy chunk.bytes.value)
+    == [List.filled(1000, u8(3)), List.filled(1000, last)]
   :finished(cost) = segment.sequel else panic("the fetch didn't finish")
   cost
 }
 
 test "a rewritten container's table costs one read, of little more than itself" {
-  cost = cost_of_fetching(1000)
+  cost = cost_of_fetching(stored(1000, 5), 5)
   expect cost == Cost { bytes_restored: 2000, containers: 1, reads: 2, bytes_read: 54 * 32 + 2000 }
 }
 
 test "a table that's larger than the settings suggest costs no further read" {
-  cost = cost_of_fetching(1 << 20)
+  cost = cost_of_fetching(stored(1 << 20, 5), 5)
   file_size = Fs.files["store/containers/00000001.pruned"].size
   expect cost.reads == 2 and cost.bytes_read == 4 * 32 + file_size
+}
+
+// The chunks that are wanted are at 1,000 and 40,000 in the file, and its table is at 50,000.
+test "a sector between the chunks, or just before the table, stops no fetch, and its cost is true" {
+  (start, end) = each((0, 1000), (2000, 2001), (8192, 12_288), (13_000, 40_000), (49_500, 50_000))
+  source = stored(each(1000, 1 << 20), 81)
+  var disk = BadSector("00000001.pruned", start, end)
+  cost = with Disk = edit disk { cost_of_fetching(source, 81) }
+  expect cost.reads == disk.reads and cost.bytes_read == disk.bytes_read and cost.containers == 1
 }

@@ -1,4 +1,5 @@
 import system { FakeDisk }
+import ./bad_sector { BadSector }
 import ./container { Chunk }
 import ./harness { with_saver }
 import ./packing { Packer }
@@ -115,6 +116,43 @@ test "whatever the damage and the window, all that's before the first lost chunk
   }
 
   expect restored == texts[..first_lost else texts.size].join("").bytes
+}
+
+type SectorStart = Int where 0 <= it < 10
+type SectorSize = Int where 1 <= it <= 4
+
+test "whatever can't be read, a restore goes as far as its own chunks can be, at a true cost" (
+  drawn: Words,
+  start: SectorStart,
+  size: SectorSize,
+  window: WindowSize,
+) {
+  (id, is_rewritten) = (each(1, 2), each(false, true))
+  texts = drawn.map(word => "abcdef"[word..word + 1].repeat(2))
+  (source, wanted) = stored(texts.join(" "), texts.join(" "), "")
+  if is_rewritten { harness.rewrite(source, id, _ => true) }
+  name = store.file_name(id) + if is_rewritten { ".pruned" } else { "" }
+
+  // The table comes after the six bytes of chunks, and only a rewritten container needs it.
+  first_lost = drawn.find_where(word => {
+    at = word % 3 * 2
+    1 + word / 3 == id
+      and (at < start + size and start < at + 2 or is_rewritten and start + size > 6)
+  })
+
+  var disk = BadSector(name, start, start + size), restored = List<u8>()
+  outcome = with Disk = edit disk {
+    some(run_in_turn(source, wanted, window, edit restored)) catch e {
+      expect "{e}".contains(name)
+      none
+    }
+  }
+
+  expect (outcome is none) == (first_lost is not none)
+  expect restored == texts[..first_lost else texts.size].join("").bytes
+  if outcome is some(cost) {
+    expect cost.reads == disk.reads and cost.bytes_read == disk.bytes_read
+  }
 }
 
 test "intact chunks that don't add up to the backup are refused" {
