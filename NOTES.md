@@ -79,11 +79,13 @@
   release reports a newer backup's recipe as damaged.
 - If a restore to a pipe meets damage, it writes all that's before the first damaged chunk, and
   exits with 1. If the recipe is damaged, it writes nothing. A rewritten container whose table is
-  damaged or cut off has lost all of its chunks.
+  damaged, unreadable or cut off has lost all of its chunks.
 - A restore's cost counts its reads of containers, and not of the recipe. Each read runs from the
   first chunk that's wanted to the last, and the bytes between them count as read. A container
   counts once among those opened, however often it's opened. The read of a rewritten container's
   table counts too, and is made again only if a prune rewrites it again during the restore.
+- If a read of a container fails, a restore reads each chunk that it wanted by itself. The failed
+  read counts as one in the cost, with the bytes that it gave before the fault.
 - `list` reads only each recipe's summary. If one is damaged it marks that line, and exits with 1.
   Among the recipes, a folder is ignored, and so is a file whose name no backup could have.
 - A backup is listed after every earlier one, even one whose recipe is damaged at the time, within

@@ -39,6 +39,12 @@ one read of a container serves all the chunks that will soon be needed, and repo
 A restore prints its cost on standard error. The exit code is 1 for a failure, and 2 for a wrong
 command line. A pipe whose writer died looks finished, so check the writer's exit code too.
 
+A sector that can't be read stops only the restores that need a chunk on it, or the table of a
+rewritten container. Those name the container and exit with 1, and to a pipe they first write every
+chunk before that one. Getting past a bad sector takes many small reads, and the cost counts them,
+as well as those that fail. A read that fails doesn't say how many bytes it gave first, so a restore
+finds that out by reading up to the fault again. If the fault has gone by then, it counts none.
+
 ## Carrying on a restore
 `--resume` adds to the file itself, from wherever that ends, and fetches only the chunks that end
 beyond it. If it's killed or stops at a missing container, run it again. Give it from the start of a
@@ -183,8 +189,9 @@ rules are checked on every restore, and what's proved is that the checks can't b
   to write, which is used for links and pipes, or if the usual one can't start.
 - The plan of reads takes each chunk exactly once, before it's needed. That it saves reads, and that
   each chunk gets the right bytes from them, are only tested.
-- The cost counts every read of a container, each byte that those gave, and each container that was
-  read. That a resume reports its cost rightly is only tested.
+- The cost counts every read of a container, each byte that the successful ones gave, and each
+  container that was read. The bytes that it adds for a read that fails are only tested, and so is
+  that a resume reports its cost rightly.
 
 **Resuming.** A resume opens a container only if it needs a chunk from it that the file doesn't
 wholly have yet. It never writes over the bytes that it found in the file, or cuts them off.
@@ -250,6 +257,9 @@ and that removing a container takes the right files, are only tested.
   since the system still shows them.
 - After damage to a container or a recipe, a restore is exact or fails, and new backups are whole.
   A restore to a pipe writes all that's before the first damaged chunk.
+- With any part of a container unreadable, a restore gives all that's before the first chunk that it
+  can't get. The faults are simulated, and no real bad disk was tried.
 - A pipe that gives an error, or a file that shrinks, isn't taken for the end of the input. A file
   that's written to during its backup gets a warning.
-- The cost that a restore reports agrees with the kernel's count of its reads.
+- The cost that a restore reports agrees with the kernel's count of its reads, and with the bytes
+  that they gave around a bad sector.

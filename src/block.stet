@@ -3,7 +3,7 @@
 import io
 import xxh
 
-const trailer_size = 16
+pub const trailer_size = 16
 
 pub data Block { start: Size, payload: List<u8> }
 
@@ -39,6 +39,12 @@ pub fn last_in(tail: [u8]) -> [u8]? {
   size = try Size.of(tail.load_le64(payload_end))
   payload = try tail.slice(payload_end - size, payload_end)
   if xxh.xxh64(payload, 0) == tail.load_le64(payload_end + 8) { payload } else { none }
+}
+
+// Returns the size of the block that `tail` ends with, which needn't all be there.
+pub fn size_of_last(tail: [u8]) -> Size? {
+  payload_size = try Size.of(try tail.le64(tail.size - trailer_size))
+  Size.of(payload_size + trailer_size)
 }
 
 pub fn read_last(file: io.File) -> Block? { read_before(file, file.size()) }

@@ -1,6 +1,7 @@
 // Reads a backup's chunks as the lookahead plans, and hands them out in order, a segment at a time.
 import io
 import sha256 { Sha256 }
+import ./block
 import ./chunker { ByteCount }
 import ./container { ContainerId, Location }
 import ./gaps { Gaps }
@@ -14,6 +15,9 @@ pub const max_segment_size = 320 << 10
 
 // A table takes about half of this for each chunk.
 const generous_entry_size = 32
+
+// A disk usually loses whole pages of this size.
+const page_size = 4096
 
 // What a restore read from containers. Each read is of one unbroken range of a file.
 pub data Cost {
@@ -52,7 +56,7 @@ pub data Segment { checkpoint: Sha256?, chunks: List<Fetched> = [], sequel: Sequ
 pub fn Segment.size(self) -> Int { @chunks.sum(chunk => chunk.location.size) }
 
 // A chunk in the window. It's `cut_off` if its container's file ends too soon.
-type Awaited = unread | cut_off | held(Frozen<List<u8>>)
+type Awaited = unread | cut_off | unreadable(Frozen<io.Error>) | held(Frozen<List<u8>>)
 
 pub type Fetcher {
   wanted: read RecipeFile,
@@ -70,11 +74,13 @@ pub type Fetcher {
   reader: SpanReader,
   rewritten: Map<ContainerId, (io.Stat, Gaps)> = Map(),  // As each was when its table was read.
   visited: Set<ContainerId> = Set(),
+  failed_reads: Size = 0,
+  given_by_failed_reads: Size = 0,
   cost: Cost = Cost {},
 }
   // The cost counts every read, each byte that those gave, and each container that they were of.
-  claim @cost.reads == @reader.history.size
-  claim @cost.bytes_read == @reader.history.sum(span => span.bytes.size)
+  claim @cost.reads == @reader.history.size + @failed_reads
+  claim @cost.bytes_read == @reader.history.sum(span => span.bytes.size) + @given_by_failed_reads
   claim @cost.containers == @visited.size
   claim every span in @reader.history { @visited.has(span.container) }
   claim every id in @visited {
@@ -113,6 +119,7 @@ pub fn Fetcher.next_segment(edit self) -> Segment {
 
   // It finishes only at the end of the recipe, and with the whole cost.
   claim if result.sequel is :finished(cost) { cost == @cost and @is_at_end() }
+  claim never uses SpanReader.read except [Fetcher.read]  // So a read that fails is counted too.
 
   var segment = Segment { checkpoint: none }
   while @has_reached_checkpoint() { segment.checkpoint = @checkpoints.pop_front() }
@@ -145,6 +152,7 @@ fn Fetcher.gather(edit self, edit chunks: List<Fetched>) -> Sequel {
     match take @waiting.pop_front() {
       some(:held(bytes)) => chunks.push(Fetched { location, bytes })
       some(:cut_off) => fail RestoreError.damaged_container(location.container)
+      some(:unreadable(reason)) => fail RestoreError.unreadable(reason.value)
       else => panic("no visit fetched this chunk")
     }
 
@@ -191,7 +199,8 @@ fn Fetcher.list(edit self, location: Location) {
   }
 }
 
-// Reads from the first of a visit's chunks to the last, and adds them to `waiting`.
+// Reads from the first of a visit's chunks to the last, and adds them to `waiting`. If that fails,
+// the fault may lie between them, so each is read by itself, up to any that can't be.
 fn Fetcher.fetch(edit self, visit: Visit) {
   proved require @needs(visit.container)
 
@@ -205,18 +214,23 @@ fn Fetcher.fetch(edit self, visit: Visit) {
   }
 
   // The read of a table may have brought the chunks too.
-  if @cost.reads == reads_before or not @reader.covers(start, end) {
-    @read(visit.container, start, end)
-  }
+  is_read = @cost.reads > reads_before and @reader.covers(start, end)
+    or @try_read(visit.container, start, end)
 
   for position in visit.positions {
     location = @window.location(position)
-    at = position - @window.first
+    (at, place) = (position - @window.first, moved.place(location))
+    if not is_read and @reader.chunk(place) is none {
+      @read(visit.container, place.offset, place.end()) catch reason {
+        @waiting[at] = :unreadable(Frozen.of(reason))
+        return
+      }
+    }
 
     // A run of one chunk, as of zeros, is held once.
     @waiting[at] = if at > 0 and @window.location(position - 1) == location {
       @waiting[at - 1]
-    } else if @reader.chunk(moved.place(location)) is some(stored) {
+    } else if @reader.chunk(place) is some(stored) {
       :held(Frozen.of(copy stored))
     } else {
       :cut_off
@@ -242,19 +256,76 @@ fn Fetcher.read_table(edit self, id: ContainerId, file_size: Size) -> List<Locat
   proved require @needs(id)
 
   guess = (file_size / @chunk_size + 4) * generous_entry_size
-  if guess < file_size {
-    @read(id, file_size - guess, file_size)
-    if container.table_in(@reader.bytes(), id) is some(listed) { return listed }
+  if guess < file_size and @read_table_from(id, file_size - guess, file_size) is some(listed) {
+    return listed
   }
 
-  @read(id, 0, file_size)
-  container.table_in(@reader.bytes(), id) else fail RestoreError.damaged_container(id)
+  @read_table_from(id, 0, file_size) else fail RestoreError.damaged_container(id)
+}
+
+// If the file can't be read from `start` on, the fault may lie before the table, so that's read by
+// itself.
+fn Fetcher.read_table_from(
+  edit self,
+  id: ContainerId,
+  start: Size,
+  file_size: Size,
+) -> List<Location>? {
+  proved require @needs(id)
+
+  if not @try_read(id, start, file_size) {
+    @read(id, try Size.of(file_size - block.trailer_size), file_size)
+    size = try block.size_of_last(@reader.bytes())
+    @read(id, try Size.of(file_size - size), file_size)
+  }
+
+  container.table_in(@reader.bytes(), id)
+}
+
+// Returns false if the read fails. It doesn't say how many bytes it gave first, which the cost has
+// to count, so this finds the first that can't be read: its page, and then its place in that.
+fn Fetcher.try_read(edit self, id: ContainerId, start: Size, end: Size) -> Bool {
+  proved require @needs(id)
+
+  @read(id, start, end) catch _ {
+    page = @find_fault(id, start, end, step: page_size) else return false
+    fault = @find_fault(id, page, min(page + page_size, end), step: 1) else return false
+    given = (fault - start) + (fault - page)  // The read of that page failed partway too.
+    @given_by_failed_reads += given
+    @cost.bytes_read += given
+    return false
+  }
+
+  true
+}
+
+// Reads a span in aligned pieces of `step` bytes, and returns the start of the first that fails.
+fn Fetcher.find_fault(edit self, id: ContainerId, start: Size, end: Size, step: Size) -> Size? {
+  proved require @needs(id)
+
+  var at = start
+  while at < end {
+    next = min((at + 1).round_up(step), end)
+    @read(id, at, next) catch _ { return at }
+    at = next
+  }
+
+  none
 }
 
 fn Fetcher.read(edit self, id: ContainerId, start: Size, end: Size) {
   proved require @needs(id)
 
-  @cost.bytes_read += @reader.read(id, start, end)
+  // It counts whether or not it succeeds.
+  claim @cost.reads == old @cost.reads + 1
+
+  count = @reader.read(id, start, end) catch reason {
+    @failed_reads += 1
+    @cost.reads += 1
+    fail reason
+  }
+
+  @cost.bytes_read += count
   @visited.add(id)
   @cost.containers = @visited.size
   @cost.reads += 1
