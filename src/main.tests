@@ -1953,3 +1953,16 @@ test "the order survives a clock that's set back, while the last jump's recipe c
     expect listed_names() == "z y x w v u"
   })
 }
+
+test "a store whose folders can't be written can still be read" with scenarios {
+  with_backups("mon", () => {
+    main_host().run_function(() => {
+      for folder in ["store/containers", "store/backups", "store"] {
+        file_details.chmod(system.any_path(folder), 0o500) catch e { panic("{e}") }
+      }
+    })
+
+    expect listed_names() == "mon" and restored("mon") == "mon"
+    expect run_command("forget store mon") == refusal("\"store/backups/mon\": access is denied")
+  })
+}
