@@ -1,5 +1,7 @@
 # Reviews
 
+Bugs 1 and 2 of the first review, and 1 to 3 of the second, have since been fixed. The rest are open.
+
 ## 2027-01-07, of a3f3cd4
 
 ### Bugs, worst first
