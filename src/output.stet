@@ -78,8 +78,7 @@ pub fn add_to<E>(
 ) fails E | io.Error | LostWrites {
   claim never uses files except [
     SparseFile.add_in_place,
-    SparseFile.check_size,
-    Mark.check,
+    SparseFile.check_whole,
     keep_syncing,
     io.File.sync,
     Disk.truncate_and_reopen,
@@ -106,12 +105,7 @@ pub fn add_to<E>(
   }
 
   sync_or_cut_back(file, start)
-  {
-    if mark is some(last) { last.check(id) }
-    sparse.check_size()
-  } catch reason {
-    fail file.error(reason)
-  }
+  sparse.check_whole(mark) catch reason { fail file.error(reason) }
 }
 
 // The last byte that isn't zero in some part of a file. If another program cuts the file, our next
@@ -200,6 +194,11 @@ fn SparseFile.add_in_place(edit self, piece: [u8], edit mark: Mark?) {
     next.check(@file)
     mark = next
   }
+}
+
+fn SparseFile.check_whole(self, mark: Mark?) {
+  if mark is some(last) { last.check(@file) }
+  @check_size()
 }
 
 fn SparseFile.check_size(self) {
