@@ -1,11 +1,5 @@
 # Notes
 
-## Open questions about the spec
-- **Should a backup keep clear of the container numbers that a damaged recipe may need?** It can't
-  read them. So if a recipe is damaged and the newest container is lost too, a new backup may take
-  that container's number, and putting both files back ruins one of the two backups. Here it does
-  take it. Avoiding that needs a new file in the store, or much longer container numbers.
-
 ## Rules that must always hold
 1. A restore gives me exactly the bytes that I backed up, or else it tells me that it failed.
 2. No stretch of my backup refers to more old containers than the cap that I chose.
@@ -33,12 +27,14 @@
   cap. A cap of 0 shares nothing with any sealed container.
 - A backup's name is taken until that backup is forgotten. It can't be empty, begin with a dot, or
   have a slash or an ASCII control character, and any command that's given such a name exits with 2.
-  `list` and `forget` show other control characters, and bytes that aren't UTF-8, as �.
+  `list` and `forget` show other control characters, and bytes that aren't UTF-8, as �. They leave out
+  the invisible marks of direction, such as U+200E.
 - A size is from 1 byte to 1T, and K, M, G and T are powers of 1,024. A chunk is from a quarter of
   the average size to eight times it, except that the input's last may be smaller.
 - `init` takes a new or empty folder, or a store that has lost its settings file, which it knows by
-  a `containers` folder that's empty or has a container. Only the owner can read the folders that it
-  makes for containers and recipes. One that's already there keeps its permissions.
+  a `containers` folder that's empty or has a container, and nothing beside that but `backups`. Only
+  the owner can read the folders that it makes for containers and recipes. One that's already there
+  keeps its permissions.
 - `backup`, `forget` and `prune` take turns, even in a dry run, and so do resumes of one file. Other
   commands never wait. A restore of a backup that's forgotten and pruned meanwhile is exact, or
   fails.
@@ -57,7 +53,8 @@
 - A file that a restore writes with `-o` has holes in place of its long runs of zeros, unless it's
   named through a link without `--resume`.
 - Without `--resume`, a restore with `-o` that's killed leaves a hidden, unfinished file beside the
-  output, until the next such restore to that name. `--resume` neither uses nor removes it.
+  output. The next such restore to that name removes it, within the limits that README.md gives.
+  `--resume` neither uses nor removes it.
 - `--resume` keeps FILE's bytes, and adds the rest to FILE itself. It refuses a FILE that's longer
   than the backup, isn't a plain file or a link to one, can't be written, or is a hard link to one
   of the store's files. It fails if another program changes FILE's size meanwhile, within the limits

@@ -122,10 +122,10 @@ machine's times vary from run to run, by a fifth or more.
 | Make the first backup | 2.2 s | 46 MB | 7.3 s, 65 MB |
 
 A backup takes little longer than one core needs for the input's SHA-256. It holds up to a stretch
-of new chunks, and an index of about 20 bytes for each chunk in the store. A restore holds the
-chunks that it has read ahead, so a smaller `--window` saves memory and costs more reads. It also
-holds one read, which can be a whole container whatever the window, so very large containers can
-make a restore slow and costly in memory.
+of new chunks, the whole container that it's filling, and an index of about 20 bytes for each chunk
+in the store. A restore holds the chunks that it has read ahead, so a smaller `--window` saves
+memory and costs more reads. It also holds one read, which can be a whole container whatever the
+window, so very large containers can make a restore slow and costly in memory.
 
 A resume checks its file on one core, which took 3 s and 13 MB for 2 GiB. It adds the rest as quickly
 as a restore does.
@@ -134,6 +134,19 @@ In a store of 60 nightly backups of a 1 GiB image, a prune that kept the last 7 
 It removed 93 containers and rewrote 447, and freed 1,287 of 2,532 MiB. A prune holds one container,
 and an entry for each copy in use. A restore reads the end of a rewritten container for its table,
 which is 0.4% of it by default, or the whole file if the table turns out to be larger.
+
+## Limits
+- If a recipe is damaged and the newest container is lost too, a new backup can take that
+  container's number, with no warning. Putting both files back then ruins one of the two backups.
+- If a resume's file is replaced or removed meanwhile, the resume can blame the disk, and advise you
+  to cut a file that's good. Resume again before you cut it, if you know that it was replaced.
+- `init` refuses a store that has lost its settings if somebody's file is at its top. Move that file
+  aside until `init` has run.
+- If the second of two simultaneous restores to one name is killed, its hidden file can outlast
+  later restores. Remove it by hand.
+- `list` and `forget` leave U+200E, and the other invisible marks of direction, out of a name. So two
+  backups can appear to have the same one.
+- A backup holds a whole container in memory, which took 1,191 MiB with `--container-size 1G`.
 
 ## What's proved
 A backup's *recipe* lists where each of its chunks is stored, and a container's *table* lists the
