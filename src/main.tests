@@ -4,16 +4,20 @@ import file_details
 import io
 import random
 import sha256
-import server/scenarios {
-  CommandResult, check_all_or_nothing, check_concurrent, read_file, read_file_bytes, remove_file,
-  run_command, write_file, main_host, start_command,
-}
 import sim
 import system
 import tasks
+import server/scenarios {
+  CommandResult, check_all_or_nothing, check_concurrent, main_host, read_file, read_file_bytes,
+  remove_file, run_command, start_command, write_file,
+}
+import ./end_to_end/machine {
+  all_files, block_start, container_names, contents_of, damage, files_in, make_hard_link, make_link,
+  make_unreadable, move, write_files,
+}
 import ./plain
 
-fn with_tool(scene: fn()) {
+pub fn with_tool(scene: fn()) {
   scenarios.run(main, autostart: false, files: [("documents/letter", "Dear Ann")], scene)
 }
 
@@ -329,12 +333,6 @@ test "however and whenever a file changes, a silent backup has one version of it
   })
 }
 
-fn damage(path: Str, at: Size, is_cut: Bool) {
-  var contents = read_file_bytes(path) else panic("{path} is missing")
-  if is_cut { contents.truncate(at) } else { contents[at] ^= 0x10 }
-  write_file(path, contents)
-}
-
 table StoredFile  | path: Str {
   first_container | "store/containers/00000001"
   last_container  | "store/containers/00000003"
@@ -348,8 +346,8 @@ test "after any damage, a restore is exact or fails, and a new backup is whole" 
 ) with scenarios {
   text = letters(1, 1200)
   with_monday(() => {
-    contents = read_file_bytes(file.path) else panic("{file.path} is missing")
-    table_start = contents.size - 16 - Int(contents.load_le64(contents.size - 16))
+    contents = contents_of(file.path)
+    table_start = block_start(contents, 1)
     at = position % contents.size
     damage(file.path, at, is_cut)
     result = run_command("restore store monday -o documents/letter")
@@ -370,7 +368,7 @@ test "damage that keeps a chunk's fingerprint is caught by the SHA-256" with sce
   path = StoredFile.first_container.path
   with_store(() => {
     _ = back_up("first", "pay Ann $100.00.")
-    contents = read_file_bytes(path) else panic("{path} is missing")
+    contents = contents_of(path)
     write_file(path, concat(["000312051CHufhde", contents[16..]]))
     expect run_command("restore store first -o documents/letter")
       == refusal("the restored bytes don't have the backup's SHA-256")
@@ -410,7 +408,7 @@ test "what a file manager leaves among the recipes isn't taken for a backup" wit
 test "a lost container can be put back, even after another backup" with scenarios {
   path = StoredFile.last_container.path
   with_monday(() => {
-    lost = read_file_bytes(path) else panic("{path} is missing")
+    lost = contents_of(path)
     remove_file(path)
     result = run_command("restore store monday -o restored")
     expect result == refusal("\"{path}\": no such file or folder")
@@ -426,7 +424,7 @@ test "a container that's put back under the wrong number doesn't stop later back
     with scenarios {
   path = StoredFile.last_container.path
   with_monday(() => {
-    write_file("store/containers/00000004", read_file_bytes(path) else panic("{path} is missing"))
+    write_file("store/containers/00000004", contents_of(path))
     remove_file(path)
     result = run_command("backup store again", input: letters(1, 1200))
     expect result.exit_code == 0 and result.stderr.contains("container 00000004 is damaged")
@@ -492,14 +490,6 @@ fn with_backups(names: Str, scene: fn()) {
 
 fn listed_names() -> Text {
   run_command("list store").stdout.lines()[1..].map(line => line.cut(' ').0).join(" ")
-}
-
-fn make_unreadable(folder: Path, name: Str) {
-  main_host().edit_disk(disk => {
-    with Fs, Disk, FileInfo, FileControl = edit disk {
-      file_details.chmod("{folder}/{name}", 0) catch e { panic("{e}") }
-    }
-  })
 }
 
 test "forget prints each name once, in list's order, and the names can be used again"
@@ -637,13 +627,6 @@ fn with_two_days(scene: fn()) {
 
 fn forget(names: Str) { expect run_command("forget store {names}").exit_code == 0 }
 
-// Every file on the machine.
-fn all_files() -> Map<Text, List<u8>> { main_host().edit_disk(disk => copy disk.files) }
-
-fn container_names() -> Text {
-  all_files().keys().filter_map(path => path.strip_prefix("store/containers/")).sorted().join(" ")
-}
-
 // Prunes, after a dry run that has to print the same and change nothing.
 fn prune(options: Str = "") -> CommandResult {
   before = all_files()
@@ -713,24 +696,15 @@ test "prune names each bad recipe, and changes nothing" with scenarios {
   })
 }
 
-// Returns where a file's last `count` blocks begin.
-fn block_start(contents: [u8], count: Int) -> Int {
-  var at = contents.size
-  for _ in 0..count { at -= 16 + Int(contents.load_le64(at - 16)) }
-  at
-}
-
 test "a recipe that has lost a whole part stops a prune" with scenarios {
   with_store(() => {
     _ = back_up("long --stretch-size 10K", letters(1, 5000).repeat(40))
-    contents = read_file_bytes("store/backups/long") else panic("the recipe is missing")
+    contents = contents_of("store/backups/long")
     write_file("store/backups/long", contents[block_start(contents, 2)..])
     expect run_command("restore store long").stderr.contains("SHA-256")
       and prune().stderr.contains("the recipe of long is damaged")
   })
 }
-
-fn contents_of(path: Str) -> List<u8> { read_file_bytes(path) else panic("{path} is missing") }
 
 table Trouble  | complaint: Str {
   missing      | `"store/containers/00000002": no such file or folder`
@@ -1324,14 +1298,6 @@ test "backups from the first two releases can be resumed" with scenarios {
   })
 }
 
-fn make_hard_link(from: Path, at: Path) {
-  main_host().edit_disk(disk => {
-    with Fs, Disk, FileInfo, FileControl = edit disk {
-      file_details.make_hard_link(from, at) catch e { panic("{e}") }
-    }
-  })
-}
-
 test "a resume adds to a hard link, unless the store has the same file" with scenarios {
   path: Path =
     each("store/settings", "store/backups/monday", "store/containers/00000001", "tuesday")
@@ -1431,34 +1397,6 @@ test "a backup with several checkpoints and parts is finished from any of them" 
       expect four_figures(resume("long -o out"))[0] == text.size - size and read_file("out") == text
     }
   })
-}
-
-// Makes a symbolic link, in place of any that's there.
-fn make_link(at: Str, to: Str) {
-  main_host().run_function(() => {
-    io.remove(system.any_path(at)) catch e { panic("{e}") }
-    file_details.make_symlink(system.any_path(to), system.any_path(at)) catch e { panic("{e}") }
-  })
-}
-
-fn move(from: Str, to: Str) {
-  main_host().run_function(() => io.rename(system.any_path(from), system.any_path(to)) catch e {
-    panic("{e}")
-  })
-}
-
-// The files below a folder, by their paths from it.
-fn files_in(folder: Str) -> Map<Text, List<u8>> {
-  var found = Map<Text, List<u8>>()
-  for path, contents in all_files() {
-    if path.strip_prefix("{folder}/") is some(below) { found[below] = contents }
-  }
-
-  found
-}
-
-fn write_files(folder: Str, files: Map<Text, List<u8>>) {
-  for path, contents in files { write_file("{folder}/{path}", contents) }
 }
 
 test "a prune stays in its store when the link to that is repointed" with scenarios {
