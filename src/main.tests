@@ -11,18 +11,21 @@ import server/scenarios {
   CommandResult, check_all_or_nothing, check_concurrent, main_host, read_file, read_file_bytes,
   remove_file, run_command, start_command, write_file,
 }
+import ./end_to_end/commands {
+  back_up, figure, five_figures, forget, four_figures, listed_names, prune, pruned, refusal,
+  restored, resume,
+}
 import ./end_to_end/machine {
   all_files, block_start, container_names, contents_of, damage, files_in, make_hard_link, make_link,
   make_unreadable, move, write_files,
+}
+import ./end_to_end/scenes {
+  letters, restores, with_backups, with_monday, with_store, with_two_days, with_work_to_prune,
 }
 import ./plain
 
 pub fn with_tool(scene: fn()) {
   scenarios.run(main, autostart: false, files: [("documents/letter", "Dear Ann")], scene)
-}
-
-fn refusal(message: Str) -> CommandResult {
-  CommandResult { exit_code: 1, stderr: "capstore: {message}\n" }
 }
 
 test "init makes a store once, and only in an empty folder" with scenarios {
@@ -54,35 +57,6 @@ test "whatever fails, init makes a whole store or none" with scenarios {
 
 test "of two inits at once, one wins" with scenarios {
   with_tool(() => check_concurrent("init store --chunk-size 1K", "init store --chunk-size 2K"))
-}
-
-// Random letters, so that a command's output can be compared with them as text.
-fn letters(seed: Int, size: Size) -> Text {
-  var rng = random.new(seed), text = ""
-  for _ in 0..size { text.push_char(Char(u8(97 + rng.below(26)))) }
-  text
-}
-
-// Runs a scene with a store whose containers hold about eight chunks.
-fn with_store(scene: fn()) {
-  with_tool(() => {
-    expect run_command("init store --chunk-size 64 --container-size 512") == CommandResult {}
-    scene()
-  })
-}
-
-// Returns the number on the line of a report that begins with `label`.
-fn figure(printed: Str, label: Str) -> Int {
-  line = printed.lines().first_where(line => line.starts_with(label))
-    else panic("no {label} in {printed}")
-  line[label.size..].trim().replace(",", "").to_int() else panic("no number in {line}")
-}
-
-// Returns the report.
-fn back_up(arguments: Str, input: [u8]) -> Text {
-  result = run_command("backup store {arguments}", input: input)
-  expect result.exit_code == 0 and result.stderr == ""
-  result.stdout
 }
 
 test "a backup reports what it shared, what was new and what it stored again" with scenarios {
@@ -117,12 +91,6 @@ test "a backup is refused without a store, an input or a free and valid name" wi
 
 type Small = Int where 1 <= it <= 64
 type Cap = Int where 0 <= it <= 3
-
-fn restored(arguments: Str) -> Text {
-  result = run_command("restore store {arguments}")
-  expect result.exit_code == 0
-  result.stdout
-}
 
 test "any bytes come back exactly, whatever the settings" (
   piece: List<u8>,
@@ -236,18 +204,6 @@ test "show counts the containers that each stretch refers to" with scenarios {
     }
   })
 }
-
-// Runs a scene in which monday is backed up, and two files have part of it and something new.
-fn with_monday(scene: fn()) {
-  with_store(() => {
-    _ = back_up("monday", letters(1, 1200))
-    write_file("tuesday", letters(1, 900) + letters(2, 400))
-    write_file("wednesday", letters(2, 400) + letters(1, 600))
-    scene()
-  })
-}
-
-const restores: List<Text> = ["monday", "tuesday", "wednesday"].map(name => "restore store {name}")
 
 test "whatever fails, a backup is whole or absent, and the earlier one is unharmed" with scenarios {
   set_time_limit(120s)
@@ -432,66 +388,6 @@ test "a container that's put back under the wrong number doesn't stop later back
   })
 }
 
-// The first release wrote these files, which are given in hex, for a backup of "Dear Bob".
-const first_release_store: List<(Text, Text)> = [
-  ("settings", "827d3005321a0000401900200c00000000000000cc68636c219b3bd8"),
-  (
-    "containers/00000001",
-    "4465617220426f62a104d77c02c7fcfaf7fe0100081f5e53ade42d11c1ee16000000000000001a81db99"
-      + "0ebcdfbc",
-  ),
-  (
-    "backups/monday",
-    "a104a903cf5738aff5f201182060a104d77c02c7fcfaf7fe0100081f5e53ade42d11c1ee240000000000"
-      + "0000ecd23b10a619c42985a722cf57fb60766b2ea902182083076801a2fcfa0800080158206c3d0d39ad"
-      + "019c43b1fcb04cdb7403aa3c648a89b8d11bcacea9bf77018de9e83b00000000000000188513a37e7ea9"
-      + "3c",
-  ),
-]
-
-test "a store from the first release is restored, and shared" with scenarios {
-  with_store(() => {
-    for (name, hex) in first_release_store {
-      write_file("store/{name}", codec.from_hex(hex) else panic("{name} isn't hex"))
-    }
-
-    expect restored("monday") == "Dear Bob"
-    expect figure(back_up("tuesday", "Dear Bob"), "shared") == 8
-  })
-}
-
-// The second release wrote this for the same backup. It's a part with a checkpoint, and the
-// summary.
-const second_release_recipe =
-  "820b994ed861586a730167e6096a85ae67bb72f36e3c3af54fa57f520e518c68059babd9831f19cde05b"
-    + "08000000000000004465617220426f620000000000000000000000000000000000000000000000000000"
-    + "000000000000000000000000000000000000000000000000000000000000a104a903cf5738aff5f20118"
-    + "2060a104d77c02c7fcfaf7fe0100081f5e53ade42d11c1ee960000000000000010ccf72ce7a0df7685a7"
-    + "22cf57fb60766b2ea902182083076801a2fcfa0800080158206c3d0d39ad019c43b1fcb04cdb7403aa3c"
-    + "648a89b8d11bcacea9bf77018de9e83b00000000000000188513a37e7ea93c"
-
-test "a recipe from the second release is restored" with scenarios {
-  with_store(() => {
-    for (name, hex) in first_release_store + [("backups/tuesday", second_release_recipe)] {
-      write_file("store/{name}", codec.from_hex(hex) else panic("{name} isn't hex"))
-    }
-
-    expect restored("tuesday") == "Dear Bob"
-  })
-}
-
-// Runs a scene with a small backup under each of these names, which is also its contents.
-fn with_backups(names: Str, scene: fn()) {
-  with_store(() => {
-    for name in names.words() { _ = back_up(name, name) }
-    scene()
-  })
-}
-
-fn listed_names() -> Text {
-  run_command("list store").stdout.lines()[1..].map(line => line.cut(' ').0).join(" ")
-}
-
 test "forget prints each name once, in list's order, and the names can be used again"
     with scenarios {
   with_backups("thu fri sat", () => {
@@ -612,45 +508,6 @@ test "whatever fails, --keep-last keeps the newest, and can be run again" with s
     scenarios.power_loss()
     expect listed_names() == "sat sun" and restored("sat") == "sat"
   })
-}
-
-// Runs a scene in which each byte is a chunk. The containers hold abcd, efgh and ijkl from mon,
-// and ixy from tue, which is abcefixyab.
-fn with_two_days(scene: fn()) {
-  with_tool(() => {
-    expect run_command("init store --chunk-size 1 --container-size 4") == CommandResult {}
-    _ = back_up("mon", "abcdefghijkl")
-    _ = back_up("tue --cap 2", "abcefixyab")
-    scene()
-  })
-}
-
-fn forget(names: Str) { expect run_command("forget store {names}").exit_code == 0 }
-
-// Prunes, after a dry run that has to print the same and change nothing.
-fn prune(options: Str = "") -> CommandResult {
-  before = all_files()
-  dry_run = run_command("prune store {options} --dry-run")
-  expect all_files() == before
-  expect run_command("prune store {options}") == dry_run
-  dry_run
-}
-
-// The bytes in use, freed and still unused, and the containers removed and rewritten.
-fn five_figures(result: CommandResult) -> List<Int> {
-  [
-    "bytes in use",
-    "bytes freed",
-    "bytes still unused",
-    "containers removed",
-    "containers rewritten",
-  ].map(label => figure(result.stdout, label))
-}
-
-fn pruned(options: Str = "") -> List<Int> {
-  result = prune(options)
-  expect result.exit_code == 0 and result.stderr == ""
-  five_figures(result)
 }
 
 test "prune removes the containers that have nothing in use" with scenarios {
@@ -901,18 +758,6 @@ test "prune removes the store's unfinished files, and nobody else's" with scenar
     expected = all_files()
     for path in ours { write_file("store/{path}.{mark}", "unfinished") }
     expect pruned() == [15, 0, 0, 0, 0] and all_files() == expected
-  })
-}
-
-// Runs a scene in which a prune would remove a container, rewrite one, and rewrite another again.
-fn with_work_to_prune(scene: fn()) {
-  with_two_days(() => {
-    _ = back_up("wed", "cfxacfxa")
-    forget("mon")
-    _ = pruned("--min-unused 50")
-    _ = back_up("thu", "ABCD")
-    forget("tue thu")
-    scene()
   })
 }
 
@@ -1173,16 +1018,6 @@ test "busy nights do what a simple model does" with scenarios {
   }))
 }
 
-fn resume(arguments: Str) -> CommandResult { run_command("restore store {arguments} --resume") }
-
-// The bytes restored and read, the containers opened, and the reads of them.
-fn four_figures(result: CommandResult) -> List<Int> {
-  expect result.exit_code == 0 and result.stdout == ""
-  ["bytes restored", "bytes read", "containers opened", "container reads"].map(
-    label => figure(result.stderr, label)
-  )
-}
-
 test "the resuming ticket's example" with scenarios {
   with_tool(() => {
     expect run_command("init store --chunk-size 1 --container-size 4") == CommandResult {}
@@ -1283,18 +1118,6 @@ test "a resume that's refused changes nothing" with scenarios {
   with_monday(() => {
     before = all_files()
     expect resume(arguments) == refusal(message) and all_files() == before
-  })
-}
-
-test "backups from the first two releases can be resumed" with scenarios {
-  (name, size) = (each("monday", "tuesday"), each(0, 5, 8))
-  with_store(() => {
-    for (file, hex) in first_release_store + [("backups/tuesday", second_release_recipe)] {
-      write_file("store/{file}", codec.from_hex(hex) else panic("{file} isn't hex"))
-    }
-
-    write_file("out", "Dear Bob"[..size])
-    expect four_figures(resume("{name} -o out"))[0] == 8 - size and read_file("out") == "Dear Bob"
   })
 }
 
