@@ -12,8 +12,8 @@ import server/scenarios {
   remove_file, run_command, start_command, write_file,
 }
 import ./end_to_end/commands {
-  back_up, figure, five_figures, forget, four_figures, listed_names, prune, pruned, refusal,
-  restored, resume,
+  PruneFigures, RestoreFigures, back_up, figure, forget, listed_names, prune, prune_figures, pruned,
+  refusal, restore_figures, restored, resume, resumed,
 }
 import ./end_to_end/machine {
   all_files, block_start, container_names, contents_of, damage, files_in, make_hard_link, make_link,
@@ -512,13 +512,14 @@ test "whatever fails, --keep-last keeps the newest, and can be run again" with s
 
 test "prune removes the containers that have nothing in use" with scenarios {
   with_two_days(() => {
-    expect pruned() == [15, 0, 0, 0, 0]
+    expect pruned() == PruneFigures { in_use: 15 }
     forget("tue")
-    expect pruned() == [12, 3, 0, 1, 0]
+    expect pruned() == PruneFigures { in_use: 12, freed: 3, removed: 1 }
     expect container_names() == "00000001 00000002 00000003" and restored("mon") == "abcdefghijkl"
 
     forget("mon")
-    expect pruned() == [0, 12, 0, 3, 0] and container_names() == ""
+    expect pruned() == PruneFigures { freed: 12, removed: 3 }
+    expect container_names() == ""
     expect figure(back_up("mon", "abc"), "new") == 3 and restored("mon") == "abc"
   })
 }
@@ -528,7 +529,8 @@ test "prune removes a damaged container that has nothing in use" with scenarios 
   with_two_days(() => {
     forget("tue")
     damage("store/containers/00000004", at, false)
-    expect pruned() == [12, freed, 0, 1, 0] and container_names() == "00000001 00000002 00000003"
+    expect pruned() == PruneFigures { in_use: 12, freed, removed: 1 }
+    expect container_names() == "00000001 00000002 00000003"
   })
 }
 
@@ -602,11 +604,12 @@ test "prune leaves a troubled container alone, names it, and does the rest" with
     expected.swap_remove("store/containers/00000004")
     result = prune()
     expect result.exit_code == 1 and result.stderr.contains(trouble.complaint)
-    expect five_figures(result) == [12, 3, 0, 1, 0] and all_files() == expected
+    expect prune_figures(result) == PruneFigures { in_use: 12, freed: 3, removed: 1 }
+    expect all_files() == expected
   })
 }
 
-test "the ticket's example" with scenarios {
+test "a backup after a forget and a prune shares only the copies that are left" with scenarios {
   with_tool(() => {
     expect run_command("init store --chunk-size 1 --container-size 4") == CommandResult {}
     expect back_up("mon", "abcdefghijkl")
@@ -634,13 +637,17 @@ test "the ticket's example" with scenarios {
 }
 
 test "a container is rewritten if at least the percentage of it is unused" with scenarios {
+  // The first container is a quarter unused, and the second half.
+  both = PruneFigures { in_use: 8, freed: 7, removed: 1, rewritten: 2 }
+  second = PruneFigures { in_use: 8, freed: 6, still_unused: 1, removed: 1, rewritten: 1 }
+  neither = PruneFigures { in_use: 8, freed: 4, still_unused: 3, removed: 1 }
   (options, figures, names) = each(
-    ("", [8, 7, 0, 1, 2], "00000001.pruned 00000002.pruned 00000004"),
-    ("--min-unused 0", [8, 7, 0, 1, 2], "00000001.pruned 00000002.pruned 00000004"),
-    ("--min-unused 25", [8, 7, 0, 1, 2], "00000001.pruned 00000002.pruned 00000004"),
-    ("--min-unused 26", [8, 6, 1, 1, 1], "00000001 00000002.pruned 00000004"),
-    ("--min-unused 51", [8, 4, 3, 1, 0], "00000001 00000002 00000004"),
-    ("--min-unused 100", [8, 4, 3, 1, 0], "00000001 00000002 00000004"),
+    ("", both, "00000001.pruned 00000002.pruned 00000004"),
+    ("--min-unused 0", both, "00000001.pruned 00000002.pruned 00000004"),
+    ("--min-unused 25", both, "00000001.pruned 00000002.pruned 00000004"),
+    ("--min-unused 26", second, "00000001 00000002.pruned 00000004"),
+    ("--min-unused 51", neither, "00000001 00000002 00000004"),
+    ("--min-unused 100", neither, "00000001 00000002 00000004"),
   )
 
   with_two_days(() => {
@@ -649,7 +656,7 @@ test "a container is rewritten if at least the percentage of it is unused" with 
     expect pruned(options) == figures and container_names() == names
     expect run_command("list store") == listed and run_command("show store tue") == shown
     expect restored("tue") == "abcefixyab"
-    expect pruned(options) == [8, 0, figures[2], 0, 0]
+    expect pruned(options) == PruneFigures { in_use: 8, still_unused: figures.still_unused }
   })
 }
 
@@ -662,9 +669,9 @@ test "the percentage is a whole number from 0 to 100, and 20 by default" with sc
 
     for size in [100, 81, 80] { _ = back_up("{size}", List.filled_by(size, at => u8(at))) }
     forget("100")
-    expect pruned() == [81, 0, 19, 0, 0]
+    expect pruned() == PruneFigures { in_use: 81, still_unused: 19 }
     forget("81")
-    expect pruned() == [80, 20, 0, 0, 1]
+    expect pruned() == PruneFigures { in_use: 80, freed: 20, rewritten: 1 }
   })
 }
 
@@ -675,7 +682,8 @@ test "a container isn't rewritten if a copy that's in use is damaged" with scena
     damage("store/containers/00000002", 2, false)  // This copy is unused.
     result = prune()
     expect result.exit_code == 1 and result.stderr.starts_with("capstore: container 00000001 is")
-    expect five_figures(result) == [8, 6, 1, 1, 1]
+    expect prune_figures(result)
+      == PruneFigures { in_use: 8, freed: 6, still_unused: 1, removed: 1, rewritten: 1 }
     expect container_names() == "00000001 00000002.pruned 00000004"
   })
 }
@@ -694,8 +702,12 @@ fn with_spare(scene: fn()) {
 
 test "a container that's put back counts in place of its rewritten file" with scenarios {
   (percent, figures, names) = each(
-    (50, [9, 0, 2, 0, 0], "00000001 00000002 00000004"),
-    (25, [9, 2, 0, 0, 2], "00000001.pruned 00000002.pruned 00000004"),
+    (50, PruneFigures { in_use: 9, still_unused: 2 }, "00000001 00000002 00000004"),
+    (
+      25,
+      PruneFigures { in_use: 9, freed: 2, rewritten: 2 },
+      "00000001.pruned 00000002.pruned 00000004",
+    ),
   )
 
   with_spare(() => {
@@ -757,7 +769,8 @@ test "prune removes the store's unfinished files, and nobody else's" with scenar
     for path in others { write_file("store/{path}", "somebody's") }
     expected = all_files()
     for path in ours { write_file("store/{path}.{mark}", "unfinished") }
-    expect pruned() == [15, 0, 0, 0, 0] and all_files() == expected
+    expect pruned() == PruneFigures { in_use: 15 }
+    expect all_files() == expected
   })
 }
 
@@ -770,14 +783,14 @@ test "whatever fails in a prune, the backups are whole, and another finishes the
     first = simulate(() => run_command("prune store"))
     expect listed_names() == "wed" and restored("wed") == "cfxacfxa"
     if first.exit_code == 0 {
-      expect five_figures(first) == [4, 9, 0, 1, 3]
+      expect prune_figures(first) == PruneFigures { in_use: 4, freed: 9, removed: 1, rewritten: 3 }
     } else {
       expect run_command("prune store").exit_code == 0
     }
 
     scenarios.power_loss()
     expect container_names() == pruned_names and restored("wed") == "cfxacfxa"
-    expect pruned() == [4, 0, 0, 0, 0]
+    expect pruned() == PruneFigures { in_use: 4 }
   })
 }
 
@@ -818,7 +831,7 @@ test "a prune needs room for only one container, and first makes what room it ca
     expect full.exit_code == 1 and full.stderr.contains("full") and restored("thinned") == thinned
 
     forget("other")
-    expect pruned()[4] > 8 and restored("thinned") == thinned
+    expect pruned().rewritten > 8 and restored("thinned") == thinned
   })
 }
 
@@ -914,7 +927,7 @@ fn Model.back_up(edit self, name: Str, text: Str, cap: Int) -> List<Int> {
   [fresh, stored_again]
 }
 
-fn Model.prune(edit self, min_unused: Int) -> List<Int> {
+fn Model.prune(edit self, min_unused: Int) -> PruneFigures {
   var in_use = 0, freed = 0, still_unused = 0, removed = 0, rewritten = 0
   for at in 0..@containers.size {
     held = copy @containers[at]
@@ -930,7 +943,7 @@ fn Model.prune(edit self, min_unused: Int) -> List<Int> {
     }
   }
 
-  [in_use, freed, still_unused, removed, rewritten]
+  PruneFigures { in_use, freed, still_unused, removed, rewritten }
 }
 
 // The chunks that each container's file holds, oldest first.
@@ -941,11 +954,10 @@ fn stored_chunks() -> List<List<u8>> {
   })
 }
 
-// The containers opened, and the reads of them.
-fn checked_cost(backup: ModelBackup) -> (Int, Int) {
+fn checked_cost(backup: ModelBackup) -> RestoreFigures {
   result = run_command("restore store {backup.name} --window 3")
   expect result.exit_code == 0 and result.stdout == backup.text
-  (figure(result.stderr, "containers opened"), figure(result.stderr, "container reads"))
+  restore_figures(result)
 }
 
 // Resumes a backup after its first `size` bytes, while the containers that supply none of the rest
@@ -961,16 +973,16 @@ fn Model.check_resume(self, backup: ModelBackup, size: Size) {
 
   for path, _ in hidden { remove_file(path) }
   write_file("out", backup.text[..size])
-  cost = four_figures(resume("{backup.name} -o out --window 3"))
+  cost = resumed("{backup.name} -o out --window 3")
   expect read_file("out") == backup.text
-  expect cost[0] == backup.text.size - size and cost[2] == needed.size
+  expect cost.bytes_restored == backup.text.size - size and cost.containers == needed.size
   for path, contents in hidden { write_file(path, contents) }
 }
 
 fn compare_with_model(nights: [Night]) {
   with_tool(() => {
     expect run_command("init store --chunk-size 1 --container-size 6") == CommandResult {}
-    var model = Model {}, first_costs = Map<Text, (Int, Int)>()
+    var model = Model {}, first_costs = Map<Text, RestoreFigures>()
     for number, night in nights {
       text = night.letters.map(letter => "abcdefghijklmnop"[letter..letter + 1]).join("")
       printed = back_up("{number} --cap {night.cap}", text)
@@ -989,8 +1001,9 @@ fn compare_with_model(nights: [Night]) {
       expect stored_chunks() == model.containers.filter(held => not held.is_empty())
       rewritten = container_names().count(".pruned")
       for backup in model.backups {
-        ((opened, reads), first) = (checked_cost(backup), first_costs[backup.name])
-        expect opened == first.0 and reads <= first.1 + min(opened, rewritten)
+        (cost, first) = (checked_cost(backup), first_costs[backup.name])
+        expect cost.containers == first.containers
+        expect cost.reads <= first.reads + min(cost.containers, rewritten)
       }
     }
 
@@ -1018,7 +1031,8 @@ test "busy nights do what a simple model does" with scenarios {
   }))
 }
 
-test "the resuming ticket's example" with scenarios {
+test "a resume needs a file that's no longer than the backup, and no container for what it has"
+    with scenarios {
   with_tool(() => {
     expect run_command("init store --chunk-size 1 --container-size 4") == CommandResult {}
     _ = back_up("mon", "abcdefghijkl")
@@ -1041,7 +1055,7 @@ test "the resuming ticket's example" with scenarios {
         """,
     }
 
-    expect four_figures(resume("mon -o out")) == [0, 0, 0, 0]
+    expect resumed("mon -o out") == RestoreFigures {}
     check = run_command("backup store check out")
     expect check.exit_code == 0
     expect check.stdout
@@ -1073,7 +1087,9 @@ test "a resume that stops at a missing container keeps what it added" with scena
     expect read_file("out") == "abcdefgh" and all_files().keys().sorted() == names
 
     write_file(path, lost)
-    expect four_figures(resume("mon -o out")) == [4, 4, 1, 1] and read_file("out") == "abcdefghijkl"
+    expect resumed("mon -o out")
+      == RestoreFigures { bytes_restored: 4, bytes_read: 4, containers: 1, reads: 1 }
+    expect read_file("out") == "abcdefghijkl"
   })
 }
 
@@ -1095,7 +1111,7 @@ test "a resume leaves a file alone if any byte of it is wrong" (end: u16, at: u1
     // Cutting it back to the size in the message mends it.
     expect wrong_at - 8 * 64 < good_size <= wrong_at
     damage("out", good_size, true)
-    expect four_figures(resume("monday -o out"))[0] == 1200 - good_size
+    expect resumed("monday -o out").bytes_restored == 1200 - good_size
     expect read_file("out") == letters(1, 1200)
   })
 }
@@ -1130,7 +1146,9 @@ test "a resume adds to a hard link, unless the store has the same file" with sce
     make_hard_link(path, "out")
     result = resume("longer -o out")
     if path.display() == "tuesday" {
-      expect four_figures(result)[0] == 4 and contents_of("tuesday") == concat([original, "more"])
+      expect result.exit_code == 0 and result.stdout == ""
+      expect restore_figures(result).bytes_restored == 4
+      expect contents_of("tuesday") == concat([original, "more"])
     } else {
       expect result == refusal("the output can't be inside the store")
       expect contents_of(path.display()) == original
@@ -1184,7 +1202,7 @@ test "whatever fails in a resume, the kept bytes stay, and another finishes the 
         left = cut_back("out", good_size_in(resume("monday -o out")))
       }
 
-      expect four_figures(resume("monday -o out"))[0] == text.size - left.size
+      expect resumed("monday -o out").bytes_restored == text.size - left.size
     }
 
     scenarios.power_loss()
@@ -1205,7 +1223,7 @@ test "a file is finished exactly from any point, whatever the settings" (
     expect run_command("init store --chunk-size {chunk_size} --container-size 200").exit_code == 0
     _ = back_up("monday --stretch-size 400 --cap 1", input)
     write_file("out", input[..size])
-    expect four_figures(resume("monday -o out --window {window}"))[0] == input.size - size
+    expect resumed("monday -o out --window {window}").bytes_restored == input.size - size
     expect read_file_bytes("out") == input
   })
 }
@@ -1217,7 +1235,8 @@ test "a backup with several checkpoints and parts is finished from any of them" 
     _ = back_up("long --stretch-size 10K", text)
     for size in [1, 150_001, 256 << 10, 400_000, text.size - 1, text.size] {
       write_file("out", text[..size])
-      expect four_figures(resume("long -o out"))[0] == text.size - size and read_file("out") == text
+      expect resumed("long -o out").bytes_restored == text.size - size
+      expect read_file("out") == text
     }
   })
 }
@@ -1395,7 +1414,8 @@ test "any other part of a store may be a link to somewhere inside it" with scena
     make_link("store/{path}", to: target)
     expect figure(back_up("wed", "abz"), "shared") == 2
     forget("mon")
-    expect pruned() == [9, 7, 0, 1, 2] and restored("tue") == "abcefixyab"
+    expect pruned() == PruneFigures { in_use: 9, freed: 7, removed: 1, rewritten: 2 }
+    expect restored("tue") == "abcefixyab"
   })
 }
 
@@ -1625,8 +1645,9 @@ test "a damaged recipe stops --keep-last until it's forgotten, but no backup" wi
   })
 }
 
-// Each step but the first picks one of the backups that are left, counting from the newest.
-type RecipeStep = back_up | forget(Cap) | cut(Cap) | empty(Cap) | put_back(Cap)
+// Picks one of the backups that are left, counting back from the newest.
+type Position = Int where 0 <= it <= 3
+type RecipeStep = back_up | forget(Position) | cut(Position) | empty(Position) | put_back(Position)
 type RecipeSteps = List<RecipeStep> where it.size <= 16
 
 fn check_order_after(steps: [RecipeStep]) {

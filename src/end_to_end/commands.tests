@@ -28,12 +28,26 @@ pub fn restored(arguments: Str) -> Text {
 
 pub fn resume(arguments: Str) -> CommandResult { run_command("restore store {arguments} --resume") }
 
-// The bytes restored and read, the containers opened, and the reads of them.
-pub fn four_figures(result: CommandResult) -> List<Int> {
+pub data RestoreFigures {
+  bytes_restored: Int = 0,
+  bytes_read: Int = 0,
+  containers: Int = 0,
+  reads: Int = 0,
+}
+
+pub fn restore_figures(result: CommandResult) -> RestoreFigures {
+  RestoreFigures {
+    bytes_restored: figure(result.stderr, "bytes restored"),
+    bytes_read: figure(result.stderr, "bytes read"),
+    containers: figure(result.stderr, "containers opened"),
+    reads: figure(result.stderr, "container reads"),
+  }
+}
+
+pub fn resumed(arguments: Str) -> RestoreFigures {
+  result = resume(arguments)
   expect result.exit_code == 0 and result.stdout == ""
-  ["bytes restored", "bytes read", "containers opened", "container reads"].map(
-    label => figure(result.stderr, label)
-  )
+  restore_figures(result)
 }
 
 pub fn listed_names() -> Text {
@@ -51,19 +65,27 @@ pub fn prune(options: Str = "") -> CommandResult {
   dry_run
 }
 
-// The bytes in use, freed and still unused, and the containers removed and rewritten.
-pub fn five_figures(result: CommandResult) -> List<Int> {
-  [
-    "bytes in use",
-    "bytes freed",
-    "bytes still unused",
-    "containers removed",
-    "containers rewritten",
-  ].map(label => figure(result.stdout, label))
+// The first three count bytes, and the others containers.
+pub data PruneFigures {
+  in_use: Int = 0,
+  freed: Int = 0,
+  still_unused: Int = 0,
+  removed: Int = 0,
+  rewritten: Int = 0,
 }
 
-pub fn pruned(options: Str = "") -> List<Int> {
+pub fn prune_figures(result: CommandResult) -> PruneFigures {
+  PruneFigures {
+    in_use: figure(result.stdout, "bytes in use"),
+    freed: figure(result.stdout, "bytes freed"),
+    still_unused: figure(result.stdout, "bytes still unused"),
+    removed: figure(result.stdout, "containers removed"),
+    rewritten: figure(result.stdout, "containers rewritten"),
+  }
+}
+
+pub fn pruned(options: Str = "") -> PruneFigures {
   result = prune(options)
   expect result.exit_code == 0 and result.stderr == ""
-  five_figures(result)
+  prune_figures(result)
 }

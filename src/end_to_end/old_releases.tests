@@ -1,7 +1,7 @@
 // The stores that earlier releases wrote still work.
 import codec
 import server/scenarios { read_file, write_file }
-import ./commands { back_up, figure, four_figures, restored, resume }
+import ./commands { back_up, figure, restored, resumed }
 import ./scenes { with_store }
 
 // The first release wrote these files, which are given in hex, for a backup of "Dear Bob".
@@ -66,6 +66,7 @@ test "backups from the first two releases can be resumed" with scenarios {
   (name, size) = (each("monday", "tuesday"), each(0, 5, 8))
   with_second_release(() => {
     write_file("out", "Dear Bob"[..size])
-    expect four_figures(resume("{name} -o out"))[0] == 8 - size and read_file("out") == "Dear Bob"
+    expect resumed("{name} -o out").bytes_restored == 8 - size
+    expect read_file("out") == "Dear Bob"
   })
 }
