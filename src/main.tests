@@ -19,6 +19,7 @@ import ./end_to_end/machine {
   all_files, block_start, container_names, contents_of, damage, files_in, make_hard_link, make_link,
   make_unreadable, move, write_files,
 }
+import ./end_to_end/pausing { Pause, at_each_file_operation }
 import ./end_to_end/scenes {
   letters, restores, with_backups, with_monday, with_store, with_two_days, with_work_to_prune,
 }
@@ -240,27 +241,22 @@ test "another command beside a backup acts as if one ran after the other" with s
   with_monday(() => check_concurrent(first, second, reads: restores + ["list store"]))
 }
 
-// Backs up `before` as monday, and makes the file `after` just before the backup's `operation`th
-// file operation. Returns none if the backup ended first.
-fn back_up_changing_file(before: [u8], after: [u8], operation: Int) -> CommandResult? {
+// Backs up `before` as monday, and makes the file `after` during the pause.
+fn back_up_changing_file(before: [u8], after: [u8], edit pause: Pause) -> CommandResult? {
   expect run_command("init store") == CommandResult {}
   write_file("dump", before)
   scenarios.wait(1s)
-  (result, change) = sim.pause_at_file_operation(
-    operation,
-    1m,
-    () => run_command("backup store monday dump"),
-    _ => main_host().edit_disk(disk => disk.write_file("dump", after)),
-  )
-
-  if change is none { none } else { result }
+  pause.run("backup store monday dump", () => {
+    main_host().edit_disk(disk => disk.write_file("dump", after))
+  })
 }
 
 const change_warning = "capstore: warning: the input changed while it was being backed up. This backup may mix its old and new bytes\n"
 
 test "a file that's written over during its backup is saved with a warning" with scenarios {
   with_tool(() => {
-    result = back_up_changing_file("o".repeat(300_000), "n".repeat(300_000), 20)
+    var pause = Pause.before(20)
+    result = back_up_changing_file("o".repeat(300_000), "n".repeat(300_000), edit pause)
     expect result?.exit_code == 0 and result?.stderr == change_warning
     expect restored("monday").size == 300_000
   })
@@ -273,12 +269,8 @@ test "however and whenever a file changes, a silent backup has one version of it
   size = each(1000, 270_000)
   before = "o".repeat(size)
   after = each("n".repeat(size), "n".repeat(size + 9), "n".repeat(size - 9), before + "n", "")
-  last_operation = 50
-  operation = each(1..=last_operation)
-  with_tool(() => {
-    result = back_up_changing_file(before, after, operation) else return
-    expect operation < last_operation  // So no operation was left out.
-
+  at_each_file_operation((edit pause) => with_tool(() => {
+    result = back_up_changing_file(before, after, edit pause) else return
     if result.exit_code != 0 {
       expect after.size < size and result == refusal("\"dump\": it's busy")
       expect run_command("restore store monday") == refusal("there's no backup with that name")
@@ -286,7 +278,7 @@ test "however and whenever a file changes, a silent backup has one version of it
       saved = restored("monday")
       expect result.stderr == "" and (saved == before or saved == after)
     }
-  })
+  }))
 }
 
 table StoredFile  | path: Str {
@@ -853,18 +845,11 @@ test "another command beside a prune acts as if one ran after the other" with sc
 
 test "a restore doesn't wait for a prune that's stuck" with scenarios {
   set_time_limit(120s)
-  last_operation = 200
-  operation = each(1..=last_operation)
-  with_work_to_prune(() => {
-    (_, during) = sim.pause_at_file_operation(
-      operation,
-      1m,
-      () => run_command("prune store"),
-      _ => start_command("restore store wed").wait_for_exit(1s),
-    )
-
-    expect during is not some(code) or (code == 0 and operation < last_operation)
-  })
+  at_each_file_operation((edit pause) => with_work_to_prune(() => {
+    _ = pause.run("prune store", () => {
+      expect start_command("restore store wed").wait_for_exit(1s) == 0
+    })
+  }))
 }
 
 test "restores, a forget, a backup and two prunes can all run at once" with scenarios {
@@ -1246,63 +1231,49 @@ test "a prune stays in its store when the link to that is repointed" with scenar
     write_files("other", files_in("store"))
     forget("mon tue")
     make_link("v", to: "store")
-    (result, left) = sim.pause_at_file_operation(
-      30,
-      1m,
-      () => run_command("prune v"),
-      _ => {
-        make_link("v", to: "other")
-        container_names()
-      },
-    )
+    var pause = Pause.before(30)
+    result = pause.run("prune v", () => {
+      make_link("v", to: "other")
+      expect not container_names().is_empty()
+    })
 
-    expect left is some(names) and not names.is_empty()
     expect run_command("restore other mon").stdout == "abcdefghijkl"
-    expect result.exit_code == 0 and container_names() == ""
+    expect result?.exit_code == 0 and container_names() == ""
   })
 }
 
 test "a backup stays in its store when that's renamed, and another is made" with scenarios {
   text = letters(1, 9000)
   with_store(() => {
-    (result, begun) = sim.pause_at_file_operation(
-      60,
-      1m,
-      () => run_command("backup store mon", input: text),
-      _ => {
-        move("store", "renamed")
-        run_command("init store")
-      },
-    )
+    var pause = Pause.before(60)
+    result = pause.run("backup store mon", input: text, interfere: () => {
+      move("store", "renamed")
+      expect run_command("init store") == CommandResult {}
+    })
 
-    expect begun == CommandResult {} and result.exit_code == 0 and container_names() == ""
+    expect result?.exit_code == 0 and container_names() == ""
     expect run_command("restore renamed mon").stdout == text
   })
 }
 
-// Runs a command on the folder `first`, by the path `v`. Just before its `operation`th file
-// operation, `v` comes to mean the folder `second`. Returns none if the command ended first.
-fn run_swapped(command: Str, operation: Int, is_by_link: Bool) -> CommandResult? {
+// Runs a command on the folder `first`, by the path `v`. During the pause, `v` comes to mean the
+// folder `second`.
+fn run_swapped(command: Str, edit pause: Pause, is_by_link: Bool) -> CommandResult? {
   if is_by_link { make_link("v", to: "first") } else { move("first", "v") }
-  (result, swap) = sim.pause_at_file_operation(
-    operation,
-    1m,
-    () => run_command(command),
-    _ => {
-      if is_by_link {
-        make_link("v", to: "second")
-      } else {
-        move("v", "first")
-        move("second", "v")
-      }
-    },
-  )
+  result = pause.run(command, () => {
+    if is_by_link {
+      make_link("v", to: "second")
+    } else {
+      move("v", "first")
+      move("second", "v")
+    }
+  })
 
   if not is_by_link {
-    move("v", if swap is none { "first" } else { "second" })
+    move("v", if result is none { "first" } else { "second" })
   }
 
-  if swap is none { none } else { result }
+  result
 }
 
 test "whenever its path comes to mean another store, a command acts on the first alone"
@@ -1337,11 +1308,11 @@ test "whenever its path comes to mean another store, a command acts on the first
     expect expected.exit_code == 0
 
     // Until its first operation, a command hasn't begun in either store.
-    for operation in 2..1000 {
+    at_each_file_operation(first: 2, attempt: (edit pause) => {
       for path, _ in files_in("first") { remove_file("first/{path}") }
       write_files("first", first)
       if read_file("out") is not none { remove_file("out") }
-      result = run_swapped(command, operation, is_by_link) else return
+      result = run_swapped(command, edit pause, is_by_link) else return
       expect files_in("second") == second
       if result.exit_code == 1 {
         // It can no longer tell whether its output is in the store.
@@ -1350,28 +1321,25 @@ test "whenever its path comes to mean another store, a command acts on the first
         expect result == expected and read_file("out") == expected_out
         expect files_in("first") == expected_files
       }
-    }
-
-    panic("the command never ended")
+    })
   })
 }
 
 test "whenever its path comes to mean another folder, init makes one whole store" with scenarios {
-  last_operation = 80
-  (operation, is_by_link) = (each(1..=last_operation), each(true, false))
-  with_tool(() => {
+  is_by_link = each(true, false)
+  at_each_file_operation((edit pause) => with_tool(() => {
     for folder in ["first", "second"] {
       main_host().run_function(() => io.make_folders("./{folder}") catch e { panic("{e}") })
     }
 
-    result = run_swapped("init v", operation, is_by_link) else return
-    expect result == CommandResult {} and operation < last_operation
+    result = run_swapped("init v", edit pause, is_by_link) else return
+    expect result == CommandResult {}
     held = ["first", "second"].map(
       folder => main_host().run_function(() => io.list_names("./{folder}") catch e { panic("{e}") })
     )
 
     expect held.map(names => names.join(" ")).sorted() == ["", "backups containers settings"]
-  })
+  }))
 }
 
 test "a link to a recipe is followed as far as it stays in their folder" with scenarios {
@@ -1430,9 +1398,7 @@ test "a store that has lost its containers' folder can still be listed" with sce
 
 test "a link in a store never leads into the store that has taken its path" with scenarios {
   (path, target) = each(("backups/mon", "backups/.moved"), ("containers", "moved"))
-  last_operation = 40
-  operation = each(2..=last_operation)
-  with_tool(() => {
+  at_each_file_operation(first: 2, attempt: (edit pause) => with_tool(() => {
     for folder in ["first", "second"] {
       expect run_command("init {folder}") == CommandResult {}
       expect run_command("backup {folder} mon", input: folder).exit_code == 0
@@ -1440,14 +1406,13 @@ test "a link in a store never leads into the store that has taken its path" with
       make_link("{folder}/{path}", to: target.trim_prefix("backups/"))
     }
 
-    result = run_swapped("restore v mon", operation, is_by_link: true) else return
-    expect operation < last_operation
+    result = run_swapped("restore v mon", edit pause, is_by_link: true) else return
     if result.exit_code == 0 {
       expect result.stdout == "first"
     } else {
       expect result.exit_code == 1 and result.stdout == "" and result.stderr.contains("changed")
     }
-  })
+  }))
 }
 
 fn with_latest(scene: fn()) {
@@ -1595,22 +1560,14 @@ test "whenever and wherever its file is cut, a resume is exact or fails" with sc
   with_tool(() => {
     expect run_command("init store --chunk-size 1K") == CommandResult {}
     _ = back_up("monday", text)
-    for operation in 1..1000 {
+    at_each_file_operation((edit pause) => {
       write_file("out", text[..kept_size])
-      (result, cut) = sim.pause_at_file_operation(
-        operation,
-        1m,
-        () => resume("monday -o out"),
-        _ => {
-          if contents_of("out").size > cut_size { cut_in_place("out", cut_size) }
-        },
-      )
+      result = pause.run("restore store monday -o out --resume", () => {
+        if contents_of("out").size > cut_size { cut_in_place("out", cut_size) }
+      }) else return
 
-      if cut is none { return }
       expect result.exit_code == 1 or (result.exit_code == 0 and contents_of("out") == text)
-    }
-
-    panic("the resume never ended")
+    })
   })
 }
 
