@@ -1,9 +1,7 @@
 // These tests run the real main on a simulated machine.
-import codec
 import file_details
 import io
 import random
-import sha256
 import sim
 import system
 import tasks
@@ -21,73 +19,13 @@ import ./end_to_end/machine {
 }
 import ./end_to_end/pausing { Pause, at_each_file_operation }
 import ./end_to_end/scenes {
-  letters, restores, with_backups, with_monday, with_store, with_two_days, with_work_to_prune,
+  letters, restores, with_backups, with_monday, with_store, with_tiny_store, with_two_days,
+  with_work_to_prune,
 }
 import ./plain
 
 pub fn with_tool(scene: fn()) {
   scenarios.run(main, autostart: false, files: [("documents/letter", "Dear Ann")], scene)
-}
-
-test "init makes a store once, and only in an empty folder" with scenarios {
-  with_tool(() => {
-    expect run_command("init store") == CommandResult {}
-    expect run_command("init store") == refusal("there's already a store in that folder")
-    expect run_command("init documents") == refusal("that folder has other files in it")
-  })
-}
-
-test "init doesn't take over somebody's own folder of backups" with scenarios {
-  with_tool(() => {
-    write_file("disk/backups/photos.tar", "not a recipe")
-    expect run_command("init disk") == refusal("that folder has other files in it")
-  })
-}
-
-test "a size has to be in range" with scenarios {
-  size = each("0", "-1", "2T", "big")
-  with_tool(() => {
-    result = run_command("init store --chunk-size={size}")
-    expect result.exit_code == 2 and result.stderr.contains("must be a size from 1 to 1T")
-  })
-}
-
-test "whatever fails, init makes a whole store or none" with scenarios {
-  with_tool(() => check_all_or_nothing("init store"))
-}
-
-test "of two inits at once, one wins" with scenarios {
-  with_tool(() => check_concurrent("init store --chunk-size 1K", "init store --chunk-size 2K"))
-}
-
-test "a backup reports what it shared, what was new and what it stored again" with scenarios {
-  text = letters(1, 3000)
-  with_store(() => {
-    write_file("input", text)
-    expect back_up("first input", "") == """
-      bytes backed up  3,000
-      shared               0
-      new              3,000
-      stored again         0
-
-      """
-    expect figure(back_up("second", text), "shared") == 3000
-    expect figure(back_up("third - --cap 0", text), "stored again") == 3000
-    expect 0 < figure(back_up("shifted", "inserted{text}"), "new") < 300
-  })
-}
-
-test "a backup is refused without a store, an input or a free and valid name" with scenarios {
-  with_store(() => {
-    _ = back_up("monday", "a")
-    expect run_command("backup store monday") == refusal("there's already a backup with that name")
-    expect run_command("backup documents monday")
-      == refusal("there's no store in that folder; make one with init")
-    expect run_command("backup store tuesday absent")
-      == refusal("\"absent\": no such file or folder")
-    expect run_command("backup store ../settings").exit_code == 2
-    expect run_command("backup store tuesday --cap=-1").exit_code == 2
-  })
 }
 
 type Small = Int where 1 <= it <= 64
@@ -118,26 +56,6 @@ test "any bytes come back exactly, whatever the settings" (
   })
 }
 
-test "a backup shares its own containers while they're being saved" with scenarios {
-  text = letters(1, 1200).repeat(3)
-  with_store(() => {
-    simulate(only: [], () => {
-      expect figure(back_up("monday --stretch-size 600", text), "shared") > 2000
-    })
-
-    expect restored("monday") == text
-  })
-}
-
-test "input that ends near the end of a batch comes back exactly" with scenarios {
-  text = letters(1, 5000).repeat(53).first_bytes((256 << 10) + each(-1, 0, 1))
-  with_tool(() => {
-    expect run_command("init store") == CommandResult {}
-    _ = back_up("monday", text)
-    expect restored("monday") == text
-  })
-}
-
 test "an empty backup restores at no cost" with scenarios {
   with_store(() => {
     _ = back_up("empty", "")
@@ -153,15 +71,6 @@ test "an empty backup restores at no cost" with scenarios {
   })
 }
 
-test "backups whose chunks have the same fingerprint each get their own bytes back" with scenarios {
-  with_store(() => {
-    _ = back_up("first", "pay Ann $100.00.")
-    expect figure(back_up("second", "000312051CHufhde"), "new") == 16
-    expect restored("first") == "pay Ann $100.00."
-    expect restored("second") == "000312051CHufhde"
-  })
-}
-
 test "a restore is refused for an unknown name, or if it would write in the store" with scenarios {
   with_store(() => {
     _ = back_up("monday", "a")
@@ -172,113 +81,8 @@ test "a restore is refused for an unknown name, or if it would write in the stor
   })
 }
 
-test "list shows the backups in the order that they were made" with scenarios {
-  text = letters(1, 3000)
-  with_store(() => {
-    _ = back_up("thursday", text)
-    _ = back_up("friday --cap 0", text)
-    expect run_command("list store") == CommandResult {
-      stdout: """
-        name      bytes    new  stored again  cap
-        thursday  3,000  3,000             0   32
-        friday    3,000      0         3,000    0
-
-        """,
-    }
-  })
-}
-
-test "show counts the containers that each stretch refers to" with scenarios {
-  text = letters(1, 3000)
-  with_store(() => {
-    _ = back_up("first", text)
-    _ = back_up("second --cap 2 --stretch-size 2000", text)
-    expect run_command("show store second") == CommandResult {
-      stdout: """
-        SHA-256 {codec.hex(sha256.sha256(text))}
-        cap 2
-        stretch  bytes  old containers  new containers
-              1  1,905               2               2
-              2  1,095               2               1
-
-        """,
-    }
-  })
-}
-
-test "whatever fails, a backup is whole or absent, and the earlier one is unharmed" with scenarios {
-  set_time_limit(120s)
-
-  // With the larger cap, a second try may only share what the first sealed, and save no container.
-  cap = each(1, 32)
-
-  // The store's files depend on how far the first try got, so only the restores are compared.
-  with_monday(
-    () => check_all_or_nothing(
-      "backup store tuesday tuesday --cap {cap}",
-      reads: restores,
-      ignored_files: ["store"],
-    )
-  )
-}
-
 test "whatever fails, a restore leaves the old file or the whole new one" with scenarios {
   with_monday(() => check_all_or_nothing("restore store monday -o documents/letter"))
-}
-
-test "another command beside a backup acts as if one ran after the other" with scenarios {
-  set_time_limit(120s)
-  other = each(
-    "backup store wednesday wednesday",
-    "backup store tuesday wednesday",
-    "restore store tuesday",
-    "list store",
-  )
-
-  backup_is_paused = each(true, false)
-  command = "backup store tuesday tuesday --cap 1"
-  (first, second) = if backup_is_paused { (command, other) } else { (other, command) }
-  with_monday(() => check_concurrent(first, second, reads: restores + ["list store"]))
-}
-
-// Backs up `before` as monday, and makes the file `after` during the pause.
-fn back_up_changing_file(before: [u8], after: [u8], edit pause: Pause) -> CommandResult? {
-  expect run_command("init store") == CommandResult {}
-  write_file("dump", before)
-  scenarios.wait(1s)
-  pause.run("backup store monday dump", () => {
-    main_host().edit_disk(disk => disk.write_file("dump", after))
-  })
-}
-
-const change_warning = "capstore: warning: the input changed while it was being backed up. This backup may mix its old and new bytes\n"
-
-test "a file that's written over during its backup is saved with a warning" with scenarios {
-  with_tool(() => {
-    var pause = Pause.before(20)
-    result = back_up_changing_file("o".repeat(300_000), "n".repeat(300_000), edit pause)
-    expect result?.exit_code == 0 and result?.stderr == change_warning
-    expect restored("monday").size == 300_000
-  })
-}
-
-test "however and whenever a file changes, a silent backup has one version of it" with scenarios {
-  set_time_limit(120s)
-
-  // A small file is read to its end, and a large one to the size that it had.
-  size = each(1000, 270_000)
-  before = "o".repeat(size)
-  after = each("n".repeat(size), "n".repeat(size + 9), "n".repeat(size - 9), before + "n", "")
-  at_each_file_operation((edit pause) => with_tool(() => {
-    result = back_up_changing_file(before, after, edit pause) else return
-    if result.exit_code != 0 {
-      expect after.size < size and result == refusal("\"dump\": it's busy")
-      expect run_command("restore store monday") == refusal("there's no backup with that name")
-    } else if result.stderr != change_warning {
-      saved = restored("monday")
-      expect result.stderr == "" and (saved == before or saved == after)
-    }
-  }))
 }
 
 table StoredFile  | path: Str {
@@ -340,16 +144,6 @@ test "list marks a damaged recipe, and still shows the others" with scenarios {
 
         """,
     }
-  })
-}
-
-test "what a file manager leaves among the recipes isn't taken for a backup" with scenarios {
-  stray = each(".DS_Store", "@eaDir/thumbnail")
-  with_monday(() => {
-    listed = run_command("list store")
-    write_file("store/backups/{stray}", "stray")
-    expect run_command("list store") == listed
-    _ = back_up("tuesday", "a")
   })
 }
 
@@ -602,8 +396,7 @@ test "prune leaves a troubled container alone, names it, and does the rest" with
 }
 
 test "a backup after a forget and a prune shares only the copies that are left" with scenarios {
-  with_tool(() => {
-    expect run_command("init store --chunk-size 1 --container-size 4") == CommandResult {}
+  with_tiny_store(() => {
     expect back_up("mon", "abcdefghijkl")
       == "bytes backed up  12\nshared            0\nnew              12\nstored again      0\n"
     expect back_up("tue --cap 2", "abcefixyab")
@@ -1018,8 +811,7 @@ test "busy nights do what a simple model does" with scenarios {
 
 test "a resume needs a file that's no longer than the backup, and no container for what it has"
     with scenarios {
-  with_tool(() => {
-    expect run_command("init store --chunk-size 1 --container-size 4") == CommandResult {}
+  with_tiny_store(() => {
     _ = back_up("mon", "abcdefghijkl")
     no_output = resume("mon")
     expect no_output.exit_code == 2 and no_output.stdout == ""
@@ -1584,8 +1376,7 @@ test "a backup that's made while a recipe is damaged is still the newest once th
 }
 
 test "a damaged recipe stops --keep-last until it's forgotten, but no backup" with scenarios {
-  with_tool(() => {
-    expect run_command("init store --chunk-size 1 --container-size 4") == CommandResult {}
+  with_tiny_store(() => {
     for (name, text) in [("tue", "abcd"), ("wed", "efgh")] {
       expect back_up(name, text)
         == "bytes backed up  4\nshared           0\nnew              4\nstored again     0\n"

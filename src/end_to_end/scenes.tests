@@ -19,6 +19,14 @@ pub fn with_store(scene: fn()) {
   })
 }
 
+// Runs a scene with a store in which each byte is a chunk, and a container holds four.
+pub fn with_tiny_store(scene: fn()) {
+  with_tool(() => {
+    expect run_command("init store --chunk-size 1 --container-size 4") == CommandResult {}
+    scene()
+  })
+}
+
 // Runs a scene with a small backup under each of these names, which is also its contents.
 pub fn with_backups(names: Str, scene: fn()) {
   with_store(() => {
@@ -40,11 +48,10 @@ pub fn with_monday(scene: fn()) {
 pub const restores: List<Text> =
   ["monday", "tuesday", "wednesday"].map(name => "restore store {name}")
 
-// Runs a scene in which each byte is a chunk. The containers hold abcd, efgh and ijkl from mon,
-// and ixy from tue, which is abcefixyab.
+// Runs a scene with a tiny store. Its containers hold abcd, efgh and ijkl from mon, and ixy from
+// tue, which is abcefixyab.
 pub fn with_two_days(scene: fn()) {
-  with_tool(() => {
-    expect run_command("init store --chunk-size 1 --container-size 4") == CommandResult {}
+  with_tiny_store(() => {
     _ = back_up("mon", "abcdefghijkl")
     _ = back_up("tue --cap 2", "abcefixyab")
     scene()
