@@ -1,5 +1,4 @@
 // These tests run the real main on a simulated machine.
-import file_details
 import io
 import random
 import sim
@@ -19,159 +18,13 @@ import ./end_to_end/machine {
 }
 import ./end_to_end/pausing { Pause, at_each_file_operation }
 import ./end_to_end/scenes {
-  letters, restores, with_backups, with_monday, with_store, with_tiny_store, with_two_days,
-  with_work_to_prune,
+  Cap, Small, letters, restores, with_backups, with_monday, with_store, with_tiny_store,
+  with_two_days, with_work_to_prune,
 }
 import ./plain
 
 pub fn with_tool(scene: fn()) {
   scenarios.run(main, autostart: false, files: [("documents/letter", "Dear Ann")], scene)
-}
-
-type Small = Int where 1 <= it <= 64
-type Cap = Int where 0 <= it <= 3
-
-test "any bytes come back exactly, whatever the settings" (
-  piece: List<u8>,
-  repeats: Small,
-  chunk_size: Small,
-  container_size: Small,
-  stretch_size: Small,
-  cap: Cap,
-  window: Small,
-) with scenarios {
-  set_time_limit(120s)  // A long piece can fill thousands of tiny containers.
-  inputs = [piece, concat([List.filled(repeats / 8, piece).join([]), "end"])]
-  with_tool(() => {
-    sizes = "--chunk-size {chunk_size} --container-size {container_size * 4}"
-    expect run_command("init store {sizes}") == CommandResult {}
-    for at, input in inputs {
-      _ = back_up("{at} --cap {cap} --stretch-size {stretch_size}", input)
-    }
-
-    for at, input in inputs {
-      expect restored("{at} --window {window} --out restored") == ""
-      expect read_file_bytes("restored") == input
-    }
-  })
-}
-
-test "an empty backup restores at no cost" with scenarios {
-  with_store(() => {
-    _ = back_up("empty", "")
-    expect run_command("restore store empty") == CommandResult {
-      stderr: """
-        bytes restored     0
-        bytes read         0
-        containers opened  0
-        container reads    0
-
-        """,
-    }
-  })
-}
-
-test "a restore is refused for an unknown name, or if it would write in the store" with scenarios {
-  with_store(() => {
-    _ = back_up("monday", "a")
-    expect run_command("restore store sunday") == refusal("there's no backup with that name")
-    expect run_command("restore store monday -o documents/../store/containers/00000001")
-      == refusal("the output can't be inside the store")
-    expect restored("monday") == "a"
-  })
-}
-
-test "whatever fails, a restore leaves the old file or the whole new one" with scenarios {
-  with_monday(() => check_all_or_nothing("restore store monday -o documents/letter"))
-}
-
-table StoredFile  | path: Str {
-  first_container | "store/containers/00000001"
-  last_container  | "store/containers/00000003"
-  monday          | "store/backups/monday"
-}
-
-test "after any damage, a restore is exact or fails, and a new backup is whole" (
-  file: StoredFile,
-  position: u16,
-  is_cut: Bool,
-) with scenarios {
-  text = letters(1, 1200)
-  with_monday(() => {
-    contents = contents_of(file.path)
-    table_start = block_start(contents, 1)
-    at = position % contents.size
-    damage(file.path, at, is_cut)
-    result = run_command("restore store monday -o documents/letter")
-    if file is not :monday and at >= table_start {  // A restore doesn't need a container's table.
-      expect result.exit_code == 0 and read_file("documents/letter") == text
-    } else {
-      expect result.exit_code == 1 and result.stderr.contains("is damaged")
-      expect read_file("documents/letter") == "Dear Ann"
-    }
-
-    again = run_command("backup store again", input: text)
-    expect again.exit_code == 0 and again.stderr.contains("is damaged") == (file is not :monday)
-    expect restored("again") == text
-  })
-}
-
-test "damage that keeps a chunk's fingerprint is caught by the SHA-256" with scenarios {
-  path = StoredFile.first_container.path
-  with_store(() => {
-    _ = back_up("first", "pay Ann $100.00.")
-    contents = contents_of(path)
-    write_file(path, concat(["000312051CHufhde", contents[16..]]))
-    expect run_command("restore store first -o documents/letter")
-      == refusal("the restored bytes don't have the backup's SHA-256")
-    expect read_file("documents/letter") == "Dear Ann"
-
-    expect figure(back_up("second", "pay Ann $100.00."), "new") == 16
-    expect restored("second") == "pay Ann $100.00."
-  })
-}
-
-test "list marks a damaged recipe, and still shows the others" with scenarios {
-  with_monday(() => {
-    _ = back_up("tuesday", "a")
-    damage("store/backups/monday", 5, true)
-    expect run_command("list store") == CommandResult {
-      ..refusal("a backup's recipe is damaged"),
-      stdout: """
-        name       bytes  new  stored again  cap
-        monday   damaged
-        tuesday        1    1             0   32
-
-        """,
-    }
-  })
-}
-
-test "a lost container can be put back, even after another backup" with scenarios {
-  path = StoredFile.last_container.path
-  with_monday(() => {
-    lost = contents_of(path)
-    remove_file(path)
-    result = run_command("restore store monday -o restored")
-    expect result == refusal("\"{path}\": no such file or folder")
-
-    _ = back_up("tuesday tuesday", "")
-    write_file(path, lost)
-    expect restored("monday") == letters(1, 1200)
-    expect restored("tuesday") == read_file("tuesday")
-  })
-}
-
-test "a container that's put back under the wrong number doesn't stop later backups"
-    with scenarios {
-  path = StoredFile.last_container.path
-  with_monday(() => {
-    write_file("store/containers/00000004", contents_of(path))
-    remove_file(path)
-    result = run_command("backup store again", input: letters(1, 1200))
-    expect result.exit_code == 0 and result.stderr.contains("container 00000004 is damaged")
-    expect restored("again") == letters(1, 1200)
-  })
 }
 
 test "forget prints each name once, in list's order, and the names can be used again"
@@ -1179,15 +1032,6 @@ test "any other part of a store may be a link to somewhere inside it" with scena
   })
 }
 
-test "a store that has lost its containers' folder can still be listed" with scenarios {
-  with_backups("mon", () => {
-    move("store/containers", "elsewhere")
-    expect listed_names() == "mon"
-    expect run_command("restore store mon")
-      == refusal("\"store/containers/00000001\": no such file or folder")
-  })
-}
-
 test "a link in a store never leads into the store that has taken its path" with scenarios {
   (path, target) = each(("backups/mon", "backups/.moved"), ("containers", "moved"))
   at_each_file_operation(first: 2, attempt: (edit pause) => with_tool(() => {
@@ -1481,18 +1325,5 @@ test "the order survives a clock that's set back, while the last jump's recipe c
     scenarios.move_clock(-24h * 365)
     back_up_beside_damage("u", damaged: "w v")
     expect listed_names() == "z y x w v u"
-  })
-}
-
-test "a store whose folders can't be written can still be read" with scenarios {
-  with_backups("mon", () => {
-    main_host().run_function(() => {
-      for folder in ["store/containers", "store/backups", "store"] {
-        file_details.chmod(system.any_path(folder), 0o500) catch e { panic("{e}") }
-      }
-    })
-
-    expect listed_names() == "mon" and restored("mon") == "mon"
-    expect run_command("forget store mon") == refusal("\"store/backups/mon\": access is denied")
   })
 }

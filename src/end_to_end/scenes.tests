@@ -69,3 +69,7 @@ pub fn with_work_to_prune(scene: fn()) {
     scene()
   })
 }
+
+// For generated sizes and caps.
+pub type Small = Int where 1 <= it <= 64
+pub type Cap = Int where 0 <= it <= 3
