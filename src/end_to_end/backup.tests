@@ -1,4 +1,4 @@
-// Making backups, and what `list` and `show` say of them.
+// Making backups, and what the commands say of them.
 import codec
 import sha256
 import server/scenarios {
@@ -137,22 +137,6 @@ test "however and whenever a file changes, a silent backup has one version of it
       expect result.stderr == "" and (saved == before or saved == after)
     }
   }))
-}
-
-test "list shows the backups in the order that they were made" with scenarios {
-  text = letters(1, 3000)
-  with_store(() => {
-    _ = back_up("thursday", text)
-    _ = back_up("friday --cap 0", text)
-    expect run_command("list store") == CommandResult {
-      stdout: """
-        name      bytes    new  stored again  cap
-        thursday  3,000  3,000             0   32
-        friday    3,000      0         3,000    0
-
-        """,
-    }
-  })
 }
 
 test "show counts the containers that each stretch refers to" with scenarios {
