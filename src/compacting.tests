@@ -1,7 +1,6 @@
 import system { FakeDisk }
 import ./container { Chunk, OpenContainer }
 import ./harness
-import ./store
 
 with Fs, Disk, FileInfo, FileControl = FakeDisk.new()
 
@@ -11,8 +10,7 @@ type NotEmpty = List<u8> where it.size > 0
 type Rewrites = Int where 0 <= it <= 3
 
 test "each rewrite makes a smaller file, with every kept chunk in its place" (drawn: List<Drawn>) {
-  store.create("store", store.Settings { chunk_size: 4, container_size: 8 })
-  target = store.open("store")
+  target = harness.new_store()
   var open = OpenContainer(7)
   var left = drawn.map(one => (open.add(Chunk(one.bytes).held()), copy one))
   target.save_container(open, () => {})

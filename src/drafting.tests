@@ -1,12 +1,11 @@
 import system { FakeDisk }
-import ./harness { with_saver }
+import ./harness { new_store, with_saver }
 
 with Fs, Disk, FileInfo, FileControl = FakeDisk.new()
 
 // Backs up these words, in batches that end at each slash, and returns the size of each stretch.
 fn stretch_sizes(batches: Str, stretch_size: ByteCount) -> List<Int> {
-  store.create("store", store.Settings { chunk_size: 4, container_size: 8 })
-  target = store.open("store")
+  target = new_store()
   with_saver(target, () => target.save_recipe("monday", (edit file) => {
     var draft = Draft(target, Policy { cap: 1, stretch_size }, 1)
     for batch in batches.split('/') {

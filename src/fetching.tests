@@ -8,24 +8,15 @@ with Fs, Disk, FileInfo, FileControl = FakeDisk.new()
 // Makes a backup of chunks 3 and `last` from a container of a hundred, which has been rewritten
 // without the even ones. Each is a thousand bytes, whatever the store's settings say.
 fn stored(chunk_size: ByteCount, last: u8) -> Store {
-  store.create("store", store.Settings { chunk_size, container_size: 100_000 })
-  source = store.open("store")
+  source = harness.new_store(chunk_size, container_size: 100_000)
   chunks = List.filled_by(100, at => List.filled(1000, u8(at)))
   var open = OpenContainer(1)
   locations = chunks.map(chunk => open.add(Chunk(chunk).held()))
   source.save_container(open, () => {})
   harness.rewrite(source, 1, offset => offset % 2000 == 1000)
 
-  source.save_recipe("monday", (edit file) => {
-    var writer = recipe.RecipeWriter()
-    writer.add_stretch(recipe.Stretch(0, 1, Set(), [locations[3], locations[last]]), edit file)
-    usage = recipe.Usage {}
-    writer.finish(
-      recipe.Summary { number: 1, cap: 0, usage, sha256: [0; 32], next_container: 2 },
-      edit file,
-    )
-  })
-
+  stretch = recipe.Stretch(0, 1, Set(), [locations[3], locations[last]])
+  harness.save_recipe(source, "monday", [stretch])
   source
 }
 

@@ -1,11 +1,45 @@
-// Lets a test pack chunks as a backup does, with a saver beside it, and rewrite containers.
+// What the modules' tests share: making a store, saving a recipe or containers in it, and
+// rewriting a container.
+import sha256 { Sha256 }
 import tasks
+import ./chunker { ByteCount }
 import ./compacting
 import ./container { ContainerId }
 import ./gaps { Gaps }
 import ./packing { Packer }
+import ./recipe { RecipeWriter, Stretch, Summary, Usage }
 import ./saving
-import ./store { Store }
+import ./store { BackupName, Settings, Store }
+
+// Makes one in the folder `store`.
+pub fn new_store(chunk_size: ByteCount = 4, container_size: ByteCount = 8) -> Store {
+  store.create("store", Settings { chunk_size, container_size })
+  store.open("store")
+}
+
+// A test replaces the fields that matter to it.
+pub const blank_summary = Summary {
+  number: 1,
+  cap: 0,
+  usage: Usage {},
+  sha256: [0; 32],
+  next_container: 1,
+}
+
+pub fn save_recipe(
+  target: Store,
+  name: BackupName,
+  stretches: [Stretch],
+  summary: Summary = blank_summary,
+  checkpoints: [Sha256] = [],
+) {
+  target.save_recipe(name, (edit file) => {
+    var writer = RecipeWriter()
+    for digest in checkpoints { writer.add_checkpoint(digest) }
+    for stretch in stretches { writer.add_stretch(stretch, edit file) }
+    writer.finish(summary, edit file)
+  })
+}
 
 // When this returns, every container that `work` submitted has been saved.
 pub fn with_saver<E>(target: Store, work: fn() fails E) {

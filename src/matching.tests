@@ -11,8 +11,7 @@ expect Chunk(twin).fingerprint == Chunk(other_twin).fingerprint
 
 // Makes a store with a container for each list of chunks, numbered from 1.
 fn store_with(containers: [List<Text>]) -> Store {
-  store.create("store", store.Settings { chunk_size: 64, container_size: 512 })
-  made = store.open("store")
+  made = harness.new_store(chunk_size: 64, container_size: 512)
   for at, texts in containers {
     var open = OpenContainer(at + 1)
     for text in texts { _ = open.add(Chunk(text).held()) }

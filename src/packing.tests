@@ -1,15 +1,10 @@
 import io
 import system { FakeDisk }
-import ./harness { flush_and_wait, with_saver }
+import ./harness { flush_and_wait, new_store, with_saver }
 
 with Fs, Disk, FileInfo, FileControl = FakeDisk.new()
 
 const capacity = 8
-
-fn new_store() -> Store {
-  store.create("store", store.Settings { chunk_size: 4, container_size: capacity })
-  store.open("store")
-}
 
 // Adds a stretch whose chunks are these words, and returns the container of each.
 fn Packer.add_words(edit self, words: Str, cap: Size) -> List<Int> {
@@ -18,7 +13,7 @@ fn Packer.add_words(edit self, words: Str, cap: Size) -> List<Int> {
 }
 
 test "the poorest container's chunks are stored again, and the new copies are used afterward" {
-  target = new_store()
+  target = new_store(container_size: capacity)
   with_saver(target, () => {
     var packer = Packer(target, 1)
     expect packer.add_words("aaaa bbbb cc dddddd eee fffff", 2) == [1, 1, 2, 2, 3, 3]
@@ -32,7 +27,7 @@ test "the poorest container's chunks are stored again, and the new copies are us
 }
 
 test "a container that was sealed earlier in the same backup is old" {
-  target = new_store()
+  target = new_store(container_size: capacity)
   with_saver(target, () => {
     var packer = Packer(target, 1)
     expect packer.add_words("aaaaaaaa bbbbbbb cc", 1) == [1, 2, 3]
@@ -41,7 +36,7 @@ test "a container that was sealed earlier in the same backup is old" {
 }
 
 test "a copy that changes after it compared equal isn't stored again" {
-  target = new_store()
+  target = new_store(container_size: capacity)
   with_saver(target, () => {
     var packer = Packer(target, 1)
     _ = packer.add_words("aaaaaaaa bbbbbbbb cc", 1)
@@ -52,7 +47,7 @@ test "a copy that changes after it compared equal isn't stored again" {
 }
 
 test "a copy that's cut short after it compared equal isn't stored again" {
-  target = new_store()
+  target = new_store(container_size: capacity)
   with_saver(target, () => {
     var packer = Packer(target, 1)
     _ = packer.add_words("aaaaaaaa bb", 1)
@@ -107,7 +102,7 @@ fn Model.add(edit self, letters: [Int], cap: Int) -> List<Int> {
 }
 
 test "stretches go where a simple model puts them, and their bytes are there" (steps: Steps) {
-  target = new_store()
+  target = new_store(container_size: capacity)
   with_saver(target, () => {
     var packer = Packer(target, 1), model = Model {}, placed = List<(Location, Text)>()
     for step in steps {

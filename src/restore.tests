@@ -10,8 +10,7 @@ with Fs, Disk, FileInfo, FileControl = FakeDisk.new()
 // chunks are these words. Its hash is of the words in `hashed`, with a checkpoint after each of
 // those in `checkpointed`.
 fn stored(words: Str, hashed: Str, checkpointed: Str) -> (Store, RecipeFile) {
-  store.create("store", store.Settings { chunk_size: 2, container_size: 6 })
-  source = store.open("store")
+  source = harness.new_store(chunk_size: 2, container_size: 6)
   with_saver(source, () => {
     var first = Packer(source, 1)
     first.add("aa bb cc dd ee ff".words().map(word => Chunk(word)))
@@ -21,26 +20,15 @@ fn stored(words: Str, hashed: Str, checkpointed: Str) -> (Store, RecipeFile) {
 
   var packer = Packer(source, 1)
   packer.add(words.words().map(word => Chunk(word)))
-  stretch = packer.end_stretch(9)
-  summary = recipe.Summary {
-    number: 1,
-    cap: 9,
-    usage: recipe.Usage {},
-    sha256: sha256.sha256(hashed.replace(" ", "")),
-    next_container: 3,
-  }
-
-  var writer = recipe.RecipeWriter(), digest = Sha256()
+  var digest = Sha256(), checkpoints = List<Sha256>()
   for word in checkpointed.words() {
     digest.add(word)
-    writer.add_checkpoint(digest)
+    checkpoints.push(digest)
   }
 
-  source.save_recipe("monday", (edit file) => {
-    writer.add_stretch(stretch, edit file)
-    writer.finish(summary, edit file)
-  })
-
+  hash = sha256.sha256(hashed.replace(" ", ""))
+  summary = recipe.Summary { ..harness.blank_summary, sha256: hash }
+  harness.save_recipe(source, "monday", [packer.end_stretch(9)], summary, checkpoints)
   (source, source.open_recipe("monday"))
 }
 

@@ -1,27 +1,19 @@
 import system { FakeDisk }
+import ./harness
 
 with Fs, Disk, FileInfo, FileControl = FakeDisk.new()
 
 // Reads `held` as the start of a backup whose chunks are abc, def and ghi, and whose summary gives
 // it `listed_size` bytes. The store has no containers.
 fn kept_of(held: Str, listed_size: Size = 9) -> Kept {
-  store.create("store", store.Settings { chunk_size: 3, container_size: 3 })
-  source = store.open("store")
-  source.save_recipe("monday", (edit file) => {
-    var writer = recipe.RecipeWriter()
-    for chunk in ["abc", "def", "ghi"] {
-      fingerprint = container.fingerprint_of(chunk)
-      location = Location { container: 1, offset: 0, size: 3, fingerprint }
-      writer.add_stretch(recipe.Stretch(0, 1, Set(), [location]), edit file)
-    }
-
-    usage = recipe.Usage { size: listed_size }
-    writer.finish(
-      recipe.Summary { number: 1, cap: 0, usage, sha256: [0; 32], next_container: 2 },
-      edit file,
-    )
+  source = harness.new_store(chunk_size: 3, container_size: 3)
+  stretches = ["abc", "def", "ghi"].map(chunk => {
+    fingerprint = container.fingerprint_of(chunk)
+    recipe.Stretch(0, 1, Set(), [Location { container: 1, offset: 0, size: 3, fingerprint }])
   })
 
+  summary = recipe.Summary { ..harness.blank_summary, usage: recipe.Usage { size: listed_size } }
+  harness.save_recipe(source, "monday", stretches, summary)
   io.save("resumed", held)
   read_kept(io.open("resumed"), source.open_recipe("monday"))
 }

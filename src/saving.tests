@@ -1,13 +1,9 @@
 import io
 import system { FakeDisk }
 import ./container { Chunk }
+import ./harness { new_store }
 
 with Fs, Disk, FileInfo, FileControl = FakeDisk.new()
-
-fn new_store() -> Store {
-  store.create("store", store.Settings { chunk_size: 4, container_size: 8 })
-  store.open("store")
-}
 
 fn filled_with_id(id: ContainerId) -> OpenContainer {
   var filled = OpenContainer(id)

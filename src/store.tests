@@ -1,4 +1,5 @@
 import system { FakeDisk }
+import ./harness { blank_summary, new_store }
 
 with Fs, Disk, FileInfo, FileControl = FakeDisk.new()
 
@@ -51,31 +52,16 @@ test "a store is made only where a store left all that's there" {
   }
 }
 
-fn new_store() -> Store {
-  create("store", small)
-  open("store")
-}
-
 fn recipe_numbered(number: Size) -> Recipe {
   location = container.Location { container: 1, offset: 2, size: 3, fingerprint: 4 }
   Recipe {
     stretches: [recipe.Stretch(1, 5, Set.of([Size(1)]), [location])],
-    summary: Summary {
-      number,
-      cap: 1,
-      usage: recipe.Usage { size: 3 },
-      sha256: [0; 32],
-      next_container: 5,
-    },
+    summary: Summary { ..blank_summary, number, cap: 1, usage: recipe.Usage { size: 3 } },
   }
 }
 
 fn Store.save(self, name: BackupName, saved: Recipe) {
-  @save_recipe(name, (edit file) => {
-    var writer = recipe.RecipeWriter()
-    for stretch in saved.stretches { writer.add_stretch(stretch, edit file) }
-    writer.finish(saved.summary, edit file)
-  })
+  harness.save_recipe(self, name, saved.stretches, saved.summary)
 }
 
 test "a long recipe reads back from several parts" {
