@@ -206,6 +206,15 @@ test "a link doesn't stop a forget that leaves it alive, or takes it too" with s
   })
 }
 
+test "a forget that fails partway prints list's order, though the link went first" with scenarios {
+  with_latest(() => {
+    main_host().edit_disk(disk => { disk.failing_changes = [3] })  // One change is a sync.
+    result = run_command("forget store latest 03 01")
+    expect result.exit_code == 1 and result.stdout == "01\nlatest\n"
+    expect listed_names() == "02 03"
+  })
+}
+
 test "whatever fails as links are forgotten with their backup, none is left dead" with scenarios {
   set_time_limit(120s)
   with_latest(() => {
