@@ -17,6 +17,7 @@ test "blocks read back from the end" (first: List<u8>, second: List<u8>) {
   expect read_before(file, last.start) == Block { start: 0, payload: first }
   expect last_in(contents) == second and last_in(contents[last.start..]) == second
   expect last_in(contents[last.start + 1..]) is none
+  expect size_of_last(contents.last_items(trailer_size)) == contents.size - last.start
 }
 
 test "a block with a changed byte, or cut short, is refused" {
