@@ -1,6 +1,7 @@
 import system { FakeDisk }
 import ./container { Chunk, OpenContainer }
 import ./harness
+import ./tables
 
 with Fs, Disk, FileInfo, FileControl = FakeDisk.new()
 
@@ -25,7 +26,7 @@ test "each rewrite makes a smaller file, with every kept chunk in its place" (dr
     expect io.list_names("store/containers") == ["00000007.pruned"]
     expect target.container_ids() == [7] and file.size() <= size_before - freed
     kept = left.map(((location, _)) => location)
-    expect container.read_table(file, 7) == kept
+    expect tables.read(file, 7) == :sound(kept)
     for (location, one) in left {
       expect file.read_exact(Gaps.of(kept).place(location).offset, location.size) == one.bytes
     }

@@ -1,8 +1,7 @@
-// A container is a file of chunks, end to end, followed by a block with a table of them. It's
-// filled in memory, and never changes once it's sealed, though a prune may replace it with a
-// smaller file (see compacting.stet).
+// A container is a file of chunks, end to end, followed by a block with a table of them, which
+// tables.stet reads. It's filled in memory, and never changes once it's sealed, though a prune may
+// replace it with a smaller file (see compacting.stet).
 import bytes { Bytes }
-import io
 import xxh
 import ./block
 import ./chunker { ByteCount }
@@ -148,24 +147,6 @@ pub fn OpenContainer.seal(edit self, edit file: NewFile) {
   file.add(piece)
 }
 
-// Returns the locations of a sealed container's chunks, or none if its table is damaged, or is
-// another container's.
-pub fn read_table(file: io.File, id: ContainerId) -> List<Location>? {
-  claim if succeeds and result is some(locations) {
-    every location in locations { location.container == id }
-  }
-
-  found = try block.read_last(file)
-  listed = try decode_table(found.payload)
-  if is_table_of(listed, id) { listed } else { none }
-}
-
-// The same, from the last bytes of a container's file. It's none too if they're too few.
-pub fn table_in(tail: [u8], id: ContainerId) -> List<Location>? {
-  listed = try decode_table(try block.last_in(tail))
-  if is_table_of(listed, id) { listed } else { none }
-}
-
 pub spec fn are_in_order(listed: [Location]) -> Bool {
   every later, location in listed {
     every earlier in 0..later { listed[earlier].end() <= location.offset }
@@ -177,19 +158,4 @@ pub spec fn file_offset(listed: [Location], at: Int) -> Int {
   require 0 <= at <= listed.size
 
   listed[..at].sum(location => location.size)
-}
-
-pub fn decode_table(payload: [u8]) -> List<Location>? {
-  claim if result is some(listed) { are_in_order(listed) }
-
-  listed = try bytes.try_decode<List<Location>>(payload)
-  for at in 1..listed.size {
-    if listed[at - 1].end() > listed[at].offset { return none }
-  }
-
-  listed
-}
-
-pub fn is_table_of(listed: [Location], id: ContainerId) -> Bool {
-  listed.all(location => location.container == id)
 }

@@ -1,4 +1,6 @@
+import io
 import system { FakeDisk }
+import ./tables
 
 with Fs, Disk, FileInfo, FileControl = FakeDisk.new()
 
@@ -7,7 +9,7 @@ test "a sealed container lists its chunks, and holds each where it said" (chunks
   locations = chunks.map(chunk => open.add(Chunk(chunk).held()))
   new_file.save(io.Folder.open_to_edit("."), "container", (edit file) => open.seal(edit file))
   file = io.open("container")
-  expect read_table(file, 7) == locations
+  expect tables.read(file, 7) == :sound(locations)
   for index, location in locations {
     expect file.read_exact(location.offset, location.size) == chunks[index]
   }

@@ -9,6 +9,7 @@ import ./lookahead { Visit, Window }
 import ./reading { SpanReader }
 import ./recipe { RecipeFile }
 import ./store { Store, StoreError }
+import ./tables
 
 // Where a recipe has no checkpoint to end a segment, one ends once it has this many bytes.
 pub const max_segment_size = 320 << 10
@@ -279,7 +280,7 @@ fn Fetcher.read_table_from(
     @read(id, try Size.of(file_size - size), file_size)
   }
 
-  container.table_in(@reader.bytes(), id)
+  tables.last_in(@reader.bytes(), id).locations()
 }
 
 // Returns false if the read fails. It doesn't say how many bytes it gave first, which the cost has

@@ -10,6 +10,7 @@ import ./packing { Packer }
 import ./recipe { RecipeWriter, Stretch, Summary, Usage }
 import ./saving
 import ./store { BackupName, Settings, Store }
+import ./tables
 
 // Makes one in the folder `store`.
 pub fn new_store(chunk_size: ByteCount = 4, container_size: ByteCount = 8) -> Store {
@@ -60,7 +61,7 @@ pub fn flush_and_wait(edit packer: Packer) {
 // Rewrites a container as a prune does, with the chunks whose original offsets pass `is_kept`.
 pub fn rewrite(target: Store, id: ContainerId, is_kept: fn(Size) -> Bool) {
   file = target.open_container(id)
-  listed = container.read_table(file, id) else panic("container {id} is damaged")
+  :sound(listed) = tables.read(file, id) else panic("container {id} is damaged")
   kept = listed.filter(location => is_kept(location.offset))
   compacted = compacting.compact(file, id, Gaps.of(listed), kept) else panic("a chunk is damaged")
   target.replace_container(compacted)

@@ -6,6 +6,7 @@ import ./index { Index }
 import ./reading { Span, SpanReader }
 import ./saving
 import ./store { Store }
+import ./tables
 
 // Neighboring copies are read together, up to about this many bytes, which stay in a core's cache.
 const read_size = 128 << 10
@@ -227,14 +228,14 @@ pub fn Finder.load(source: Store, ids: [ContainerId]) -> Finder {
   // It indexes every chunk in every table that isn't damaged.
   claim if succeeds {
     every id in ids { Store.open_container(id: id) returned _ }
-      and container.read_table.calls.size == ids.size
+      and tables.read.calls.size == ids.size
       and are_indexed(result.newest)
   }
 
   var finder = Finder { newest: Index(source.settings), reader: SpanReader(source, max_open_files) }
   for id in ids {
     file = source.open_container(id)
-    match container.read_table(file, id) {
+    match tables.read(file, id).locations() {
       some(locations) => {
         finder.newest.add_all(locations)
         if store.is_rewritten(file) { finder.moved[id] = Gaps.of(locations) }
@@ -247,8 +248,10 @@ pub fn Finder.load(source: Store, ids: [ContainerId]) -> Finder {
 }
 
 spec fn are_indexed(newest: Index) -> Bool {
-  every container.read_table(_, _) returned found {
-    every location in (found else []) { newest.entries.has(location.fingerprint) }
+  every tables.read(_, _) returned found {
+    if found is :sound(listed) {
+      every location in listed { newest.entries.has(location.fingerprint) }
+    }
   }
 }
 

@@ -1,13 +1,13 @@
 // Gives back the space of the copies that no backup refers to. It changes one container at a time,
 // and never a recipe, so every backup can be restored throughout.
 import io
-import ./block
 import ./compacting { Compacted }
 import ./container { ContainerId, Location, total_size }
 import ./gaps { Gaps }
 import ./recipe { Recipe }
 import ./references { References }
 import ./store { BackupName, Store, StoreError }
+import ./tables
 
 pub type Percent = Int where 0 <= it <= 100, "must be a whole number from 0 to 100"
 
@@ -252,18 +252,17 @@ type Inspected { file: io.File, listed: List<Location>?, has_spare: Bool }
 fn inspect(source: Store, id: ContainerId) -> Inspected {
   file = source.open_container(id)
   spare = if store.is_rewritten(file) { none } else { source.open_rewritten(id) }
-  if spare is some(other) { _ = read_table(other, id) }  // It mustn't be another container.
-  listed = read_table(file, id)
+  if spare is some(other) { _ = listed_in(other, id) }  // It mustn't be another container.
+  listed = listed_in(file, id)
   Inspected { file, listed, has_spare: spare is not none }
 }
 
-// Returns none if the table is damaged, or a restore wouldn't find the chunks where it says.
-fn read_table(file: io.File, id: ContainerId) -> List<Location>? {
-  found = try block.read_last(file)
-  listed = try container.decode_table(found.payload)
-  if not container.is_table_of(listed, id) { fail Problem.misnumbered(id) }
-  if not store.is_rewritten(file) and not Gaps.of(listed).is_empty() { return none }
-  if total_size(listed) == found.start { listed } else { none }
+// Returns none if the table is damaged. A misnumbered file may be all that's left of another
+// container, so it's left alone even if nothing needs this one.
+fn listed_in(file: io.File, id: ContainerId) -> List<Location>? {
+  found = tables.read_strictly(file, id, store.is_rewritten(file))
+  if found is :misnumbered { fail Problem.misnumbered(id) }
+  found.locations()
 }
 
 fn compact(file: io.File, id: ContainerId, held: [Location], kept: [Location]) -> Compacted {

@@ -1,4 +1,4 @@
-// Which of a container's tables each command accepts. They differ on purpose.
+// Which of a container's tables each command accepts. src/tables.stet says why they differ.
 import bytes
 import server/scenarios { remove_file, run_command, write_file }
 import ../block
