@@ -6,6 +6,7 @@ import ./chunker { ByteCount }
 import ./container { ContainerId, Location }
 import ./gaps { Gaps }
 import ./lookahead { Visit, Window }
+import ./metering { Cost, MeteredReader }
 import ./reading { SpanReader }
 import ./recipe { RecipeFile }
 import ./store { Store, StoreError }
@@ -16,17 +17,6 @@ pub const max_segment_size = 320 << 10
 
 // A table takes about half of this for each chunk.
 const generous_entry_size = 32
-
-// A disk usually loses whole pages of this size.
-const page_size = 4096
-
-// What a restore read from containers. Each read is of one unbroken range of a file.
-pub data Cost {
-  bytes_restored: Size = 0,
-  containers: Size = 0,
-  reads: Size = 0,
-  bytes_read: Size = 0,
-}
 
 pub type RestoreError =
   | damaged_container(ContainerId)
@@ -72,21 +62,10 @@ pub type Fetcher {
   checkpoints: Deque<Sha256> = Deque(),
   window: Window,
   waiting: Deque<Awaited> = Deque(),  // One for each chunk in the window.
-  reader: SpanReader,
+  reader: MeteredReader,
   rewritten: Map<ContainerId, (io.Stat, Gaps)> = Map(),  // As each was when its table was read.
-  visited: Set<ContainerId> = Set(),
-  failed_reads: Size = 0,
-  given_by_failed_reads: Size = 0,
-  cost: Cost = Cost {},
+  fetched_size: Size = 0,                                // Of the chunks that have been handed out.
 }
-  // The cost counts every read, each byte that those gave, and each container that they were of.
-  claim @cost.reads == @reader.history.size + @failed_reads
-  claim @cost.bytes_read == @reader.history.sum(span => span.bytes.size) + @given_by_failed_reads
-  claim @cost.containers == @visited.size
-  claim every span in @reader.history { @visited.has(span.container) }
-  claim every id in @visited {
-    any span in @reader.history { span.container == id }
-  }
   claim @listed_size == @listed.sum(location => location.size)
   claim every location in @upcoming { @needs(location.container) }
   claim every location in @window.locations { @needs(location.container) }
@@ -109,18 +88,19 @@ pub fn Fetcher.new(
     kept_size,
     chunk_size: source.settings.chunk_size,
     window: Window(window),
-    reader: SpanReader(source, max_open_files: 1),
+    reader: MeteredReader(source),
   }
 }
 
 // Call this until the segment's sequel isn't `:more`.
 pub fn Fetcher.next_segment(edit self) -> Segment {
-  claim @cost.bytes_restored
-    == old @cost.bytes_restored + result.chunks.sum(chunk => chunk.location.size)
+  claim @fetched_size == old @fetched_size + result.chunks.sum(chunk => chunk.location.size)
 
   // It finishes only at the end of the recipe, and with the whole cost.
-  claim if result.sequel is :finished(cost) { cost == @cost and @is_at_end() }
-  claim never uses SpanReader.read except [Fetcher.read]  // So a read that fails is counted too.
+  claim if result.sequel is :finished(cost) { cost == @reader.cost(@fetched_size) and @is_at_end() }
+
+  // So a read that fails is counted too.
+  claim never uses SpanReader.read except [MeteredReader.read]
 
   var segment = Segment { checkpoint: none }
   while @has_reached_checkpoint() { segment.checkpoint = @checkpoints.pop_front() }
@@ -139,14 +119,14 @@ spec fn Fetcher.is_at_end(self) -> Bool {
 }
 
 fn Fetcher.has_reached_checkpoint(self) -> Bool {
-  @checkpoints.first() is some(next) and next.size() <= @skipped_size + @cost.bytes_restored
+  @checkpoints.first() is some(next) and next.size() <= @skipped_size + @fetched_size
 }
 
 fn Fetcher.gather(edit self, edit chunks: List<Fetched>) -> Sequel {
-  limit = @cost.bytes_restored + max_segment_size
-  while @cost.bytes_restored < limit and not @has_reached_checkpoint() {
+  limit = @fetched_size + max_segment_size
+  while @fetched_size < limit and not @has_reached_checkpoint() {
     @fill_window()
-    if @window.is_empty() { return :finished(@cost) }
+    if @window.is_empty() { return :finished(@reader.cost(@fetched_size)) }
     if @window.take_visit() is some(visit) { @fetch(visit) }
 
     location = @window.pop()
@@ -157,7 +137,7 @@ fn Fetcher.gather(edit self, edit chunks: List<Fetched>) -> Sequel {
       else => panic("no visit fetched this chunk")
     }
 
-    @cost.bytes_restored += location.size
+    @fetched_size += location.size
   }
 
   :more
@@ -204,9 +184,9 @@ fn Fetcher.list(edit self, location: Location) {
 // the fault may lie between them, so each is read by itself, up to any that can't be.
 fn Fetcher.fetch(edit self, visit: Visit) {
   proved require @needs(visit.container)
+  claim before Store.open_container(_, id) { id == visit.container }
 
-  reads_before = @cost.reads
-  moved = @open(visit.container)
+  Opened { moved, has_read_table } = take @open(visit.container)
   var start = Int.max_value(), end = 0
   for position in visit.positions {
     place = moved.place(@window.location(position))
@@ -215,14 +195,14 @@ fn Fetcher.fetch(edit self, visit: Visit) {
   }
 
   // The read of a table may have brought the chunks too.
-  is_read = @cost.reads > reads_before and @reader.covers(start, end)
-    or @try_read(visit.container, start, end)
+  is_read = has_read_table and @reader.spans.covers(start, end)
+    or @reader.read_or_hunt_for_fault(visit.container, start, end)
 
   for position in visit.positions {
     location = @window.location(position)
     (at, place) = (position - @window.first, moved.place(location))
-    if not is_read and @reader.chunk(place) is none {
-      @read(visit.container, place.offset, place.end()) catch reason {
+    if not is_read and @reader.spans.chunk(place) is none {
+      @reader.read(visit.container, place.offset, place.end()) catch reason {
         @waiting[at] = :unreadable(Frozen.of(reason))
         return
       }
@@ -231,7 +211,7 @@ fn Fetcher.fetch(edit self, visit: Visit) {
     // A run of one chunk, as of zeros, is held once.
     @waiting[at] = if at > 0 and @window.location(position - 1) == location {
       @waiting[at - 1]
-    } else if @reader.chunk(place) is some(stored) {
+    } else if @reader.spans.chunk(place) is some(stored) {
       :held(Frozen.of(copy stored))
     } else {
       :cut_off
@@ -239,23 +219,24 @@ fn Fetcher.fetch(edit self, visit: Visit) {
   }
 }
 
-// Opens a container, and returns its gaps. A prune may have rewritten it since the last visit.
-fn Fetcher.open(edit self, id: ContainerId) -> Gaps {
-  proved require @needs(id)
+// If the table has just been read, the reader still has the end of the file.
+data Opened { moved: Gaps, has_read_table: Bool = false }
 
-  version = @reader.open(id) else return Gaps()
-  if @rewritten.get(id) is some((seen, known)) and seen == version { return known }
+// A prune may have rewritten the container since the last visit.
+fn Fetcher.open(edit self, id: ContainerId) -> Opened {
+  version = @reader.open(id) else return Opened { moved: Gaps() }
+  if @rewritten.get(id) is some((seen, known)) and seen == version {
+    return Opened { moved: known }
+  }
 
   found = Gaps.of(@read_table(id, version.size))
   @rewritten[id] = (version, found)
-  found
+  Opened { moved: found, has_read_table: true }
 }
 
 // A table may cost only one more read, so there's none to spare for its size. If the guess is too
 // small, the second read takes the whole file, and so stands in for the visit's own.
 fn Fetcher.read_table(edit self, id: ContainerId, file_size: Size) -> List<Location> {
-  proved require @needs(id)
-
   guess = (file_size / @chunk_size + 4) * generous_entry_size
   if guess < file_size and @read_table_from(id, file_size - guess, file_size) is some(listed) {
     return listed
@@ -272,62 +253,11 @@ fn Fetcher.read_table_from(
   start: Size,
   file_size: Size,
 ) -> List<Location>? {
-  proved require @needs(id)
-
-  if not @try_read(id, start, file_size) {
-    @read(id, try Size.of(file_size - block.trailer_size), file_size)
-    size = try block.size_of_last(@reader.bytes())
-    @read(id, try Size.of(file_size - size), file_size)
+  if not @reader.read_or_hunt_for_fault(id, start, file_size) {
+    @reader.read(id, try Size.of(file_size - block.trailer_size), file_size)
+    size = try block.size_of_last(@reader.spans.bytes())
+    @reader.read(id, try Size.of(file_size - size), file_size)
   }
 
-  tables.last_in(@reader.bytes(), id).locations()
-}
-
-// Returns false if the read fails. It doesn't say how many bytes it gave first, which the cost has
-// to count, so this finds the first that can't be read: its page, and then its place in that.
-fn Fetcher.try_read(edit self, id: ContainerId, start: Size, end: Size) -> Bool {
-  proved require @needs(id)
-
-  @read(id, start, end) catch _ {
-    page = @find_fault(id, start, end, step: page_size) else return false
-    fault = @find_fault(id, page, min(page + page_size, end), step: 1) else return false
-    given = (fault - start) + (fault - page)  // The read of that page failed partway too.
-    @given_by_failed_reads += given
-    @cost.bytes_read += given
-    return false
-  }
-
-  true
-}
-
-// Reads a span in aligned pieces of `step` bytes, and returns the start of the first that fails.
-fn Fetcher.find_fault(edit self, id: ContainerId, start: Size, end: Size, step: Size) -> Size? {
-  proved require @needs(id)
-
-  var at = start
-  while at < end {
-    next = min((at + 1).round_up(step), end)
-    @read(id, at, next) catch _ { return at }
-    at = next
-  }
-
-  none
-}
-
-fn Fetcher.read(edit self, id: ContainerId, start: Size, end: Size) {
-  proved require @needs(id)
-
-  // It counts whether or not it succeeds.
-  claim @cost.reads == old @cost.reads + 1
-
-  count = @reader.read(id, start, end) catch reason {
-    @failed_reads += 1
-    @cost.reads += 1
-    fail reason
-  }
-
-  @cost.bytes_read += count
-  @visited.add(id)
-  @cost.containers = @visited.size
-  @cost.reads += 1
+  tables.last_in(@reader.spans.bytes(), id).locations()
 }

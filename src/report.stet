@@ -1,7 +1,7 @@
 // The text that the commands print.
 import codec
 import unicode
-import ./fetching { Cost }
+import ./metering { Cost }
 import ./pruning
 import ./recipe { Recipe, Stretch, Usage }
 import ./store { Listing }

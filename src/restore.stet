@@ -8,7 +8,8 @@ import system { OpenFile }
 import tasks
 import xxh
 import ./chunker { ByteCount }
-import ./fetching { Cost, Fetched, Fetcher, RestoreError, Segment, Sequel }
+import ./fetching { Fetched, Fetcher, RestoreError, Segment, Sequel }
+import ./metering { Cost }
 import ./output { SparseFile }
 import ./reading { SpanReader }
 import ./recipe { RecipeFile }
@@ -336,8 +337,8 @@ fn write_rest(expected: [u8; 32], file: io.File, path: Path, kept: Kept) -> Cost
 pub fn resume(source: Store, wanted: RecipeFile, window: ByteCount, path: Path) -> Cost {
   claim if succeeds { has_written(wanted.summary.sha256) }
 
-  // It opens a container only by the two calls that require it to be needed.
-  claim never uses Store.open_container except [Fetcher.open, Fetcher.read]
+  // It opens a container only by the call that requires it to be needed.
+  claim never uses Store.open_container except [Fetcher.fetch]
   claim never uses SpanReader.read except [Fetcher.next_segment]
   claim never uses files except [
     resuming.open,
