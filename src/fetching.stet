@@ -1,39 +1,18 @@
 // Reads a backup's chunks as the lookahead plans, and hands them out in order, a segment at a time.
 import io
 import sha256 { Sha256 }
-import ./block
 import ./chunker { ByteCount }
 import ./container { ContainerId, Location }
-import ./gaps { Gaps }
+import ./gap_cache { GapCache, Opened }
 import ./lookahead { Visit, Window }
 import ./metering { Cost, MeteredReader }
 import ./reading { SpanReader }
 import ./recipe { RecipeFile }
-import ./store { Store, StoreError }
-import ./tables
+import ./restore_error { RestoreError }
+import ./store { Store }
 
 // Where a recipe has no checkpoint to end a segment, one ends once it has this many bytes.
 pub const max_segment_size = 320 << 10
-
-// A table takes about half of this for each chunk.
-const generous_entry_size = 32
-
-pub type RestoreError =
-  | damaged_container(ContainerId)
-  | damaged_recipe
-  | wrong_digest
-  | unreadable(io.Error)
-
-pub RestoreError is Shown {
-  fn text(self) -> LogLine {
-    match self {
-      :damaged_container(id) => "container {store.file_name(id)} is damaged"
-      :damaged_recipe => StoreError.damaged_recipe.message
-      :wrong_digest => "the restored bytes don't have the backup's SHA-256"
-      :unreadable(reason) => "{reason}"
-    }
-  }
-}
 
 // Bytes that were read from `location`, and haven't been checked.
 pub data Fetched { location: Location, bytes: Frozen<List<u8>> }
@@ -51,7 +30,6 @@ type Awaited = unread | cut_off | unreadable(Frozen<io.Error>) | held(Frozen<Lis
 
 pub type Fetcher {
   wanted: read RecipeFile,
-  chunk_size: ByteCount,
   kept_size: Size,  // The output has this many bytes already, so their whole chunks are skipped.
   skipped_size: Size = 0,
   // The chunks of the parts that have been read.
@@ -63,8 +41,8 @@ pub type Fetcher {
   window: Window,
   waiting: Deque<Awaited> = Deque(),  // One for each chunk in the window.
   reader: MeteredReader,
-  rewritten: Map<ContainerId, (io.Stat, Gaps)> = Map(),  // As each was when its table was read.
-  fetched_size: Size = 0,                                // Of the chunks that have been handed out.
+  gaps: GapCache,
+  fetched_size: Size = 0,  // Of the chunks that have been handed out.
 }
   claim @listed_size == @listed.sum(location => location.size)
   claim every location in @upcoming { @needs(location.container) }
@@ -86,9 +64,9 @@ pub fn Fetcher.new(
   Fetcher {
     wanted,
     kept_size,
-    chunk_size: source.settings.chunk_size,
     window: Window(window),
     reader: MeteredReader(source),
+    gaps: GapCache(source.settings.chunk_size),
   }
 }
 
@@ -186,7 +164,7 @@ fn Fetcher.fetch(edit self, visit: Visit) {
   proved require @needs(visit.container)
   claim before Store.open_container(_, id) { id == visit.container }
 
-  Opened { moved, has_read_table } = take @open(visit.container)
+  Opened { moved, has_read_table } = take @gaps.open(edit @reader, visit.container)
   var start = Int.max_value(), end = 0
   for position in visit.positions {
     place = moved.place(@window.location(position))
@@ -217,47 +195,4 @@ fn Fetcher.fetch(edit self, visit: Visit) {
       :cut_off
     }
   }
-}
-
-// If the table has just been read, the reader still has the end of the file.
-data Opened { moved: Gaps, has_read_table: Bool = false }
-
-// A prune may have rewritten the container since the last visit.
-fn Fetcher.open(edit self, id: ContainerId) -> Opened {
-  version = @reader.open(id) else return Opened { moved: Gaps() }
-  if @rewritten.get(id) is some((seen, known)) and seen == version {
-    return Opened { moved: known }
-  }
-
-  found = Gaps.of(@read_table(id, version.size))
-  @rewritten[id] = (version, found)
-  Opened { moved: found, has_read_table: true }
-}
-
-// A table may cost only one more read, so there's none to spare for its size. If the guess is too
-// small, the second read takes the whole file, and so stands in for the visit's own.
-fn Fetcher.read_table(edit self, id: ContainerId, file_size: Size) -> List<Location> {
-  guess = (file_size / @chunk_size + 4) * generous_entry_size
-  if guess < file_size and @read_table_from(id, file_size - guess, file_size) is some(listed) {
-    return listed
-  }
-
-  @read_table_from(id, 0, file_size) else fail RestoreError.damaged_container(id)
-}
-
-// If the file can't be read from `start` on, the fault may lie before the table, so that's read by
-// itself.
-fn Fetcher.read_table_from(
-  edit self,
-  id: ContainerId,
-  start: Size,
-  file_size: Size,
-) -> List<Location>? {
-  if not @reader.read_or_hunt_for_fault(id, start, file_size) {
-    @reader.read(id, try Size.of(file_size - block.trailer_size), file_size)
-    size = try block.size_of_last(@reader.spans.bytes())
-    @reader.read(id, try Size.of(file_size - size), file_size)
-  }
-
-  tables.last_in(@reader.spans.bytes(), id).locations()
 }

@@ -51,8 +51,8 @@ pub fn MeteredReader.cost(self, bytes_restored: Size) -> Cost {
 // As `SpanReader.open`, which reads nothing.
 pub fn MeteredReader.open(edit self, id: ContainerId) -> io.Stat? { @spans.open(id) }
 
-// Makes one read. If that fails, any bytes that it gave first aren't counted, so a restore that
-// goes on after a failure uses `read_or_hunt_for_fault`.
+// Makes one read. If that fails, any bytes that it gave first aren't counted, as they are by
+// `read_or_hunt_for_fault`.
 pub fn MeteredReader.read(edit self, id: ContainerId, start: Size, end: Size) {
   // It counts whether or not it succeeds.
   claim @good_reads + @failed_reads == old @good_reads + old @failed_reads + 1

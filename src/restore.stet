@@ -8,11 +8,12 @@ import system { OpenFile }
 import tasks
 import xxh
 import ./chunker { ByteCount }
-import ./fetching { Fetched, Fetcher, RestoreError, Segment, Sequel }
+import ./fetching { Fetched, Fetcher, Segment, Sequel }
 import ./metering { Cost }
 import ./output { SparseFile }
 import ./reading { SpanReader }
 import ./recipe { RecipeFile }
+import ./restore_error { RestoreError }
 import ./resuming { Kept }
 import ./store { Store, StoreError }
 
