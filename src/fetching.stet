@@ -2,12 +2,13 @@
 import io
 import sha256 { Sha256 }
 import ./chunker { ByteCount }
-import ./container { ContainerId, Location }
+import ./container { Location }
 import ./gap_cache { GapCache, Opened }
 import ./lookahead { Visit, Window }
 import ./metering { Cost, MeteredReader }
 import ./reading { SpanReader }
 import ./recipe { RecipeFile }
+import ./recipe_cursor { RecipeCursor }
 import ./restore_error { RestoreError }
 import ./store { Store }
 
@@ -29,32 +30,16 @@ pub fn Segment.size(self) -> Int { @chunks.sum(chunk => chunk.location.size) }
 type Awaited = unread | cut_off | unreadable(Frozen<io.Error>) | held(Frozen<List<u8>>)
 
 pub type Fetcher {
-  wanted: read RecipeFile,
-  kept_size: Size,  // The output has this many bytes already, so their whole chunks are skipped.
-  skipped_size: Size = 0,
-  // The chunks of the parts that have been read.
-  listed: ProofOnly<List<Location>> = proof_only([]),
-  listed_size: Int = 0,
-  parts_read: Size = 0,
-  upcoming: Deque<Location> = Deque(),  // Those that have been read, and are beyond the window.
-  checkpoints: Deque<Sha256> = Deque(),
+  cursor: RecipeCursor,  // It's at the first chunk that's beyond the window.
   window: Window,
   waiting: Deque<Awaited> = Deque(),  // One for each chunk in the window.
   reader: MeteredReader,
   gaps: GapCache,
   fetched_size: Size = 0,  // Of the chunks that have been handed out.
 }
-  claim @listed_size == @listed.sum(location => location.size)
-  claim every location in @upcoming { @needs(location.container) }
-  claim every location in @window.locations { @needs(location.container) }
+  claim every location in @window.locations { @cursor.needs(location.container) }
 
-// Whether this container has a chunk of the backup that ends beyond the kept bytes.
-spec fn Fetcher.needs(self, id: ContainerId) -> Bool {
-  any at, location in @listed {
-    location.container == id and @listed[..at].sum(each => each.size) + location.size > @kept_size
-  }
-}
-
+// It skips the whole chunks in the backup's first `kept_size` bytes.
 pub fn Fetcher.new(
   source: Store,
   wanted: RecipeFile,
@@ -62,8 +47,7 @@ pub fn Fetcher.new(
   kept_size: Size = 0,
 ) -> Fetcher {
   Fetcher {
-    wanted,
-    kept_size,
+    cursor: RecipeCursor(wanted, kept_size),
     window: Window(window),
     reader: MeteredReader(source),
     gaps: GapCache(source.settings.chunk_size),
@@ -80,8 +64,7 @@ pub fn Fetcher.next_segment(edit self) -> Segment {
   // So a read that fails is counted too.
   claim never uses SpanReader.read except [MeteredReader.read]
 
-  var segment = Segment { checkpoint: none }
-  while @has_reached_checkpoint() { segment.checkpoint = @checkpoints.pop_front() }
+  var segment = Segment { checkpoint: @cursor.take_checkpoint_within(@fetched_size) }
   segment.sequel = @gather(edit segment.chunks) catch e {
     match e {
       RestoreError(reason) => Sequel.failed(reason)
@@ -92,17 +75,11 @@ pub fn Fetcher.next_segment(edit self) -> Segment {
   segment
 }
 
-spec fn Fetcher.is_at_end(self) -> Bool {
-  @window.is_empty() and @upcoming.is_empty() and @parts_read >= @wanted.part_count()
-}
-
-fn Fetcher.has_reached_checkpoint(self) -> Bool {
-  @checkpoints.first() is some(next) and next.size() <= @skipped_size + @fetched_size
-}
+spec fn Fetcher.is_at_end(self) -> Bool { @window.is_empty() and @cursor.is_at_end() }
 
 fn Fetcher.gather(edit self, edit chunks: List<Fetched>) -> Sequel {
   limit = @fetched_size + max_segment_size
-  while @fetched_size < limit and not @has_reached_checkpoint() {
+  while @fetched_size < limit and not @cursor.has_checkpoint_within(@fetched_size) {
     @fill_window()
     if @window.is_empty() { return :finished(@reader.cost(@fetched_size)) }
     if @window.take_visit() is some(visit) { @fetch(visit) }
@@ -124,44 +101,16 @@ fn Fetcher.gather(edit self, edit chunks: List<Fetched>) -> Sequel {
 fn Fetcher.fill_window(edit self) {
   claim if succeeds and @window.is_empty() { @is_at_end() }
 
-  loop {
-    while @upcoming.is_empty() and @parts_read < @wanted.part_count() { @read_part() }
-    if @upcoming.is_empty() or not @window.try_push(@upcoming[0]) { return }
-    @upcoming.pop_front()
+  while @cursor.peek() is some(next) and @window.try_push(next) {
+    @cursor.advance()
     @waiting.push_back(:unread)
-  }
-}
-
-fn Fetcher.read_part(edit self) {
-  claim if succeeds {
-    last RecipeFile.read_part(_, number) returned some(found)
-      and number == old @parts_read
-      and @listed == old @listed + found.locations()
-  }
-
-  found = @wanted.read_part(@parts_read) else fail RestoreError.damaged_recipe
-  @parts_read += 1
-  for location in found.stretches.flat_map(stretch => stretch.locations) { @list(location) }
-  for state in found.checkpoints {
-    checkpoint = Sha256.restore_state(state) else fail RestoreError.damaged_recipe
-    if checkpoint.size() >= @kept_size { @checkpoints.push_back(checkpoint) }
-  }
-}
-
-fn Fetcher.list(edit self, location: Location) {
-  @listed = proof_only(@listed + [location])
-  @listed_size += location.size
-  if @listed_size <= @kept_size {
-    @skipped_size = @listed_size
-  } else {
-    @upcoming.push_back(location)
   }
 }
 
 // Reads from the first of a visit's chunks to the last, and adds them to `waiting`. If that fails,
 // the fault may lie between them, so each is read by itself, up to any that can't be.
 fn Fetcher.fetch(edit self, visit: Visit) {
-  proved require @needs(visit.container)
+  proved require @cursor.needs(visit.container)
   claim before Store.open_container(_, id) { id == visit.container }
 
   Opened { moved, has_read_table } = take @gaps.open(edit @reader, visit.container)
