@@ -98,7 +98,7 @@ fn make_private_folder(top: io.Folder, name: Str) {
 // stays empty until it has a container.
 fn is_left_by_store(top: io.Folder, path: Path, names: [Text]) -> Bool {
   if names != ["containers"] and names != ["backups", "containers"] { return false }
-  held = finished_names(Subfolder(top, "containers", "{path}/containers").folder())
+  held = finished_names(Subfolder(top, "{path}/containers").folder())
   held.is_empty() or held.any(name => id_of(name) is not none)
 }
 
@@ -107,18 +107,14 @@ pub fn open(path: Path) -> Store {
     fail StoreError.not_a_store
   }
 
-  file = subfolder.open_file(
-    top,
-    "settings",
-    "{path}/settings",
-  ) catch io.Error { reason: :missing, .. } {
+  file = subfolder.open_file_in(top, "{path}/settings") catch io.Error { reason: :missing, .. } {
     fail StoreError.not_a_store
   }
 
   found = block.read_last(file) else fail StoreError.damaged_settings
   settings = bytes.try_decode<Settings>(found.payload) else fail StoreError.damaged_settings
-  containers = Subfolder(top, "containers", "{path}/containers")
-  recipes = Subfolder(top, "backups", "{path}/backups")
+  containers = Subfolder(top, "{path}/containers")
+  recipes = Subfolder(top, "{path}/backups")
   Store { path, top, containers, recipes, settings }
 }
 
@@ -255,7 +251,7 @@ fn Store.is_folder(self, name: Str) -> Bool {
 
 // The listed names that are symbolic links.
 pub fn Store.linked_backups(self) -> List<Link> {
-  links.among(@recipes.folder(), "backups")
+  links.among(@recipes.folder(), @recipes.own_name())
     .filter(link => is_backup_name(link.name) and not @is_folder(link.name))
 }
 

@@ -8,22 +8,29 @@ type Attempt = opened(io.Folder) | failed(io.Error)
 // One that can't be opened stops only the commands that use it.
 pub type Subfolder { path: Path, attempt: Attempt }
 
-// `path` is the one that `name` has in `top`.
-pub fn Subfolder.new(top: io.Folder, name: Str, path: Path) -> Subfolder {
-  attempt = Attempt.opened(open_below(top, name, path)) catch e { Attempt.failed(e) }
+// `path` is that of `top`, and then the subfolder's name.
+pub fn Subfolder.new(top: io.Folder, path: Path) -> Subfolder {
+  attempt = Attempt.opened(open_below(top, path)) catch e { Attempt.failed(e) }
   Subfolder { path, attempt }
 }
 
-fn open_below(top: io.Folder, name: Str, path: Path) -> io.Folder {
-  top.subfolder(name) catch io.Error { reason: :link, .. } {
+// The callers give whole paths, since a name that's added to one as data couldn't be a link that
+// leaves the folder on its way, as ../store/moved does.
+fn last_name(path: Path) -> Text { (path.name() else panic("the path ends in no name")).text() }
+
+fn open_below(top: io.Folder, path: Path) -> io.Folder {
+  top.subfolder(last_name(path)) catch io.Error { reason: :link, .. } {
     linked = io.Folder.open_to_edit(path)
     check_inside(top, linked.handle, path)
     linked
   }
 }
 
+// `path` is that of `top`, and then the file's name.
+pub fn open_file_in(top: io.Folder, path: Path) -> io.File { open_file(top, last_name(path), path) }
+
 // `path` is the one that `name` has in `folder`.
-pub fn open_file(folder: io.Folder, name: Str, path: Path) -> io.File {
+fn open_file(folder: io.Folder, name: Str, path: Path) -> io.File {
   folder.open(name) catch io.Error { reason: :link, .. } {
     linked = io.open(path)
     check_inside(folder, linked.handle, path)
@@ -58,6 +65,8 @@ pub fn Subfolder.folder(self) -> read io.Folder {
 pub spec fn Subfolder.is_held_by(self, folder: io.Folder) -> Bool {
   @attempt is :opened(held) and held.name == folder.name
 }
+
+pub fn Subfolder.own_name(self) -> Text { last_name(@path) }
 
 fn Subfolder.path_of(self, name: Str) -> Path { "{@path}/{name}" }
 
