@@ -5,6 +5,7 @@ import tasks
 import ./chunker { ByteCount }
 import ./compacting
 import ./container { ContainerId }
+import ./creating
 import ./gaps { Gaps }
 import ./packing { Packer }
 import ./recipe { RecipeWriter, Stretch, Summary, Usage }
@@ -14,7 +15,7 @@ import ./tables
 
 // Makes one in the folder `store`.
 pub fn new_store(chunk_size: ByteCount = 4, container_size: ByteCount = 8) -> Store {
-  store.create("store", Settings { chunk_size, container_size })
+  creating.run("store", Settings { chunk_size, container_size })
   store.open("store")
 }
 

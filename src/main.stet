@@ -2,6 +2,7 @@
 import cli
 import io
 import ./backup
+import ./creating
 import ./drafting { Policy }
 import ./forgetting
 import ./new_file
@@ -68,7 +69,7 @@ claim before saving.Backlog.note_saved(_, id) {
 }
 
 fn run_init(folder: Path, chosen: InitOptions) {
-  store.create(folder, store.Settings {
+  creating.run(folder, store.Settings {
     chunk_size: chosen.chunk_size.bytes,
     container_size: chosen.container_size.bytes,
   })

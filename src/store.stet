@@ -30,8 +30,6 @@ Settings is Bytes
 
 pub table StoreError | message: LogLine {
   not_a_store        | "there's no store in that folder; make one with init"
-  already_a_store    | "there's already a store in that folder"
-  not_empty          | "that folder has other files in it"
   damaged_settings   | "the store's settings file is damaged; remove it, and run init again"
   moved              | "the store was moved or replaced as the command began"
   name_taken         | "there's already a backup with that name"
@@ -69,37 +67,9 @@ pub type Store {
   pub readonly settings: Settings,
 }
 
-// This also finishes a store that was half made, or that has lost its settings.
-pub fn create(path: Path, settings: Settings) {
-  top = io.Folder.open_or_create(path)
-  names = finished_names(top)
-  if names.has("settings") { fail StoreError.already_a_store }
-  if not names.is_empty() and not is_left_by_store(top, path, names) { fail StoreError.not_empty }
-
-  make_private_folder(top, "containers")
-  make_private_folder(top, "backups")
-  contents = block.of(bytes.encode(settings))
-  top.save_new("settings", contents) catch io.Error { reason: :exists, .. } {
-    fail StoreError.already_a_store
-  }
-}
-
-// One that's already there, perhaps as a link, keeps its permissions.
-fn make_private_folder(top: io.Folder, name: Str) {
-  top.make_folders(name, mode: 0o700) catch io.Error { reason: :link, .. } { return }
-  if file_details.metadata_in(top, name) is some(found) and (found.mode & 0o077) != 0 {
-    Log.line(
-      "The folder {top.name_of(name)} should be private, but it's open to other users. Run chmod 700 on it."
-    )
-  }
-}
-
-// People have folders of their own with these two names. A store makes `containers` first, and that
-// stays empty until it has a container.
-fn is_left_by_store(top: io.Folder, path: Path, names: [Text]) -> Bool {
-  if names != ["containers"] and names != ["backups", "containers"] { return false }
-  held = finished_names(Subfolder(top, "{path}/containers").folder())
-  held.is_empty() or held.any(name => id_of(name) is not none)
+// Fails with `exists` if the store has its settings already.
+pub fn save_settings(top: io.Folder, settings: Settings) {
+  top.save_new("settings", block.of(bytes.encode(settings)))
 }
 
 pub fn open(path: Path) -> Store {
@@ -169,7 +139,8 @@ pub fn Store.container_ids(self) -> List<ContainerId> {
   Set.of(@containers.folder().list_names().filter_map(id_of)).keys().sorted()
 }
 
-fn id_of(name: Str) -> ContainerId? {
+// Returns none if no container's file has this name.
+pub fn id_of(name: Str) -> ContainerId? {
   digits = name.trim_suffix(rewritten_suffix)
   id = try Size.of(try digits.parse_digits(10))
   if file_name(id) == digits { id } else { none }
@@ -342,11 +313,6 @@ pub fn Store.save_recipe<T: Owned, E>(
     @sync_containers()
     outcome
   })
-}
-
-// Leaves out the temporary files of saves that are under way, or were killed.
-fn finished_names(folder: io.Folder) -> List<Text> {
-  folder.list_names().filter(name => not file_trees.is_unfinished(name))
 }
 
 // Removes the temporary files of the store's own saves. The caller holds the lock, so those were
