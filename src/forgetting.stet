@@ -34,10 +34,10 @@ pub fn run(target: Store, choice: Choice, is_dry_run: Bool, edit forgotten: List
   // It forgets only what was asked for, and nothing in a dry run.
   claim before Store.remove_recipe(_, name) { not is_dry_run and is_asked_for(choice, name) }
   claim before Store.backup_names(_) { Store.lock returned _ }
-  claim before Store.linked_backups(_) { Store.lock returned _ }
+  claim before Store.symbolic_links(_) { Store.lock returned _ }
 
   _lock = target.lock()
-  linked = target.linked_backups()
+  linked = target.symbolic_links()
   chosen = match choice {
     :named(names) => choose_named(target, names)
     :all_but_newest(count, prefix) => {

@@ -3,6 +3,7 @@ import cli
 import io
 import ./backup
 import ./creating
+import ./destination { DestinationError }
 import ./drafting { Policy }
 import ./forgetting
 import ./new_file
@@ -60,7 +61,7 @@ claim before output.try_plain_file(path, _) { is_outside_store(path) }
 claim before resuming.open(path) { is_outside_store(path) }
 
 spec fn is_outside_store(path: Path) -> Bool {
-  last Store.would_hold(_, checked) returned false and checked.display() == path.display()
+  last destination.is_inside(_, checked) returned false and checked.display() == path.display()
 }
 
 // A container counts as saved only once its file has been committed.
@@ -109,7 +110,7 @@ fn run_restore(folder: Path, name: BackupName, chosen: RestoreOptions) {
 
   source = store.open(folder)
   out = chosen.out?.path()
-  if out is some(path) and source.would_hold(path) { fail StoreError.output_in_store }
+  if out is some(path) and destination.is_inside(source, path) { fail DestinationError.in_store }
 
   wanted = source.open_recipe(name)
   cost = if chosen.resume and out is some(path) {

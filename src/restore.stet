@@ -8,6 +8,7 @@ import system { OpenFile }
 import tasks
 import xxh
 import ./chunker { ByteCount }
+import ./destination { DestinationError }
 import ./fetching { Fetched, Fetcher, Segment, Sequel }
 import ./metering { Cost }
 import ./output { SparseFile }
@@ -15,7 +16,7 @@ import ./reading { SpanReader }
 import ./recipe { RecipeFile }
 import ./restore_error { RestoreError }
 import ./resuming { Kept }
-import ./store { Store, StoreError }
+import ./store { Store }
 
 const checker_count = 3
 
@@ -343,7 +344,7 @@ pub fn resume(source: Store, wanted: RecipeFile, window: ByteCount, path: Path) 
   claim never uses SpanReader.read except [Fetcher.next_segment]
   claim never uses files except [
     resuming.open,
-    Store.is_linked_to,
+    destination.is_hard_link_into,
     resuming.read_kept,
     SpanReader.open,
     SpanReader.read,
@@ -352,13 +353,13 @@ pub fn resume(source: Store, wanted: RecipeFile, window: ByteCount, path: Path) 
   ]
 
   // It goes no further with a file of the store's, and fetches from where the file really ends.
-  claim before resuming.read_kept(_, _) { Store.is_linked_to returned false }
+  claim before resuming.read_kept(_, _) { destination.is_hard_link_into returned false }
   claim before fetch_and_check(_, _, _, kept_size) {
     last resuming.read_kept returned found and kept_size == found.size()
   }
 
   file = resuming.open(path)
-  if source.is_linked_to(file) { fail StoreError.output_in_store }
+  if destination.is_hard_link_into(source, file) { fail DestinationError.in_store }
 
   kept = resuming.read_kept(file, wanted)
   with Line = InFlight {} {

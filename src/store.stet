@@ -12,7 +12,6 @@
 // once, and each file is reached through those.
 import bytes { Bytes }
 import file_changes { PendingFile }
-import file_details
 import file_trees
 import io
 import ./block
@@ -35,8 +34,6 @@ pub table StoreError | message: LogLine {
   name_taken         | "there's already a backup with that name"
   no_such_backup     | "there's no backup with that name"
   damaged_recipe     | "a backup's recipe is damaged"
-  output_in_store    | "the output can't be inside the store"
-  dangling_output    | "the output is a link to a file that doesn't exist"
 }
 
 pub StoreError is Shown {
@@ -88,15 +85,8 @@ pub fn open(path: Path) -> Store {
   Store { path, top, containers, recipes, settings }
 }
 
-// Whether a file that's saved at `path` would be in the store. A pipe has no place to compare.
-pub fn Store.would_hold(self, path: Path) -> Bool {
-  match io.stat(path) {
-    some(found) => if found.kind is not :file { return false }
-
-    // A save would follow a link to nothing, but `is_within` doesn't.
-    none => if io.stat_no_follow(path) is not none { fail StoreError.dangling_output }
-  }
-
+// Whether `path` is inside the store. It fails if the store's own path has come to mean another.
+pub fn Store.encloses(self, path: Path) -> Bool {
   is_within = io.is_within(path, @path)
   if not (io.stat(@path) is some(now) and @top.stat() is some(held) and now.is_same_file(held)) {
     fail StoreError.moved
@@ -105,13 +95,10 @@ pub fn Store.would_hold(self, path: Path) -> Bool {
   is_within
 }
 
-// Whether `file` is a hard link to one of the store's own, so that a write in place would damage
-// that.
-pub fn Store.is_linked_to(self, file: io.File) -> Bool {
-  if file_details.metadata_of(file).links < 2 { return false }
-  linked = file.stat()
+// Whether this is one of the store's files, by whatever name it was found.
+pub fn Store.has_file(self, found: io.Stat) -> Bool {
   entries = @top.list() + @containers.folder().list() + @recipes.folder().list()
-  entries.any(entry => entry.stat.is_same_file(linked))
+  entries.any(entry => entry.stat.is_same_file(found))
 }
 
 // Commands that change the store take turns by this lock. Readers need none, since a file that
@@ -220,8 +207,8 @@ fn Store.is_folder(self, name: Str) -> Bool {
   @recipes.is_folder(name) catch _ { false }
 }
 
-// The listed names that are symbolic links.
-pub fn Store.linked_backups(self) -> List<Link> {
+// Those among the backups' names.
+pub fn Store.symbolic_links(self) -> List<Link> {
   links.among(@recipes.folder(), @recipes.own_name())
     .filter(link => is_backup_name(link.name) and not @is_folder(link.name))
 }
