@@ -9,6 +9,7 @@ import ./drafting { Draft, Policy }
 import ./input
 import ./intake { Batch, Conveyor }
 import ./new_file { NewFile }
+import ./order
 import ./recipe { RecipeWriter, Summary }
 import ./saving { Outbox }
 import ./store { BackupName, Store, StoreError }
@@ -90,7 +91,7 @@ fn pack_batches(target: Store, policy: Policy, edit file: NewFile) -> Outcome {
     pack_batch(edit draft, batch, edit file)
   })
 
-  summary = draft.finish(store.next_number(earlier, Clock.now()), digest, edit file)
+  summary = draft.finish(order.next_number(earlier, Clock.now()), digest, edit file)
   Outcome { summary, damaged: draft.packer.finder.damaged.keys().sorted() }
 }
 

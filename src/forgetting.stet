@@ -1,16 +1,14 @@
 // Chooses the backups to forget, and removes their recipes. Their chunks stay until a prune.
 import io
 import ./links { Link }
-import ./store { BackupName, Listing, Store }
-
-pub type KeepCount = Int where it >= 1, "must be at least 1"
+import ./order { Doubt, KeepCount, Listing }
+import ./store { BackupName, Store }
 
 pub type Choice = named(List<BackupName>) | all_but_newest(count: KeepCount, prefix: Text)
 
 pub type ForgetError =
   | unknown(List<Text>)
-  | damaged(List<Text>)
-  | unordered(List<Text>)
+  | unordered(Doubt)
   | considered_links(List<Text>)
   | stranded_links(List<Text>)
 
@@ -18,8 +16,9 @@ pub ForgetError is Shown {
   fn text(self) -> LogLine {
     match self {
       :unknown(names) => "nothing was forgotten, since these aren't backups: {names}"
-      :damaged(names) => "nothing was forgotten, since these backups are damaged: {names}"
-      :unordered(names) =>
+      :unordered(:damaged(names)) =>
+        "nothing was forgotten, since these backups are damaged: {names}"
+      :unordered(:tied(names)) =>
         "nothing was forgotten, since the order of these backups is unknown: {names}"
       :considered_links(names) =>
         "nothing was forgotten, since --keep-last can't tell the age of these links: {names}"
@@ -29,8 +28,15 @@ pub ForgetError is Shown {
   }
 }
 
-// Adds each backup to `forgotten` as it goes, so that a failure partway still says which are gone.
-pub fn run(target: Store, choice: Choice, is_dry_run: Bool, edit forgotten: List<Listing>) {
+// How far a forget has got, so that one that fails partway still says which backups are gone.
+pub type Progress { chosen: List<Text> = [], gone: Set<Text> = Set() }
+
+pub fn Progress.new() -> Progress { Progress {} }
+
+// In the order of the list of backups, whichever went first.
+pub fn Progress.forgotten(self) -> List<Text> { @chosen.filter(name => @gone.has(name)) }
+
+pub fn run(target: Store, choice: Choice, is_dry_run: Bool, edit progress: Progress) {
   // It forgets only what was asked for, and nothing in a dry run.
   claim before Store.remove_recipe(_, name) { not is_dry_run and is_asked_for(choice, name) }
   claim before Store.backup_names(_) { Store.lock returned _ }
@@ -42,17 +48,19 @@ pub fn run(target: Store, choice: Choice, is_dry_run: Bool, edit forgotten: List
     :named(names) => choose_named(target, names)
     :all_but_newest(count, prefix) => {
       check_not_considered(linked, prefix)
-      all_but_newest(target.backups(prefix), count)
+      considered = target.backups(prefix)
+      order.all_but_newest(considered, count) catch doubt { fail ForgetError.unordered(doubt) }
     }
   }
 
-  check_not_stranded(linked, Set.of(chosen.map(listing => copy listing.name)))
+  progress.chosen = order.names_of(chosen)
+  check_not_stranded(linked, Set.of(progress.chosen))
 
   // A link is gone for good before anything that it leads to, so no interruption leaves it dead.
   depths = Map.of(linked, link => (copy link.name, link.trail.size))
   for listing in chosen.sorted_by(listing => -(depths.get(listing.name) else 0)) {
     if not is_dry_run { target.remove_recipe(listing.name) }
-    forgotten.push(listing)
+    progress.gone.add(listing.name)
     if not is_dry_run and depths.has(listing.name) { target.sync_recipes() }
   }
 
@@ -76,7 +84,7 @@ spec fn is_superseded(name: Str, listings: [Listing], count: Int, prefix: Str) -
   })
     and any at in 0..listings.size - count {
       listings[at].name == name and every kept in listings.size - count..listings.size {
-        listings[at].number() < listings[kept].number()
+        listings[at].is_older_than(listings[kept])
       }
     }
 }
@@ -109,31 +117,7 @@ fn choose_named(target: Store, names: [BackupName]) -> List<Listing> {
   if not unknown.is_empty() { fail ForgetError.unknown(unknown.map(name => Text(name))) }
 
   // A recipe that can't be read stops every prune, so there has to be a way to forget it.
-  store.in_order(known.filter(name => asked.has(name)).filter_map(name => {
+  order.oldest_first(known.filter(name => asked.has(name)).filter_map(name => {
     target.listing(name) catch io.Error(_) { Listing { name, summary: none } }
   }))
-}
-
-// `listings` are oldest first. A damaged one has no known age, so it could be among the newest.
-fn all_but_newest(listings: [Listing], count: KeepCount) -> List<Listing> {
-  claim succeeds
-    == ((every listing in listings { listing.summary is not none })
-      and (listings.size <= count
-        or listings[listings.size - count - 1].number()
-          != listings[listings.size - count].number()))
-  claim if succeeds { result == listings[..max(listings.size - count, 0)] }
-
-  damaged = listings.filter(listing => listing.summary is none)
-  if not damaged.is_empty() {
-    fail ForgetError.damaged(damaged.map(listing => copy listing.name))
-  }
-
-  // Two have the same number if one is a copy, or was made while the other's recipe was away.
-  end = max(listings.size - count, 0)
-  if end > 0 and listings[end - 1].number() == listings[end].number() {
-    tied = listings.filter(listing => listing.number() == listings[end].number())
-    fail ForgetError.unordered(tied.map(listing => copy listing.name))
-  }
-
-  copy listings[..end]
 }

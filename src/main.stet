@@ -125,7 +125,7 @@ fn run_restore(folder: Path, name: BackupName, chosen: RestoreOptions) {
 fn run_list(folder: Path) {
   listings = store.open(folder).backups()
   io.write_stdout(report.backups(listings))
-  if listings.any(listing => listing.summary is none) { fail StoreError.damaged_recipe }
+  if listings.any(listing => listing.is_damaged()) { fail StoreError.damaged_recipe }
 }
 
 fn run_show(folder: Path, name: BackupName) {
@@ -141,13 +141,13 @@ fn run_forget(folder: Path, chosen: ForgetOptions) {
     }
   }
 
-  var forgotten = List<store.Listing>()
-  forgetting.run(store.open(folder), chosen.choice(), chosen.dry_run, edit forgotten) catch e {
-    io.write_stdout(report.names(forgotten))
+  var progress = forgetting.Progress()
+  forgetting.run(store.open(folder), chosen.choice(), chosen.dry_run, edit progress) catch e {
+    io.write_stdout(report.names(progress.forgotten()))
     fail e
   }
 
-  io.write_stdout(report.names(forgotten))
+  io.write_stdout(report.names(progress.forgotten()))
 }
 
 fn run_prune(folder: Path, chosen: PruneOptions) {

@@ -2,7 +2,8 @@
 import cli
 import settings
 import ./chunker { ByteCount }
-import ./forgetting { Choice, KeepCount }
+import ./forgetting { Choice }
+import ./order { KeepCount }
 import ./pruning { Percent }
 import ./store { BackupName }
 

@@ -47,7 +47,7 @@ pub data Usage {
 pub fn Usage.shared(self) -> Int { @size - @fresh - @stored_again }
 
 pub data Summary {
-  number: Size,  // A later backup has a higher one (see `store.next_number`).
+  number: Size,  // A later backup has a higher one (see order.stet).
   cap: Size,
   usage: Usage,
   sha256: [u8; 32],

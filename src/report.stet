@@ -2,9 +2,9 @@
 import codec
 import unicode
 import ./metering { Cost }
+import ./order { Listing }
 import ./pruning
 import ./recipe { Recipe, Stretch, Usage }
-import ./store { Listing }
 
 fn figures(rows: [(Str, Int)]) -> Text {
   cells: List<List<Text>> = rows.map(((label, figure)) => [label, figure.with_commas()])
@@ -55,10 +55,8 @@ pub fn backups(listings: [Listing]) -> Text {
   unicode.format_table(rows, [:left, :right, :right, :right, :right])
 }
 
-// They're shown and ordered as in the list of backups.
-pub fn names(listings: [Listing]) -> Text {
-  unicode.format_table(store.in_order(listings).map(listing => [copy listing.name]), [])
-}
+// They're shown as in the list of backups.
+pub fn names(listed: [Text]) -> Text { unicode.format_table(listed.map(name => [copy name]), []) }
 
 pub fn stretches(shown: Recipe) -> Text {
   var rows: List<List<Text>> = [["stretch", "bytes", "old containers", "new containers"]]

@@ -20,7 +20,8 @@ import ./compacting { Compacted }
 import ./container { ContainerId, OpenContainer }
 import ./links { Link }
 import ./new_file { NewFile }
-import ./recipe { Recipe, RecipeFile, Stretch, Summary }
+import ./order { Listing }
+import ./recipe { Recipe, RecipeFile, Stretch }
 import ./subfolder { Subfolder }
 
 pub data Settings { chunk_size: ByteCount, container_size: ByteCount }
@@ -50,11 +51,6 @@ fn is_backup_name(name: Str) -> Bool {
     and not name.starts_with(".")
     and name.bytes.all(byte => byte != '/' and byte >= ' ' and byte != 0x7f)
 }
-
-// The summary is none if it's damaged.
-pub data Listing { name: Text, summary: Summary? }
-
-pub fn Listing.number(self) -> Size { @summary?.number else 0 }
 
 pub type Store {
   path: Path,
@@ -225,36 +221,14 @@ pub fn Store.listing(self, name: BackupName) -> Listing? {
   Listing { name, summary: recipe.read_summary(file) }
 }
 
-// Oldest first, after any that are damaged. Those of the same age go by name.
-pub fn in_order(listings: [Listing]) -> List<Listing> {
-  listings.sorted_by(listing => (listing.number(), listing.name[..]))
-}
-
-// Returns the number for a backup that's made after these. A damaged recipe hides its number, and
-// may be put back. So then the count jumps to the time in microseconds, which it can't have
-// reached, since a backup takes longer than that.
-pub fn next_number(listings: [Listing], now: Moment) -> Size {
-  claim every listing in listings { listing.number() < result }
-
-  highest = listings.map(listing => listing.number()).max() else 0
-  damaged_count = listings.count(listing => listing.summary is none)
-  if damaged_count == 0 { return highest + 1 }
-
-  // The first of these is for a clock that has been set back since an earlier jump.
-  max(highest + damaged_count + 1, Size.of(now.micros()) else 0)
-}
-
-// Reads only the recipes whose names begin with `prefix`.
+// Oldest first. It reads only the recipes whose names begin with `prefix`.
 pub fn Store.backups(self, prefix: Str = "") -> List<Listing> {
   claim if succeeds {
-    every later, listing in result {
-      listing.name.starts_with(prefix)
-        and every earlier in 0..later { result[earlier].number() <= listing.number() }
-    }
+    order.is_oldest_first(result) and every listing in result { listing.name.starts_with(prefix) }
   }
 
   names = @backup_names().filter(name => name.starts_with(prefix))
-  in_order(names.filter_map(name => @listing(name)))
+  order.oldest_first(names.filter_map(name => @listing(name)))
 }
 
 // This isn't durable until `sync_recipes`.

@@ -1,5 +1,6 @@
 import system { FakeDisk }
 import ./harness { blank_summary, new_store }
+import ./recipe { Summary }
 
 with Fs, Disk, FileInfo, FileControl = FakeDisk.new()
 
