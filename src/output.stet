@@ -38,15 +38,9 @@ fn try_plain_file<E>(path: Path, fill: fn(fn([u8]) fails io.Error) fails E | io.
     options = file_changes.SaveOptions { mode: 0o666 }
     file_changes.with_uncommitted_file_in(folder, name, options, draft => {
       has_begun = true
-      file = draft.file
-      tasks.all(
-        () => {
-          fill_sparsely(file, path, fill)
-          tasks.cancel_siblings()
-        },
-        () => keep_syncing(file, path),
-      )
-
+      var sparse = SparseFile { file: draft.file }
+      fill_while_syncing(draft.file, path, fill, piece => sparse.add(piece))
+      sparse.grow_to_size() catch reason { fail io.error(path, reason) }
       draft.commit()
     })
   } catch io.Error(failure) {
@@ -56,15 +50,24 @@ fn try_plain_file<E>(path: Path, fill: fn(fn([u8]) fails io.Error) fails E | io.
   has_begun
 }
 
-fn fill_sparsely<E>(file: FileId, path: Path, fill: fn(fn([u8]) fails io.Error) fails E | io.Error)
-    fails E | io.Error {
-  var sparse = SparseFile { file }
-  fill(piece => {
-    sparse.add(piece) catch reason { fail io.error(path, reason) }
-    _ = tasks.yield_now()  // Lets the next sync begin.
-  })
+// Gives `add` each piece that `fill` makes, while another task sends `file` to the disk.
+fn fill_while_syncing<E>(
+  file: FileId,
+  path: Path,
+  fill: fn(fn([u8]) fails io.Error) fails E | io.Error,
+  add: fn([u8]) fails FsError,
+) fails E | io.Error {
+  tasks.all(
+    () => {
+      fill(piece => {
+        add(piece) catch reason { fail io.error(path, reason) }
+        _ = tasks.yield_now()  // Lets the next sync begin.
+      })
 
-  sparse.finish() catch reason { fail io.error(path, reason) }
+      tasks.cancel_siblings()
+    },
+    () => keep_syncing(file, path),
+  )
 }
 
 // Adds to `file`, which has `start` bytes. Whatever stops this, the file holds no bytes but those
@@ -89,17 +92,7 @@ pub fn add_to<E>(
 
   id = file.handle.id()
   var sparse = SparseFile { file: id, start, size: start }, mark = kept_mark
-  tasks.all(
-    () => {
-      fill(piece => {
-        sparse.add_in_place(piece, edit mark) catch reason { fail file.error(reason) }
-        _ = tasks.yield_now()  // Lets the next sync begin.
-      })
-
-      tasks.cancel_siblings()
-    },
-    () => keep_syncing(id, path),
-  ) catch e {
+  fill_while_syncing(id, path, fill, piece => sparse.add_in_place(piece, edit mark)) catch e {
     sync_or_cut_back(file, start)
     fail e
   }
@@ -185,7 +178,7 @@ fn SparseFile.add_in_place(edit self, piece: [u8], edit mark: Mark?) {
   offset = @size
   @check_size()
   @add(piece)
-  if piece.last() == 0 { @finish() }
+  if piece.last() == 0 { @grow_to_size() }
 
   // The file may have been cut since that check, or between two of the writes.
   if mark is some(last) { last.check(@file) }
@@ -209,8 +202,8 @@ spec fn was_written(position: Int) -> Bool {
   any OpenFile.write_at(_, at, data) returned _ { at <= position < at + data.size }
 }
 
-// Gives the file any zeros that it ends with.
-fn SparseFile.finish(self) {
+// A hole at the end isn't part of the file until this is called, or more is written.
+fn SparseFile.grow_to_size(self) {
   claim if succeeds {
     last OpenFile.resize(_, size) returned _ and size == @start + @contents.size
   }

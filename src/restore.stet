@@ -253,10 +253,10 @@ fn write_all(expected: [u8; 32], out: Path?) -> Cost {
     has_written(expected)
       and SparseFile.add.calls.size == Written.add.calls.size
       and SparseFile.add never failed
-      and SparseFile.finish returned _
+      and SparseFile.grow_to_size returned _
   }
 
-  claim before SparseFile.finish(sparse) { sparse.start == 0 }
+  claim before SparseFile.grow_to_size(sparse) { sparse.start == 0 }
 
   // Nothing goes into it but the bytes of a checked segment.
   claim before SparseFile.add(_, piece) {
