@@ -14,6 +14,7 @@ import ./output
 import ./pruning { PruneError }
 import ./report
 import ./restore
+import ./resumed_file
 import ./resuming
 import ./saving
 import ./store { BackupName, Store, StoreError }
@@ -31,8 +32,8 @@ claim never uses files except [
   io.Folder.open_to_edit,
   io.Folder.save_new,
   io.Folder.sync,
-  output.add_to,
   output.write_to,
+  resumed_file.ResumedFile.add_all,
   resuming.open,
   Store.remove_container,
   Store.remove_recipe,

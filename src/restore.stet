@@ -11,11 +11,13 @@ import ./chunker { ByteCount }
 import ./destination { DestinationError }
 import ./fetching { Fetched, Fetcher, Segment, Sequel }
 import ./metering { Cost }
-import ./output { SparseFile }
+import ./output
 import ./reading { SpanReader }
 import ./recipe { RecipeFile }
 import ./restore_error { RestoreError }
+import ./resumed_file { ResumedFile }
 import ./resuming { Kept }
+import ./sparse_file { SparseFile }
 import ./store { Store }
 
 const checker_count = 3
@@ -320,9 +322,9 @@ fn write_rest(expected: [u8; 32], file: io.File, path: Path, kept: Kept) -> Cost
       and piece == missing
   }
 
-  var cost = Cost {}, rest = copy kept
+  var cost = Cost {}, rest = copy kept, resumed = ResumedFile(file, path, kept.size(), kept.mark)
   before = Written { digest: kept.digest, bytes: kept.whole }
-  output.add_to(file, path, kept.size(), kept.mark, write => {
+  resumed.add_all(write => {
     cost = write_in_order(
       expected,
       wait_for_checked,
@@ -349,7 +351,7 @@ pub fn resume(source: Store, wanted: RecipeFile, window: ByteCount, path: Path) 
     SpanReader.open,
     SpanReader.read,
     RecipeFile.read_part,
-    output.add_to,
+    ResumedFile.add_all,
   ]
 
   // It goes no further with a file of the store's, and fetches from where the file really ends.

@@ -3,8 +3,8 @@
 import io
 import sha256 { Sha256 }
 import ./container { Location }
-import ./output { Mark }
 import ./recipe { RecipeFile }
+import ./resumed_file { Mark }
 import ./store { StoreError }
 
 pub type ResumeError = not_plain | too_long | differs(good_size: Size)
