@@ -231,12 +231,25 @@ fn check_all() {
   }
 }
 
-fn fetch_and_check(source: Store, wanted: RecipeFile, window: ByteCount, kept_size: Size) {
-  cores.each(2 + checker_count, core => match core {
-    0 => {}  // This core's other task writes.
-    1 => fetch_all(source, wanted, window, kept_size)
-    else => check_all()
-  })
+// Runs `write` while other threads fetch and check the segments that end beyond `kept_size`. The
+// caller provides the Line, since one that was provided here wouldn't reach `write`.
+fn while_fetching<E>(
+  source: Store,
+  wanted: RecipeFile,
+  window: ByteCount,
+  kept_size: Size,
+  write: concurrent fn() -> Cost fails E,
+) -> Cost fails E | NoAnswer {
+  (_, cost) = tasks.all(
+    () => cores.each(2 + checker_count, core => match core {
+      0 => {}  // This core's other task writes.
+      1 => fetch_all(source, wanted, window, kept_size)
+      else => check_all()
+    }),
+    () => write(),
+  )
+
+  cost
 }
 
 fn wait_for_checked() -> Checked {
@@ -292,12 +305,7 @@ pub fn run(source: Store, wanted: RecipeFile, window: ByteCount, out: Path?) -> 
   claim never uses SpanReader.read except [Fetcher.next_segment]
 
   with Line = InFlight {} {
-    (_, cost) = tasks.all(
-      () => fetch_and_check(source, wanted, window, kept_size: 0),
-      () => write_all(wanted.summary.sha256, out),
-    )
-
-    cost
+    while_fetching(source, wanted, window, 0, () => write_all(wanted.summary.sha256, out))
   }
 }
 
@@ -356,7 +364,7 @@ pub fn resume(source: Store, wanted: RecipeFile, window: ByteCount, path: Path) 
 
   // It goes no further with a file of the store's, and fetches from where the file really ends.
   claim before resuming.read_kept(_, _) { destination.is_hard_link_into returned false }
-  claim before fetch_and_check(_, _, _, kept_size) {
+  claim before while_fetching(_, _, _, kept_size, _) {
     last resuming.read_kept returned found and kept_size == found.size()
   }
 
@@ -365,11 +373,8 @@ pub fn resume(source: Store, wanted: RecipeFile, window: ByteCount, path: Path) 
 
   kept = resuming.read_kept(file, wanted)
   with Line = InFlight {} {
-    (_, cost) = tasks.all(
-      () => fetch_and_check(source, wanted, window, kept.size()),
-      () => write_rest(wanted.summary.sha256, file, path, kept),
-    )
-
-    cost
+    while_fetching(source, wanted, window, kept.size(), () => {
+      write_rest(wanted.summary.sha256, file, path, kept)
+    })
   }
 }
