@@ -7,6 +7,7 @@ import ./container { ContainerId, Location }
 import ./gaps { Gaps }
 import ./metering { MeteredReader }
 import ./restore_error { RestoreError }
+import ./store { Store }
 import ./tables
 
 // A table takes about half of this for each chunk.
@@ -24,6 +25,8 @@ pub data Opened { moved: Gaps, has_read_table: Bool = false }
 
 // Opens a container for the reads that follow.
 pub fn GapCache.open(edit self, edit reader: MeteredReader, id: ContainerId) -> Opened {
+  claim before Store.open_container(_, opened) { opened == id }
+
   version = reader.open(id) else return Opened { moved: Gaps() }
   if @by_container.get(id) is some((seen, known)) and seen == version {
     return Opened { moved: known }

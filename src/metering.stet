@@ -56,6 +56,7 @@ pub fn MeteredReader.open(edit self, id: ContainerId) -> io.Stat? { @spans.open(
 pub fn MeteredReader.read(edit self, id: ContainerId, start: Size, end: Size) {
   // It counts whether or not it succeeds.
   claim @good_reads + @failed_reads == old @good_reads + old @failed_reads + 1
+  claim before Store.open_container(_, opened) { opened == id }
 
   count = @spans.read(id, start, end) catch reason {
     @failed_reads += 1
@@ -76,6 +77,8 @@ pub fn MeteredReader.read_or_hunt_for_fault(
   start: Size,
   end: Size,
 ) -> Bool {
+  claim before Store.open_container(_, opened) { opened == id }
+
   @read(id, start, end) catch _ {
     page = @find_fault(id, start, end, step: page_size) else return false
     fault = @find_fault(id, page, min(page + page_size, end), step: 1) else return false

@@ -18,6 +18,11 @@ pub type RecipeCursor {
 }
   claim @listed_size == @listed.sum(location => location.size)
   claim every location in @upcoming { @needs(location.container) }
+  claim every method {
+    every id: ContainerId {
+      if (old self).needs(id) { @needs(id) }
+    }
+  }
 
 // Whether this container has a chunk of the backup that ends beyond the kept bytes.
 pub spec fn RecipeCursor.needs(self, id: ContainerId) -> Bool {
