@@ -101,7 +101,7 @@ fn Fetcher.gather(edit self, edit chunks: List<Fetched>) -> Sequel {
 fn Fetcher.fill_window(edit self) {
   claim if succeeds and @window.is_empty() { @is_at_end() }
 
-  while @cursor.peek() is some(next) and @window.try_push(next) {
+  while @cursor.find_next() and @window.try_push(@cursor.peek()) {
     @cursor.advance()
     @waiting.push_back(:unread)
   }

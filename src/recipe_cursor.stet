@@ -39,15 +39,15 @@ pub fn RecipeCursor.new(wanted: RecipeFile, kept_size: Size) -> RecipeCursor {
   RecipeCursor { wanted, kept_size }
 }
 
-// Returns the next chunk, which stays so until `advance`.
-pub fn RecipeCursor.peek(edit self) -> Location? {
-  claim if succeeds {
-    if result is some(next) { @needs(next.container) } else { @is_at_end() }
-  }
+// Reads on until there's a chunk to `peek` at, or returns false at the end of the recipe.
+pub fn RecipeCursor.find_next(edit self) -> Bool {
+  claim if succeeds and not result { @is_at_end() }
 
   while @upcoming.is_empty() and @parts_read < @wanted.part_count() { @read_part() }
-  copy @upcoming.first()
+  not @upcoming.is_empty()
 }
+
+pub fn RecipeCursor.peek(self) -> read Location { @upcoming[0] }
 
 pub fn RecipeCursor.advance(edit self) { @upcoming.pop_front() }
 
